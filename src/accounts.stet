@@ -1,28 +1,85 @@
-// Signing up and logging in.
-import server/http { Anyone, NoLimit, Request, Response, SignedIn }
+// Logging in, and the admin's routes for accounts. Nobody can sign themselves up.
+import error
+import json { Json }
+import server/account
+import server/http { Anyone, Created, NoLimit, Reply, Request, Response, SignedIn, Staff }
 import server/members
 import server/verbs { Verbs }
+import ./role { Role }
 import ./state { database }
 
 pub fn add_routes(edit router: http.Router<Text>) {
   router.write("POST /logout", log_out)
+  router.read("GET /people", list)
+  router.write("DELETE /people/:id", disable)
 
   // These hash a password, so they get a longer time limit.
   router.with(members.slow, group => {
-    group.write("POST /join", join)
     group.write("POST /login", log_in)
+    group.write("POST /password", change_password)
+    group.write("POST /people", add)
   })
 }
 
-// server/members limits these two itself.
-fn join(_: Anyone<NoLimit>, request: Request) -> Response {
-  members.sign_up_by_name(request, database)
-}
-
+// server/members limits this route itself.
 fn log_in(_: Anyone<NoLimit>, request: Request) -> Response {
   members.log_in_by_name(request, database)
 }
 
 fn log_out(caller: SignedIn<Text>, request: Request) -> Response {
   members.log_out(request, caller, database)
+}
+
+data PasswordChange is Json { password: account.Password, new_password: account.Password }
+
+fn change_password(caller: SignedIn<Text>, request: Request, change: PasswordChange) -> Response {
+  members.new_password(
+    request,
+    caller,
+    change.password,
+    change.new_password,
+    database,
+    (_, member) => { member.to_response() },
+  )
+}
+
+data Person is Json { id: Text, name: Text, role: Role, disabled: Bool }
+data People is Json { people: List<Person> }
+
+// Caseworkers need this to find a donor's id, or a colleague's.
+fn list(_: Staff<Text>) -> People {
+  People {
+    people: database.members().list().items.map(member => Person {
+      id: member.id,
+      name: member.name,
+      role: Role.of_rank(member.role),
+      disabled: member.disabled,
+    }),
+  }
+}
+
+fn require_admin(caller: Staff<Text>) {
+  if caller.role < Role.admin.rank { fail error.forbidden("only an admin can do that") }
+}
+
+data NewPerson is Json { name: Text, password: Text, role: Role }
+
+fn add(caller: Staff<Text>, request: Request, body: http.Later<NewPerson>) -> Response {
+  require_admin(caller)
+  new = body.read()
+  hash = members.hash_password(new.password, database)
+  database.write(request, caller, (_, tx) => {
+    member = members.add_account(edit tx, new.name, hash, database)
+    members.set_role(edit tx, member.id, new.role.rank, members.as_staff(caller), database)
+    Created(Person { id: member.id, name: member.name, role: new.role, disabled: false }).respond()
+  })
+}
+
+// The account is kept, so that the records which name it still make sense.
+fn disable(caller: Staff<Text>, request: Request, id: Str) -> Response {
+  require_admin(caller)
+  database.write(request, caller, (_, tx) => {
+    members.disable(edit tx, id, members.as_staff(caller), database)
+    http.empty(204)
+  })
 }
