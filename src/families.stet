@@ -3,7 +3,8 @@ import json { Json }
 import server/http { Created, Reply, Request, Response, Staff }
 import server/private_rows { Private }
 import server/verbs { Verbs }
-import ./family { Family, Title }
+import ./family { Family }
+import ./paper { Title }
 import ./state { database }
 
 pub fn add_routes(edit router: http.Router<Text>) { router.write("POST /families", create) }

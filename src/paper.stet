@@ -1,0 +1,48 @@
+// What a caseworker says about a paper, and when it may be shared.
+import time { Date }
+
+pub type Title = Text where 1 <= it.char_count() <= 200
+
+// Something that a paper proves, such as "widowhood".
+pub type Fact = distinct Text where is_label(it), "must be lower-case words joined by _"
+
+// Something that a paper gives away, such as "home_address".
+pub type Detail = distinct Text where is_label(it), "must be lower-case words joined by _"
+
+// A label has just one spelling, so that "Home Address" can't get past a mark on "home_address".
+fn is_label(text: Str) -> Bool {
+  text.size <= 64
+    and text.split('_').all(word => word != "" and word.bytes.all(b => b is 'a'..='z' | '0'..='9'))
+}
+
+pub type Facts = List<Fact> where 1 <= it.size <= 32
+pub type Details = List<Detail> where it.size <= 32
+
+// `expires` is the last day on which the paper is valid, or none if it never expires.
+pub data Paper { id: Text, title: Title, proves: Facts, exposes: Details, expires: Date? }
+
+pub const max_papers = 64  // The search has one bit of a word for each.
+pub type Papers = List<Paper> where it.size <= max_papers
+
+// Pakistan is five hours ahead of UTC all year.
+pub fn date_in_pakistan(now: Moment) -> Date { time.date(now + 5h) }
+
+pub spec fn is_unexpired(paper: Paper, today: Date) -> Bool {
+  if paper.expires is some(last_day) { today <= last_day } else { true }
+}
+
+pub spec fn keeps_private(paper: Paper, private_details: [Detail]) -> Bool {
+  every detail in private_details { not paper.exposes.has(detail) }
+}
+
+pub fn Paper.has_expired(self, today: Date) -> Bool {
+  claim result == not is_unexpired(self, today)
+
+  @expires is some(last_day) and last_day < today
+}
+
+pub fn Paper.may_be_shared(self, private_details: [Detail], today: Date) -> Bool {
+  claim result == (is_unexpired(self, today) and keeps_private(self, private_details))
+
+  not @has_expired(today) and not @exposes.any(detail => private_details.has(detail))
+}
