@@ -1,4 +1,6 @@
 // Chooses the set of a family's papers that proves a donor's facts and reveals the least.
+part selection_proofs
+
 import json { Json }
 import time { Date }
 import ./cover { Charge, Items, Problem }
@@ -24,8 +26,8 @@ pub type Outcome = proposed(Items) | unprovable(List<Gap>)
 // This takes a few seconds at most, and is enough to try every set of 18 papers.
 const max_steps = 1 << 19
 
-// A new detail outweighs all papers together, and a new paper outweighs all of the others.
-const paper_price = 1
+// Any paper costs 1. One that's new costs more than all of those together, and a new detail costs
+// more than all papers, new or not.
 const new_paper_price = max_papers + 1
 const new_detail_price = (max_papers + 1) * (max_papers + 1)
 
@@ -42,18 +44,35 @@ pub fn choose(situation: Situation) -> Outcome {
   }
 
   claim if succeeds and result is :proposed(set) { is_acceptable(situation, set) }
+  claim if succeeds and result is :proposed(set) { has_none_to_spare(situation, set) }
+  claim if succeeds and result is :proposed(set) {
+    every other: Items {
+      if is_acceptable(situation, other) {
+        reveals_no_more(situation, new_details(situation), set, other)
+      }
+    }
+  }
+
+  claim if situation.papers.size <= 18 { succeeds }
 
   gaps = find_gaps(situation)
   if not gaps.is_empty() { return :unprovable(gaps) }
 
   allowed = usable_papers(situation)
   proof part_has_no_other_bit(allowed)
-  problem = Problem {
-    needs: needs_of(situation),
-    charges: charges_of(situation, new_details(situation)),
+  details = new_details(situation)
+  problem = Problem { needs: needs_of(situation), charges: charges_of(situation, details) }
+  proof if situation.papers.size <= 18 { eighteen_fit(allowed) }
+  best = cover.cheapest(problem, allowed, max_steps)
+  prove every other: Items {
+    if is_acceptable(situation, other) {
+      weight(situation, details, best) <= weight(situation, details, other)
+    }
   }
 
-  :proposed(cover.cheapest(problem, allowed, max_steps))
+  proof lightest_is_least_revealing(situation, details, best)
+  proof lightest_has_none_to_spare(situation, details, best)
+  :proposed(best)
 }
 
 pub spec fn is_usable(situation: Situation, paper: Paper) -> Bool {
@@ -75,6 +94,47 @@ pub spec fn is_acceptable(situation: Situation, set: Items) -> Bool {
       at < situation.papers.size and is_usable(situation, situation.papers[at])
     }
   }) and (every fact in situation.required { proves(situation.papers, set, fact) })
+}
+
+// Dropping any one paper loses the proof of some required fact.
+pub spec fn has_none_to_spare(situation: Situation, set: Items) -> Bool {
+  every at in 0..max_papers {
+    if has_bit(set, at) {
+      any fact in situation.required { not proves(situation.papers, without(set, at), fact) }
+    }
+  }
+}
+
+pub spec fn without(set: Items, at: Int) -> Items { set & ~(u64(1) <<% at) }
+
+// Compares two sets by new details, then by new papers, and then by all papers. `details` lists
+// those that are new to the donor.
+pub spec fn reveals_no_more(situation: Situation, details: [Detail], a: Items, b: Items) -> Bool {
+  papers = situation.papers
+  if detail_count(papers, details, a) != detail_count(papers, details, b) {
+    detail_count(papers, details, a) < detail_count(papers, details, b)
+  } else if new_paper_count(situation, a) != new_paper_count(situation, b) {
+    new_paper_count(situation, a) < new_paper_count(situation, b)
+  } else {
+    paper_count(papers, a) <= paper_count(papers, b)
+  }
+}
+
+pub spec fn exposes(papers: [Paper], set: Items, detail: Detail) -> Bool {
+  any at in 0..papers.size { has_bit(set, at) and papers[at].exposes.has(detail) }
+}
+
+pub spec fn detail_count(papers: [Paper], details: [Detail], set: Items) -> Int {
+  details.count(detail => exposes(papers, set, detail))
+}
+
+pub spec fn new_paper_count(situation: Situation, set: Items) -> Int {
+  range_list(0, situation.papers.size)
+    .count(at => has_bit(set, at) and not situation.seen_papers.has(situation.papers[at].id))
+}
+
+pub spec fn paper_count(papers: [Paper], set: Items) -> Int {
+  range_list(0, papers.size).count(at => has_bit(set, at))
 }
 
 fn find_gaps(situation: Situation) -> List<Gap> {
@@ -134,30 +194,95 @@ fn papers_proving(papers: Papers, fact: Fact) -> Items {
 
 // Lists each detail on the family's papers that the donor hasn't seen, once.
 pub fn new_details(situation: Situation) -> List<Detail> {
+  claim every detail: Detail {
+    result.has(detail)
+      == (not situation.seen_details.has(detail)
+        and any paper in situation.papers { paper.exposes.has(detail) })
+  }
+
+  claim every detail in result { result.count_of(detail) == 1 }
+
   var details = List<Detail>()
-  for detail in situation.papers.flat_map(paper => paper.exposes) {
-    if not situation.seen_details.has(detail) { details.push_unique(detail) }
+  for at, paper in situation.papers {
+    invariant every detail: Detail {
+      details.has(detail)
+        == (not situation.seen_details.has(detail)
+          and any earlier in situation.papers[..at] { earlier.exposes.has(detail) })
+    }
+
+    add_unseen(edit details, paper.exposes, situation.seen_details)
   }
 
   details
 }
 
+fn add_unseen(edit details: List<Detail>, more: [Detail], seen: [Detail]) {
+  proved require every detail in details { details.count_of(detail) == 1 }
+  claim every detail in details { details.count_of(detail) == 1 }
+  claim every detail: Detail {
+    details.has(detail)
+      == ((old details).has(detail) or (more.has(detail) and not seen.has(detail)))
+  }
+
+  for detail in more {
+    if not seen.has(detail) { details.push_unique(detail) }
+  }
+}
+
 fn charges_of(situation: Situation, details: [Detail]) -> List<Charge> {
-  for_details = details.map(detail => Charge {
-    items: papers_where(situation.papers, paper => paper.exposes.has(detail)),
-    price: new_detail_price,
-  })
+  claim every set: Items {
+    cover.price_of(result, set) == weight(situation, details, set)
+  }
 
-  for_papers = List.filled_by(situation.papers.size, at => Charge {
-    items: u64(1) << at,
-    price: if situation.seen_papers.has(situation.papers[at].id) {
-      paper_price
-    } else {
-      paper_price + new_paper_price
-    },
-  })
+  detail_charges(situation.papers, details) + paper_charges(situation)
+}
 
-  for_details + for_papers
+fn detail_charges(papers: Papers, details: [Detail]) -> List<Charge> {
+  claim every set: Items {
+    cover.price_of(result, set) == new_detail_price * detail_count(papers, details, set)
+  }
+
+  var charges = List<Charge>()
+  for at, detail in details {
+    invariant every set: Items {
+      cover.price_of(charges, set) == new_detail_price * detail_count(papers, details[..at], set)
+    }
+
+    charges.push(Charge { items: papers_exposing(papers, detail), price: new_detail_price })
+  }
+
+  charges
+}
+
+fn paper_charges(situation: Situation) -> List<Charge> {
+  claim every set: Items {
+    cover.price_of(result, set)
+      == new_paper_price * new_paper_count(situation, set) + paper_count(situation.papers, set)
+  }
+
+  var charges = List<Charge>()
+  for at, paper in situation.papers {
+    invariant every set: Items {
+      cover.price_of(charges, set)
+        == new_paper_price * range_list(0, at)
+            .count(i => has_bit(set, i) and not situation.seen_papers.has(situation.papers[i].id))
+          + range_list(0, at).count(i => has_bit(set, i))
+    }
+
+    price = if situation.seen_papers.has(paper.id) { 1 } else { 1 + new_paper_price }
+    proof one_bit_overlaps(at)
+    charges.push(Charge { items: u64(1) << at, price: u16(price) })
+  }
+
+  charges
+}
+
+fn papers_exposing(papers: Papers, detail: Detail) -> Items {
+  claim every set: Items { ((result & set) != 0) == exposes(papers, set, detail) }
+
+  found = papers_where(papers, paper => paper.exposes.has(detail))
+  proof overlap_is_a_shared_bit(found)
+  found
 }
 
 fn papers_where(papers: Papers, test: pure fn(Paper) -> Bool) -> Items {
@@ -184,18 +309,4 @@ pub fn papers_in(papers: Papers, set: Items) -> List<Paper> {
   }
 
   found
-}
-
-proof fn overlap_is_a_shared_bit(a: Items) {
-  claim every b: Items {
-    ((a & b) != 0) == any at in 0..64 { has_bit(a, at) and has_bit(b, at) }
-  }
-}
-
-proof fn part_has_no_other_bit(whole: Items) {
-  claim every part: Items {
-    cover.is_within(part, whole) == every at in 0..64 {
-      if has_bit(part, at) { has_bit(whole, at) }
-    }
-  }
 }

@@ -1,0 +1,89 @@
+// Why the cheapest cover is the least revealing set.
+part of selection
+
+// The price that the search gives a set.
+spec fn weight(situation: Situation, details: [Detail], set: Items) -> Int {
+  new_detail_price * detail_count(situation.papers, details, set)
+    + new_paper_price * new_paper_count(situation, set)
+    + paper_count(situation.papers, set)
+}
+
+spec fn is_lightest(situation: Situation, details: [Detail], set: Items) -> Bool {
+  every other: Items {
+    if is_acceptable(situation, other) {
+      weight(situation, details, set) <= weight(situation, details, other)
+    }
+  }
+}
+
+proof fn lightest_is_least_revealing(situation: Situation, details: [Detail], set: Items) {
+  require is_lightest(situation, details, set)
+  claim every other: Items {
+    if is_acceptable(situation, other) { reveals_no_more(situation, details, set, other) }
+  }
+}
+
+// If a paper could be dropped, the set without it would be acceptable, and lighter.
+proof fn lightest_has_none_to_spare(situation: Situation, details: [Detail], set: Items) {
+  require is_acceptable(situation, set) and is_lightest(situation, details, set)
+  claim has_none_to_spare(situation, set)
+
+  prove every at in 0..max_papers {
+    if has_bit(set, at) {
+      any fact in situation.required { not proves(situation.papers, without(set, at), fact) }
+    }
+  } by {
+    without_clears_one_bit(set, at)
+    dropping_lightens(situation, details, set, at)
+    prove not is_acceptable(situation, without(set, at))
+  }
+}
+
+proof fn dropping_lightens(situation: Situation, details: [Detail], set: Items, at: Int) {
+  require 0 <= at < situation.papers.size and has_bit(set, at)
+  claim weight(situation, details, without(set, at)) < weight(situation, details, set)
+
+  without_clears_one_bit(set, at)
+  spec rest = without(set, at)
+  prove detail_count(situation.papers, details, rest)
+    <= detail_count(situation.papers, details, set)
+  prove new_paper_count(situation, rest) <= new_paper_count(situation, set)
+  count_differs_at(
+    range_list(0, situation.papers.size),
+    at,
+    i => has_bit(rest, i),
+    i => has_bit(set, i),
+  )
+  prove paper_count(situation.papers, rest) < paper_count(situation.papers, set)
+}
+
+proof fn without_clears_one_bit(set: Items, at: Int) {
+  require 0 <= at < 64
+  claim every i in 0..64 {
+    has_bit(without(set, at), i) == (has_bit(set, i) and i != at)
+  }
+}
+
+proof fn one_bit_overlaps(at: Int) {
+  require 0 <= at < 64
+  claim every set: Items { (((u64(1) << at) & set) != 0) == has_bit(set, at) }
+}
+
+proof fn eighteen_fit(set: Items) {
+  require every at in 18..64 { not has_bit(set, at) }
+  claim cover.most_steps(set) <= max_steps
+}
+
+proof fn overlap_is_a_shared_bit(a: Items) {
+  claim every b: Items {
+    ((a & b) != 0) == any at in 0..64 { has_bit(a, at) and has_bit(b, at) }
+  }
+}
+
+proof fn part_has_no_other_bit(whole: Items) {
+  claim every part: Items {
+    cover.is_within(part, whole) == every at in 0..64 {
+      if has_bit(part, at) { has_bit(whole, at) }
+    }
+  }
+}
