@@ -5,6 +5,7 @@ import server/account
 import server/http { Anyone, Created, NoLimit, Reply, Request, Response, SignedIn, Staff }
 import server/members
 import server/verbs { Verbs }
+import ./access
 import ./role { Role }
 import ./state { database }
 
@@ -59,7 +60,7 @@ fn list(_: Staff<Text>) -> People {
 }
 
 fn require_admin(caller: Staff<Text>) {
-  if caller.role < Role.admin.rank { fail error.forbidden("only an admin can do that") }
+  if not access.is_admin(caller) { fail error.forbidden("only an admin can do that") }
 }
 
 data NewPerson is Json { name: Text, password: Text, role: Role }

@@ -1,21 +1,79 @@
 // The routes for a family's record.
+import error
 import json { Json }
 import server/http { Created, Reply, Request, Response, Staff }
 import server/private_rows { Private }
 import server/verbs { Verbs }
+import ./access
 import ./family { Family }
 import ./paper { Title }
-import ./state { database }
+import ./paging { PageWanted }
+import ./role { Role }
+import ./state { database, State }
 
-pub fn add_routes(edit router: http.Router<Text>) { router.write("POST /families", create) }
+pub fn add_routes(edit router: http.Router<Text>) {
+  router.write("POST /families", create)
+  router.read("GET /families", list)
+  router.read("GET /families/:id", show)
+  router.write("PUT /families/:id/caseworker", hand_over)
+}
+
+data FamilyView is Json { id: Text, name: Text, caseworker: Text }
+
+fn view(id: Str, family: Family) -> FamilyView {
+  FamilyView { id, name: family.name, caseworker: family.caseworker }
+}
 
 data NewFamily is Json { name: Title }
-data FamilySummary is Json { id: Text, name: Text, caseworker: Text }
 
 fn create(caller: Staff<Text>, request: Request, new: NewFamily) -> Response {
   database.write(request, caller, (state, tx) => {
-    id = tx.new_id()
-    state.families.insert(id, Private(id, Family { name: new.name, caseworker: tx.user_id }))
-    Created(FamilySummary { id, name: new.name, caseworker: tx.user_id }).respond()
+    (id, family) = (tx.new_id(), Family { name: new.name, caseworker: tx.user_id })
+    state.families.insert(id, Private(id, family))
+    Created(view(id, family)).respond()
+  })
+}
+
+data FamilyPage { families: List<FamilyView>, next: Text? }
+FamilyPage is Json { writes_null = true }
+
+fn list(caller: Staff<Text>, request: Request, wanted: PageWanted) -> FamilyPage {
+  database.read(request, state => {
+    page = if access.is_admin(caller) {
+      state.families.all().page(wanted.from, wanted.limit, (id, _) => copy id)
+    } else {
+      state.families
+        .all_with_key(it => it.caseworker, caller.id)
+        .page(wanted.from, wanted.limit, (id, _) => copy id)
+    }
+
+    FamilyPage { families: page.items.map(id => view_for(state, caller, id)), next: page.next }
+  })
+}
+
+fn show(caller: Staff<Text>, request: Request, id: Str) -> FamilyView {
+  database.read(request, state => view_for(state, caller, id))
+}
+
+fn view_for(state: State, caller: Staff<Text>, id: Str) -> FamilyView {
+  view(id, access.open_case(state, caller, id).family)
+}
+
+data Handover is Json { caseworker: Text }
+
+fn hand_over(caller: Staff<Text>, request: Request, id: Str, to: Handover) -> Response {
+  database.write(request, caller, (state, tx) => {
+    var family = access.open_case(state, caller, id).family
+    if not (tx.members.get(to.caseworker) is some(member)
+        and member.role >= Role.caseworker.rank
+        and not member.disabled) {
+      fail error.new(422, "no active caseworker has that id", code: "no_such_caseworker")
+    }
+
+    // Otherwise the former caseworker could repeat an old request, and be sent its reply again.
+    if family.caseworker != to.caseworker { tx.withhold_stored_responses(family.caseworker) }
+    family.caseworker = to.caseworker
+    state.families.put(id, Private(id, family))
+    http.empty(204)
   })
 }

@@ -8,11 +8,17 @@ import server/auth
 import server/config
 import server/http
 import server/members
+import server/private_rows
 import server/saved_state
+import ./access
 import ./accounts
 import ./families
 import ./role { Role }
 import ./state { database }
+
+// A family's records are opened only by these, and each function of access.stet claims whom it
+// lets in.
+claim never uses private_rows.read_as except [access.open_case, state.State.rules]
 
 fn add_routes(edit router: http.Router<Text>) {
   accounts.add_routes(edit router)

@@ -15,3 +15,9 @@ pub fn add_person(name: Str, role: Str) -> Person {
   id = log_in("admin").post("/people", body.finish()).text_at("id")
   Person { id, client: log_in(name) }
 }
+
+// Returns the new family's path.
+pub fn add_family(caseworker: TestClient, name: Str) -> Text {
+  id = caseworker.post("/families", json.object().put("name", name).finish()).text_at("id")
+  "/families/{id}"
+}

@@ -1,15 +1,31 @@
 // The stored data, and the rules that every change to it follows.
 import server/private_rows { Private }
 import server/saved_state { Tx }
-import server/store
+import server/store { InMemory, Table }
 import ./family { Family }
+import ./role { Role }
 
 // The owner of each `Private` row is the id of the family that it's about, so a row can only be
 // opened through access.stet.
-pub type State { pub families: store.Table<Text, Private<Family>> = store.Table() }
+pub type State { pub families: Table<Text, Private<Family>, InMemory, FamilyIndexes> = Table() }
 pub State is store.Tables
 
 pub const database = saved_state.Database<State>.new()
+
+pub data FamilyIndexes { caseworker: store.Index<Text> }
+
+pub FamilyIndexes is store.Indexes<Text, Private<Family>> {
+  fn add_keys(edit self, _id: Text, row: Private<Family>) {
+    @caseworker.add(row.read_for_index(@caseworker).caseworker)
+  }
+}
+
+// Whether this is the record that's stored for the family.
+pub spec fn State.holds(self, id: Str, family: Family) -> Bool {
+  @families.row(id) is some(row)
+    and row.read(private_rows.read_as(id)) is some(stored)
+    and identical(stored, family)
+}
 
 pub State is saved_state.Stored {
   keeps_members = true
@@ -21,5 +37,18 @@ pub State is saved_state.Stored {
     is_filed =
       families.all_changes(before.families, (id, _, row) => row is none or row?.owner == id)
     tx.guard_rule("a family's record is filed under that family", is_filed)
+
+    by_own_staff = families.all_old_rows(before.families, row => works_with(before, tx, row.owner))
+    tx.guard_rule("only her caseworker or an admin changes a family's record", by_own_staff)
   }
+}
+
+// These helpers open any row, so they stay private to the rules.
+fn opened<T>(row: Private<T>) -> read T {
+  row.read(private_rows.read_as(row.owner)) else panic("a row's owner can read it")
+}
+
+fn works_with(state: State, tx: Tx, family_id: Str) -> Bool {
+  row = state.families.get(family_id) else return false
+  tx.role >= Role.admin.rank or opened(row).caseworker == tx.user_id
 }

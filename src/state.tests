@@ -1,9 +1,9 @@
 // These tests break each rule in `State.rules` on purpose. The routes never do, so nothing else
 // would notice if a rule were weakened or removed.
 
-// Returns whether the rules allow this edit of `before`.
-fn is_allowed(before: State, make_edit: fn(edit State)) -> Bool {
-  var after = copy before, tx = saved_state.fake_tx("sana", Moment.epoch())
+// Returns whether the rules allow `user_id` to make this edit of `before`.
+fn is_allowed(user_id: Str, before: State, make_edit: fn(edit State)) -> Bool {
+  var after = copy before, tx = saved_state.fake_tx(user_id, Moment.epoch())
   make_edit(edit after)
   saved_state.run_rules(before, after, edit tx)
   tx.broken_rule is none
@@ -12,6 +12,33 @@ fn is_allowed(before: State, make_edit: fn(edit State)) -> Bool {
 fn new_family() -> Family { Family { name: "Bibi", caseworker: "sana" } }
 
 test "a family's record is filed under that family" {
-  expect is_allowed(State {}, state => state.families.put("f", Private("f", new_family())))
-  expect not is_allowed(State {}, state => state.families.put("f", Private("g", new_family())))
+  expect is_allowed("sana", State {}, state => state.families.put("f", Private("f", new_family())))
+  expect not is_allowed(
+    "sana",
+    State {},
+    state => state.families.put("f", Private("g", new_family())),
+  )
+}
+
+fn with_family() -> State {
+  var state = State {}
+  state.families.put("f", Private("f", new_family()))
+  state
+}
+
+fn change_family(edit state: State, change: fn(edit Family)) {
+  var family = copy opened(state.families.get("f") else panic("it's there"))
+  change(edit family)
+  state.families.put("f", Private("f", family))
+}
+
+test "only her caseworker changes a family's record" {
+  for user in ["sana", "omar", ""] {
+    expect is_allowed(
+      user,
+      with_family(),
+      state => change_family(edit state, family => family.caseworker = "omar"),
+    ) == (user == "sana")
+    expect is_allowed(user, with_family(), state => state.families.remove("f")) == (user == "sana")
+  }
 }
