@@ -1,5 +1,39 @@
-// A family that the fund supports.
-import ./paper { Title }
+// A family that the fund supports, and its collection of papers.
+import error
+import server/attachments
+import ./paper { Paper, Papers, Title, max_papers }
 
-// `name` is for the fund's own staff, and is never sent to a donor.
-pub data Family { name: Title, caseworker: Text }
+// The uploaded file of a paper.
+pub data Scan { file: attachments.File, media_type: Text }
+
+// `name` is for the fund's own staff, and is never sent to a donor. `scans` is by the paper's id.
+pub data Family {
+  name: Title,
+  caseworker: Text,
+  papers: Papers = [],
+  scans: Map<Text, Scan> = Map(),
+}
+
+pub fn Family.paper(self, id: Str) -> read Paper? { @papers.first_where(paper => paper.id == id) }
+
+pub fn Family.add_paper(edit self, take paper: Paper) {
+  if @papers.size == max_papers {
+    fail error.conflict("a family can have at most 64 papers", code: "too_many_papers")
+  }
+
+  @papers.push(paper)
+}
+
+// A scan can't be replaced, or a donor could be sent something that she never agreed to.
+pub fn Family.check_awaits_scan(self, paper_id: Str) {
+  if @paper(paper_id) is none { fail error.not_found() }
+  if @scans.has(paper_id) {
+    fail error.conflict("this paper already has its file", code: "has_file")
+  }
+}
+
+pub fn Family.remove_paper(edit self, id: Str) {
+  at = error.found(@papers.find_where(paper => paper.id == id))
+  _ = @papers.remove(at)
+  _ = @scans.swap_remove(id)
+}

@@ -13,6 +13,7 @@ import server/saved_state
 import ./access
 import ./accounts
 import ./families
+import ./papers
 import ./role { Role }
 import ./state { database }
 
@@ -23,6 +24,7 @@ claim never uses private_rows.read_as except [access.open_case, state.State.rule
 fn add_routes(edit router: http.Router<Text>) {
   accounts.add_routes(edit router)
   families.add_routes(edit router)
+  papers.add_routes(edit router)
   router.health("/healthz", () => true)
 }
 

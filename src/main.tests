@@ -1,7 +1,8 @@
 // These tests run the real server on a simulated network, disk and clock.
 import json
-import server/scenarios { anonymous, kill, start }
-import ./scenes { add_family, add_person, log_in }
+import tasks
+import server/scenarios { anonymous, kill, power_loss, start }
+import ./scenes { add_family, add_paper, add_person, log_in, scan_of }
 
 fn with_server(scene: fn()) {
   scenarios.run(main, settings: ["ADMIN_NAME=admin", "ADMIN_PASSWORD=admin password"], scene)
@@ -89,5 +90,63 @@ test "a family that's handed over is closed to its former caseworker" with scena
     expect not repeating.post("/families", `{"name":"Bibi"}`).contains("Bibi")
     expect omar.client.get("/families").text_at("families.0.name") == "Bibi"
     expect log_in("admin").put("{family}/caseworker", to_sana).status() == 204
+  })
+}
+
+test "a paper and its file outlast a power loss, until they're removed" with scenarios {
+  with_server(() => {
+    sana = add_person("sana", "caseworker").client
+    family = add_family(sana, "Bibi")
+    card = add_paper(sana, family, "card", ["identity"], ["cnic"], "2030-01-31")
+    power_loss()
+    start([])
+    expect sana.get("{family}/papers").text_at("papers.0.expires") == "2030-01-31"
+    file = sana.get("{family}/papers/{card}/file")
+    expect file.body == scan_of("card") and file.header("content-type") == "application/pdf"
+
+    expect sana.delete("{family}/papers/{card}").status() == 204
+    expect sana.get("{family}/papers/{card}/file").status() == 404
+    expect sana.get("{family}/papers").int_at("papers.size") == 0
+  })
+}
+
+const card_json = `{"title":"card","proves":["identity"],"exposes":["cnic"],"expires":null}`
+
+test "a paper's description has to be complete, and a family has at most 64" with scenarios {
+  with_server(() => {
+    sana = add_person("sana", "caseworker").client
+    papers = "{add_family(sana, "Bibi")}/papers"
+    slips = [
+      (`,"expires":null`, ""),
+      (`,"exposes":["cnic"]`, ""),
+      (`["cnic"]`, "null"),
+      ("exposes", "expose"),
+      ("cnic", "CNIC"),
+      (`["identity"]`, "[]"),
+      ("null", `"2027-02-30"`),
+    ]
+
+    for (right, wrong) in slips {
+      expect sana.post(papers, card_json.replace(right, wrong)).status() == 400
+    }
+
+    for _ in 0..64 { expect sana.post(papers, card_json).status() == 201 }
+    expect sana.post(papers, card_json).text_at("error") == "too_many_papers"
+  })
+}
+
+test "a paper gets one file, even when two are sent at once" with scenarios {
+  with_server(() => {
+    sana = add_person("sana", "caseworker").client
+    papers = "{add_family(sana, "Bibi")}/papers"
+    file = "{papers}/{sana.post(papers, card_json).text_at("id")}/file"
+    expect sana.call_with_bytes("PUT", file, "<html>").status() == 415
+
+    statuses = simulate(only: [], () => {
+      tasks.map_index(2, i => sana.call_with_bytes("PUT", file, scan_of("{i}")).status())
+    })
+
+    expect statuses.sorted() == [204, 409]
+    expect sana.get(file).body == scan_of(if statuses[0] == 204 { "0" } else { "1" })
   })
 }

@@ -21,3 +21,26 @@ pub fn add_family(caseworker: TestClient, name: Str) -> Text {
   id = caseworker.post("/families", json.object().put("name", name).finish()).text_at("id")
   "/families/{id}"
 }
+
+// What the file of the paper with this title holds.
+pub fn scan_of(title: Str) -> Text { "%PDF-1.4 the scan of {title}" }
+
+// Describes a paper and uploads its file. Returns its id.
+pub fn add_paper(
+  caseworker: TestClient,
+  family: Str,
+  title: Str,
+  proves: [Text],
+  exposes: [Text],
+  expires: Text? = none,
+) -> Text {
+  body = json.object()
+    .put("title", title)
+    .put("proves", proves)
+    .put("exposes", exposes)
+    .put("expires", expires)
+  id = caseworker.post("{family}/papers", body.finish()).text_at("id")
+  expect caseworker.call_with_bytes("PUT", "{family}/papers/{id}/file", scan_of(title)).status()
+    == 204
+  id
+}

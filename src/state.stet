@@ -29,6 +29,7 @@ pub spec fn State.holds(self, id: Str, family: Family) -> Bool {
 
 pub State is saved_state.Stored {
   keeps_members = true
+  keeps_files = true
 
   // This runs after every change, whichever route made it. If a rule is broken, nothing is saved.
   fn rules(before: State, after: State, edit tx: Tx) {
@@ -40,6 +41,13 @@ pub State is saved_state.Stored {
 
     by_own_staff = families.all_old_rows(before.families, row => works_with(before, tx, row.owner))
     tx.guard_rule("only her caseworker or an admin changes a family's record", by_own_staff)
+
+    papers_fixed = families.all_changes(before.families, (_, was, now) => match (was, now) {
+      (some(old_row), some(new_row)) => keeps_papers(opened(old_row), opened(new_row))
+      else => true
+    })
+
+    tx.guard_rule("a paper and its scan can be removed, but never altered", papers_fixed)
   }
 }
 
@@ -51,4 +59,9 @@ fn opened<T>(row: Private<T>) -> read T {
 fn works_with(state: State, tx: Tx, family_id: Str) -> Bool {
   row = state.families.get(family_id) else return false
   tx.role >= Role.admin.rank or opened(row).caseworker == tx.user_id
+}
+
+fn keeps_papers(was: Family, now: Family) -> Bool {
+  now.papers.all(paper => was.papers.all(earlier => earlier.id != paper.id or earlier == paper))
+    and was.scans.all((id, scan) => now.paper(id) is none or now.scans.get(id) == scan)
 }

@@ -1,5 +1,8 @@
 // These tests break each rule in `State.rules` on purpose. The routes never do, so nothing else
 // would notice if a rule were weakened or removed.
+import server/attachments { fake_file }
+import ./family { Scan }
+import ./paper { Paper }
 
 // Returns whether the rules allow `user_id` to make this edit of `before`.
 fn is_allowed(user_id: Str, before: State, make_edit: fn(edit State)) -> Bool {
@@ -41,4 +44,45 @@ test "only her caseworker changes a family's record" {
     ) == (user == "sana")
     expect is_allowed(user, with_family(), state => state.families.remove("f")) == (user == "sana")
   }
+}
+
+fn card() -> Paper {
+  Paper { id: "card", title: "Card", proves: ["identity"], exposes: ["cnic"], expires: none }
+}
+
+test "a paper can be removed, but never altered" {
+  var before = with_family()
+  change_family(edit before, family => family.papers = [card()])
+  expect is_allowed(
+    "sana",
+    before,
+    state => change_family(edit state, family => family.papers = []),
+  )
+  expect not is_allowed("sana", before, state => {
+    change_family(edit state, family => family.papers = [Paper { ..card(), exposes: [] }])
+  })
+}
+
+fn scan(contents: Str) -> Scan { Scan { file: fake_file(contents), media_type: "image/png" } }
+
+test "a scan can be added, but never replaced" {
+  var state = with_family()
+  change_family(edit state, family => family.papers = [card()])
+  expect is_allowed(
+    "sana",
+    state,
+    next => change_family(edit next, family => family.scans["card"] = scan("a")),
+  )
+
+  change_family(edit state, family => family.scans["card"] = scan("a"))
+  expect not is_allowed(
+    "sana",
+    state,
+    next => change_family(edit next, family => family.scans["card"] = scan("b")),
+  )
+  expect not is_allowed(
+    "sana",
+    state,
+    next => change_family(edit next, family => family.scans.clear()),
+  )
 }
