@@ -3,6 +3,7 @@ import error
 import server/http { Staff }
 import server/private_rows { Private, Reader }
 import ./family { Family }
+import ./proposal { Proposal }
 import ./role { Role }
 import ./state { State }
 
@@ -10,6 +11,10 @@ import ./state { State }
 pub check Case { pub readonly family: Family, reader: Reader }
 
 pub fn Case.id(self) -> Str { @reader.owner }
+
+pub fn Case.open<T>(self, row: Private<T>) -> read T {
+  row.read(@reader) else panic("the row was looked up by this family's id")
+}
 
 pub fn is_admin(caller: Staff<Text>) -> Bool { caller.role >= Role.admin.rank }
 
@@ -25,4 +30,10 @@ pub fn open_case(state: State, caller: Staff<Text>, id: Str) -> Case {
   family = error.found(stored.read(reader))
   if family.caseworker != caller.id and not is_admin(caller) { fail error.not_found() }
   Case { family, reader }
+}
+
+pub fn open_proposal(state: State, caller: Staff<Text>, id: Str) -> (Case, Proposal) {
+  row = error.found(state.proposals.get(id))
+  case = open_case(state, caller, row.owner)
+  (case, case.open(row))
 }

@@ -14,6 +14,7 @@ import ./access
 import ./accounts
 import ./families
 import ./papers
+import ./proposals
 import ./role { Role }
 import ./state { database }
 
@@ -25,6 +26,7 @@ fn add_routes(edit router: http.Router<Text>) {
   accounts.add_routes(edit router)
   families.add_routes(edit router)
   papers.add_routes(edit router)
+  proposals.add_routes(edit router)
   router.health("/healthz", () => true)
 }
 

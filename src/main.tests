@@ -1,8 +1,8 @@
 // These tests run the real server on a simulated network, disk and clock.
 import json
 import tasks
-import server/scenarios { anonymous, kill, power_loss, start }
-import ./scenes { add_family, add_paper, add_person, log_in, scan_of }
+import server/scenarios { anonymous, kill, power_loss, start, wait }
+import ./scenes { add_family, add_paper, add_person, add_widow, log_in, paper_ids, scan_of }
 
 fn with_server(scene: fn()) {
   scenarios.run(main, settings: ["ADMIN_NAME=admin", "ADMIN_PASSWORD=admin password"], scene)
@@ -148,5 +148,48 @@ test "a paper gets one file, even when two are sent at once" with scenarios {
 
     expect statuses.sorted() == [204, 409]
     expect sana.get(file).body == scan_of(if statuses[0] == 204 { "0" } else { "1" })
+  })
+}
+
+test "the least revealing set is proposed, from the papers that are valid that day" with scenarios {
+  with_server(() => {
+    (sana, donor) = (add_person("sana", "caseworker").client, add_person("relief", "donor"))
+    widow = add_widow(sana, "Bibi")
+    proposed = widow.propose(donor)
+    expect proposed.status() == 201 and paper_ids(proposed) == [widow.card, widow.certificate]
+    expect proposed.json_at("new_details") == `["cnic","cause_of_death"]`
+    expect sana.get("/proposals/{proposed.text_at("id")}").body == proposed.body
+
+    wait(10h)  // It's now just after midnight in Pakistan, and still the same day in UTC.
+    expect paper_ids(widow.propose(donor)) == [widow.registration]
+    expect paper_ids(sana.get("{widow.family}/proposals"), "proposals.0.papers")
+      == [widow.registration]
+  })
+}
+
+test "facts that can't be proved are named, and nothing is proposed" with scenarios {
+  with_server(() => {
+    (sana, donor) = (add_person("sana", "caseworker").client, add_person("relief", "donor"))
+    widow = add_widow(sana, "Bibi")
+    _ = add_paper(sana, widow.family, "slip", ["income"], [], "2027-02-28")
+    expect sana.post("{widow.family}/papers", card_json.replace("identity", "no_file")).status()
+      == 201
+
+    refused = widow.propose(donor, ["identity", "income", "no_file", "income"])
+    expect refused.status() == 422 and refused.text_at("error") == "unprovable"
+    expect refused.json_at("gaps")
+      == `[{"fact":"income","reason":"expired"},{"fact":"no_file","reason":"no_paper"}]`
+    expect sana.get("{widow.family}/proposals").int_at("proposals.size") == 0
+  })
+}
+
+test "a proposal is for an active donor, and needs a fact" with scenarios {
+  with_server(() => {
+    (sana, donor) = (add_person("sana", "caseworker"), add_person("relief", "donor"))
+    widow = add_widow(sana.client, "Bibi")
+    expect widow.propose(donor, []).status() == 400
+    expect widow.propose(sana).text_at("error") == "no_such_donor"
+    expect log_in("admin").delete("/people/{donor.id}").status() == 204
+    expect widow.propose(donor).text_at("error") == "no_such_donor"
   })
 }

@@ -1,6 +1,6 @@
 // Steps that the tests of the whole server share.
 import json
-import server/scenarios { TestClient, anonymous, as_user }
+import server/scenarios { Reply, TestClient, anonymous, as_user }
 
 pub data Person { id: Text, client: TestClient }
 
@@ -43,4 +43,46 @@ pub fn add_paper(
   expect caseworker.call_with_bytes("PUT", "{family}/papers/{id}/file", scan_of(title)).status()
     == 204
   id
+}
+
+// A widow whose identity and widowhood can be proved by `card` and `certificate`, or by
+// `registration`, which exposes more. The card expires at the end of the scene's first day.
+pub data Widow {
+  caseworker: TestClient,
+  family: Text,
+  card: Text,
+  certificate: Text,
+  registration: Text,
+}
+
+pub fn add_widow(caseworker: TestClient, name: Str) -> Widow {
+  family = add_family(caseworker, name)
+  Widow {
+    caseworker,
+    family,
+    card: add_paper(caseworker, family, "{name} card", ["identity"], ["cnic"], "2027-03-01"),
+    certificate: add_paper(
+      caseworker,
+      family,
+      "{name} certificate",
+      ["widowhood"],
+      ["cause_of_death"],
+    ),
+    registration: add_paper(
+      caseworker,
+      family,
+      "{name} registration",
+      ["identity", "widowhood", "children"],
+      ["cnic", "address", "child_names"],
+    ),
+  }
+}
+
+pub fn Widow.propose(self, donor: Person, required: [Text] = ["identity", "widowhood"]) -> Reply {
+  body = json.object().put("donor", donor.id).put("required", required)
+  @caseworker.post("{@family}/proposals", body.finish())
+}
+
+pub fn paper_ids(reply: Reply, at: Str = "papers") -> List<Text> {
+  List.filled_by(reply.int_at("{at}.size"), i => reply.text_at("{at}.{i}.id"))
 }

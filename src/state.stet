@@ -3,11 +3,16 @@ import server/private_rows { Private }
 import server/saved_state { Tx }
 import server/store { InMemory, Table }
 import ./family { Family }
+import ./proposal { Proposal }
 import ./role { Role }
 
 // The owner of each `Private` row is the id of the family that it's about, so a row can only be
 // opened through access.stet.
-pub type State { pub families: Table<Text, Private<Family>, InMemory, FamilyIndexes> = Table() }
+pub type State {
+  pub families: Table<Text, Private<Family>, InMemory, FamilyIndexes> = Table(),
+  pub proposals: Table<Text, Private<Proposal>, InMemory, ProposalIndexes> = Table(),
+}
+
 pub State is store.Tables
 
 pub const database = saved_state.Database<State>.new()
@@ -18,6 +23,12 @@ pub FamilyIndexes is store.Indexes<Text, Private<Family>> {
   fn add_keys(edit self, _id: Text, row: Private<Family>) {
     @caseworker.add(row.read_for_index(@caseworker).caseworker)
   }
+}
+
+pub data ProposalIndexes { family: store.Index<Text> }
+
+pub ProposalIndexes is store.Indexes<Text, Private<Proposal>> {
+  fn add_keys(edit self, _id: Text, row: Private<Proposal>) { @family.add(row.owner) }
 }
 
 // Whether this is the record that's stored for the family.
@@ -33,14 +44,20 @@ pub State is saved_state.Stored {
 
   // This runs after every change, whichever route made it. If a rule is broken, nothing is saved.
   fn rules(before: State, after: State, edit tx: Tx) {
-    State { families } = after  // A new table won't compile until it's listed here.
+    State { families, proposals } = after  // A new table won't compile until it's listed here.
 
     is_filed =
       families.all_changes(before.families, (id, _, row) => row is none or row?.owner == id)
     tx.guard_rule("a family's record is filed under that family", is_filed)
 
     by_own_staff = families.all_old_rows(before.families, row => works_with(before, tx, row.owner))
-    tx.guard_rule("only her caseworker or an admin changes a family's record", by_own_staff)
+      and proposals.all_old_rows(before.proposals, row => works_with(before, tx, row.owner))
+      and proposals.all_new_values(
+        before.proposals,
+        row => row.owner,
+        id => works_with(before, tx, id),
+      )
+    tx.guard_rule("only her caseworker or an admin changes a family's records", by_own_staff)
 
     papers_fixed = families.all_changes(before.families, (_, was, now) => match (was, now) {
       (some(old_row), some(new_row)) => keeps_papers(opened(old_row), opened(new_row))

@@ -3,6 +3,7 @@
 import server/attachments { fake_file }
 import ./family { Scan }
 import ./paper { Paper }
+import ./proposal { Terms }
 
 // Returns whether the rules allow `user_id` to make this edit of `before`.
 fn is_allowed(user_id: Str, before: State, make_edit: fn(edit State)) -> Bool {
@@ -85,4 +86,31 @@ test "a scan can be added, but never replaced" {
     state,
     next => change_family(edit next, family => family.scans.clear()),
   )
+}
+
+fn new_proposal() -> Proposal {
+  terms = Terms {
+    donor: "relief",
+    required: ["identity"],
+    papers: ["card"],
+    exposes: ["cnic"],
+    new_details: ["cnic"],
+    proposed_at: Moment.epoch(),
+  }
+
+  Proposal { terms }
+}
+
+fn save_proposal(edit state: State, proposal: Proposal) {
+  state.proposals.put("p", Private("f", proposal))
+}
+
+test "only her caseworker adds or removes a family's proposals" {
+  var proposed = with_family()
+  save_proposal(edit proposed, new_proposal())
+  for user in ["sana", "omar", "relief"] {
+    expect is_allowed(user, with_family(), state => save_proposal(edit state, new_proposal()))
+      == (user == "sana")
+    expect is_allowed(user, proposed, state => state.proposals.remove("p")) == (user == "sana")
+  }
 }
