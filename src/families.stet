@@ -6,7 +6,7 @@ import server/private_rows { Private }
 import server/verbs { Verbs }
 import ./access
 import ./family { Family }
-import ./paper { Title }
+import ./paper { Detail, Title }
 import ./paging { PageWanted }
 import ./role { Role }
 import ./state { database, State }
@@ -16,12 +16,19 @@ pub fn add_routes(edit router: http.Router<Text>) {
   router.read("GET /families", list)
   router.read("GET /families/:id", show)
   router.write("PUT /families/:id/caseworker", hand_over)
+  router.write("PUT /families/:id/private-details/:label", mark_private)
+  router.write("DELETE /families/:id/private-details/:label", unmark_private)
 }
 
-data FamilyView is Json { id: Text, name: Text, caseworker: Text }
+data FamilyView is Json { id: Text, name: Text, caseworker: Text, private_details: List<Detail> }
 
 fn view(id: Str, family: Family) -> FamilyView {
-  FamilyView { id, name: family.name, caseworker: family.caseworker }
+  FamilyView {
+    id,
+    name: family.name,
+    caseworker: family.caseworker,
+    private_details: family.private_details,
+  }
 }
 
 data NewFamily is Json { name: Title }
@@ -76,4 +83,32 @@ fn hand_over(caller: Staff<Text>, request: Request, id: Str, to: Handover) -> Re
     state.families.put(id, Private(id, family))
     http.empty(204)
   })
+}
+
+// The reply lists the papers that the mark withholds, so that a misspelled label is noticed.
+data Marked is Json { withheld_papers: List<Text> }
+
+fn mark_private(caller: Staff<Text>, request: Request, id: Str, label: Str) -> Response {
+  detail = detail_named(label)
+  database.write(request, caller, (state, _) => {
+    var family = access.open_case(state, caller, id).family
+    family.mark_private(detail)
+    state.families.put(id, Private(id, family))
+    withheld = family.papers.filter(paper => paper.exposes.has(detail))
+    http.json_of(200, Marked { withheld_papers: withheld.map(paper => paper.id) })
+  })
+}
+
+fn unmark_private(caller: Staff<Text>, request: Request, id: Str, label: Str) -> Response {
+  detail = detail_named(label)
+  database.write(request, caller, (state, _) => {
+    var family = access.open_case(state, caller, id).family
+    family.private_details.retain(marked => marked != detail)
+    state.families.put(id, Private(id, family))
+    http.empty(204)
+  })
+}
+
+fn detail_named(label: Str) -> Detail {
+  Detail.of(label) else fail error.bad_request("a detail must be lower-case words joined by _")
 }

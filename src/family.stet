@@ -1,7 +1,9 @@
 // A family that the fund supports, and its collection of papers.
 import error
 import server/attachments
-import ./paper { Paper, Papers, Title, max_papers }
+import ./paper { Detail, Paper, Papers, Title, max_papers }
+
+const max_private_details = 256
 
 // The uploaded file of a paper.
 pub data Scan { file: attachments.File, media_type: Text }
@@ -10,6 +12,7 @@ pub data Scan { file: attachments.File, media_type: Text }
 pub data Family {
   name: Title,
   caseworker: Text,
+  private_details: List<Detail> = [],
   papers: Papers = [],
   scans: Map<Text, Scan> = Map(),
 }
@@ -36,4 +39,16 @@ pub fn Family.remove_paper(edit self, id: Str) {
   at = error.found(@papers.find_where(paper => paper.id == id))
   _ = @papers.remove(at)
   _ = @scans.swap_remove(id)
+}
+
+pub fn Family.mark_private(edit self, detail: Detail) {
+  claim if succeeds { @private_details.has(detail) }
+  claim every marked in old @private_details { @private_details.has(marked) }
+
+  if @private_details.has(detail) { return }
+  if @private_details.size >= max_private_details {
+    fail error.conflict("a family can have at most 256 private details", code: "too_many_details")
+  }
+
+  @private_details.push(detail)
 }

@@ -193,3 +193,21 @@ test "a proposal is for an active donor, and needs a fact" with scenarios {
     expect widow.propose(donor).text_at("error") == "no_such_donor"
   })
 }
+
+test "no paper that exposes a private detail is proposed" with scenarios {
+  with_server(() => {
+    (sana, donor) = (add_person("sana", "caseworker").client, add_person("relief", "donor"))
+    widow = add_widow(sana, "Bibi")
+    marks = "{widow.family}/private-details"
+    expect sana.put("{marks}/Cause_of_death", "").status() == 400
+    expect sana.put("{marks}/cause_of_death", "").text_at("withheld_papers.0") == widow.certificate
+    expect paper_ids(widow.propose(donor)) == [widow.registration]
+
+    expect sana.put("{marks}/address", "").status() == 200
+    expect widow.propose(donor).json_at("gaps") == `[{"fact":"widowhood","reason":"private"}]`
+
+    expect sana.delete("{marks}/cause_of_death").status() == 204
+    expect sana.get(widow.family).json_at("private_details") == `["address"]`
+    expect paper_ids(widow.propose(donor)) == [widow.card, widow.certificate]
+  })
+}

@@ -112,7 +112,7 @@ fn situation_for(_state: State, case: Case, wanted: Requirements, now: Moment) -
   Situation {
     papers: case.family.papers.filter(paper => case.family.scans.has(paper.id)),
     required: Set.of(wanted.required).keys(),
-    private_details: [],
+    private_details: case.family.private_details,
     seen_details: [],
     seen_papers: [],
     today: date_in_pakistan(now),
