@@ -211,3 +211,39 @@ test "no paper that exposes a private detail is proposed" with scenarios {
     expect paper_ids(widow.propose(donor)) == [widow.card, widow.certificate]
   })
 }
+
+test "consent is recorded once, and a withdrawal is final" with scenarios {
+  with_server(() => {
+    (sana, donor) = (add_person("sana", "caseworker"), add_person("relief", "donor"))
+    widow = add_widow(sana.client, "Bibi")
+    id = widow.propose(donor).text_at("id")
+    expect widow.status(id) == "awaiting_consent"
+    expect sana.client.post("/proposals/{id}/consent", `{"statement":" "}`).status() == 400
+    expect donor.client.post("/proposals/{id}/consent", `{"statement":"yes"}`).status() == 403
+    expect widow.consent(id).text_at("consent.recorded_by") == sana.id
+    expect widow.consent(id).text_at("error") == "consented"
+
+    for _ in 0..2 {
+      expect sana.client.delete("/proposals/{id}/consent").status() == 204
+    }
+
+    expect widow.status(id) == "ended" and widow.consent(id).text_at("error") == "ended"
+  })
+}
+
+test "she can't consent to a set that has gone stale" with scenarios {
+  with_server(() => {
+    (sana, donor) = (add_person("sana", "caseworker").client, add_person("relief", "donor"))
+    widow = add_widow(sana, "Bibi")
+    (with_card, with_registration) =
+      (widow.propose(donor).text_at("id"), widow.propose(donor, ["children"]).text_at("id"))
+
+    expect sana.put("{widow.family}/private-details/address", "").status() == 200
+    expect sana.delete("{widow.family}/private-details/address").status() == 204
+    expect widow.consent(with_registration).text_at("error") == "ended"
+    expect widow.status(with_card) == "awaiting_consent"
+
+    wait(10h)
+    expect widow.consent(with_card).text_at("error") == "lapsed"
+  })
+}

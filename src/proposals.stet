@@ -1,14 +1,16 @@
-// The routes by which a caseworker turns a donor's requirements into a proposed set of papers.
+// The routes by which a caseworker turns a donor's requirements into a proposed set of papers,
+// and records whether she agrees to it.
 import error
 import json { Json }
 import server/http { Created, Reply, Request, Response, Staff }
 import server/private_rows { Private }
+import server/saved_state { Tx }
 import server/verbs { Verbs }
 import ./access { Case }
 import ./cover { Items }
 import ./paging { PageWanted }
 import ./paper { Detail, Fact, Facts, date_in_pakistan }
-import ./proposal { Proposal, Terms }
+import ./proposal { Cause, Consent, Ending, Proposal, Statement, Status, Terms }
 import ./role { Role }
 import ./selection { Gap, Outcome, Situation }
 import ./state { database, State }
@@ -19,6 +21,8 @@ pub fn add_routes(edit router: http.Router<Text>) {
   router.write("POST /families/:id/proposals", propose)
   router.read("GET /families/:id/proposals", list)
   router.read("GET /proposals/:id", show)
+  router.write("POST /proposals/:id/consent", record_consent)
+  router.write("DELETE /proposals/:id/consent", withdraw)
 }
 
 // `title` is null once the paper has been removed.
@@ -33,12 +37,15 @@ data ProposalView {
   exposes: List<Detail>,
   new_details: List<Detail>,
   proposed_at: Moment,
+  status: Status,
+  consent: Consent?,
+  ending: Ending?,
 }
 
 ProposedPaper is Json { writes_null = true }
 ProposalView is Json { writes_null = true }
 
-fn view(case: Case, id: Str, proposal: Proposal) -> ProposalView {
+fn view(case: Case, id: Str, proposal: Proposal, now: Moment) -> ProposalView {
   Terms { donor, required, papers, exposes, new_details, proposed_at } = proposal.terms
   ProposalView {
     id,
@@ -52,6 +59,9 @@ fn view(case: Case, id: Str, proposal: Proposal) -> ProposalView {
     exposes,
     new_details,
     proposed_at,
+    status: proposal.status(case.family, date_in_pakistan(now)),
+    consent: proposal.consent,
+    ending: proposal.ending,
   }
 }
 
@@ -101,7 +111,7 @@ fn propose(caller: Staff<Text>, request: Request, id: Str, wanted: Requirements)
         (proposal_id, proposal) =
           (tx.new_id(), Proposal { terms: terms_of(wanted, searched, set, tx.now) })
         state.proposals.insert(proposal_id, Private(id, proposal))
-        Created(view(case, proposal_id, proposal)).respond()
+        Created(view(case, proposal_id, proposal, tx.now)).respond()
       }
     }
   })
@@ -146,21 +156,69 @@ data ProposalPage { proposals: List<ProposalView>, next: Text? }
 ProposalPage is Json { writes_null = true }
 
 fn list(caller: Staff<Text>, request: Request, id: Str, wanted: PageWanted) -> ProposalPage {
+  now = Clock.now()
   database.read(request, state => {
     case = access.open_case(state, caller, id)
     rows = state.proposals.all_with_key(it => it.family, id).reversed()
     page = rows.page(
       wanted.from,
       wanted.limit,
-      (proposal_id, row) => view(case, proposal_id, case.open(row)),
+      (proposal_id, row) => view(case, proposal_id, case.open(row), now),
     )
     ProposalPage { proposals: page.items, next: page.next }
   })
 }
 
 fn show(caller: Staff<Text>, request: Request, id: Str) -> ProposalView {
+  now = Clock.now()
   database.read(request, state => {
     (case, proposal) = access.open_proposal(state, caller, id)
-    view(case, id, proposal)
+    view(case, id, proposal, now)
   })
+}
+
+data NewConsent is Json { statement: Statement }
+
+fn record_consent(caller: Staff<Text>, request: Request, id: Str, new: NewConsent) -> Response {
+  database.write(request, caller, (state, tx) => {
+    (case, proposal) = access.open_proposal(state, caller, id)
+    match proposal.status(case.family, date_in_pakistan(tx.now)) {
+      :awaiting_consent => {}
+      :consented => fail error.conflict("her consent is already recorded", code: "consented")
+      :ended => fail error.conflict("this proposal has ended, so make another", code: "ended")
+      :lapsed => fail error.conflict("this proposal has lapsed, so make another", code: "lapsed")
+    }
+
+    consent = Consent { statement: new.statement, recorded_by: tx.user_id, recorded_at: tx.now }
+    consented = Proposal { ..proposal, consent }
+    state.proposals.put(id, Private(case.id(), consented))
+    http.json_of(200, view(case, id, consented, tx.now))
+  })
+}
+
+// This also records a refusal, if she hasn't consented yet.
+fn withdraw(caller: Staff<Text>, request: Request, id: Str) -> Response {
+  database.write(request, caller, (state, tx) => {
+    tx.allow_when_full()
+    (case, proposal) = access.open_proposal(state, caller, id)
+    end(edit state, tx, case, id, proposal, :withdrawn)
+    http.empty(204)
+  })
+}
+
+// Ends each proposal that exposes this detail, so that lifting the mark later doesn't bring an old
+// consent back.
+pub fn end_those_exposing(edit state: State, tx: Tx, case: Case, detail: Detail) {
+  for id in state.proposals.all_with_key(it => it.family, case.id()).keys() {
+    proposal = case.open(state.proposals.get(id) else panic("the index has just listed it"))
+    if proposal.terms.exposes.has(detail) {
+      end(edit state, tx, case, id, proposal, :marked_private)
+    }
+  }
+}
+
+fn end(edit state: State, tx: Tx, case: Case, id: Str, proposal: Proposal, cause: Cause) {
+  if proposal.ending is not none { return }
+  ending = Ending { cause, recorded_by: tx.user_id, recorded_at: tx.now }
+  state.proposals.put(id, Private(case.id(), Proposal { ..proposal, ending }))
 }

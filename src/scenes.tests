@@ -86,3 +86,14 @@ pub fn Widow.propose(self, donor: Person, required: [Text] = ["identity", "widow
 pub fn paper_ids(reply: Reply, at: Str = "papers") -> List<Text> {
   List.filled_by(reply.int_at("{at}.size"), i => reply.text_at("{at}.{i}.id"))
 }
+
+pub fn Widow.consent(self, proposal_id: Str) -> Reply {
+  @caseworker.post(
+    "/proposals/{proposal_id}/consent",
+    `{"statement":"read out in Urdu, thumbprint"}`,
+  )
+}
+
+pub fn Widow.status(self, proposal_id: Str) -> Text {
+  @caseworker.get("/proposals/{proposal_id}").text_at("status")
+}

@@ -65,6 +65,15 @@ pub State is saved_state.Stored {
     })
 
     tx.guard_rule("a paper and its scan can be removed, but never altered", papers_fixed)
+
+    in_order = proposals.all_changes(before.proposals, (_, was, now) => match (was, now) {
+      (none, some(row)) => opened(row).consent is none
+      (some(old_row), some(new_row)) =>
+        old_row.owner == new_row.owner and moves_on(opened(old_row), opened(new_row))
+      (_, none) => true
+    })
+
+    tx.guard_rule("consent follows a proposal, and neither is ever rewritten", in_order)
   }
 }
 
@@ -81,4 +90,10 @@ fn works_with(state: State, tx: Tx, family_id: Str) -> Bool {
 fn keeps_papers(was: Family, now: Family) -> Bool {
   now.papers.all(paper => was.papers.all(earlier => earlier.id != paper.id or earlier == paper))
     and was.scans.all((id, scan) => now.paper(id) is none or now.scans.get(id) == scan)
+}
+
+fn moves_on(was: Proposal, now: Proposal) -> Bool {
+  was.ending is none
+    and now.terms == was.terms
+    and (was.consent is none or now.consent == was.consent)
 }

@@ -3,7 +3,7 @@
 import server/attachments { fake_file }
 import ./family { Scan }
 import ./paper { Paper }
-import ./proposal { Terms }
+import ./proposal { Consent, Ending, Terms }
 
 // Returns whether the rules allow `user_id` to make this edit of `before`.
 fn is_allowed(user_id: Str, before: State, make_edit: fn(edit State)) -> Bool {
@@ -112,5 +112,27 @@ test "only her caseworker adds or removes a family's proposals" {
     expect is_allowed(user, with_family(), state => save_proposal(edit state, new_proposal()))
       == (user == "sana")
     expect is_allowed(user, proposed, state => state.proposals.remove("p")) == (user == "sana")
+  }
+}
+
+test "consent follows a proposal, and neither is ever rewritten" {
+  consent = Consent { statement: "thumbprint", recorded_by: "sana", recorded_at: Moment.epoch() }
+  ending = Ending { cause: :withdrawn, recorded_by: "sana", recorded_at: Moment.epoch() }
+  consented = Proposal { ..new_proposal(), consent }
+  ended = Proposal { ..consented, ending }
+  widened = Proposal { ..consented, terms: Terms { ..consented.terms, papers: ["card", "deed"] } }
+  changes: List<(Proposal?, Proposal, Bool)> = [
+    (new_proposal(), consented, true),
+    (consented, ended, true),
+    (none, consented, false),
+    (consented, widened, false),
+    (consented, new_proposal(), false),
+    (ended, consented, false),
+  ]
+
+  for (was, now, is_fair) in changes {
+    var before = with_family()
+    if was is some(proposal) { save_proposal(edit before, proposal) }
+    expect is_allowed("sana", before, state => save_proposal(edit state, now)) == is_fair
   }
 }
