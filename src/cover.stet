@@ -54,6 +54,8 @@ spec fn completes(needs: [Items], chosen: Items, open: Items, set: Items) -> Boo
 
 // Replaces the best set so far with the cheapest that completes `chosen`, if that's cheaper.
 fn Search.explore(edit self, problem: Problem, chosen: Items, open: Items) fails OutOfSteps {
+  decreases open.count_ones()
+  claim terminates
   claim if old @steps_left >= most_steps(open) { succeeds }
   claim @steps_left >= old @steps_left - most_steps(open)
   claim @best_price <= old @best_price
@@ -146,6 +148,7 @@ fn cheapest_addition(charges: [Charge], paid_for: Items, options: Items) -> Addi
   base = price(charges, paid_for)
   var best = Addition { item: lowest(options), extra: Int.max_value() }, left = options
   while left != 0 {
+    decreases left
     invariant is_within(left, options)
     invariant best.item.count_ones() == 1 and is_within(best.item, options)
     invariant every other: Items {
