@@ -1,9 +1,11 @@
 // Who may open a family's records. Handlers look inside rows only through these functions.
 import error
-import server/http { Staff }
+import time { Date }
+import server/http { SignedIn, Staff }
 import server/private_rows { Private, Reader }
-import ./family { Family }
-import ./proposal { Proposal }
+import ./family { Family, Scan }
+import ./paper { Fact, Paper, is_unexpired, keeps_private }
+import ./proposal { Proposal, Terms, is_still_safe }
 import ./role { Role }
 import ./state { State }
 
@@ -20,7 +22,10 @@ pub fn is_admin(caller: Staff<Text>) -> Bool { caller.role >= Role.admin.rank }
 
 // Another caseworker's family gets 404, as if it didn't exist.
 pub fn open_case(state: State, caller: Staff<Text>, id: Str) -> Case {
-  claim if succeeds { result.reader.owner == id and state.holds(id, result.family) }
+  claim if succeeds {
+    result.reader.owner == id and state.holds_family(id, result.family)
+  }
+
   claim if succeeds {
     result.family.caseworker == caller.id or caller.role >= Role.admin.rank
   }
@@ -36,4 +41,73 @@ pub fn open_proposal(state: State, caller: Staff<Text>, id: Str) -> (Case, Propo
   row = error.found(state.proposals.get(id))
   case = open_case(state, caller, row.owner)
   (case, case.open(row))
+}
+
+// A set of papers that a donor may have now. The rest of the family's record stays in this module.
+pub check Share { pub readonly family_id: Text, proposal: Proposal, family: Family }
+
+pub fn Share.required(self) -> [Fact] { @proposal.terms.required }
+
+pub fn Share.papers(self) -> List<Paper> {
+  @family.papers.filter(paper => @proposal.terms.papers.has(paper.id))
+}
+
+// She has agreed to show this set to this donor, and hasn't changed her mind.
+spec fn is_agreed(state: State, donor: Str, id: Str, share: Share) -> Bool {
+  state.holds_proposal(id, share.family_id, share.proposal)
+    and state.holds_family(share.family_id, share.family)
+    and share.proposal.terms.donor == donor
+    and share.proposal.consent is not none
+    and share.proposal.ending is none
+}
+
+pub fn open_share(state: State, caller: SignedIn<Text>, id: Str, today: Date) -> Share? {
+  claim if result is some(share) {
+    is_agreed(state, caller.id, id, share)
+      and is_still_safe(share.proposal.terms, share.family, today)
+  }
+
+  row = try state.proposals.get(id)
+  reader = private_rows.read_as(row.owner)
+  proposal = try row.read(reader)
+  if proposal.terms.donor != caller.id { return none }
+
+  family_row = try state.families.get(row.owner)
+  family = try family_row.read(reader)
+  if proposal.status(family, today) is not :consented { return none }
+  Share { family_id: row.owner, proposal, family }
+}
+
+// A paper that may be sent to the donor who asked for it.
+pub check Release { pub readonly share: Share, pub readonly paper: Paper, pub readonly scan: Scan }
+
+// Every refusal is the same 404, so a donor can't tell what else the vault holds.
+pub fn release(
+  state: State,
+  caller: SignedIn<Text>,
+  id: Str,
+  paper_id: Str,
+  today: Date,
+) -> Release {
+  claim if succeeds {
+    is_agreed(state, caller.id, id, result.share)
+      and result.share.proposal.terms.papers.has(paper_id)
+  }
+
+  claim if succeeds {
+    result.share.family.paper(paper_id) == result.paper
+      and result.share.family.scans.get(paper_id) == result.scan
+  }
+
+  // The harm, whatever the proposal says.
+  claim if succeeds {
+    is_unexpired(result.paper, today)
+      and keeps_private(result.paper, result.share.family.private_details)
+  }
+
+  share = error.found(open_share(state, caller, id, today))
+  if not share.proposal.terms.papers.has(paper_id) { fail error.not_found() }
+  paper = share.family.paper(paper_id) else panic("a share has all of its papers")
+  scan = share.family.scans.get(paper_id) else panic("only a paper with a scan is proposed")
+  Release { share, paper, scan }
 }

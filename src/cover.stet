@@ -87,6 +87,8 @@ fn Search.explore(edit self, problem: Problem, chosen: Items, open: Items) fails
 
   item = cheapest_addition(problem.charges, chosen, unmet[0] & open).item
   proof splits_on(chosen, open, item)
+
+  // allow(deep-input): each level takes one of at most 64 items out of `open`
   @explore(problem, chosen | item, open & ~item)
   @explore(problem, chosen, open & ~item)
 }

@@ -16,17 +16,23 @@ import ./families
 import ./papers
 import ./proposals
 import ./role { Role }
+import ./shares
 import ./state { database }
 
 // A family's records are opened only by these, and each function of access.stet claims whom it
 // lets in.
-claim never uses private_rows.read_as except [access.open_case, state.State.rules]
+claim never uses private_rows.read_as except [
+  access.open_case,
+  access.open_share,
+  state.State.rules,
+]
 
 fn add_routes(edit router: http.Router<Text>) {
   accounts.add_routes(edit router)
   families.add_routes(edit router)
   papers.add_routes(edit router)
   proposals.add_routes(edit router)
+  shares.add_routes(edit router)
   router.health("/healthz", () => true)
 }
 

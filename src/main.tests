@@ -247,3 +247,74 @@ test "she can't consent to a set that has gone stale" with scenarios {
     expect widow.consent(with_card).text_at("error") == "lapsed"
   })
 }
+
+test "after her consent, that donor can download that set and nothing else" with scenarios {
+  with_server(() => {
+    (sana, donor) = (add_person("sana", "caseworker").client, add_person("relief", "donor"))
+    (widow, other_donor) = (add_widow(sana, "Bibi"), add_person("trust", "donor"))
+    id = widow.propose(donor).text_at("id")
+    expect donor.download(id, widow.card).status() == 404
+    expect donor.client.get("/shares").int_at("shares.size") == 0
+
+    expect widow.consent(id).status() == 200
+    expect paper_ids(donor.client.get("/shares"), "shares.0.papers")
+      == [widow.card, widow.certificate]
+    expect donor.download(id, widow.card).body == scan_of("Bibi card")
+    expect donor.download(id, widow.certificate).body == scan_of("Bibi certificate")
+
+    unknown = donor.download("nothing", "nothing")
+    for refused in [donor.download(id, widow.registration), other_donor.download(id, widow.card)] {
+      expect refused.status() == 404 and refused.body == unknown.body
+    }
+
+    expect other_donor.client.get("/shares").int_at("shares.size") == 0
+    expect donor.client.get("{widow.family}/papers/{widow.registration}/file").status() == 403
+  })
+}
+
+test "a donor isn't told names, titles, details or facts that they didn't ask about"
+    with scenarios {
+  with_server(() => {
+    (sana, donor) = (add_person("sana", "caseworker").client, add_person("relief", "donor"))
+    widow = add_widow(sana, "Bibi")
+    id = widow.share(donor, ["children"])
+    shares = donor.client.get("/shares")
+    expect shares.json_at("shares.0.papers.0.proves") == `["children"]`
+    for secret in ["Bibi", "registration", "widowhood", "address"] {
+      expect not shares.contains(secret)
+    }
+
+    expect donor.download(id, widow.registration)
+      .header("content-disposition")
+      .contains("{widow.registration}.pdf")
+  })
+}
+
+type Setback = withdrawal | private_mark | lifted_mark | removal | expiry
+
+test "the whole set is closed once she withdraws, or one of its papers can't be shared"
+    with scenarios {
+  setback = each(Setback.all)
+  with_server(() => {
+    (sana, donor) = (add_person("sana", "caseworker").client, add_person("relief", "donor"))
+    widow = add_widow(sana, "Bibi")
+    (id, mark) = (widow.share(donor), "{widow.family}/private-details/cnic")
+    expect donor.download(id, widow.card).status() == 200
+    match setback {
+      :withdrawal => expect sana.delete("/proposals/{id}/consent").status() == 204
+      :private_mark => expect sana.put(mark, "").status() == 200
+      :lifted_mark =>
+        expect sana.put(mark, "").status() == 200 and sana.delete(mark).status() == 204
+      :removal => expect sana.delete("{widow.family}/papers/{widow.card}").status() == 204
+      :expiry => wait(10h)
+    }
+
+    power_loss()
+    start([])
+    for paper in [widow.card, widow.certificate] {
+      expect donor.download(id, paper).status() == 404
+    }
+
+    expect donor.client.get("/shares").int_at("shares.size") == 0
+  })
+}

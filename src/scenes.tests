@@ -97,3 +97,12 @@ pub fn Widow.consent(self, proposal_id: Str) -> Reply {
 pub fn Widow.status(self, proposal_id: Str) -> Text {
   @caseworker.get("/proposals/{proposal_id}").text_at("status")
 }
+
+// Proposes a set and records her consent. Returns the id.
+pub fn Widow.share(self, donor: Person, required: [Text] = ["identity", "widowhood"]) -> Text {
+  @consent(@propose(donor, required).text_at("id")).text_at("id")
+}
+
+pub fn Person.download(self, share_id: Str, paper_id: Str) -> Reply {
+  @client.get("/shares/{share_id}/papers/{paper_id}")
+}

@@ -25,17 +25,30 @@ pub FamilyIndexes is store.Indexes<Text, Private<Family>> {
   }
 }
 
-pub data ProposalIndexes { family: store.Index<Text> }
+pub data ProposalIndexes { family: store.Index<Text>, consented_for: store.Index<Text> }
 
 pub ProposalIndexes is store.Indexes<Text, Private<Proposal>> {
-  fn add_keys(edit self, _id: Text, row: Private<Proposal>) { @family.add(row.owner) }
+  fn add_keys(edit self, _id: Text, row: Private<Proposal>) {
+    @family.add(row.owner)
+    proposal = row.read_for_index(@consented_for)
+    if proposal.consent is not none and proposal.ending is none {
+      @consented_for.add(proposal.terms.donor)
+    }
+  }
 }
 
 // Whether this is the record that's stored for the family.
-pub spec fn State.holds(self, id: Str, family: Family) -> Bool {
+pub spec fn State.holds_family(self, id: Str, family: Family) -> Bool {
   @families.row(id) is some(row)
     and row.read(private_rows.read_as(id)) is some(stored)
     and identical(stored, family)
+}
+
+// Whether this is the proposal that's stored under `id`, and it's about that family.
+pub spec fn State.holds_proposal(self, id: Str, family_id: Str, proposal: Proposal) -> Bool {
+  @proposals.row(id) is some(row)
+    and row.read(private_rows.read_as(family_id)) is some(stored)
+    and identical(stored, proposal)
 }
 
 pub State is saved_state.Stored {
