@@ -17,6 +17,7 @@ pub fn add_routes(edit router: http.Router<Text>) {
   router.read("GET /families", list)
   router.read("GET /families/:id", show)
   router.write("PUT /families/:id/caseworker", hand_over)
+  router.read("GET /families/:id/disclosures", list_disclosures)
   router.write("PUT /families/:id/private-details/:label", mark_private)
   router.write("DELETE /families/:id/private-details/:label", unmark_private)
 }
@@ -115,4 +116,38 @@ fn unmark_private(caller: Staff<Text>, request: Request, id: Str, label: Str) ->
 
 fn detail_named(label: Str) -> Detail {
   Detail.of(label) else fail error.bad_request("a detail must be lower-case words joined by _")
+}
+
+data DisclosureView is Json {
+  donor: Text,
+  paper: Text,
+  details: List<Detail>,
+  first_sent_at: Moment,
+}
+
+data DisclosurePage { disclosures: List<DisclosureView>, next: Text? }
+DisclosurePage is Json { writes_null = true }
+
+fn list_disclosures(
+  caller: Staff<Text>,
+  request: Request,
+  id: Str,
+  wanted: PageWanted,
+) -> DisclosurePage {
+  database.read(request, state => {
+    case = access.open_case(state, caller, id)
+    page = state.disclosures.all()
+      .under(id)
+      .page(wanted.from, wanted.limit, ((_, donor, paper), row) => {
+        disclosure = case.open(row)
+        DisclosureView {
+          donor,
+          paper,
+          details: disclosure.details,
+          first_sent_at: disclosure.first_sent_at,
+        }
+      })
+
+    DisclosurePage { disclosures: page.items, next: page.next }
+  })
 }

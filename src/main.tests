@@ -318,3 +318,69 @@ test "the whole set is closed once she withdraws, or one of its papers can't be 
     expect donor.client.get("/shares").int_at("shares.size") == 0
   })
 }
+
+test "what a donor has downloaded is allowed for, for that donor and that family only"
+    with scenarios {
+  with_server(() => {
+    (sana, donor) = (add_person("sana", "caseworker").client, add_person("relief", "donor"))
+    (widow, neighbor) = (add_widow(sana, "Bibi"), add_widow(sana, "Noor"))
+    id = widow.share(donor, ["children"])
+    expect paper_ids(widow.propose(donor)) == [widow.card, widow.certificate]
+
+    expect donor.download(id, widow.registration).status() == 200
+    again = widow.propose(donor)
+    expect paper_ids(again) == [widow.registration] and again.json_at("new_details") == "[]"
+    expect paper_ids(widow.propose(add_person("trust", "donor"))) == [widow.card, widow.certificate]
+    expect paper_ids(neighbor.propose(donor)) == [neighbor.card, neighbor.certificate]
+
+    // The donor can't unsee it.
+    expect sana.delete("/proposals/{id}/consent").status() == 204
+    expect sana.delete("{widow.family}/papers/{widow.registration}").status() == 204
+    expect widow.propose(donor).json_at("new_details") == `["cause_of_death"]`
+    expect sana.get("{widow.family}/disclosures").text_at("disclosures.0.paper")
+      == widow.registration
+  })
+}
+
+test "whatever fails, a paper that's sent is recorded, and a withdrawal that's confirmed holds"
+    with scenarios {
+  set_time_limit(5m)
+  with_server(() => {
+    (sana, donor) = (add_person("sana", "caseworker").client, add_person("relief", "donor"))
+    widow = add_widow(sana, "Bibi")
+    id = widow.share(donor)
+    replies = simulate(() => tasks.map_index(3, i => {
+      if i < 2 { donor.download(id, widow.card) } else { sana.delete("/proposals/{id}/consent") }
+    }))
+
+    if replies[..2].any(reply => reply.body.starts_with("%PDF")) {
+      expect sana.get("{widow.family}/disclosures").int_at("disclosures.size") == 1
+    }
+
+    if replies[2].end is :status(204) { expect donor.download(id, widow.card).status() == 404 }
+  })
+}
+
+test "a mark that races with a search leaves no open proposal that exposes it" with scenarios {
+  with_server(() => {
+    (sana, donor) = (add_person("sana", "caseworker").client, add_person("relief", "donor"))
+    widow = add_widow(sana, "Bibi")
+    replies = simulate(only: [], () => tasks.map_index(2, i => {
+      if i == 0 {
+        widow.propose(donor)
+      } else {
+        sana.put("{widow.family}/private-details/cause_of_death", "")
+      }
+    }))
+
+    proposed = replies[0]
+    expect replies[1].status() == 200
+    if proposed.status() != 201 {
+      expect proposed.text_at("error") == "changed"
+    } else {
+      is_exposed = paper_ids(proposed).has(widow.certificate)
+      expect widow.status(proposed.text_at("id"))
+        == if is_exposed { "ended" } else { "awaiting_consent" }
+    }
+  })
+}

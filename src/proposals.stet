@@ -118,13 +118,20 @@ fn propose(caller: Staff<Text>, request: Request, id: Str, wanted: Requirements)
 }
 
 // A paper counts only once its file has been uploaded.
-fn situation_for(_state: State, case: Case, wanted: Requirements, now: Moment) -> Situation {
+fn situation_for(state: State, case: Case, wanted: Requirements, now: Moment) -> Situation {
+  var seen_details = Set<Detail>(), seen_papers = List<Text>()
+  for row in state.disclosures.all().under((case.id(), wanted.donor)) {
+    (_, _, paper_id) = row.key()
+    seen_papers.push(paper_id)
+    seen_details.extend(case.open(row.value()).details)
+  }
+
   Situation {
     papers: case.family.papers.filter(paper => case.family.scans.has(paper.id)),
     required: Set.of(wanted.required).keys(),
     private_details: case.family.private_details,
-    seen_details: [],
-    seen_papers: [],
+    seen_details: seen_details.keys(),
+    seen_papers,
     today: date_in_pakistan(now),
   }
 }

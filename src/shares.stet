@@ -2,8 +2,10 @@
 // donor isn't told about any other proposal, or why a share has gone.
 import json { Json }
 import server/http { Request, SignedIn }
+import server/private_rows { Private }
 import server/verbs { Verbs }
 import ./access { Share }
+import ./disclosure { Disclosure }
 import ./paging { PageWanted }
 import ./paper { Fact, date_in_pakistan }
 import ./papers
@@ -45,6 +47,7 @@ fn list(caller: SignedIn<Text>, request: Request, wanted: PageWanted) -> SharePa
   })
 }
 
+// The disclosure is saved before the first byte is sent, so no paper leaves without a record.
 fn download(
   caller: SignedIn<Text>,
   edit out: http.Stream,
@@ -53,7 +56,15 @@ fn download(
   paper_id: Str,
 ) {
   scan = database.change(caller, (state, tx) => {
-    access.release(state, caller, id, paper_id, date_in_pakistan(tx.now)).scan
+    released = access.release(state, caller, id, paper_id, date_in_pakistan(tx.now))
+    family_id = released.share.family_id
+    key: (Text, Text, Text) = (family_id, tx.user_id, paper_id)
+    if not state.disclosures.has(key) {
+      disclosure = Disclosure { details: released.paper.exposes, first_sent_at: tx.now }
+      state.disclosures.insert(key, Private(family_id, disclosure))
+    }
+
+    released.scan
   })
 
   papers.send_scan(request, paper_id, scan, edit out)

@@ -2,6 +2,7 @@
 import server/private_rows { Private }
 import server/saved_state { Tx }
 import server/store { InMemory, Table }
+import ./disclosure { Disclosure }
 import ./family { Family }
 import ./proposal { Proposal }
 import ./role { Role }
@@ -11,6 +12,8 @@ import ./role { Role }
 pub type State {
   pub families: Table<Text, Private<Family>, InMemory, FamilyIndexes> = Table(),
   pub proposals: Table<Text, Private<Proposal>, InMemory, ProposalIndexes> = Table(),
+  // The key is the ids of the family, the donor and the paper.
+  pub disclosures: Table<(Text, Text, Text), Private<Disclosure>> = Table(),
 }
 
 pub State is store.Tables
@@ -57,7 +60,8 @@ pub State is saved_state.Stored {
 
   // This runs after every change, whichever route made it. If a rule is broken, nothing is saved.
   fn rules(before: State, after: State, edit tx: Tx) {
-    State { families, proposals } = after  // A new table won't compile until it's listed here.
+    // A new table won't compile until it's listed here.
+    State { families, proposals, disclosures } = after
 
     is_filed =
       families.all_changes(before.families, (id, _, row) => row is none or row?.owner == id)
@@ -87,6 +91,15 @@ pub State is saved_state.Stored {
     })
 
     tx.guard_rule("consent follows a proposal, and neither is ever rewritten", in_order)
+
+    true_record = disclosures.all_changes(before.disclosures, ((family_id, donor, _), was, now) => {
+      was is none and now?.owner == family_id and donor == tx.user_id
+    })
+
+    tx.guard_rule(
+      "only a donor's own download adds to what they've seen, and it stays",
+      true_record,
+    )
   }
 }
 

@@ -2,7 +2,7 @@
 // would notice if a rule were weakened or removed.
 import server/attachments { fake_file }
 import ./family { Scan }
-import ./paper { Paper }
+import ./paper { Details, Paper }
 import ./proposal { Consent, Ending, Terms }
 
 // Returns whether the rules allow `user_id` to make this edit of `before`.
@@ -134,5 +134,22 @@ test "consent follows a proposal, and neither is ever rewritten" {
     var before = with_family()
     if was is some(proposal) { save_proposal(edit before, proposal) }
     expect is_allowed("sana", before, state => save_proposal(edit state, now)) == is_fair
+  }
+}
+
+fn disclose(edit state: State, details: Details) {
+  disclosure = Disclosure { details, first_sent_at: Moment.epoch() }
+  state.disclosures.put(("f", "relief", "card"), Private("f", disclosure))
+}
+
+test "only a donor's own download adds to what they've seen, and it stays" {
+  var state = with_family()
+  expect is_allowed("relief", state, next => disclose(edit next, ["cnic"]))
+  expect not is_allowed("sana", state, next => disclose(edit next, ["cnic"]))
+
+  disclose(edit state, ["cnic"])
+  for user in ["relief", "sana"] {
+    expect not is_allowed(user, state, next => disclose(edit next, []))
+    expect not is_allowed(user, state, next => next.disclosures.clear())
   }
 }
