@@ -16,6 +16,7 @@ pub fn add_routes(edit router: http.Router<Text>) {
   router.write("POST /families", create)
   router.read("GET /families", list)
   router.read("GET /families/:id", show)
+  router.write("DELETE /families/:id", erase)
   router.write("PUT /families/:id/caseworker", hand_over)
   router.read("GET /families/:id/disclosures", list_disclosures)
   router.write("PUT /families/:id/private-details/:label", mark_private)
@@ -66,6 +67,14 @@ fn show(caller: Staff<Text>, request: Request, id: Str) -> FamilyView {
 
 fn view_for(state: State, caller: Staff<Text>, id: Str) -> FamilyView {
   view(id, access.open_case(state, caller, id).family)
+}
+
+fn erase(caller: Staff<Text>, request: Request, id: Str) -> Response {
+  database.write(request, caller, (state, tx) => {
+    tx.withhold_stored_responses(access.open_case(state, caller, id).family.caseworker)
+    state.erase_family(id)
+    http.empty(204)
+  })
 }
 
 data Handover is Json { caseworker: Text }

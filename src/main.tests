@@ -384,3 +384,17 @@ test "a mark that races with a search leaves no open proposal that exposes it" w
     }
   })
 }
+
+test "erasing a family closes its shares, and leaves other families alone" with scenarios {
+  with_server(() => {
+    (sana, donor) = (add_person("sana", "caseworker").client, add_person("relief", "donor"))
+    (widow, neighbor) = (add_widow(sana, "Bibi"), add_widow(sana, "Noor"))
+    (id, neighbors_id) = (widow.share(donor), neighbor.share(donor))
+    expect donor.download(id, widow.card).status() == 200
+
+    expect sana.delete(widow.family).status() == 204
+    for path in [widow.family, "/proposals/{id}"] { expect sana.get(path).status() == 404 }
+    expect donor.download(id, widow.card).status() == 404
+    expect donor.download(neighbors_id, neighbor.card).body == scan_of("Noor card")
+  })
+}

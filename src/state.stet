@@ -54,6 +54,16 @@ pub spec fn State.holds_proposal(self, id: Str, family_id: Str, proposal: Propos
     and identical(stored, proposal)
 }
 
+pub fn State.erase_family(edit self, id: Str) {
+  State { families: _, proposals: _, disclosures: _ } = self  // A new table has to be listed here.
+  @families.remove(id)
+  for proposal_id in @proposals.all_with_key(it => it.family, id).keys() {
+    @proposals.remove(proposal_id)
+  }
+
+  _ = @disclosures.remove_range(:under(id))
+}
+
 pub State is saved_state.Stored {
   keeps_members = true
   keeps_files = true
@@ -93,13 +103,24 @@ pub State is saved_state.Stored {
     tx.guard_rule("consent follows a proposal, and neither is ever rewritten", in_order)
 
     true_record = disclosures.all_changes(before.disclosures, ((family_id, donor, _), was, now) => {
-      was is none and now?.owner == family_id and donor == tx.user_id
+      if now is some(row) {
+        was is none and row.owner == family_id and donor == tx.user_id
+      } else {
+        not families.has(family_id)
+      }
     })
 
     tx.guard_rule(
       "only a donor's own download adds to what they've seen, and it stays",
       true_record,
     )
+
+    nothing_left = families.all_changes(before.families, (id, _, now) => {
+      now is not none
+        or (proposals.count_by(it => it.family, id) == 0 and disclosures.count_under(id) == 0)
+    })
+
+    tx.guard_rule("a family that's erased leaves no records behind", nothing_left)
   }
 }
 

@@ -153,3 +153,13 @@ test "only a donor's own download adds to what they've seen, and it stays" {
     expect not is_allowed(user, state, next => next.disclosures.clear())
   }
 }
+
+test "a family that's erased leaves no records behind" {
+  var proposed = with_family(), disclosed = with_family()
+  save_proposal(edit proposed, new_proposal())
+  disclose(edit disclosed, ["cnic"])
+  for before in [proposed, disclosed] {
+    expect is_allowed("sana", before, state => state.erase_family("f"))
+    expect not is_allowed("sana", before, state => state.families.remove("f"))
+  }
+}
