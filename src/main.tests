@@ -1,7 +1,10 @@
 // These tests run the real server on a simulated network, disk and clock.
 import json
 import tasks
+import server/access_test { Customer }
+import server/request_search
 import server/scenarios { anonymous, kill, power_loss, start, wait }
+import server/two_worlds
 import ./scenes { add_family, add_paper, add_person, add_widow, log_in, paper_ids, scan_of }
 
 fn with_server(scene: fn()) {
@@ -396,5 +399,62 @@ test "erasing a family closes its shares, and leaves other families alone" with 
     for path in [widow.family, "/proposals/{id}"] { expect sana.get(path).status() == 404 }
     expect donor.download(id, widow.card).status() == 404
     expect donor.download(neighbors_id, neighbor.card).body == scan_of("Noor card")
+  })
+}
+
+// A caseworker, a family that has been through every step, and its donor. The next three tests
+// find each route by themselves.
+fn set_up_customer(name: Str) -> Customer {
+  (caseworker, donor) = (add_person(name, "caseworker"), add_person("{name}_donor", "donor"))
+  (widow, spare) = (add_widow(caseworker.client, name), log_in(name))
+  _ = add_paper(caseworker.client, widow.family, "{name} letter", ["{name}_fact"], [])
+  _ = widow.propose(donor, ["children"])
+  _ = caseworker.client.put("{widow.family}/private-details/{name}_secret", "")
+  _ = caseworker.client.put("{widow.family}/caseworker", handover(caseworker))
+  admin = log_in("admin")
+  _ = admin.delete("/people/{add_person("{name}_former", "donor").id}")
+  _ = donor.download(widow.share(donor, ["identity", "{name}_fact"]), widow.card)
+  Customer {
+    people: [caseworker.client, donor.client],
+    staff: [admin],
+    staff_only: ["POST /people", "DELETE /people/:id"],
+    leavers: [(spare, spare.new_request("POST", "/logout", ""))],
+    refused: [
+      (donor.client, "/families/*"),
+      (donor.client, "/proposals/*"),
+      (donor.client, "/people/*"),
+    ],
+  }
+}
+
+test "each route keeps caseworkers' families apart" with scenarios {
+  set_time_limit(5m)
+
+  // Staff and donors belong to the whole fund. So any caseworker may list them, hand their own
+  // family to any colleague, and propose its papers for any donor.
+  access_test.run(with_server, set_up_customer, [
+    :shared_reply("GET /people"),
+    :shared_input("PUT /families/:id/caseworker", "caseworker"),
+    :shared_input("POST /families/:id/proposals", "donor"),
+  ])
+}
+
+test "no sequence of requests breaks a rule or gets a 500" (seed: request_search.Seed)
+    with scenarios {
+  set_time_limit(5m)
+  request_search.run(with_server, seed, set_up_customer)
+}
+
+test "until she consents, nobody else can tell that a set was proposed" with scenarios {
+  set_time_limit(5m)
+  two_worlds.run(with_server, worlds => {
+    (sana, omar) =
+      (add_person("sana", "caseworker").client, add_person("omar", "caseworker").client)
+    (widow, donor) = (add_widow(sana, "Bibi"), add_person("relief", "donor"))
+    _ = worlds.secretly(
+      owner: sana,
+      outsiders: [omar, donor.client, anonymous()],
+      () => widow.propose(donor),
+    )
   })
 }
