@@ -58,7 +58,7 @@ spec fn is_agreed(state: State, donor: Str, id: Str, share: Share) -> Bool {
     and state.holds_family(share.family_id, share.family)
     and share.proposal.terms.donor == donor
     and share.proposal.consent is not none
-    and share.proposal.ending is none
+    and share.proposal.withdrawal is none
 }
 
 pub fn open_share(state: State, caller: SignedIn<Text>, id: Str, today: Date) -> Share? {

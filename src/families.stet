@@ -8,7 +8,6 @@ import ./access
 import ./family { Family }
 import ./paper { Detail, Title }
 import ./paging { PageWanted }
-import ./proposals
 import ./role { Role }
 import ./state { database, State }
 
@@ -103,13 +102,10 @@ fn mark_private(caller: Staff<Text>, request: Request, id: Str, label: Str) -> R
   detail = detail_named(label)
   database.write(request, caller, (state, tx) => {
     tx.allow_when_full()
-    case = access.open_case(state, caller, id)
-    var family = case.family
+    var family = access.open_case(state, caller, id).family
     family.mark_private(detail)
     state.families.put(id, Private(id, family))
-    proposals.end_those_exposing(edit state, tx, case, detail)
-    withheld = family.papers.filter(paper => paper.exposes.has(detail))
-    http.json_of(200, Marked { withheld_papers: withheld.map(paper => paper.id) })
+    http.json_of(200, Marked { withheld_papers: family.ids_exposing(detail) })
   })
 }
 

@@ -9,12 +9,17 @@ const max_private_details = 256
 pub data Scan { file: attachments.File, media_type: Text }
 
 // `name` is for the fund's own staff, and is never sent to a donor. `scans` is by the paper's id.
+//
+// Her private marks are numbered from 1, and `last_withheld_by` has the latest that withheld each
+// paper. That outlasts the mark, so lifting it doesn't bring an old consent back.
 pub data Family {
   name: Title,
   caseworker: Text,
   private_details: List<Detail> = [],
   papers: Papers = [],
   scans: Map<Text, Scan> = Map(),
+  marks_made: Int = 0,
+  last_withheld_by: Map<Text, Int> = Map(),
 }
 
 pub fn Family.paper(self, id: Str) -> read Paper? { @papers.first_where(paper => paper.id == id) }
@@ -39,6 +44,7 @@ pub fn Family.remove_paper(edit self, id: Str) {
   at = error.found(@papers.find_where(paper => paper.id == id))
   _ = @papers.remove(at)
   _ = @scans.swap_remove(id)
+  _ = @last_withheld_by.swap_remove(id)
 }
 
 pub fn Family.mark_private(edit self, detail: Detail) {
@@ -51,4 +57,10 @@ pub fn Family.mark_private(edit self, detail: Detail) {
   }
 
   @private_details.push(detail)
+  @marks_made += 1
+  for id in @ids_exposing(detail) { @last_withheld_by[id] = @marks_made }
+}
+
+pub fn Family.ids_exposing(self, detail: Detail) -> List<Text> {
+  @papers.filter(paper => paper.exposes.has(detail)).map(paper => paper.id)
 }

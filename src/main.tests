@@ -230,7 +230,8 @@ test "consent is recorded once, and a withdrawal is final" with scenarios {
       expect sana.client.delete("/proposals/{id}/consent").status() == 204
     }
 
-    expect widow.status(id) == "ended" and widow.consent(id).text_at("error") == "ended"
+    expect widow.status(id) == "withdrawn"
+    expect widow.consent(id).text_at("error") == "withdrawn"
   })
 }
 
@@ -243,8 +244,9 @@ test "she can't consent to a set that has gone stale" with scenarios {
 
     expect sana.put("{widow.family}/private-details/address", "").status() == 200
     expect sana.delete("{widow.family}/private-details/address").status() == 204
-    expect widow.consent(with_registration).text_at("error") == "ended"
+    expect widow.consent(with_registration).text_at("error") == "lapsed"
     expect widow.status(with_card) == "awaiting_consent"
+    expect widow.status(widow.share(donor, ["children"])) == "consented"
 
     wait(10h)
     expect widow.consent(with_card).text_at("error") == "lapsed"
@@ -383,7 +385,7 @@ test "a mark that races with a search leaves no open proposal that exposes it" w
     } else {
       is_exposed = paper_ids(proposed).has(widow.certificate)
       expect widow.status(proposed.text_at("id"))
-        == if is_exposed { "ended" } else { "awaiting_consent" }
+        == if is_exposed { "lapsed" } else { "awaiting_consent" }
     }
   })
 }

@@ -4,18 +4,17 @@ import error
 import json { Json }
 import server/http { Created, Reply, Request, Response, Staff }
 import server/private_rows { Private }
-import server/saved_state { Tx }
 import server/verbs { Verbs }
 import ./access { Case }
 import ./cover { Items }
 import ./paging { PageWanted }
 import ./paper { Detail, Fact, Facts, date_in_pakistan }
-import ./proposal { Cause, Consent, Ending, Proposal, Statement, Status, Terms }
+import ./proposal { Consent, Proposal, Statement, Status, Terms, Withdrawal }
 import ./role { Role }
 import ./selection { Gap, Outcome, Situation }
 import ./state { database, State }
 
-const max_proposals_per_family = 10_000
+const max_proposals_per_family = 2_000
 
 pub fn add_routes(edit router: http.Router<Text>) {
   router.write("POST /families/:id/proposals", propose)
@@ -39,14 +38,14 @@ data ProposalView {
   proposed_at: Moment,
   status: Status,
   consent: Consent?,
-  ending: Ending?,
+  withdrawal: Withdrawal?,
 }
 
 ProposedPaper is Json { writes_null = true }
 ProposalView is Json { writes_null = true }
 
 fn view(case: Case, id: Str, proposal: Proposal, now: Moment) -> ProposalView {
-  Terms { donor, required, papers, exposes, new_details, proposed_at } = proposal.terms
+  Terms { donor, required, papers, exposes, new_details, proposed_at, .. } = proposal.terms
   ProposalView {
     id,
     family: case.id(),
@@ -61,7 +60,7 @@ fn view(case: Case, id: Str, proposal: Proposal, now: Moment) -> ProposalView {
     proposed_at,
     status: proposal.status(case.family, date_in_pakistan(now)),
     consent: proposal.consent,
-    ending: proposal.ending,
+    withdrawal: proposal.withdrawal,
   }
 }
 
@@ -103,13 +102,13 @@ fn propose(caller: Staff<Text>, request: Request, id: Str, wanted: Requirements)
       :proposed(set) => {
         if state.proposals.count_by(it => it.family, id) >= max_proposals_per_family {
           fail error.conflict(
-            "a family can have at most 10,000 proposals",
+            "a family can have at most 2,000 proposals",
             code: "too_many_proposals",
           )
         }
 
         (proposal_id, proposal) =
-          (tx.new_id(), Proposal { terms: terms_of(wanted, searched, set, tx.now) })
+          (tx.new_id(), Proposal { terms: terms_of(case, wanted, searched, set, tx.now) })
         state.proposals.insert(proposal_id, Private(id, proposal))
         Created(view(case, proposal_id, proposal, tx.now)).respond()
       }
@@ -146,7 +145,13 @@ fn search(situation: Situation) -> Outcome {
   }
 }
 
-fn terms_of(wanted: Requirements, situation: Situation, set: Items, now: Moment) -> Terms {
+fn terms_of(
+  case: Case,
+  wanted: Requirements,
+  situation: Situation,
+  set: Items,
+  now: Moment,
+) -> Terms {
   papers = selection.papers_in(situation.papers, set)
   exposes = Set.of(papers.flat_map(paper => paper.exposes)).keys()
   Terms {
@@ -156,6 +161,7 @@ fn terms_of(wanted: Requirements, situation: Situation, set: Items, now: Moment)
     exposes,
     new_details: exposes.filter(detail => not situation.seen_details.has(detail)),
     proposed_at: now,
+    marks_made: case.family.marks_made,
   }
 }
 
@@ -192,7 +198,7 @@ fn record_consent(caller: Staff<Text>, request: Request, id: Str, new: NewConsen
     match proposal.status(case.family, date_in_pakistan(tx.now)) {
       :awaiting_consent => {}
       :consented => fail error.conflict("her consent is already recorded", code: "consented")
-      :ended => fail error.conflict("this proposal has ended, so make another", code: "ended")
+      :withdrawn => fail error.conflict("she has withdrawn from this proposal", code: "withdrawn")
       :lapsed => fail error.conflict("this proposal has lapsed, so make another", code: "lapsed")
     }
 
@@ -208,24 +214,11 @@ fn withdraw(caller: Staff<Text>, request: Request, id: Str) -> Response {
   database.write(request, caller, (state, tx) => {
     tx.allow_when_full()
     (case, proposal) = access.open_proposal(state, caller, id)
-    end(edit state, tx, case, id, proposal, :withdrawn)
+    if proposal.withdrawal is none {
+      withdrawal = Withdrawal { recorded_by: tx.user_id, recorded_at: tx.now }
+      state.proposals.put(id, Private(case.id(), Proposal { ..proposal, withdrawal }))
+    }
+
     http.empty(204)
   })
-}
-
-// Ends each proposal that exposes this detail, so that lifting the mark later doesn't bring an old
-// consent back.
-pub fn end_those_exposing(edit state: State, tx: Tx, case: Case, detail: Detail) {
-  for id in state.proposals.all_with_key(it => it.family, case.id()).keys() {
-    proposal = case.open(state.proposals.get(id) else panic("the index has just listed it"))
-    if proposal.terms.exposes.has(detail) {
-      end(edit state, tx, case, id, proposal, :marked_private)
-    }
-  }
-}
-
-fn end(edit state: State, tx: Tx, case: Case, id: Str, proposal: Proposal, cause: Cause) {
-  if proposal.ending is not none { return }
-  ending = Ending { cause, recorded_by: tx.user_id, recorded_at: tx.now }
-  state.proposals.put(id, Private(case.id(), Proposal { ..proposal, ending }))
 }

@@ -34,7 +34,7 @@ pub ProposalIndexes is store.Indexes<Text, Private<Proposal>> {
   fn add_keys(edit self, _id: Text, row: Private<Proposal>) {
     @family.add(row.owner)
     proposal = row.read_for_index(@consented_for)
-    if proposal.consent is not none and proposal.ending is none {
+    if proposal.consent is not none and proposal.withdrawal is none {
       @consented_for.add(proposal.terms.donor)
     }
   }
@@ -140,7 +140,7 @@ fn keeps_papers(was: Family, now: Family) -> Bool {
 }
 
 fn moves_on(was: Proposal, now: Proposal) -> Bool {
-  was.ending is none
+  was.withdrawal is none
     and now.terms == was.terms
     and (was.consent is none or now.consent == was.consent)
 }

@@ -3,7 +3,7 @@
 import server/attachments { fake_file }
 import ./family { Scan }
 import ./paper { Details, Paper }
-import ./proposal { Consent, Ending, Terms }
+import ./proposal { Consent, Terms, Withdrawal }
 
 // Returns whether the rules allow `user_id` to make this edit of `before`.
 fn is_allowed(user_id: Str, before: State, make_edit: fn(edit State)) -> Bool {
@@ -96,6 +96,7 @@ fn new_proposal() -> Proposal {
     exposes: ["cnic"],
     new_details: ["cnic"],
     proposed_at: Moment.epoch(),
+    marks_made: 0,
   }
 
   Proposal { terms }
@@ -117,17 +118,17 @@ test "only her caseworker adds or removes a family's proposals" {
 
 test "consent follows a proposal, and neither is ever rewritten" {
   consent = Consent { statement: "thumbprint", recorded_by: "sana", recorded_at: Moment.epoch() }
-  ending = Ending { cause: :withdrawn, recorded_by: "sana", recorded_at: Moment.epoch() }
+  withdrawal = Withdrawal { recorded_by: "sana", recorded_at: Moment.epoch() }
   consented = Proposal { ..new_proposal(), consent }
-  ended = Proposal { ..consented, ending }
+  withdrawn = Proposal { ..consented, withdrawal }
   widened = Proposal { ..consented, terms: Terms { ..consented.terms, papers: ["card", "deed"] } }
   changes: List<(Proposal?, Proposal, Bool)> = [
     (new_proposal(), consented, true),
-    (consented, ended, true),
+    (consented, withdrawn, true),
     (none, consented, false),
     (consented, widened, false),
     (consented, new_proposal(), false),
-    (ended, consented, false),
+    (withdrawn, consented, false),
   ]
 
   for (was, now, is_fair) in changes {
