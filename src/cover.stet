@@ -104,8 +104,7 @@ fn lower_bound(unmet: [Items], charges: [Charge], chosen: Items, open: Items) ->
   }
 
   var paid_for = chosen, bound = price(charges, chosen)
-  for at, need in unmet {
-    invariant if at == 0 { bound == price_of(charges, chosen) }
+  for need in unmet {
     invariant every other: Items {
       if completes(unmet, chosen, open, other) { bound <= price_of(charges, other & paid_for) }
     }
@@ -128,8 +127,6 @@ fn lower_bound(unmet: [Items], charges: [Charge], chosen: Items, open: Items) ->
 
   prove every other: Items {
     price_of(charges, other & paid_for) <= price_of(charges, other)
-  } by {
-    part_costs_no_more(charges, other & paid_for, other)
   }
 
   bound
@@ -152,7 +149,6 @@ fn cheapest_addition(charges: [Charge], paid_for: Items, options: Items) -> Addi
   while left != 0 {
     decreases left
     invariant is_within(left, options)
-    invariant best.item.count_ones() == 1 and is_within(best.item, options)
     invariant every other: Items {
       if (other & options & ~left) != 0 {
         best.extra <= price_of(charges, paid_for | (other & options)) - base

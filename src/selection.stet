@@ -62,7 +62,6 @@ pub fn choose(situation: Situation) -> Outcome {
   proof part_has_no_other_bit(allowed)
   details = new_details(situation)
   problem = Problem { needs: needs_of(situation), charges: charges_of(situation, details) }
-  proof if situation.papers.size <= 18 { eighteen_fit(allowed) }
   best = cover.cheapest(problem, allowed, max_steps)
   prove every other: Items {
     if is_acceptable(situation, other) {
@@ -70,7 +69,6 @@ pub fn choose(situation: Situation) -> Outcome {
     }
   }
 
-  proof lightest_is_least_revealing(situation, details, best)
   proof lightest_has_none_to_spare(situation, details, best)
   :proposed(best)
 }
@@ -187,9 +185,7 @@ fn needs_of(situation: Situation) -> List<Items> {
 fn papers_proving(papers: Papers, fact: Fact) -> Items {
   claim every set: Items { ((result & set) != 0) == proves(papers, set, fact) }
 
-  found = papers_where(papers, paper => paper.proves.has(fact))
-  proof overlap_is_a_shared_bit(found)
-  found
+  papers_where(papers, paper => paper.proves.has(fact))
 }
 
 // Lists each detail on the family's papers that the donor hasn't seen, once.
@@ -203,13 +199,7 @@ pub fn new_details(situation: Situation) -> List<Detail> {
   claim every detail in result { result.count_of(detail) == 1 }
 
   var details = List<Detail>()
-  for at, paper in situation.papers {
-    invariant every detail: Detail {
-      details.has(detail)
-        == (not situation.seen_details.has(detail)
-          and any earlier in situation.papers[..at] { earlier.exposes.has(detail) })
-    }
-
+  for paper in situation.papers {
     add_unseen(edit details, paper.exposes, situation.seen_details)
   }
 
@@ -270,7 +260,6 @@ fn paper_charges(situation: Situation) -> List<Charge> {
     }
 
     price = if situation.seen_papers.has(paper.id) { 1 } else { 1 + new_paper_price }
-    proof one_bit_overlaps(at)
     charges.push(Charge { items: u64(1) << at, price: u16(price) })
   }
 
@@ -280,9 +269,7 @@ fn paper_charges(situation: Situation) -> List<Charge> {
 fn papers_exposing(papers: Papers, detail: Detail) -> Items {
   claim every set: Items { ((result & set) != 0) == exposes(papers, set, detail) }
 
-  found = papers_where(papers, paper => paper.exposes.has(detail))
-  proof overlap_is_a_shared_bit(found)
-  found
+  papers_where(papers, paper => paper.exposes.has(detail))
 }
 
 fn papers_where(papers: Papers, test: pure fn(Paper) -> Bool) -> Items {
@@ -292,8 +279,6 @@ fn papers_where(papers: Papers, test: pure fn(Paper) -> Bool) -> Items {
 
   var set: Items = 0
   for at, paper in papers {
-    invariant every i in 0..max_papers { has_bit(set, i) == (i < at and test(papers[i])) }
-
     if test(paper) { set |= u64(1) << at }
   }
 

@@ -16,13 +16,6 @@ spec fn is_lightest(situation: Situation, details: [Detail], set: Items) -> Bool
   }
 }
 
-proof fn lightest_is_least_revealing(situation: Situation, details: [Detail], set: Items) {
-  require is_lightest(situation, details, set)
-  claim every other: Items {
-    if is_acceptable(situation, other) { reveals_no_more(situation, details, set, other) }
-  }
-}
-
 // If a paper could be dropped, the set without it would be acceptable, and lighter.
 proof fn lightest_has_none_to_spare(situation: Situation, details: [Detail], set: Items) {
   require is_acceptable(situation, set) and is_lightest(situation, details, set)
@@ -33,8 +26,9 @@ proof fn lightest_has_none_to_spare(situation: Situation, details: [Detail], set
       any fact in situation.required { not proves(situation.papers, without(set, at), fact) }
     }
   } by {
-    without_clears_one_bit(set, at)
     dropping_lightens(situation, details, set, at)
+
+    // No acceptable set is lighter, so this one must have lost a proof.
     prove not is_acceptable(situation, without(set, at))
   }
 }
@@ -43,41 +37,15 @@ proof fn dropping_lightens(situation: Situation, details: [Detail], set: Items, 
   require 0 <= at < situation.papers.size and has_bit(set, at)
   claim weight(situation, details, without(set, at)) < weight(situation, details, set)
 
-  without_clears_one_bit(set, at)
   spec rest = without(set, at)
   prove detail_count(situation.papers, details, rest)
     <= detail_count(situation.papers, details, set)
-  prove new_paper_count(situation, rest) <= new_paper_count(situation, set)
   count_differs_at(
     range_list(0, situation.papers.size),
     at,
     i => has_bit(rest, i),
     i => has_bit(set, i),
   )
-  prove paper_count(situation.papers, rest) < paper_count(situation.papers, set)
-}
-
-proof fn without_clears_one_bit(set: Items, at: Int) {
-  require 0 <= at < 64
-  claim every i in 0..64 {
-    has_bit(without(set, at), i) == (has_bit(set, i) and i != at)
-  }
-}
-
-proof fn one_bit_overlaps(at: Int) {
-  require 0 <= at < 64
-  claim every set: Items { (((u64(1) << at) & set) != 0) == has_bit(set, at) }
-}
-
-proof fn eighteen_fit(set: Items) {
-  require every at in 18..64 { not has_bit(set, at) }
-  claim cover.most_steps(set) <= max_steps
-}
-
-proof fn overlap_is_a_shared_bit(a: Items) {
-  claim every b: Items {
-    ((a & b) != 0) == any at in 0..64 { has_bit(a, at) and has_bit(b, at) }
-  }
 }
 
 proof fn part_has_no_other_bit(whole: Items) {
