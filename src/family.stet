@@ -22,7 +22,11 @@ pub data Family {
   last_withheld_by: Map<Text, Int> = Map(),
 }
 
-pub fn Family.paper(self, id: Str) -> read Paper? { @papers.first_where(paper => paper.id == id) }
+pub fn Family.paper(self, id: Str) -> read Paper? {
+  claim if result is some(found) { found.id == id and @papers.has(found) }
+
+  @papers.first_where(paper => paper.id == id)
+}
 
 pub fn Family.add_paper(edit self, take paper: Paper) {
   if @papers.size == max_papers {
