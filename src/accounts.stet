@@ -19,6 +19,7 @@ pub fn add_routes(edit router: http.Router<Text>) {
     group.write("POST /login", log_in)
     group.write("POST /password", change_password)
     group.write("POST /people", add)
+    group.write("PUT /people/:id/password", reset_password)
   })
 }
 
@@ -73,6 +74,24 @@ fn add(caller: Staff<Text>, request: Request, body: http.Later<NewPerson>) -> Re
     member = members.add_account(edit tx, new.name, hash, database)
     members.set_role(edit tx, member.id, new.role.rank, members.as_staff(caller), database)
     Created(Person { id: member.id, name: member.name, role: new.role, disabled: false }).respond()
+  })
+}
+
+data NewPassword is Json { password: Text }
+
+// Without this, a donor who forgot their password would need a new account, and the vault would
+// lose track of what they've seen.
+fn reset_password(
+  caller: Staff<Text>,
+  request: Request,
+  id: Str,
+  body: http.Later<NewPassword>,
+) -> Response {
+  require_admin(caller)
+  hash = members.hash_password(body.read().password, database)
+  database.write(request, caller, (_, tx) => {
+    members.set_password(edit tx, id, hash, members.as_staff(caller), database)
+    http.empty(204)
   })
 }
 

@@ -47,6 +47,18 @@ test "a person can replace the password that the admin gave them" with scenarios
   })
 }
 
+test "only an admin resets a forgotten password, which ends that person's sessions" with scenarios {
+  with_server(() => {
+    (sana, donor) = (add_person("sana", "caseworker").client, add_person("relief", "donor"))
+    (path, reset) = ("/people/{donor.id}/password", `{"password":"a fresh password"}`)
+    expect sana.put(path, reset).status() == 403
+    expect log_in("admin").put(path, reset).status() == 204
+    expect donor.client.get("/shares").status() == 401
+    expect anonymous().post("/login", "name=relief&password=a+fresh+password", :form).status()
+      == 200
+  })
+}
+
 test "staff add a family once for each idempotency key, even across a crash" with scenarios {
   with_server(() => {
     sana = add_person("sana", "caseworker").client.with_header("idempotency-key", "k")
@@ -414,12 +426,14 @@ fn set_up_customer(name: Str) -> Customer {
   _ = caseworker.client.put("{widow.family}/private-details/{name}_secret", "")
   _ = caseworker.client.put("{widow.family}/caseworker", handover(caseworker))
   admin = log_in("admin")
-  _ = admin.delete("/people/{add_person("{name}_former", "donor").id}")
+  former = "/people/{add_person("{name}_former", "donor").id}"
+  _ = admin.put("{former}/password", `{"password":"a fresh password"}`)
+  _ = admin.delete(former)
   _ = donor.download(widow.share(donor, ["identity", "{name}_fact"]), widow.card)
   Customer {
     people: [caseworker.client, donor.client],
     staff: [admin],
-    staff_only: ["POST /people", "DELETE /people/:id"],
+    staff_only: ["POST /people", "DELETE /people/:id", "PUT /people/:id/password"],
     leavers: [(spare, spare.new_request("POST", "/logout", ""))],
     refused: [
       (donor.client, "/families/*"),
