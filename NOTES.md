@@ -1,10 +1,12 @@
 # Notes
 
 ## Open questions
-- **What is "revealing the least"?** Taken as: the fewest private details that are new to this donor, then the fewest papers that are new to them, then the fewest papers. Every detail weighs the same.
+- **What is "revealing the least"?** Taken as: the fewest details that are new to this donor, then the fewest papers that are new to them, then the fewest papers. Every detail weighs the same.
 - **When has a donor "seen" a paper?** Taken as: once they have started to download it. Consent alone doesn't count.
 - **If some facts can't be proved, should the rest be offered?** Taken as no, since she would reveal papers for a request that may fail anyway.
 - **Should consent run out by itself?** Taken as no. It lasts until she withdraws it or a paper in the set can no longer be shared.
+- **Who enters a donor's requirements?** Taken as her caseworker. A donor who could run the search would learn what the family has and hides, without her consent.
+- **Should the fund have a fixed list of labels?** Taken as no. So a mark on `home_address` doesn't cover a paper that's labeled `address`, and caseworkers have to agree on their words.
 
 ## Rules that must always hold
 1. A proposed set proves every fact that the donor requires, with papers that haven't expired. Otherwise we are told which facts can't be proved.
@@ -13,3 +15,16 @@
 4. A detail that she has marked as private is never exposed, even if she marks it after she has consented.
 5. A donor downloads nothing until her consent is recorded, and then only the set that she agreed to.
 6. Nobody but her caseworker and the fund's admin sees or changes her family's records.
+
+## Other rules
+- A paper is valid through the whole of its expiry date, in Pakistan's time (UTC+5).
+- A paper isn't proposed until its file has been uploaded. To correct a paper, remove it and add it again.
+- Within a family, one label is one detail. So two people's card numbers need two labels, such as `her_cnic` and `son_cnic`.
+- A private detail is withheld even from a donor who has already seen it.
+- A whole set lapses when any of its papers expires, is removed or exposes a detail that she marks as private. Lifting the mark doesn't revive it.
+- A withdrawal or a lapse stops new downloads. One that has already begun isn't cut off.
+- What a donor has seen is remembered after a withdrawal or the paper's removal, until the family is erased.
+- A donor is shown ids, and which of their required facts each paper proves. They get the same 404 for every paper that they can't have.
+- A gap's reason is `private` only if every paper for that fact exposes a private detail. If renewing a paper would prove it, the reason is `expired`.
+- If the family's papers, marks or disclosures, or the date, change during a search, the request gets 409 `changed` and can be sent again.
+- An admin chooses each person's first password and can reset it, so an admin is trusted not to act as them.
