@@ -88,7 +88,8 @@ fn check_hardest_search(staff: web.Client, donor: Str) {
     add_paper(staff, family, [first + at % 3, first + (at + 1) % 3], details, 100)
   }
 
-  ask = web.Request { method: "POST", body: :json(requirements(donor, 30).finish()) }
+  // This waits as long as the server lets a request run. A development build needs over 10 s.
+  ask = web.Request { method: "POST", body: :json(requirements(donor, 30).finish()), timeout: 30s }
   if not (staff.send("/families/{family}/proposals", ask) is :response(reply)
       and reply.status == 422
       and reply.body.contains("search_too_large")) {
