@@ -3,7 +3,7 @@ import json
 import tasks
 import server/access_test { Customer }
 import server/request_search
-import server/scenarios { anonymous, kill, power_loss, start, wait }
+import server/scenarios { anonymous, kill, power_loss, set_disk_fault, start, wait }
 import server/two_worlds
 import ./scenes { add_family, add_paper, add_person, add_widow, log_in, paper_ids, scan_of }
 
@@ -395,10 +395,53 @@ test "a mark that races with a search leaves no open proposal that exposes it" w
     if proposed.status() != 201 {
       expect proposed.text_at("error") == "changed"
     } else {
+      expect proposed.text_at("status") == "awaiting_consent"  // It was safe when it was saved.
       is_exposed = paper_ids(proposed).has(widow.certificate)
       expect widow.status(proposed.text_at("id"))
         == if is_exposed { "lapsed" } else { "awaiting_consent" }
     }
+  })
+}
+
+type Interruption = new_mark | removed_paper | new_scan | first_download | other_family
+
+test "a search is refused if what it relied on changes before it's saved" with scenarios {
+  interruption = each(Interruption.all)
+  with_server(() => {
+    (sana, donor) = (add_person("sana", "caseworker").client, add_person("relief", "donor"))
+    (widow, neighbor) = (add_widow(sana, "Bibi"), add_family(sana, "Noor"))
+    (share, papers) = (widow.share(donor, ["children"]), "{widow.family}/papers")
+    letter =
+      sana.post(papers, card_json.replace(`"identity"`, `"identity","widowhood"`)).text_at("id")
+
+    // A read doesn't see a change until it's on the disk. So the search starts from the old
+    // records, and its own change comes second.
+    set_disk_fault(:slow(2s))
+    (other, searched) = tasks.all(
+      () => match interruption {
+        :new_mark => sana.put("{widow.family}/private-details/cause_of_death", "")
+        :removed_paper => sana.delete("{papers}/{widow.certificate}")
+        :new_scan => sana.call_with_bytes("PUT", "{papers}/{letter}/file", scan_of("letter"))
+        :first_download => donor.download(share, widow.registration)
+        :other_family => sana.put("{neighbor}/private-details/cause_of_death", "")
+      },
+      () => {
+        wait(if interruption is :new_scan { 5s } else { 1s })  // An upload syncs its file first.
+        widow.propose(donor)
+      },
+    )
+
+    set_disk_fault(:ok)
+    expect other.status() == if interruption is :removed_paper | :new_scan { 204 } else { 200 }
+    if interruption is :other_family {
+      expect paper_ids(searched) == [widow.card, widow.certificate]
+      return
+    }
+
+    expect searched.status() == 409 and searched.text_at("error") == "changed"
+    expect sana.get("{widow.family}/proposals").int_at("proposals.size") == 1
+    expect paper_ids(widow.propose(donor))
+      == [if interruption is :new_scan { letter } else { widow.registration }]
   })
 }
 
