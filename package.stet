@@ -6,6 +6,7 @@ limits src/main.stet
   may read $BACKUP_SENT
   // `including` lets an operator link a subfolder to another disk, which they name in MORE_DATA.
   may edit ($DATA or data) including $MORE_DATA
+  nobody may use saved_state.Tx.skip_proof
   // A scan leaves only by the caseworker's download, or by the donor's.
   only src/papers may use server/attachments
   only src/papers, src/shares may use src/papers.send_scan

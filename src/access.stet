@@ -3,6 +3,7 @@ import error
 import time { Date }
 import server/http { SignedIn, Staff }
 import server/private_rows { Private, Reader }
+import server/saved_state { Tx }
 import ./family { Family, Scan }
 import ./paper { Fact, Paper, is_unexpired, keeps_private }
 import ./proposal { Proposal, Terms, is_still_safe }
@@ -20,26 +21,46 @@ pub fn Case.open<T>(self, row: Private<T>) -> read T {
 
 pub fn is_admin(caller: Staff<Text>) -> Bool { caller.role >= Role.admin.rank }
 
-// Another caseworker's family gets 404, as if it didn't exist.
-pub fn open_case(state: State, caller: Staff<Text>, id: Str) -> Case {
-  claim if succeeds {
-    result.reader.owner == id and state.holds_family(id, result.family)
-  }
+// This is the stored record of that family, and the user is its caseworker or an admin.
+spec fn is_open_to(state: State, user_id: Str, role: Int, id: Str, case: Case) -> Bool {
+  case.reader.owner == id
+    and state.holds_family(id, case.family)
+    and (case.family.caseworker == user_id or role >= Role.admin.rank)
+}
 
-  claim if succeeds {
-    result.family.caseworker == caller.id or caller.role >= Role.admin.rank
-  }
+// Another caseworker's family gets 404, as if it didn't exist.
+fn open_as(state: State, user_id: Str, role: Int, id: Str) -> Case {
+  claim if succeeds { is_open_to(state, user_id, role, id, result) }
 
   reader = private_rows.read_as(id)
   stored = error.found(state.families.get(id))
   family = error.found(stored.read(reader))
-  if family.caseworker != caller.id and not is_admin(caller) { fail error.not_found() }
+  if family.caseworker != user_id and role < Role.admin.rank { fail error.not_found() }
   Case { family, reader }
+}
+
+pub fn open_case(state: State, caller: Staff<Text>, id: Str) -> Case {
+  claim if succeeds { is_open_to(state, caller.id, caller.role, id, result) }
+
+  open_as(state, caller.id, caller.role, id)
+}
+
+// Use this in a change, since `State.rules` asks about the user that the change is made for.
+pub fn open_to_change(state: State, tx: Tx, id: Str) -> Case {
+  claim if succeeds { is_open_to(state, tx.user_id, tx.role, id, result) }
+
+  open_as(state, tx.user_id, tx.role, id)
 }
 
 pub fn open_proposal(state: State, caller: Staff<Text>, id: Str) -> (Case, Proposal) {
   row = error.found(state.proposals.get(id))
   case = open_case(state, caller, row.owner)
+  (case, case.open(row))
+}
+
+pub fn open_proposal_to_change(state: State, tx: Tx, id: Str) -> (Case, Proposal) {
+  row = error.found(state.proposals.get(id))
+  case = open_to_change(state, tx, row.owner)
   (case, case.open(row))
 }
 

@@ -70,7 +70,7 @@ fn view_for(state: State, caller: Staff<Text>, id: Str) -> FamilyView {
 
 fn erase(caller: Staff<Text>, request: Request, id: Str) -> Response {
   database.write(request, caller, (state, tx) => {
-    tx.withhold_stored_responses(access.open_case(state, caller, id).family.caseworker)
+    tx.withhold_stored_responses(access.open_to_change(state, tx, id).family.caseworker)
     state.erase_family(id)
     http.empty(204)
   })
@@ -80,7 +80,7 @@ data Handover is Json { caseworker: Text }
 
 fn hand_over(caller: Staff<Text>, request: Request, id: Str, to: Handover) -> Response {
   database.write(request, caller, (state, tx) => {
-    var family = access.open_case(state, caller, id).family
+    var family = access.open_to_change(state, tx, id).family
     if not (tx.members.get(to.caseworker) is some(member)
         and member.role >= Role.caseworker.rank
         and not member.disabled) {
@@ -102,7 +102,7 @@ fn mark_private(caller: Staff<Text>, request: Request, id: Str, label: Str) -> R
   detail = detail_named(label)
   database.write(request, caller, (state, tx) => {
     tx.allow_when_full()
-    var family = access.open_case(state, caller, id).family
+    var family = access.open_to_change(state, tx, id).family
     family.mark_private(detail)
     state.families.put(id, Private(id, family))
     http.json_of(200, Marked { withheld_papers: family.ids_exposing(detail) })
@@ -111,8 +111,8 @@ fn mark_private(caller: Staff<Text>, request: Request, id: Str, label: Str) -> R
 
 fn unmark_private(caller: Staff<Text>, request: Request, id: Str, label: Str) -> Response {
   detail = detail_named(label)
-  database.write(request, caller, (state, _) => {
-    var family = access.open_case(state, caller, id).family
+  database.write(request, caller, (state, tx) => {
+    var family = access.open_to_change(state, tx, id).family
     family.private_details.retain(marked => marked != detail)
     state.families.put(id, Private(id, family))
     http.empty(204)

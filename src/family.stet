@@ -29,6 +29,8 @@ pub fn Family.paper(self, id: Str) -> read Paper? {
 }
 
 pub fn Family.add_paper(edit self, take paper: Paper) {
+  require @paper(paper.id) is none
+
   if @papers.size == max_papers {
     fail error.conflict("a family can have at most 64 papers", code: "too_many_papers")
   }
@@ -44,9 +46,18 @@ pub fn Family.check_awaits_scan(self, paper_id: Str) {
   }
 }
 
+pub fn Family.add_scan(edit self, paper_id: Str, take scan: Scan) {
+  @check_awaits_scan(paper_id)
+  @scans[paper_id] = scan
+}
+
 pub fn Family.remove_paper(edit self, id: Str) {
-  at = error.found(@papers.find_where(paper => paper.id == id))
-  _ = @papers.remove(at)
+  claim if succeeds { @paper(id) is none and not @scans.has(id) }
+  claim every paper in @papers { (old @papers).has(paper) }
+  claim every other: Text { other == id or @scans.get(other) == (old @scans).get(other) }
+
+  if @paper(id) is none { fail error.not_found() }
+  @papers.retain(paper => paper.id != id)
   _ = @scans.swap_remove(id)
   _ = @last_withheld_by.swap_remove(id)
 }

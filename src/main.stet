@@ -21,11 +21,7 @@ import ./state { database }
 
 // A family's records are opened only by these, and each function of access.stet claims whom it
 // lets in.
-claim never uses private_rows.read_as except [
-  access.open_case,
-  access.open_share,
-  state.State.rules,
-]
+claim never uses private_rows.read_as except [access.open_as, access.open_share, state.State.rules]
 
 fn add_routes(edit router: http.Router<Text>) {
   accounts.add_routes(edit router)

@@ -46,7 +46,7 @@ data NewPaper is Json { title: Title, proves: Facts, exposes: Details, expires: 
 fn describe(caller: Staff<Text>, request: Request, id: Str, new: NewPaper) -> Response {
   expires = error.check_field("expires", new.expires, "is needed, and may be null")
   database.write(request, caller, (state, tx) => {
-    var family = access.open_case(state, caller, id).family
+    var family = access.open_to_change(state, tx, id).family
     paper = Paper {
       id: tx.new_id(),
       title: new.title,
@@ -71,8 +71,8 @@ fn list(caller: Staff<Text>, request: Request, id: Str) -> PaperList {
 }
 
 fn remove(caller: Staff<Text>, request: Request, id: Str, paper_id: Str) -> Response {
-  database.write(request, caller, (state, _) => {
-    var family = access.open_case(state, caller, id).family
+  database.write(request, caller, (state, tx) => {
+    var family = access.open_to_change(state, tx, id).family
     family.remove_paper(paper_id)
     state.families.put(id, Private(id, family))
     http.empty(204)
@@ -89,13 +89,13 @@ fn upload(caller: Staff<Text>, edit out: http.Stream, request: Request, id: Str,
     edit out,
     database,
     // This runs before the body is read, and again in the change. The family's quota pays.
-    (state, _) => {
-      access.open_case(state, caller, id).family.check_awaits_scan(paper_id)
+    (state, tx) => {
+      access.open_to_change(state, tx, id).family.check_awaits_scan(paper_id)
       copy id
     },
-    (state, _, file, file_type) => {
-      var family = access.open_case(state, caller, id).family
-      family.scans[paper_id] = Scan { file, media_type: file_type.media_type }
+    (state, tx, file, file_type) => {
+      var family = access.open_to_change(state, tx, id).family
+      family.add_scan(paper_id, Scan { file, media_type: file_type.media_type })
       state.families.put(id, Private(id, family))
       http.empty(204)
     },

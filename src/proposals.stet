@@ -83,7 +83,7 @@ fn propose(caller: Staff<Text>, request: Request, id: Str, wanted: Requirements)
   outcome = request.compute(() => search(searched))
 
   database.write(request, caller, (state, tx) => {
-    case = access.open_case(state, caller, id)
+    case = access.open_to_change(state, tx, id)
     if not (tx.members.get(wanted.donor) is some(member)
         and member.role == Role.donor.rank
         and not member.disabled) {
@@ -194,7 +194,7 @@ data NewConsent is Json { statement: Statement }
 
 fn record_consent(caller: Staff<Text>, request: Request, id: Str, new: NewConsent) -> Response {
   database.write(request, caller, (state, tx) => {
-    (case, proposal) = access.open_proposal(state, caller, id)
+    (case, proposal) = access.open_proposal_to_change(state, tx, id)
     match proposal.status(case.family, date_in_pakistan(tx.now)) {
       :awaiting_consent => {}
       :consented => fail error.conflict("her consent is already recorded", code: "consented")
@@ -213,7 +213,7 @@ fn record_consent(caller: Staff<Text>, request: Request, id: Str, new: NewConsen
 fn withdraw(caller: Staff<Text>, request: Request, id: Str) -> Response {
   database.write(request, caller, (state, tx) => {
     tx.allow_when_full()
-    (case, proposal) = access.open_proposal(state, caller, id)
+    (case, proposal) = access.open_proposal_to_change(state, tx, id)
     if proposal.withdrawal is none {
       withdrawal = Withdrawal { recorded_by: tx.user_id, recorded_at: tx.now }
       state.proposals.put(id, Private(case.id(), Proposal { ..proposal, withdrawal }))

@@ -57,7 +57,12 @@ pub spec fn State.holds_proposal(self, id: Str, family_id: Str, proposal: Propos
 pub fn State.erase_family(edit self, id: Str) {
   State { families: _, proposals: _, disclosures: _ } = self  // A new table has to be listed here.
   @families.remove(id)
-  for proposal_id in @proposals.all_with_key(it => it.family, id).keys() {
+  proposal_ids = @proposals.all_with_key(it => it.family, id).keys()
+  for done, proposal_id in proposal_ids {
+    invariant every other: Text {
+      if @proposals.row(other) is some(row) and row.owner == id { proposal_ids[done..].has(other) }
+    }
+
     @proposals.remove(proposal_id)
   }
 
@@ -75,7 +80,8 @@ pub State is saved_state.Stored {
 
     is_filed =
       families.all_changes(before.families, (id, _, row) => row is none or row?.owner == id)
-    tx.guard_rule("a family's record is filed under that family", is_filed)
+    kept_is_filed = tx.keeps_rule("a family's record is filed under that family", is_filed)
+    proved require kept_is_filed
 
     by_own_staff = families.all_old_rows(before.families, row => works_with(before, tx, row.owner))
       and proposals.all_old_rows(before.proposals, row => works_with(before, tx, row.owner))
@@ -84,14 +90,18 @@ pub State is saved_state.Stored {
         row => row.owner,
         id => works_with(before, tx, id),
       )
-    tx.guard_rule("only her caseworker or an admin changes a family's records", by_own_staff)
+    kept_by_own_staff =
+      tx.keeps_rule("only her caseworker or an admin changes a family's records", by_own_staff)
+    proved require kept_by_own_staff
 
     papers_fixed = families.all_changes(before.families, (_, was, now) => match (was, now) {
       (some(old_row), some(new_row)) => keeps_papers(opened(old_row), opened(new_row))
       else => true
     })
 
-    tx.guard_rule("a paper and its scan can be removed, but never altered", papers_fixed)
+    kept_papers_fixed =
+      tx.keeps_rule("a paper and its scan can be removed, but never altered", papers_fixed)
+    proved require kept_papers_fixed
 
     in_order = proposals.all_changes(before.proposals, (_, was, now) => match (was, now) {
       (none, some(row)) => opened(row).consent is none
@@ -100,7 +110,9 @@ pub State is saved_state.Stored {
       (_, none) => true
     })
 
-    tx.guard_rule("consent follows a proposal, and neither is ever rewritten", in_order)
+    kept_in_order =
+      tx.keeps_rule("consent follows a proposal, and neither is ever rewritten", in_order)
+    proved require kept_in_order
 
     true_record = disclosures.all_changes(before.disclosures, ((family_id, donor, _), was, now) => {
       if now is some(row) {
@@ -110,17 +122,20 @@ pub State is saved_state.Stored {
       }
     })
 
-    tx.guard_rule(
+    kept_true_record = tx.keeps_rule(
       "only a donor's own download adds to what they've seen, and it stays",
       true_record,
     )
+    proved require kept_true_record
 
     nothing_left = families.all_changes(before.families, (id, _, now) => {
       now is not none
         or (proposals.count_by(it => it.family, id) == 0 and disclosures.count_under(id) == 0)
     })
 
-    tx.guard_rule("a family that's erased leaves no records behind", nothing_left)
+    kept_nothing_left =
+      tx.keeps_rule("a family that's erased leaves no records behind", nothing_left)
+    proved require kept_nothing_left
   }
 }
 
@@ -135,7 +150,7 @@ fn works_with(state: State, tx: Tx, family_id: Str) -> Bool {
 }
 
 fn keeps_papers(was: Family, now: Family) -> Bool {
-  now.papers.all(paper => was.papers.all(earlier => earlier.id != paper.id or earlier == paper))
+  now.papers.all(paper => was.papers.has(paper) or was.paper(paper.id) is none)
     and was.scans.all((id, scan) => now.paper(id) is none or now.scans.get(id) == scan)
 }
 

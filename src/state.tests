@@ -62,6 +62,10 @@ test "a paper can be removed, but never altered" {
   expect not is_allowed("sana", before, state => {
     change_family(edit state, family => family.papers = [Paper { ..card(), exposes: [] }])
   })
+
+  expect not is_allowed("sana", before, state => {
+    change_family(edit state, family => family.papers.push(Paper { ..card(), exposes: [] }))
+  })
 }
 
 fn scan(contents: Str) -> Scan { Scan { file: fake_file(contents), media_type: "image/png" } }
