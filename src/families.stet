@@ -113,7 +113,7 @@ fn unmark_private(caller: Staff<Text>, request: Request, id: Str, label: Str) ->
   detail = detail_named(label)
   database.write(request, caller, (state, tx) => {
     var family = access.open_to_change(state, tx, id).family
-    family.private_details.retain(marked => marked != detail)
+    family.lift_mark(detail)
     state.families.put(id, Private(id, family))
     http.empty(204)
   })

@@ -28,6 +28,9 @@ pub fn Family.paper(self, id: Str) -> read Paper? {
   @papers.first_where(paper => paper.id == id)
 }
 
+// The number of the latest mark that withheld the paper, or 0 if none has.
+pub fn Family.last_mark_on(self, paper_id: Str) -> Int { @last_withheld_by.get(paper_id) else 0 }
+
 pub fn Family.add_paper(edit self, take paper: Paper) {
   require @paper(paper.id) is none
 
@@ -65,6 +68,16 @@ pub fn Family.remove_paper(edit self, id: Str) {
 pub fn Family.mark_private(edit self, detail: Detail) {
   claim if succeeds { @private_details.has(detail) }
   claim every marked in old @private_details { @private_details.has(marked) }
+  claim every marked in @private_details { marked == detail or (old @private_details).has(marked) }
+  claim if fails or (old @private_details).has(detail) { identical(self, old self) }
+
+  // A new mark is recorded on each paper that it withholds, and on no other.
+  claim if succeeds and not (old @private_details).has(detail) {
+    @marks_made == old @marks_made + 1 and every id: Text {
+      @last_mark_on(id)
+        == if @ids_exposing(detail).has(id) { @marks_made } else { (old self).last_mark_on(id) }
+    }
+  }
 
   if @private_details.has(detail) { return }
   if @private_details.size >= max_private_details {
@@ -73,9 +86,31 @@ pub fn Family.mark_private(edit self, detail: Detail) {
 
   @private_details.push(detail)
   @marks_made += 1
-  for id in @ids_exposing(detail) { @last_withheld_by[id] = @marks_made }
+  withheld = @ids_exposing(detail)
+  for done, id in withheld {
+    invariant every other: Text {
+      @last_mark_on(other)
+        == if withheld[..done].has(other) { @marks_made } else { (old self).last_mark_on(other) }
+    }
+
+    @last_withheld_by[id] = @marks_made
+  }
+}
+
+pub fn Family.lift_mark(edit self, detail: Detail) {
+  claim every other: Detail {
+    @private_details.has(other) == (other != detail and (old @private_details).has(other))
+  }
+
+  claim identical(self, Family { ..old self, private_details: @private_details })
+
+  @private_details.retain(marked => marked != detail)
 }
 
 pub fn Family.ids_exposing(self, detail: Detail) -> List<Text> {
+  claim every id: Text {
+    result.has(id) == any paper in @papers { paper.id == id and paper.exposes.has(detail) }
+  }
+
   @papers.filter(paper => paper.exposes.has(detail)).map(paper => paper.id)
 }

@@ -38,19 +38,21 @@ pub spec fn is_still_safe(terms: Terms, family: Family, today: Date) -> Bool {
     family.paper(id) is some(paper)
       and is_unexpired(paper, today)
       and keeps_private(paper, family.private_details)
-      and (family.last_withheld_by.get(id) else 0) <= terms.marks_made
+      and family.last_mark_on(id) <= terms.marks_made
   }
 }
 
 pub fn Proposal.status(self, family: Family, today: Date) -> Status {
   claim (result is :consented)
     == (@consent is not none and @withdrawal is none and is_still_safe(@terms, family, today))
+  claim (result is :withdrawn) == (@withdrawal is not none)
+  claim (result is :lapsed) == (@withdrawal is none and not is_still_safe(@terms, family, today))
 
   if @withdrawal is not none { return :withdrawn }
   for id in @terms.papers {
     paper = family.paper(id) else return :lapsed
     if not paper.may_be_shared(family.private_details, today) { return :lapsed }
-    if (family.last_withheld_by.get(id) else 0) > @terms.marks_made { return :lapsed }
+    if family.last_mark_on(id) > @terms.marks_made { return :lapsed }
   }
 
   if @consent is none { :awaiting_consent } else { :consented }

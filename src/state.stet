@@ -4,6 +4,7 @@ import server/saved_state { Tx }
 import server/store { InMemory, Table }
 import ./disclosure { Disclosure }
 import ./family { Family }
+import ./marks
 import ./proposal { Proposal }
 import ./role { Role }
 
@@ -102,6 +103,15 @@ pub State is saved_state.Stored {
     kept_papers_fixed =
       tx.keeps_rule("a paper and its scan can be removed, but never altered", papers_fixed)
     proved require kept_papers_fixed
+
+    marks_kept = families.all_changes(before.families, (_, was, now) => match (was, now) {
+      (some(old_row), some(new_row)) => marks.are_recorded(opened(old_row), opened(new_row))
+      else => true
+    })
+
+    kept_marks =
+      tx.keeps_rule("a mark is recorded on the papers that it withholds, for good", marks_kept)
+    proved require kept_marks
 
     in_order = proposals.all_changes(before.proposals, (_, was, now) => match (was, now) {
       (none, some(row)) => opened(row).consent is none

@@ -92,6 +92,29 @@ test "a scan can be added, but never replaced" {
   )
 }
 
+test "a mark is recorded on the papers that it withholds, for good" {
+  var state = with_family()
+  change_family(edit state, family => family.papers = [card()])
+  expect may_change(state, family => family.mark_private("cnic"))
+  expect may_change(state, family => family.private_details.push("address"))
+  expect not may_change(state, family => family.private_details.push("cnic"))
+
+  change_family(edit state, family => family.mark_private("cnic"))
+  expect may_change(state, family => family.lift_mark("cnic"))
+  expect may_change(state, family => family.remove_paper("card"))
+  expect not may_change(state, family => family.last_withheld_by.clear())
+  expect not may_change(state, family => family.marks_made = 0)
+
+  // A second mark needs a number of its own, or a set that was proposed in between would revive.
+  change_family(edit state, family => family.lift_mark("cnic"))
+  expect may_change(state, family => family.mark_private("cnic"))
+  expect not may_change(state, family => family.private_details.push("cnic"))
+}
+
+fn may_change(before: State, change: fn(edit Family)) -> Bool {
+  is_allowed("sana", before, state => change_family(edit state, change))
+}
+
 fn new_proposal() -> Proposal {
   terms = Terms {
     donor: "relief",

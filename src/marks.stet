@@ -1,0 +1,53 @@
+// Why a private mark ends an earlier consent for good, even if the mark is lifted afterward.
+import time { Date }
+import ./family { Family }
+import ./paper { Detail, Paper }
+import ./proposal { Proposal }
+
+// What `State.rules` asks of each change to a family. The record on a paper only ever changes to
+// the number of a new mark, and has to if that mark withholds it.
+pub fn are_recorded(was: Family, now: Family) -> Bool {
+  added = now.private_details.filter(detail => not was.private_details.has(detail))
+  now.marks_made >= was.marks_made and now.papers.all(paper => {
+    now.last_mark_on(paper.id) > was.marks_made
+      or (now.last_mark_on(paper.id) == was.last_mark_on(paper.id) and not paper.exposes_any(added))
+  })
+}
+
+// A family's record after each of some changes, through all of which it had the paper.
+spec fn is_history(history: [Family], paper: Paper) -> Bool {
+  history.size > 0
+    and (every family in history { family.papers.has(paper) })
+    and (every at in 1..history.size { are_recorded(history[at - 1], history[at]) })
+}
+
+// A set is proposed, and a detail on one of its papers is marked as private some time later.
+// Whatever happens after that, the set is never open to the donor.
+pub proof fn a_mark_ends_consent_for_good(
+  history: [Family],
+  proposal: Proposal,
+  paper: Paper,
+  detail: Detail,
+  today: Date,
+) {
+  require is_history(history, paper)
+  require proposal.terms.marks_made == history[0].marks_made
+  require proposal.terms.papers.has(paper.id) and paper.exposes.has(detail)
+  require not history[0].private_details.has(detail)
+  require any family in history { family.private_details.has(detail) }
+  claim proposal.status(history[history.size - 1], today) is :lapsed | :withdrawn
+
+  record_outlasts_mark(history, paper, detail, history.size - 1)
+}
+
+proof fn record_outlasts_mark(history: [Family], paper: Paper, detail: Detail, last: Int) {
+  require is_history(history, paper) and 0 <= last < history.size
+  require paper.exposes.has(detail) and not history[0].private_details.has(detail)
+  decreases last
+  claim history[last].marks_made >= history[0].marks_made
+  claim if any at in 0..=last { history[at].private_details.has(detail) } {
+    history[last].last_mark_on(paper.id) > history[0].marks_made
+  }
+
+  if last > 0 { record_outlasts_mark(history, paper, detail, last - 1) }
+}
