@@ -6,13 +6,13 @@ import server/http { Created, Reply, Request, Response, Staff }
 import server/private_rows { Private }
 import server/verbs { Verbs }
 import ./access { Case }
-import ./cover { Items }
+import ./offer { Requirements }
 import ./paging { PageWanted }
-import ./paper { Detail, Fact, Facts, date_in_pakistan }
+import ./paper { Detail, Facts, date_in_pakistan }
 import ./proposal { Consent, Proposal, Statement, Status, Terms, Withdrawal }
 import ./role { Role }
-import ./selection { Gap, Outcome, Situation }
-import ./state { database, State }
+import ./selection { Gap }
+import ./state { database }
 
 const max_proposals_per_family = 2_000
 
@@ -64,8 +64,6 @@ fn view(case: Case, id: Str, proposal: Proposal, now: Moment) -> ProposalView {
   }
 }
 
-data Requirements is Json { donor: Text, required: Facts }
-
 data Unprovable is Json {
   error: Text = "unprovable",
   message: Text = "some required facts can't be proved",
@@ -76,11 +74,11 @@ data Unprovable is Json {
 // checks that nothing which the search relied on is different.
 fn propose(caller: Staff<Text>, request: Request, id: Str, wanted: Requirements) -> Response {
   now = Clock.now()
-  searched = database.read(
+  situation = database.read(
     request,
-    state => situation_for(state, access.open_case(state, caller, id), wanted, now),
+    state => offer.situation_for(state, access.open_case(state, caller, id), wanted, now),
   )
-  outcome = request.compute(() => search(searched))
+  search = request.compute(() => offer.search(situation))
 
   database.write(request, caller, (state, tx) => {
     case = access.open_to_change(state, tx, id)
@@ -90,16 +88,9 @@ fn propose(caller: Staff<Text>, request: Request, id: Str, wanted: Requirements)
       fail error.new(422, "no active donor has that id", code: "no_such_donor")
     }
 
-    if situation_for(state, case, wanted, tx.now) != searched {
-      fail error.conflict(
-        "the family's records changed during the search, so ask again",
-        code: "changed",
-      )
-    }
-
-    match outcome {
+    match search.offer(state, case, wanted, tx.now) {
       :unprovable(gaps) => http.json(422, json.encode(Unprovable { gaps }))
-      :proposed(set) => {
+      :proposed(terms) => {
         if state.proposals.count_by(it => it.family, id) >= max_proposals_per_family {
           fail error.conflict(
             "a family can have at most 2,000 proposals",
@@ -107,62 +98,12 @@ fn propose(caller: Staff<Text>, request: Request, id: Str, wanted: Requirements)
           )
         }
 
-        (proposal_id, proposal) =
-          (tx.new_id(), Proposal { terms: terms_of(case, wanted, searched, set, tx.now) })
+        (proposal_id, proposal) = (tx.new_id(), Proposal { terms })
         state.proposals.insert(proposal_id, Private(id, proposal))
         Created(view(case, proposal_id, proposal, tx.now)).respond()
       }
     }
   })
-}
-
-// A paper counts only once its file has been uploaded.
-fn situation_for(state: State, case: Case, wanted: Requirements, now: Moment) -> Situation {
-  var seen_details = Set<Detail>(), seen_papers = List<Text>()
-  for row in state.disclosures.all().under((case.id(), wanted.donor)) {
-    (_, _, paper_id) = row.key()
-    seen_papers.push(paper_id)
-    seen_details.extend(case.open(row.value()).details)
-  }
-
-  Situation {
-    papers: case.family.papers.filter(paper => case.family.scans.has(paper.id)),
-    required: Set.of(wanted.required).keys(),
-    private_details: case.family.private_details,
-    seen_details: seen_details.keys(),
-    seen_papers,
-    today: date_in_pakistan(now),
-  }
-}
-
-fn search(situation: Situation) -> Outcome {
-  selection.choose(situation) catch _ {
-    fail error.new(
-      422,
-      "there are too many sets to compare, so ask for fewer facts at once",
-      code: "search_too_large",
-    )
-  }
-}
-
-fn terms_of(
-  case: Case,
-  wanted: Requirements,
-  situation: Situation,
-  set: Items,
-  now: Moment,
-) -> Terms {
-  papers = selection.papers_in(situation.papers, set)
-  exposes = Set.of(papers.flat_map(paper => paper.exposes)).keys()
-  Terms {
-    donor: wanted.donor,
-    required: situation.required,
-    papers: papers.map(paper => paper.id),
-    exposes,
-    new_details: exposes.filter(detail => not situation.seen_details.has(detail)),
-    proposed_at: now,
-    marks_made: case.family.marks_made,
-  }
 }
 
 data ProposalPage { proposals: List<ProposalView>, next: Text? }

@@ -73,6 +73,15 @@ pub fn choose(situation: Situation) -> Outcome {
   :proposed(best)
 }
 
+// Rules 1 to 3, as `choose` claims them of the set that it proposes.
+pub spec fn is_best(situation: Situation, set: Items) -> Bool {
+  is_acceptable(situation, set) and has_none_to_spare(situation, set) and every other: Items {
+    if is_acceptable(situation, other) {
+      reveals_no_more(situation, new_details(situation), set, other)
+    }
+  }
+}
+
 pub spec fn is_usable(situation: Situation, paper: Paper) -> Bool {
   is_unexpired(paper, situation.today) and keeps_private(paper, situation.private_details)
 }
