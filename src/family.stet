@@ -22,8 +22,16 @@ pub data Family {
   last_withheld_by: Map<Text, Int> = Map(),
 }
 
+// What every stored family satisfies. `State.rules` proves that each change keeps it true.
+pub spec fn Family.is_valid(self) -> Bool {
+  @papers.all_distinct(paper => paper.id)
+    and @marks_made >= 0
+    and every id: Text { @last_mark_on(id) <= @marks_made }
+}
+
 pub fn Family.paper(self, id: Str) -> read Paper? {
   claim if result is some(found) { found.id == id and @papers.has(found) }
+  claim (result is none) == every paper in @papers { paper.id != id }
 
   @papers.first_where(paper => paper.id == id)
 }
@@ -58,6 +66,7 @@ pub fn Family.remove_paper(edit self, id: Str) {
   claim if succeeds { @paper(id) is none and not @scans.has(id) }
   claim every paper in @papers { (old @papers).has(paper) }
   claim every other: Text { other == id or @scans.get(other) == (old @scans).get(other) }
+  claim if (old self).is_valid() { @is_valid() }
 
   if @paper(id) is none { fail error.not_found() }
   @papers.retain(paper => paper.id != id)

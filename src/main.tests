@@ -182,6 +182,22 @@ test "the least revealing set is proposed, from the papers that are valid that d
   })
 }
 
+test "she is told every detail that a set exposes, and which of them are new" with scenarios {
+  with_server(() => {
+    (sana, donor) = (add_person("sana", "caseworker").client, add_person("relief", "donor"))
+    widow = add_widow(sana, "Bibi")
+    _ = add_paper(sana, widow.family, "slip", ["income"], ["employer", "cnic", "employer"])
+    expect donor.download(widow.share(donor, ["identity"]), widow.card).status() == 200
+
+    proposed = widow.propose(donor, ["identity", "widowhood", "income"])
+    id = proposed.text_at("id")
+    for shown in [proposed, sana.get("/proposals/{id}"), widow.consent(id)] {
+      expect shown.json_at("exposes") == `["cnic","cause_of_death","employer"]`
+      expect shown.json_at("new_details") == `["cause_of_death","employer"]`
+    }
+  })
+}
+
 test "facts that can't be proved are named, and nothing is proposed" with scenarios {
   with_server(() => {
     (sana, donor) = (add_person("sana", "caseworker").client, add_person("relief", "donor"))

@@ -1,5 +1,7 @@
 // Turns a family's stored records into the search's input, and the search's answer into the terms
 // that she is asked to agree to.
+part offer_proofs
+
 import error
 import json { Json }
 import server/private_rows { Private }
@@ -9,14 +11,14 @@ import ./cover { Items }
 import ./disclosure { Disclosure }
 import ./family { Family }
 import ./paper { Detail, Fact, Facts, Paper, date_in_pakistan }
-import ./proposal { Terms }
+import ./proposal { Terms, is_still_safe }
 import ./selection { Gap, Outcome, Situation, is_best, is_provable }
 import ./state { State }
 
 pub data Requirements is Json { donor: Text, required: Facts }
 
 // What's stored about one family and one donor, at some moment.
-pub spec data Records {
+pub data Records {
   family_id: Text,
   family: Family,
   disclosures: Table<(Text, Text, Text), Private<Disclosure>>,
@@ -125,6 +127,41 @@ pub spec fn Records.call_for(self, terms: Terms) -> Bool {
   }
 }
 
+spec fn Records.proves(self, paper_id: Text, fact: Fact) -> Bool {
+  @family.paper(paper_id) is some(paper) and paper.proves.has(fact)
+}
+
+spec fn Records.exposes(self, paper_id: Text, detail: Detail) -> Bool {
+  @family.paper(paper_id) is some(paper) and paper.exposes.has(detail)
+}
+
+// The harms, in terms of the papers that the donor would be sent, and not of the search. None of
+// them is missing, expired, private or needless, and no fact goes unproved.
+pub spec fn Records.allow(self, terms: Terms) -> Bool {
+  is_still_safe(terms, @family, date_in_pakistan(@now))
+    and terms.marks_made == @family.marks_made
+    and (every id in terms.papers { @family.scans.has(id) })
+    and (every fact in terms.required {
+      any id in terms.papers { @proves(id, fact) }
+    })
+    and every id in terms.papers {
+      any fact in terms.required { @only_proof_is(id, terms, fact) }
+    }
+}
+
+spec fn Records.only_proof_is(self, paper_id: Text, terms: Terms, fact: Fact) -> Bool {
+  every other in terms.papers { other == paper_id or not @proves(other, fact) }
+}
+
+// She is told of every detail on those papers, and of just those. The same goes for the ones that
+// are new to the donor.
+pub spec fn Records.bear_out(self, terms: Terms) -> Bool {
+  every detail: Detail {
+    terms.exposes.has(detail) == (any id in terms.papers { @exposes(id, detail) })
+      and terms.new_details.has(detail) == (terms.exposes.has(detail) and not @has_shown(detail))
+  }
+}
+
 // Fails with 409 unless the search was made on the records as they are now.
 pub fn Search.offer(self, state: State, case: Case, wanted: Requirements, now: Moment) -> Offer {
   claim succeeds == (situation_for(state, case, wanted, now) == @situation)
@@ -132,6 +169,14 @@ pub fn Search.offer(self, state: State, case: Case, wanted: Requirements, now: M
     records_of(state, case, wanted.donor, now).call_for(terms)
       and terms.donor == wanted.donor
       and every fact: Fact { terms.required.has(fact) == wanted.required.has(fact) }
+  }
+
+  claim if succeeds and result is :proposed(terms) and case.family.is_valid() {
+    records_of(state, case, wanted.donor, now).allow(terms)
+  }
+
+  claim if succeeds and result is :proposed(terms) and case.family.is_valid() {
+    records_of(state, case, wanted.donor, now).bear_out(terms)
   }
 
   claim if succeeds and result is :unprovable(gaps) {
@@ -147,13 +192,40 @@ pub fn Search.offer(self, state: State, case: Case, wanted: Requirements, now: M
 
   match @outcome {
     :unprovable(gaps) => :unprovable(gaps)
-    :proposed(set) => :proposed(terms_of(case.family, wanted.donor, @situation, set, now))
+    :proposed(set) => {
+      terms = terms_of(case.family, wanted.donor, @situation, set, now)
+      proof best_terms_do_no_harm(
+        records_of(state, case, wanted.donor, now),
+        @situation,
+        set,
+        terms,
+      )
+      :proposed(terms)
+    }
   }
 }
 
 fn terms_of(family: Family, donor: Str, situation: Situation, set: Items, now: Moment) -> Terms {
+  claim describe(result, situation, set)
+
   papers = selection.papers_in(situation.papers, set)
   exposes = Set.of(papers.flat_map(paper => paper.exposes)).keys()
+  prove every at in 0..situation.papers.size {
+    if has_bit(set, at) { papers.has(situation.papers[at]) }
+  }
+
+  prove every paper in papers {
+    any at in 0..situation.papers.size { has_bit(set, at) and situation.papers[at] == paper }
+  }
+
+  prove every detail: Detail {
+    exposes.has(detail) == any paper in papers { paper.exposes.has(detail) }
+  }
+
+  prove every detail: Detail {
+    exposes.has(detail) == selection.exposes(situation.papers, set, detail)
+  }
+
   Terms {
     donor,
     required: situation.required,

@@ -55,6 +55,14 @@ pub spec fn State.holds_proposal(self, id: Str, family_id: Str, proposal: Propos
     and identical(stored, proposal)
 }
 
+spec fn State.is_valid(self) -> Bool {
+  every id: Text {
+    if @families.row(id) is some(row) { opened(row).is_valid() }
+  }
+}
+
+pub proof fn new_state_is_valid() { claim State {}.is_valid() }
+
 pub fn State.erase_family(edit self, id: Str) {
   State { families: _, proposals: _, disclosures: _ } = self  // A new table has to be listed here.
   @families.remove(id)
@@ -146,6 +154,11 @@ pub State is saved_state.Stored {
     kept_nothing_left =
       tx.keeps_rule("a family that's erased leaves no records behind", nothing_left)
     proved require kept_nothing_left
+
+    // The rest is only proved, and never runs.
+    if not tx.skips_proof {
+      proved require if before.is_valid() { after.is_valid() }
+    }
   }
 }
 
