@@ -48,6 +48,7 @@ pub fn open_case(state: State, caller: Staff<Text>, id: Str) -> Case {
 // Use this in a change, since `State.rules` asks about the user that the change is made for.
 pub fn open_to_change(state: State, tx: Tx, id: Str) -> Case {
   claim if succeeds { is_open_to(state, tx.user_id, tx.role, id, result) }
+  claim if succeeds and state.is_valid() { result.family.is_valid() }
 
   open_as(state, tx.user_id, tx.role, id)
 }

@@ -26,12 +26,14 @@ pub data Records {
   now: Moment,
 }
 
+// Every real text passes the test of its size, but a proof's texts have no limit.
 spec fn Records.has_sent(self, paper_id: Text) -> Bool {
-  @disclosures.row((@family_id, @donor, paper_id)) is not none
+  paper_id.size <= Size.max_items() and @disclosures.row((@family_id, @donor, paper_id)) is not none
 }
 
 spec fn Records.has_sent_with(self, paper_id: Text, detail: Detail) -> Bool {
-  @disclosures.row((@family_id, @donor, paper_id)) is some(row)
+  @has_sent(paper_id)
+    and @disclosures.row((@family_id, @donor, paper_id)) is some(row)
     and row.read(private_rows.read_as(@family_id)) is some(sent)
     and sent.details.has(detail)
 }
@@ -117,27 +119,35 @@ pub type Offer = proposed(Terms) | unprovable(List<Gap>)
 
 // The terms have the best set for these records, in the sense of rules 1 to 3.
 pub spec fn Records.call_for(self, terms: Terms) -> Bool {
+  opaque
   any situation: Situation {
     any set: Items {
       @are_in(situation)
         and situation.required == terms.required
         and is_best(situation, set)
-        and terms.papers == selection.papers_in(situation.papers, set).map(paper => paper.id)
+        and are_ids_of(terms.papers, situation.papers, set)
     }
   }
 }
 
+spec fn are_ids_of(ids: [Text], papers: [Paper], set: Items) -> Bool {
+  every id: Text {
+    ids.has(id) == any at in 0..papers.size { has_bit(set, at) and papers[at].id == id }
+  }
+}
+
 spec fn Records.proves(self, paper_id: Text, fact: Fact) -> Bool {
-  @family.paper(paper_id) is some(paper) and paper.proves.has(fact)
+  any paper in @family.papers { paper.id == paper_id and paper.proves.has(fact) }
 }
 
 spec fn Records.exposes(self, paper_id: Text, detail: Detail) -> Bool {
-  @family.paper(paper_id) is some(paper) and paper.exposes.has(detail)
+  any paper in @family.papers { paper.id == paper_id and paper.exposes.has(detail) }
 }
 
 // The harms, in terms of the papers that the donor would be sent, and not of the search. None of
 // them is missing, expired, private or needless, and no fact goes unproved.
 pub spec fn Records.allow(self, terms: Terms) -> Bool {
+  opaque
   is_still_safe(terms, @family, date_in_pakistan(@now))
     and terms.marks_made == @family.marks_made
     and (every id in terms.papers { @family.scans.has(id) })
@@ -156,6 +166,7 @@ spec fn Records.only_proof_is(self, paper_id: Text, terms: Terms, fact: Fact) ->
 // She is told of every detail on those papers, and of just those. The same goes for the ones that
 // are new to the donor.
 pub spec fn Records.bear_out(self, terms: Terms) -> Bool {
+  opaque
   every detail: Detail {
     terms.exposes.has(detail) == (any id in terms.papers { @exposes(id, detail) })
       and terms.new_details.has(detail) == (terms.exposes.has(detail) and not @has_shown(detail))

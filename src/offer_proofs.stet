@@ -4,17 +4,12 @@ part of offer
 
 spec fn describe(terms: Terms, situation: Situation, set: Items) -> Bool {
   terms.required == situation.required
-    and terms.papers == selection.papers_in(situation.papers, set).map(paper => paper.id)
-    and (every id: Text { terms.papers.has(id) == has_id(situation.papers, set, id) })
+    and are_ids_of(terms.papers, situation.papers, set)
     and every detail: Detail {
       terms.exposes.has(detail) == selection.exposes(situation.papers, set, detail)
         and terms.new_details.has(detail)
           == (terms.exposes.has(detail) and not situation.seen_details.has(detail))
     }
-}
-
-spec fn has_id(papers: [Paper], set: Items, id: Text) -> Bool {
-  any at in 0..papers.size { has_bit(set, at) and papers[at].id == id }
 }
 
 proof fn best_terms_do_no_harm(records: Records, situation: Situation, set: Items, terms: Terms) {
@@ -30,6 +25,12 @@ proof fn best_terms_do_no_harm(records: Records, situation: Situation, set: Item
     records.family.paper(papers[at].id) == papers[at] and records.family.scans.has(papers[at].id)
   } by {
     prove records.family.papers.has(papers[at])
+  }
+
+  prove every at in 0..papers.size {
+    every fact: Fact {
+      records.proves(papers[at].id, fact) == papers[at].proves.has(fact)
+    }
   }
 
   prove every at in 0..papers.size {

@@ -43,16 +43,7 @@ pub fn choose(situation: Situation) -> Outcome {
     }
   }
 
-  claim if succeeds and result is :proposed(set) { is_acceptable(situation, set) }
-  claim if succeeds and result is :proposed(set) { has_none_to_spare(situation, set) }
-  claim if succeeds and result is :proposed(set) {
-    every other: Items {
-      if is_acceptable(situation, other) {
-        reveals_no_more(situation, new_details(situation), set, other)
-      }
-    }
-  }
-
+  claim if succeeds and result is :proposed(set) { is_best(situation, set) }
   claim if situation.papers.size <= 18 { succeeds }
 
   gaps = find_gaps(situation)
@@ -73,12 +64,23 @@ pub fn choose(situation: Situation) -> Outcome {
   :proposed(best)
 }
 
-// Rules 1 to 3, as `choose` claims them of the set that it proposes.
+// Rules 1 to 3: the set will do, has no paper to spare, and reveals no more than any that would do.
 pub spec fn is_best(situation: Situation, set: Items) -> Bool {
-  is_acceptable(situation, set) and has_none_to_spare(situation, set) and every other: Items {
-    if is_acceptable(situation, other) {
-      reveals_no_more(situation, new_details(situation), set, other)
+  is_acceptable(situation, set)
+    and has_none_to_spare(situation, set)
+    and any details: List<Detail> {
+      are_new_details(situation, details) and every other: Items {
+        if is_acceptable(situation, other) { reveals_no_more(situation, details, set, other) }
+      }
     }
+}
+
+// The list has each detail on the family's papers that the donor hasn't seen, once.
+pub spec fn are_new_details(situation: Situation, details: [Detail]) -> Bool {
+  (every detail in details { details.count_of(detail) == 1 }) and every detail: Detail {
+    details.has(detail)
+      == (not situation.seen_details.has(detail)
+        and any paper in situation.papers { paper.exposes.has(detail) })
   }
 }
 
@@ -197,15 +199,8 @@ fn papers_proving(papers: Papers, fact: Fact) -> Items {
   papers_where(papers, paper => paper.proves.has(fact))
 }
 
-// Lists each detail on the family's papers that the donor hasn't seen, once.
 pub fn new_details(situation: Situation) -> List<Detail> {
-  claim every detail: Detail {
-    result.has(detail)
-      == (not situation.seen_details.has(detail)
-        and any paper in situation.papers { paper.exposes.has(detail) })
-  }
-
-  claim every detail in result { result.count_of(detail) == 1 }
+  claim are_new_details(situation, result)
 
   var details = List<Detail>()
   for paper in situation.papers {

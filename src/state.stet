@@ -5,6 +5,7 @@ import server/store { InMemory, Table }
 import ./disclosure { Disclosure }
 import ./family { Family }
 import ./marks
+import ./offer { Records }
 import ./proposal { Proposal }
 import ./role { Role }
 
@@ -55,13 +56,34 @@ pub spec fn State.holds_proposal(self, id: Str, family_id: Str, proposal: Propos
     and identical(stored, proposal)
 }
 
-spec fn State.is_valid(self) -> Bool {
+pub spec fn State.is_valid(self) -> Bool {
   every id: Text {
     if @families.row(id) is some(row) { opened(row).is_valid() }
   }
 }
 
 pub proof fn new_state_is_valid() { claim State {}.is_valid() }
+
+spec fn State.justifies_proposals_since(self, before: State, now: Moment) -> Bool {
+  every id: Text {
+    if before.proposals.row(id) is none and @proposals.row(id) is some(row) { @justifies(row, now) }
+  }
+}
+
+// The proposal is the right one for what's stored about its family and its donor.
+spec fn State.justifies(self, row: Private<Proposal>, now: Moment) -> Bool {
+  family_row = @families.row(row.owner) else return false
+  terms = opened(row).terms
+  records = Records {
+    family_id: row.owner,
+    family: opened(family_row),
+    disclosures: @disclosures,
+    donor: terms.donor,
+    now,
+  }
+
+  records.call_for(terms) and records.allow(terms) and records.bear_out(terms)
+}
 
 pub fn State.erase_family(edit self, id: Str) {
   State { families: _, proposals: _, disclosures: _ } = self  // A new table has to be listed here.
@@ -158,6 +180,7 @@ pub State is saved_state.Stored {
     // The rest is only proved, and never runs.
     if not tx.skips_proof {
       proved require if before.is_valid() { after.is_valid() }
+      proved require if before.is_valid() { after.justifies_proposals_since(before, tx.now) }
     }
   }
 }
