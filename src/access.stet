@@ -5,7 +5,7 @@ import server/http { SignedIn, Staff }
 import server/private_rows { Private, Reader }
 import server/saved_state { Tx }
 import ./family { Family, Scan }
-import ./paper { Fact, Paper, is_unexpired, keeps_private }
+import ./paper { Fact, Paper, date_in_pakistan, is_unexpired, keeps_private }
 import ./proposal { Proposal, Terms, is_still_safe }
 import ./role { Role }
 import ./state { State }
@@ -89,10 +89,32 @@ pub fn open_share(state: State, caller: SignedIn<Text>, id: Str, today: Date) ->
       and is_still_safe(share.proposal.terms, share.family, today)
   }
 
+  open_share_as(state, caller.id, id, today)
+}
+
+// She has agreed to the stored proposal for this donor, and all of its papers may still be shared.
+pub spec fn is_shared(state: State, donor: Str, id: Str, today: Date) -> Bool {
+  row = state.proposals.row(id) else return false
+  reader = private_rows.read_as(row.owner)
+  row.read(reader) is some(proposal)
+    and state.families.row(row.owner) is some(family_row)
+    and family_row.read(reader) is some(family)
+    and proposal.terms.donor == donor
+    and proposal.consent is not none
+    and proposal.withdrawal is none
+    and is_still_safe(proposal.terms, family, today)
+}
+
+fn open_share_as(state: State, donor: Str, id: Str, today: Date) -> Share? {
+  claim (result is not none) == is_shared(state, donor, id, today)
+  claim if result is some(share) {
+    is_agreed(state, donor, id, share) and is_still_safe(share.proposal.terms, share.family, today)
+  }
+
   row = try state.proposals.get(id)
   reader = private_rows.read_as(row.owner)
   proposal = try row.read(reader)
-  if proposal.terms.donor != caller.id { return none }
+  if proposal.terms.donor != donor { return none }
 
   family_row = try state.families.get(row.owner)
   family = try family_row.read(reader)
@@ -104,15 +126,13 @@ pub fn open_share(state: State, caller: SignedIn<Text>, id: Str, today: Date) ->
 pub check Release { pub readonly share: Share, pub readonly paper: Paper, pub readonly scan: Scan }
 
 // Every refusal is the same 404, so a donor can't tell what else the vault holds.
-pub fn release(
-  state: State,
-  caller: SignedIn<Text>,
-  id: Str,
-  paper_id: Str,
-  today: Date,
-) -> Release {
+pub fn release(state: State, tx: Tx, id: Str, paper_id: Str) -> Release {
+  claim succeeds
+    == (open_share_as(state, tx.user_id, id, date_in_pakistan(tx.now)) is some(share)
+      and share.proposal.terms.papers.has(paper_id))
   claim if succeeds {
-    is_agreed(state, caller.id, id, result.share)
+    is_agreed(state, tx.user_id, id, result.share)
+      and is_still_safe(result.share.proposal.terms, result.share.family, date_in_pakistan(tx.now))
       and result.share.proposal.terms.papers.has(paper_id)
   }
 
@@ -123,11 +143,11 @@ pub fn release(
 
   // The harm, whatever the proposal says.
   claim if succeeds {
-    is_unexpired(result.paper, today)
+    is_unexpired(result.paper, date_in_pakistan(tx.now))
       and keeps_private(result.paper, result.share.family.private_details)
   }
 
-  share = error.found(open_share(state, caller, id, today))
+  share = error.found(open_share_as(state, tx.user_id, id, date_in_pakistan(tx.now)))
   if not share.proposal.terms.papers.has(paper_id) { fail error.not_found() }
   paper = share.family.paper(paper_id) else panic("a share has all of its papers")
   scan = share.family.scans.get(paper_id) else panic("only a paper with a scan is proposed")

@@ -1,6 +1,7 @@
 // A family that the fund supports, and its collection of papers.
 import error
 import server/attachments
+import ./marks
 import ./paper { Detail, Paper, Papers, Title, max_papers }
 
 const max_private_details = 256
@@ -27,6 +28,17 @@ pub spec fn Family.is_valid(self) -> Bool {
   @papers.all_distinct(paper => paper.id)
     and @marks_made >= 0
     and every id: Text { @last_mark_on(id) <= @marks_made }
+}
+
+// Each paper is as it was or has a new id, and one that had a scan still has that scan.
+pub spec fn Family.alters_no_paper_of(self, was: Family) -> Bool {
+  opaque
+  (every paper in @papers {
+    was.papers.has(paper) or every earlier in was.papers { earlier.id != paper.id }
+  })
+    and every paper in @papers {
+      if was.scans.get(paper.id) is some(scan) { @scans.get(paper.id) == scan }
+    }
 }
 
 pub fn Family.paper(self, id: Str) -> read Paper? {
@@ -58,6 +70,8 @@ pub fn Family.check_awaits_scan(self, paper_id: Str) {
 }
 
 pub fn Family.add_scan(edit self, paper_id: Str, take scan: Scan) {
+  claim @alters_no_paper_of(old self)
+
   @check_awaits_scan(paper_id)
   @scans[paper_id] = scan
 }
@@ -66,6 +80,7 @@ pub fn Family.remove_paper(edit self, id: Str) {
   claim if succeeds { @paper(id) is none and not @scans.has(id) }
   claim every paper in @papers { (old @papers).has(paper) }
   claim every other: Text { other == id or @scans.get(other) == (old @scans).get(other) }
+  claim @alters_no_paper_of(old self)
   claim if (old self).is_valid() { @is_valid() }
 
   if @paper(id) is none { fail error.not_found() }
@@ -79,6 +94,8 @@ pub fn Family.mark_private(edit self, detail: Detail) {
   claim every marked in old @private_details { @private_details.has(marked) }
   claim every marked in @private_details { marked == detail or (old @private_details).has(marked) }
   claim if fails or (old @private_details).has(detail) { identical(self, old self) }
+  claim marks.may_follow(old self, self)
+  claim @alters_no_paper_of(old self)
 
   // A new mark is recorded on each paper that it withholds, and on no other.
   claim if succeeds and not (old @private_details).has(detail) {

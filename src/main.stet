@@ -21,7 +21,14 @@ import ./state { database }
 
 // A family's records are opened only by these, and each function of access.stet claims whom it
 // lets in.
-claim never uses private_rows.read_as except [access.open_as, access.open_share, state.State.rules]
+claim never uses private_rows.read_as except [
+  access.open_as,
+  access.open_share_as,
+  state.State.rules,
+]
+
+// Each of these claims which scan it sends.
+claim never uses papers.send_scan except [papers.download, shares.download]
 
 fn add_routes(edit router: http.Router<Text>) {
   accounts.add_routes(edit router)

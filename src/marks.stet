@@ -4,9 +4,23 @@ import ./family { Family }
 import ./paper { Detail, Paper }
 import ./proposal { Proposal }
 
-// What `State.rules` asks of each change to a family. The record on a paper only ever changes to
-// the number of a new mark, and has to if that mark withholds it.
+// The record on a paper only ever changes to the number of a new mark, and has to if that mark
+// withholds it.
+pub spec fn may_follow(was: Family, now: Family) -> Bool {
+  opaque
+  now.marks_made >= was.marks_made and every paper in now.papers {
+    now.last_mark_on(paper.id) > was.marks_made
+      or (now.last_mark_on(paper.id) == was.last_mark_on(paper.id)
+        and every detail in paper.exposes {
+          if now.private_details.has(detail) { was.private_details.has(detail) }
+        })
+  }
+}
+
+// `State.rules` asks this of each change to a family.
 pub fn are_recorded(was: Family, now: Family) -> Bool {
+  claim result == may_follow(was, now)
+
   added = now.private_details.filter(detail => not was.private_details.has(detail))
   now.marks_made >= was.marks_made and now.papers.all(paper => {
     now.last_mark_on(paper.id) > was.marks_made
@@ -18,7 +32,7 @@ pub fn are_recorded(was: Family, now: Family) -> Bool {
 spec fn is_history(history: [Family], paper: Paper) -> Bool {
   history.size > 0
     and (every family in history { family.papers.has(paper) })
-    and (every at in 1..history.size { are_recorded(history[at - 1], history[at]) })
+    and (every at in 1..history.size { may_follow(history[at - 1], history[at]) })
 }
 
 // A set is proposed, and a detail on one of its papers is marked as private some time later.

@@ -103,6 +103,12 @@ fn upload(caller: Staff<Text>, edit out: http.Stream, request: Request, id: Str,
 }
 
 fn download(caller: Staff<Text>, edit out: http.Stream, request: Request, id: Str, paper_id: Str) {
+  claim before send_scan(_, _, sent, _) {
+    any access.open_case(_, asker, family_id) returned case {
+      asker.id == caller.id and family_id == id and case.family.scans.get(paper_id) == sent
+    }
+  }
+
   scan = database.read(request, state => {
     error.found(copy access.open_case(state, caller, id).family.scans.get(paper_id))
   })

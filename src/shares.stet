@@ -3,13 +3,15 @@
 import json { Json }
 import server/http { Request, SignedIn }
 import server/private_rows { Private }
+import server/saved_state { Tx }
 import server/verbs { Verbs }
 import ./access { Share }
 import ./disclosure { Disclosure }
+import ./family { Scan }
 import ./paging { PageWanted }
 import ./paper { Fact, date_in_pakistan }
 import ./papers
-import ./state { database }
+import ./state { database, State }
 
 pub fn add_routes(edit router: http.Router<Text>) {
   router.read("GET /shares", list)
@@ -55,17 +57,32 @@ fn download(
   id: Str,
   paper_id: Str,
 ) {
-  scan = database.change(caller, (state, tx) => {
-    released = access.release(state, caller, id, paper_id, date_in_pakistan(tx.now))
-    family_id = released.share.family_id
-    key: (Text, Text, Text) = (family_id, tx.user_id, paper_id)
-    if not state.disclosures.has(key) {
-      disclosure = Disclosure { details: released.paper.exposes, first_sent_at: tx.now }
-      state.disclosures.insert(key, Private(family_id, disclosure))
+  claim before papers.send_scan(_, _, sent, _) {
+    any record_download(_, _, asked_id, asked_paper) returned scan {
+      asked_id == id and asked_paper == paper_id and identical(scan, sent)
     }
+  }
 
-    released.scan
-  })
+  claim before papers.send_scan(_, _, _, _) { saved_state.Database.change returned _ }
 
+  scan = database.change(caller, (state, tx) => record_download(edit state, tx, id, paper_id))
   papers.send_scan(request, paper_id, scan, edit out)
+}
+
+fn record_download(edit state: State, tx: Tx, id: Str, paper_id: Str) -> Scan {
+  claim if succeeds {
+    access.release(old state, tx, id, paper_id) returns released
+      and identical(result, released.scan)
+      and state.disclosures.row((released.share.family_id, tx.user_id, paper_id)) is not none
+  }
+
+  released = access.release(state, tx, id, paper_id)
+  family_id = released.share.family_id
+  key: (Text, Text, Text) = (family_id, tx.user_id, paper_id)
+  if not state.disclosures.has(key) {
+    disclosure = Disclosure { details: released.paper.exposes, first_sent_at: tx.now }
+    state.disclosures.insert(key, Private(family_id, disclosure))
+  }
+
+  released.scan
 }

@@ -168,6 +168,15 @@ pub State is saved_state.Stored {
     )
     proved require kept_true_record
 
+    in_full = disclosures.all_changes(before.disclosures, ((family_id, _, paper_id), _, now) => {
+      row = now else return true
+      family_row = families.get(family_id) else return false
+      opened(family_row).paper(paper_id)?.exposes == opened(row).details
+    })
+
+    kept_in_full = tx.keeps_rule("a download is recorded with the details on its paper", in_full)
+    proved require kept_in_full
+
     nothing_left = families.all_changes(before.families, (id, _, now) => {
       now is not none
         or (proposals.count_by(it => it.family, id) == 0 and disclosures.count_under(id) == 0)
@@ -196,6 +205,8 @@ fn works_with(state: State, tx: Tx, family_id: Str) -> Bool {
 }
 
 fn keeps_papers(was: Family, now: Family) -> Bool {
+  claim result == now.alters_no_paper_of(was)
+
   now.papers.all(paper => was.papers.has(paper) or was.paper(paper.id) is none)
     and was.scans.all((id, scan) => now.paper(id) is none or now.scans.get(id) == scan)
 }

@@ -51,9 +51,14 @@ fn card() -> Paper {
   Paper { id: "card", title: "Card", proves: ["identity"], exposes: ["cnic"], expires: none }
 }
 
+fn with_card() -> State {
+  var state = with_family()
+  change_family(edit state, family => family.papers = [card()])
+  state
+}
+
 test "a paper can be removed, but never altered" {
-  var before = with_family()
-  change_family(edit before, family => family.papers = [card()])
+  before = with_card()
   expect is_allowed(
     "sana",
     before,
@@ -71,8 +76,7 @@ test "a paper can be removed, but never altered" {
 fn scan(contents: Str) -> Scan { Scan { file: fake_file(contents), media_type: "image/png" } }
 
 test "a scan can be added, but never replaced" {
-  var state = with_family()
-  change_family(edit state, family => family.papers = [card()])
+  var state = with_card()
   expect is_allowed(
     "sana",
     state,
@@ -93,8 +97,7 @@ test "a scan can be added, but never replaced" {
 }
 
 test "a mark is recorded on the papers that it withholds, for good" {
-  var state = with_family()
-  change_family(edit state, family => family.papers = [card()])
+  var state = with_card()
   expect may_change(state, family => family.mark_private("cnic"))
   expect may_change(state, family => family.private_details.push("address"))
   expect not may_change(state, family => family.private_details.push("cnic"))
@@ -171,7 +174,7 @@ fn disclose(edit state: State, details: Details) {
 }
 
 test "only a donor's own download adds to what they've seen, and it stays" {
-  var state = with_family()
+  var state = with_card()
   expect is_allowed("relief", state, next => disclose(edit next, ["cnic"]))
   expect not is_allowed("sana", state, next => disclose(edit next, ["cnic"]))
 
@@ -180,6 +183,16 @@ test "only a donor's own download adds to what they've seen, and it stays" {
     expect not is_allowed(user, state, next => disclose(edit next, []))
     expect not is_allowed(user, state, next => next.disclosures.clear())
   }
+}
+
+test "a download is recorded with the details on its paper" {
+  records: List<Details> = [["cnic"], [], ["cnic", "address"]]
+  for details in records {
+    expect is_allowed("relief", with_card(), state => disclose(edit state, details))
+      == (details == ["cnic"])
+  }
+
+  expect not is_allowed("relief", with_family(), state => disclose(edit state, ["cnic"]))
 }
 
 test "a family that's erased leaves no records behind" {
