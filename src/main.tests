@@ -3,9 +3,11 @@ import json
 import tasks
 import server/access_test { Customer }
 import server/request_search
-import server/scenarios { anonymous, kill, power_loss, set_disk_fault, start, wait }
+import server/scenarios { anonymous, kill, power_loss, set_disk_fault, start, stored_rows, wait }
 import server/two_worlds
-import ./scenes { add_family, add_paper, add_person, add_widow, log_in, paper_ids, scan_of }
+import ./scenes {
+  add_family, add_paper, add_person, add_widow, log_in, paper_ids, read_pages, scan_of,
+}
 
 fn with_server(scene: fn()) {
   scenarios.run(main, settings: ["ADMIN_NAME=admin", "ADMIN_PASSWORD=admin password"], scene)
@@ -472,6 +474,94 @@ test "erasing a family closes its shares, and leaves other families alone" with 
     for path in [widow.family, "/proposals/{id}"] { expect sana.get(path).status() == 404 }
     expect donor.download(id, widow.card).status() == 404
     expect donor.download(neighbors_id, neighbor.card).body == scan_of("Noor card")
+  })
+}
+
+test "a family has at most 2,000 proposals, and each is on one page, newest first" with scenarios {
+  set_time_limit(5m)
+  with_server(() => {
+    (sana, donor) = (add_person("sana", "caseworker").client, add_person("relief", "donor"))
+    (widow, neighbor) = (add_widow(sana, "Bibi"), add_widow(sana, "Noor"))
+    neighbors_id = neighbor.propose(donor).text_at("id")
+    ids = List.filled_by(2_000, _ => widow.propose(donor).text_at("id"))
+    refused = widow.propose(donor)
+    expect refused.status() == 409 and refused.text_at("error") == "too_many_proposals"
+
+    pages = read_pages(sana, "{widow.family}/proposals", 200)
+    expect pages.size == 10 and pages.join([]) == ids.reversed()
+    expect sana.get("{widow.family}/proposals").int_at("proposals.size") == 50
+    for limit in [0, 201] {
+      expect sana.get("{widow.family}/proposals?limit={limit}").status() == 400
+    }
+
+    expect read_pages(sana, "{neighbor.family}/proposals", 200) == [[neighbors_id]]
+
+    // The limit is the family's own, and doesn't stop her from deciding about those that she has.
+    expect neighbor.propose(donor).status() == 201
+    expect widow.consent(ids[0]).status() == 200
+    expect sana.delete("/proposals/{ids[0]}/consent").status() == 204
+    expect sana.delete(widow.family).status() == 204
+    expect stored_rows("proposals").size == 2
+  })
+}
+
+test "a donor's pages have each open share once, whatever has closed around them" with scenarios {
+  with_server(() => {
+    (sana, donor) = (add_person("sana", "caseworker").client, add_person("relief", "donor"))
+    (widow, other_donor) = (add_widow(sana, "Bibi"), add_person("trust", "donor"))
+
+    // Each open share has closed ones on both sides. Those with her card lapse at midnight.
+    var open = List<Text>()
+    for round in 0..6 {
+      if round > 0 { open.insert(0, widow.share(donor, ["children"])) }
+      for _ in 0..3 { _ = widow.share(donor, ["identity"]) }
+      _ = widow.propose(donor, ["children"])
+      _ = widow.share(other_donor, ["children"])
+      expect sana.delete("/proposals/{widow.share(donor, ["children"])}/consent").status() == 204
+    }
+
+    expect read_pages(donor.client, "/shares", 200)[0].size == 23
+    wait(10h)
+    for limit in [1, 2, 5, 6] {
+      expect read_pages(donor.client, "/shares", limit) == open.chunks(limit).map(ids => copy ids)
+    }
+
+    // A cursor still works after its own share has closed.
+    next = donor.client.get("/shares?limit=2").text_at("next")
+    expect sana.delete("/proposals/{open[1]}/consent").status() == 204
+    expect donor.client.get("/shares?limit=2&from={next}").text_at("shares.0.id") == open[2]
+
+    expect sana.put("{widow.family}/private-details/address", "").status() == 200
+    expect donor.client.get("/shares?limit=1").body == `{"shares":[],"next":null}`
+  })
+}
+
+test "a family's pages of disclosures have each donor's first download of each paper"
+    with scenarios {
+  with_server(() => {
+    sana = add_person("sana", "caseworker").client
+    donors = [add_person("relief", "donor"), add_person("trust", "donor")]
+    widows = ["Amina", "Bibi", "Noor"].map(name => add_widow(sana, name))
+    for widow in widows {
+      for donor in donors {
+        id = widow.share(donor)
+        for paper in [widow.certificate, widow.card, widow.certificate] {
+          expect donor.download(id, paper).status() == 200
+        }
+      }
+    }
+
+    (path, card, certificate) =
+      ("{widows[1].family}/disclosures", widows[1].card, widows[1].certificate)
+    (relief, trust) = (donors[0].id, donors[1].id)
+    expect read_pages(sana, path, 3, "donor") == [[relief, relief, trust], [trust]]
+    expect read_pages(sana, path, 3, "paper") == [[card, certificate, card], [certificate]]
+    expect read_pages(sana, path, 2, "details.0")
+      == [["cnic", "cause_of_death"], ["cnic", "cause_of_death"]]
+
+    // Another family's cursor gives this one's first page, and none of the other's rows.
+    next = sana.get("{widows[0].family}/disclosures?limit=1").text_at("next")
+    expect sana.get("{path}?from={next}").body == sana.get(path).body
   })
 }
 

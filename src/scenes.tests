@@ -106,3 +106,21 @@ pub fn Widow.share(self, donor: Person, required: [Text] = ["identity", "widowho
 pub fn Person.download(self, share_id: Str, paper_id: Str) -> Reply {
   @client.get("/shares/{share_id}/papers/{paper_id}")
 }
+
+// Follows `next` to the end of a list, and returns `field` of each item, a page at a time.
+pub fn read_pages(
+  client: TestClient,
+  path: Str,
+  limit: Int,
+  field: Str = "id",
+) -> List<List<Text>> {
+  name = path.cut_last('/').1 else panic("a path has a slash")
+  var pages = List<List<Text>>(), from = ""
+  loop {
+    page = client.get("{path}?limit={limit}&from={from}")
+    pages.push(List.filled_by(page.int_at("{name}.size"), i => page.text_at("{name}.{i}.{field}")))
+    if page.json_at("next") == "null" { return pages }
+    expect page.text_at("next") != from
+    from = page.text_at("next")
+  }
+}
