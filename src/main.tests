@@ -3,7 +3,10 @@ import json
 import tasks
 import server/access_test { Customer }
 import server/request_search
-import server/scenarios { anonymous, kill, power_loss, set_disk_fault, start, stored_rows, wait }
+import server/scenarios {
+  anonymous, becomes_true, checkpoint, count_files_containing, kill, power_loss, set_disk_fault,
+  start, stored_rows, wait,
+}
 import server/two_worlds
 import ./scenes {
   add_family, add_paper, add_person, add_widow, log_in, paper_ids, read_pages, scan_of,
@@ -474,6 +477,79 @@ test "erasing a family closes its shares, and leaves other families alone" with 
     for path in [widow.family, "/proposals/{id}"] { expect sana.get(path).status() == 404 }
     expect donor.download(id, widow.card).status() == 404
     expect donor.download(neighbors_id, neighbor.card).body == scan_of("Noor card")
+  })
+}
+
+type Aftermath = quiet | killed | power_cut
+
+fn Aftermath.happen(self) {
+  match self {
+    :quiet => return
+    :killed => kill()
+    :power_cut => power_loss()
+  }
+
+  start([])
+}
+
+test "a removed paper's scan leaves the data folder, and no other does" with scenarios {
+  aftermath = each(Aftermath.all)
+  with_server(() => {
+    (sana, donor) = (add_person("sana", "caseworker").client, add_person("relief", "donor"))
+    widow = add_widow(sana, "Bibi")
+    expect donor.download(widow.share(donor), widow.card).status() == 200
+    expect count_files_containing(scan_of("Bibi card")) == 1
+
+    expect sana.delete("{widow.family}/papers/{widow.card}").status() == 204
+    aftermath.happen()
+    expect becomes_true(1m, () => count_files_containing(scan_of("Bibi card")) == 0)
+    expect count_files_containing(scan_of("Bibi certificate")) == 1
+  })
+}
+
+test "an erased family's scans leave the data folder at once, and its records within a day"
+    with scenarios {
+  aftermath = each(Aftermath.all)
+  with_server(() => {
+    (sana, donor) = (add_person("sana", "caseworker").client, add_person("relief", "donor"))
+    (widow, since) = (add_widow(sana, "Noor"), checkpoint())
+    erased = add_widow(sana, "Zainab")
+    _ = add_paper(sana, erased.family, "slip", ["her_income"], ["her_employer"])
+    expect sana.put("{erased.family}/private-details/her_illness", "").status() == 200
+    expect donor.download(erased.share(donor), erased.card).status() == 200
+    texts = ["Zainab", "her_income", "her_employer", "her_illness", "thumbprint"]
+    for text in texts {
+      expect count_files_containing(text) > 0 and not since.was_logged(text)
+    }
+
+    expect count_files_containing("%PDF") == 7
+
+    expect sana.delete(erased.family).status() == 204
+    aftermath.happen()
+    expect becomes_true(1m, () => count_files_containing("%PDF") == 3)
+    wait(24h)
+    for text in texts { expect count_files_containing(text) == 0 }
+    expect sana.get("{widow.family}/papers/{widow.card}/file").body == scan_of("Noor card")
+  })
+}
+
+test "a file that's refused isn't kept" with scenarios {
+  with_server(() => {
+    sana = add_person("sana", "caseworker").client
+    papers = "{add_family(sana, "Bibi")}/papers"
+    paper = "{papers}/{sana.post(papers, card_json).text_at("id")}"
+
+    // The paper is removed while its scan is still on the way.
+    (uploaded, removed) = tasks.all(
+      () => sana.with_slow_body(4s).call_with_bytes("PUT", "{paper}/file", scan_of("card")),
+      () => {
+        wait(2s)
+        sana.delete(paper)
+      },
+    )
+
+    expect removed.status() == 204 and uploaded.status() == 404
+    expect becomes_true(1m, () => count_files_containing(scan_of("card")) == 0)
   })
 }
 
