@@ -654,7 +654,12 @@ fn set_up_customer(name: Str) -> Customer {
   former = "/people/{add_person("{name}_former", "donor").id}"
   _ = admin.put("{former}/password", `{"password":"a fresh password"}`)
   _ = admin.delete(former)
-  _ = donor.download(widow.share(donor, ["identity", "{name}_fact"]), widow.card)
+
+  // The access test only tries a consent as someone who takes no later step here. So the donor uses
+  // a second session for these.
+  returning = scenes.Person { ..donor, client: log_in("{name}_donor") }
+  _ = returning.download(widow.share(donor, ["identity", "{name}_fact"]), widow.card)
+  _ = returning.client.get("/shares")
   Customer {
     people: [caseworker.client, donor.client],
     staff: [admin],
