@@ -70,9 +70,9 @@ pub check Share { pub readonly family_id: Text, proposal: Proposal, family: Fami
 
 pub fn Share.required(self) -> [Fact] { @proposal.terms.required }
 
-pub fn Share.papers(self) -> List<Paper> {
-  @family.papers.filter(paper => @proposal.terms.papers.has(paper.id))
-}
+pub spec fn Share.record(self) -> Family { @family }
+
+pub fn Share.papers(self) -> List<Paper> { @proposal.terms.papers_among(@family.papers) }
 
 // She has agreed to show this set to this donor, and hasn't changed her mind.
 spec fn is_agreed(state: State, donor: Str, id: Str, share: Share) -> Bool {

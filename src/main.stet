@@ -14,6 +14,7 @@ import ./access
 import ./accounts
 import ./families
 import ./papers
+import ./privacy
 import ./proposals
 import ./role { Role }
 import ./shares

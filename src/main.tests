@@ -704,3 +704,63 @@ test "until she consents, nobody else can tell that a set was proposed" with sce
     )
   })
 }
+
+type Secret = mark | other_paper | other_donors_download
+
+test "a donor with a share can't tell what else the family has, hides or has shown" with scenarios {
+  set_time_limit(5m)
+  secret = each(Secret.all)
+  two_worlds.run(with_server, worlds => {
+    (sana, omar) =
+      (add_person("sana", "caseworker").client, add_person("omar", "caseworker").client)
+    (widow, donor, other_donor) =
+      (add_widow(sana, "Bibi"), add_person("relief", "donor"), add_person("trust", "donor"))
+    (id, others_id) = (widow.share(donor), widow.share(other_donor, ["children"]))
+    _ = worlds.secretly(owner: sana, outsiders: [donor.client, omar], () => match secret {
+      :mark => sana.put("{widow.family}/private-details/address", "")
+      :other_paper => sana.post("{widow.family}/papers", card_json)
+      :other_donors_download => other_donor.download(others_id, widow.registration)
+    })
+
+    expect donor.download(id, widow.card).status() == 200
+    expect donor.download(id, widow.registration).status() == 404
+
+    // two_worlds can't make these up by itself.
+    for (outsider, status) in [(donor.client, 403), (omar, 404)] {
+      expect outsider.delete("{widow.family}/papers/{widow.registration}").status() == status
+      expect outsider.delete("/people/{other_donor.id}").status() == 403
+    }
+
+    worlds.also_get(["/shares?limit=1"])
+  })
+}
+
+type Closing = by_mark | by_removal | by_erasure
+
+test "a donor can't tell a withdrawal from any other reason that a share has closed"
+    with scenarios {
+  set_time_limit(5m)
+  closing = each(Closing.all)
+  two_worlds.run(with_server, worlds => {
+    (sana, donor) = (add_person("sana", "caseworker").client, add_person("relief", "donor"))
+    (widow, neighbor) = (add_widow(sana, "Bibi"), add_widow(sana, "Noor"))
+    (id, _) = (widow.share(donor), neighbor.share(donor))
+    _ = worlds.secretly_either(
+      owner: sana,
+      outsiders: [donor.client],
+      () => sana.delete("/proposals/{id}/consent"),
+      () => match closing {
+        :by_mark => sana.put("{widow.family}/private-details/cnic", "")
+        :by_removal => sana.delete("{widow.family}/papers/{widow.card}")
+        :by_erasure => sana.delete(widow.family)
+      },
+    )
+
+    for paper in [widow.card, widow.certificate] {
+      expect donor.download(id, paper).status() == 404
+    }
+
+    expect donor.client.delete("/people/{donor.id}").status() == 403
+    worlds.also_get(["/shares?limit=1"])
+  })
+}

@@ -2,7 +2,7 @@
 import json { Json }
 import time { Date }
 import ./family { Family }
-import ./paper { Detail, Facts, is_unexpired, keeps_private }
+import ./paper { Detail, Facts, Paper, is_unexpired, keeps_private }
 
 // What she is asked to agree to. `papers` has ids, `exposes` has every detail on those papers, and
 // `new_details` has the ones that the donor hadn't seen. `marks_made` is the family's count of
@@ -15,6 +15,14 @@ pub data Terms {
   new_details: List<Detail>,
   proposed_at: Moment,
   marks_made: Int,
+}
+
+pub fn Terms.papers_among(self, all: [Paper]) -> List<Paper> {
+  claim every paper: Paper {
+    result.has(paper) == (all.has(paper) and @papers.has(paper.id))
+  }
+
+  all.filter(paper => @papers.has(paper.id))
 }
 
 // How she gave her consent, in the caseworker's words.

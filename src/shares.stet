@@ -1,15 +1,16 @@
 // The donor's routes. A share is a proposal that she has consented to, and it has the same id. A
 // donor isn't told about any other proposal, or why a share has gone.
 import json { Json }
+import time { Date }
 import server/http { Request, SignedIn }
 import server/private_rows { Private }
 import server/saved_state { Tx }
 import server/verbs { Verbs }
-import ./access { Share }
+import ./access
 import ./disclosure { Disclosure }
 import ./family { Scan }
 import ./paging { PageWanted }
-import ./paper { Fact, date_in_pakistan }
+import ./paper { Fact, Paper, date_in_pakistan }
 import ./papers
 import ./state { database, State }
 
@@ -19,32 +20,41 @@ pub fn add_routes(edit router: http.Router<Text>) {
 }
 
 // `proves` has only the facts that the donor asked about.
-data SharedPaper is Json { id: Text, proves: List<Fact> }
-data ShareView is Json { id: Text, family: Text, papers: List<SharedPaper> }
+pub data SharedPaper is Json { id: Text, proves: List<Fact> }
+pub data ShareView is Json { id: Text, family: Text, papers: List<SharedPaper> }
 
 data SharePage { shares: List<ShareView>, next: Text? }
 SharePage is Json { writes_null = true }
 
-fn view(id: Str, share: Share) -> ShareView {
+fn view(id: Str, family_id: Str, required: [Fact], in_set: [Paper]) -> ShareView {
+  claim result.papers.map(shown => shown.id) == in_set.map(paper => paper.id)
+  claim every at, shown in result.papers {
+    every fact: Fact {
+      shown.proves.has(fact) == (required.has(fact) and in_set[at].proves.has(fact))
+    }
+  }
+
   ShareView {
     id,
-    family: share.family_id,
-    papers: share.papers().map(paper => SharedPaper {
+    family: family_id,
+    papers: in_set.map(paper => SharedPaper {
       id: paper.id,
-      proves: share.required().filter(fact => paper.proves.has(fact)),
+      proves: required.filter(fact => paper.proves.has(fact)),
     }),
   }
+}
+
+// What the donor's list shows for a proposal, if anything. privacy.stet proves what it leaves out.
+pub fn entry_for(state: State, caller: SignedIn<Text>, id: Str, today: Date) -> ShareView? {
+  share = try access.open_share(state, caller, id, today)
+  view(id, share.family_id, share.required(), share.papers())
 }
 
 fn list(caller: SignedIn<Text>, request: Request, wanted: PageWanted) -> SharePage {
   today = date_in_pakistan(Clock.now())
   database.read(request, state => {
     rows = state.proposals.all_with_key(it => it.consented_for, caller.id).reversed()
-    page = rows.page(
-      wanted.from,
-      wanted.limit,
-      (id, _) => view(id, try access.open_share(state, caller, id, today)),
-    )
+    page = rows.page(wanted.from, wanted.limit, (id, _) => entry_for(state, caller, id, today))
     SharePage { shares: page.items, next: page.next }
   })
 }
