@@ -94,10 +94,11 @@ pub type Search { situation: Situation, outcome: Outcome }
   claim if @outcome is :unprovable(gaps) { not gaps.is_empty() and are_gaps_of(@situation, gaps) }
 
 spec fn are_gaps_of(situation: Situation, gaps: [Gap]) -> Bool {
-  every fact: Fact {
-    gaps.any(gap => gap.fact == fact)
-      == (situation.required.has(fact) and not is_provable(situation, fact))
-  }
+  (every gap in gaps { gap.reason == selection.reason_for(situation, gap.fact) })
+    and every fact: Fact {
+      gaps.any(gap => gap.fact == fact)
+        == (situation.required.has(fact) and not is_provable(situation, fact))
+    }
 }
 
 pub fn search(situation: Situation) -> Search {

@@ -43,6 +43,10 @@ pub fn choose(situation: Situation) -> Outcome {
     }
   }
 
+  claim if succeeds and result is :unprovable(gaps) {
+    every gap in gaps { gap.reason == reason_for(situation, gap.fact) }
+  }
+
   claim if succeeds and result is :proposed(set) { is_best(situation, set) }
   claim if situation.papers.size <= 18 { succeeds }
 
@@ -90,6 +94,16 @@ pub spec fn is_usable(situation: Situation, paper: Paper) -> Bool {
 
 pub spec fn is_provable(situation: Situation, fact: Fact) -> Bool {
   any paper in situation.papers { paper.proves.has(fact) and is_usable(situation, paper) }
+}
+
+// Why a fact can't be proved, given that it can't.
+pub spec fn reason_for(situation: Situation, fact: Fact) -> Reason {
+  if not any paper in situation.papers { paper.proves.has(fact) } { return :no_paper }
+  renewal_would_do = any paper in situation.papers {
+    paper.proves.has(fact) and keeps_private(paper, situation.private_details)
+  }
+
+  if renewal_would_do { :expired } else { :private }
 }
 
 pub spec fn proves(papers: [Paper], set: Items, fact: Fact) -> Bool {
@@ -152,6 +166,8 @@ fn find_gaps(situation: Situation) -> List<Gap> {
       == (situation.required.has(fact) and not is_provable(situation, fact))
   }
 
+  claim every gap in result { gap.reason == reason_for(situation, gap.fact) }
+
   var gaps = List<Gap>()
   for fact in situation.required {
     if obstacle(situation, fact) is some(reason) { gaps.push(Gap { fact, reason }) }
@@ -164,6 +180,7 @@ fn find_gaps(situation: Situation) -> List<Gap> {
 // prove the fact and cost her nothing.
 fn obstacle(situation: Situation, fact: Fact) -> Reason? {
   claim (result is none) == is_provable(situation, fact)
+  claim if result is some(reason) { reason == reason_for(situation, fact) }
 
   proofs = situation.papers.filter(paper => paper.proves.has(fact))
   discreet = proofs.filter(paper => not paper.exposes_any(situation.private_details))
