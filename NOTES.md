@@ -24,6 +24,8 @@
 - A whole set lapses when any of its papers expires, is removed or exposes a detail that she marks as private. Lifting the mark doesn't revive it.
 - A withdrawal or a lapse stops new downloads. One that has already begun isn't cut off.
 - What a donor has seen is remembered after a withdrawal or the paper's removal, until the family is erased.
+- A removed paper's scan, or an erased family's, is deleted from the data folder at once. The rest of what was removed can stay in the store's files for a day. A reply that was kept for an idempotency key can stay for two, and an admin who repeats their own request is sent it for the first of those.
+- A download counts as seen as soon as it's allowed, even if it breaks off or is answered with 304.
 - A donor is shown ids, and which of their required facts each paper proves. They get the same 404 for every paper that they can't have.
 - A gap's reason is `private` only if every paper for that fact exposes a private detail. If renewing a paper would prove it, the reason is `expired`.
 - If the family's papers, marks or disclosures, or the date, change during a search, the request gets 409 `changed` and can be sent again.

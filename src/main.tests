@@ -533,6 +533,19 @@ test "an erased family's scans leave the data folder at once, and its records wi
   })
 }
 
+test "a reply that was kept for an idempotency key is gone two days after an erasure"
+    with scenarios {
+  with_server(() => {
+    sana = add_person("sana", "caseworker").client
+    repeating = sana.with_header("idempotency-key", "k")
+    expect sana.delete(add_family(repeating, "Zainab")).status() == 204
+    expect repeating.post("/families", `{"name":"Zainab"}`).text_at("error") == "already_done"
+    expect count_files_containing("Zainab") > 0
+    wait(48h)
+    expect count_files_containing("Zainab") == 0
+  })
+}
+
 test "a file that's refused isn't kept" with scenarios {
   with_server(() => {
     sana = add_person("sana", "caseworker").client
