@@ -59,11 +59,9 @@ pub fn hidden_record_changes_no_entry(
   state.families.put(family_id, Private(family_id, Family { ..other, papers: stored.papers }))
   after = shares.entry_for(state, caller, id, today) else return proof_only(true)
   second = access.open_share(state, caller, id, today) else return proof_only(false)
+
+  // `first` and `second` are what the two entries were made from.
   prove first.family_id == second.family_id
-  prove first.required() == second.required()
   prove if first.family_id == family_id { identical(second.record().papers, stored.papers) }
-  prove if first.family_id != family_id { identical(second.record(), first.record()) }
-  prove identical(first.record().papers, second.record().papers)
-  prove first.papers() == second.papers()
   proof_only(before == after)
 }

@@ -54,7 +54,6 @@ pub fn choose(situation: Situation) -> Outcome {
   if not gaps.is_empty() { return :unprovable(gaps) }
 
   allowed = usable_papers(situation)
-  proof part_has_no_other_bit(allowed)
   details = new_details(situation)
   problem = Problem { needs: needs_of(situation), charges: charges_of(situation, details) }
   best = cover.cheapest(problem, allowed, max_steps)

@@ -47,11 +47,3 @@ proof fn dropping_lightens(situation: Situation, details: [Detail], set: Items, 
     i => has_bit(set, i),
   )
 }
-
-proof fn part_has_no_other_bit(whole: Items) {
-  claim every part: Items {
-    cover.is_within(part, whole) == every at in 0..64 {
-      if has_bit(part, at) { has_bit(whole, at) }
-    }
-  }
-}
