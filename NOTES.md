@@ -15,6 +15,8 @@
 4. A detail that she has marked as private is never exposed, even if she marks it after she has consented.
 5. A donor downloads nothing until her consent is recorded, and then only the set that she agreed to.
 6. Nobody but her caseworker and the fund's admin sees or changes her family's records.
+7. A proposal tells her every detail that its papers expose, and which of those are new to the donor.
+8. No paper is sent to a donor without a record of it.
 
 ## Other rules
 - A paper is valid through the whole of its expiry date, in Pakistan's time (UTC+5).

@@ -68,19 +68,38 @@ curl -s -H "Authorization: Bearer $(log_in relief)" $api/shares/$share/papers/$p
 
 ## What's proved, and what's tested
 
-**Proved of the search,** for any papers, requirements, private details and history that it's given:
-- A proposed set proves every required fact, with papers that are unexpired and expose no private detail.
-- If there's no such set, it names exactly the facts that can't be proved.
-- No paper in the set can be dropped without losing a proof.
+The proofs assume that the store and sign-in work, and that the data was saved by this program. They're about requests that don't panic.
+
+**Proved of every proposal that any route saves,** against the family's stored papers and marks, and that donor's recorded downloads, at that moment:
+- It proves every fact that it lists as required, with papers that have a file, are unexpired and expose no private detail.
+- No paper in it can be dropped without losing a proof.
 - No other such set has fewer details that are new to the donor. Ties go to fewer new papers, and then to fewer papers.
+- Its `exposes` has just the details on those papers, and its `new_details` has just those of them that the donor hasn't been sent.
+
+**Proved of the search:**
+- It's for the donor and the facts that it's asked about. If there's no such set, it names exactly the facts that can't be proved, each with the right reason.
+- Its answer is refused as `changed` if, and only if, its input is no longer what's stored.
 - It never gives up on a family with 18 papers or fewer.
 
-**Proved of access,** assuming that the store and sign-in work:
-- A paper is released to a donor only if it's in a stored set for that donor, to which she has consented and from which she hasn't withdrawn. At that moment every paper in the set is unexpired and exposes no private detail.
+**Proved of downloads:**
+- A donor is sent a scan only if its paper is in a stored set for that donor, to which she has consented and from which she hasn't withdrawn. At the moment that it's allowed, every paper in the set is unexpired and exposes no private detail. The check refuses nothing else.
+- The download is recorded before the scan is sent.
+- Once she marks a detail on one of a set's papers, the set never opens again, even if the mark is lifted. This covers any run of changes in which the paper stays. That a removed paper's id never comes back is left to the store.
+- The only other route that sends a scan is the staff's download, which sends it from a family that was opened for that caller.
+
+**Proved of what's kept hidden:**
 - For staff, a family's records open only to its caseworker or an admin.
+- Whoever is refused a family, a proposal or a shared paper by those checks gets the same 404, whatever is stored.
+- An entry in a donor's list has ids, and which required facts each paper proves. While it's open, it doesn't depend on her name, her caseworker or her marks. These proofs don't cover paging, a reply's other headers, or timing.
 
-**Checked on every change:** papers, scans, proposed sets and consents are never rewritten, a withdrawal is final, only her caseworker or an admin changes a family or its proposals, and an erased family leaves no rows.
+**Proved of every route, and also checked on every change:** papers, scans, proposed sets and consents are never rewritten, and a withdrawal is final. Only her caseworker or an admin changes a family or its proposals. A mark is recorded on the papers that it withholds. A record of a download is made for that donor alone, has its paper's details, and stays until the family is erased. An erased family leaves no rows.
 
-**Only tested:** the routes around those proofs, which gather the search's input, work out today's date, save the set, record downloads and send the released file. So are the reason given for each gap, that lifting a mark doesn't revive a consent, that a donor who is entitled to a paper gets it, and what survives crashes and races.
+**Only tested:**
+- That each handler passes on what the request said, saves the mark, consent or withdrawal that it was asked for, and replies with what's stored. That includes showing her `exposes`, and that a valid request is accepted.
+- Working out today's date in Pakistan, which the code and its claims share.
+- Accounts and roles, the spelling of labels, the limits, and paging.
+- That removed scans and erased records leave the data folder.
+- That no route's reply shows an outsider a proposal that awaits consent, another paper, a mark, another donor's download, or why a share has closed.
+- What survives crashes and races.
 
-**Not checked at all:** that a caseworker's labels are true and complete. The vault doesn't read scans, and sends them byte for byte, including any location that a camera stored in a photo.
+**Not checked at all:** that a caseworker's labels are true and complete. The vault doesn't read scans, and sends them byte for byte, including any location that a camera stored in a photo. An id shows when it was made, so a donor can tell when a family or a shared paper was entered.
