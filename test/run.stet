@@ -1,64 +1,12 @@
 // Runs the built server at its limits: 64 papers with 32 details each, 32 required facts, 256
 // private details and a scan of 16 MiB. Tests of behavior are in src/main.tests.
-//
-// This starts in an empty folder, with the program's path in PROGRAM and its address in URL.
 import exec
 import json { Json }
 import random
-import settings
 import web
+import ./vault { WithId, add_donor, add_paper, label, log_in, requirements, scan, start }
 
-data Login is Json { name: Text, password: Text }
-data Session is Json { token: Text }
-data WithId is Json { id: Text }
 data Proposal is Json { id: Text, papers: List<WithId> }
-data NewPaper { title: Text, proves: List<Text>, exposes: List<Text>, expires: Text? = none }
-NewPaper is Json { writes_null = true }
-
-const password = "a long password"
-
-// Starts the server, and waits until it says that it's ready.
-fn start() -> exec.Child {
-  program = settings.program("PROGRAM") else panic("PROGRAM isn't set")
-  env: List<exec.Variable> = [
-    exec.Variable { name: "ADMIN_NAME", value: "admin" },
-    exec.Variable { name: "ADMIN_PASSWORD", value: password },
-  ]
-
-  options = exec.Start { env, output: :pipe, error: :inherit, overrides: exec.any_environment() }
-  :started(server) = exec.start(program, options) else panic("the server didn't start")
-  if Exec.stream(server, :output)?.next() is none { panic("the server didn't start") }
-  server
-}
-
-fn log_in(name: Str) -> web.Client {
-  url = settings.url("URL") else panic("URL isn't set")
-  var api = web.Client { site: web.site(url) }
-  token = api.post_json<Session>("/login", json.encode(Login { name, password })).token
-  api.auth = web.bearer_from_secret(copy token, url)
-  api
-}
-
-fn label(kind: Str, number: Int) -> Text { "{kind}_{number}_".pad_end(64, 'x') }
-
-fn scan(size: Size) -> List<u8> { "%PDF-1.4".pad_end(size, 'x').into_bytes() }
-
-fn add_paper(staff: web.Client, family: Str, facts: [Int], details: [Int], scan_size: Size) {
-  paper = NewPaper {
-    title: "ک".repeat(200),
-    proves: facts.map(fact => label("fact", fact)),
-    exposes: details.map(detail => label("detail", detail)),
-  }
-
-  id = staff.post_json<WithId>("/families/{family}/papers", json.encode(paper)).id
-  upload = web.Request { method: "PUT", body: :bytes("application/pdf", scan(scan_size)) }
-  _ = staff.request("/families/{family}/papers/{id}/file", upload)
-}
-
-fn requirements(donor: Str, fact_count: Size) -> json.Writer {
-  required = List.filled_by(fact_count, fact => label("fact", fact))
-  json.object().put("donor", donor).put("required", required)
-}
 
 // Only the first paper proves fact 0, so it has to be chosen. It has the largest scan.
 fn add_largest_family(staff: web.Client) -> Text {
@@ -100,8 +48,7 @@ fn check_hardest_search(staff: web.Client, donor: Str) {
 fn main() {
   var server = start()
   staff = log_in("admin")
-  new_donor = json.object().put("name", "relief").put("password", password).put("role", "donor")
-  donor = staff.post_json<WithId>("/people", new_donor.finish()).id
+  donor = add_donor(staff, "relief")
   check_hardest_search(staff, donor)
 
   family = add_largest_family(staff)

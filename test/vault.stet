@@ -1,0 +1,63 @@
+// Steps that the scripts share. Each script starts in an empty folder, with the program's path in
+// PROGRAM and its address in URL.
+import exec
+import json { Json }
+import settings
+import web
+
+data Login is Json { name: Text, password: Text }
+data Session is Json { token: Text }
+pub data WithId is Json { id: Text }
+data NewPaper { title: Text, proves: List<Text>, exposes: List<Text>, expires: Text? = none }
+NewPaper is Json { writes_null = true }
+
+const password = "a long password"
+
+// Starts the server, and waits until it says that it's ready.
+pub fn start(more_env: [exec.Variable] = []) -> exec.Child {
+  program = settings.program("PROGRAM") else panic("PROGRAM isn't set")
+  env: List<exec.Variable> = [
+    exec.Variable { name: "ADMIN_NAME", value: "admin" },
+    exec.Variable { name: "ADMIN_PASSWORD", value: password },
+  ] + more_env
+
+  options = exec.Start { env, output: :pipe, error: :inherit, overrides: exec.any_environment() }
+  :started(server) = exec.start(program, options) else panic("the server didn't start")
+  if Exec.stream(server, :output)?.next() is none { panic("the server didn't start") }
+  server
+}
+
+pub fn log_in(name: Str) -> web.Client {
+  url = settings.url("URL") else panic("URL isn't set")
+  var api = web.Client { site: web.site(url) }
+  token = api.post_json<Session>("/login", json.encode(Login { name, password })).token
+  api.auth = web.bearer_from_secret(copy token, url)
+  api
+}
+
+// Returns the new donor's id.
+pub fn add_donor(admin: web.Client, name: Str) -> Text {
+  new = json.object().put("name", name).put("password", password).put("role", "donor")
+  admin.post_json<WithId>("/people", new.finish()).id
+}
+
+pub fn label(kind: Str, number: Int) -> Text { "{kind}_{number}_".pad_end(64, 'x') }
+
+pub fn scan(size: Size) -> List<u8> { "%PDF-1.4".pad_end(size, 'x').into_bytes() }
+
+pub fn add_paper(staff: web.Client, family: Str, facts: [Int], details: [Int], scan_size: Size) {
+  paper = NewPaper {
+    title: "ک".repeat(200),
+    proves: facts.map(fact => label("fact", fact)),
+    exposes: details.map(detail => label("detail", detail)),
+  }
+
+  id = staff.post_json<WithId>("/families/{family}/papers", json.encode(paper)).id
+  upload = web.Request { method: "PUT", body: :bytes("application/pdf", scan(scan_size)) }
+  _ = staff.request("/families/{family}/papers/{id}/file", upload)
+}
+
+pub fn requirements(donor: Str, fact_count: Size) -> json.Writer {
+  required = List.filled_by(fact_count, fact => label("fact", fact))
+  json.object().put("donor", donor).put("required", required)
+}
