@@ -1,0 +1,57 @@
+// Fills the built server's memory by ordinary requests, and checks that she can still say no.
+import exec
+import json
+import web
+import ./vault { WithId, add_donor, add_paper, label, log_in, requirements, start }
+
+fn status_of(client: web.Client, method: Str, path: Url, body: Str? = none) -> Int {
+  var request = web.Request { method }
+  if body is some(text) { request.body = :json(text) }
+  :response(reply) = client.send(path, request) else panic("the server didn't answer")
+  Int(reply.status)
+}
+
+fn post_until_full(staff: web.Client, path: Url, body: Str) {
+  for _ in 0..100_000 {
+    status = status_of(staff, "POST", path, body)
+    if status == 507 { return }
+    if status != 201 { panic("a valid request got {status}") }
+  }
+
+  panic("memory never filled")
+}
+
+// Large proposals take most of the room quickly, and small rows take what's left.
+fn fill_memory(staff: web.Client, donor: Str) {
+  family = staff.post_json<WithId>("/families", `{"name":"Noor"}`).id
+  for at in 0..16 {
+    add_paper(staff, family, [at], List.filled_by(32, detail => 32 * at + detail), 100)
+  }
+
+  post_until_full(staff, "/families/{family}/proposals", requirements(donor, 16).finish())
+  post_until_full(staff, "/families", json.object().put("name", "ک".repeat(200)).finish())
+}
+
+fn main() {
+  var server = start([exec.Variable { name: "STET_MEMORY", value: "128M" }])
+  staff = log_in("admin")
+  donor = add_donor(staff, "relief")
+  family = staff.post_json<WithId>("/families", `{"name":"Bibi"}`).id
+  add_paper(staff, family, [0], [0], 100)
+  ask = requirements(donor, 1).finish()
+  agreed = staff.post_json<WithId>("/families/{family}/proposals", ask).id
+  undecided = staff.post_json<WithId>("/families/{family}/proposals", ask).id
+  _ = staff.post_json<WithId>("/proposals/{agreed}/consent", `{"statement":"thumbprint"}`)
+
+  fill_memory(staff, donor)
+  mark: Url = "/families/{family}/private-details/{label("detail", 0)}"
+  if status_of(staff, "PUT", mark) != 200 { panic("she couldn't mark a detail as private") }
+  if log_in("relief").get("/shares").body.contains(agreed) { panic("the share is still open") }
+  for id in [undecided, agreed] {
+    if status_of(staff, "DELETE", "/proposals/{id}/consent") != 204 {
+      panic("she couldn't refuse or withdraw")
+    }
+  }
+
+  if exec.stop(server, :term, 10s) is not :exited(0) { panic("the server didn't stop cleanly") }
+}
