@@ -17,6 +17,7 @@ import ./papers
 import ./privacy
 import ./proposals
 import ./role { Role }
+import ./room
 import ./shares
 import ./state { database }
 
@@ -30,6 +31,21 @@ claim never uses private_rows.read_as except [
 
 // Each of these claims which scan it sends.
 claim never uses papers.send_scan except [papers.download, shares.download]
+
+// Every other route has to leave room for these, which keep her marks, take access away or look
+// after accounts.
+claim never uses saved_state.Database.write except [
+  room.write_if_left,
+  accounts.add,
+  accounts.disable,
+  accounts.reset_password,
+  families.erase,
+  families.hand_over,
+  families.mark_private,
+  families.unmark_private,
+  papers.remove,
+  proposals.withdraw,
+]
 
 fn add_routes(edit router: http.Router<Text>) {
   accounts.add_routes(edit router)

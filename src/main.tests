@@ -1,5 +1,6 @@
 // These tests run the real server on a simulated network, disk and clock.
 import json
+import runtime
 import tasks
 import server/access_test { Customer }
 import server/request_search
@@ -775,5 +776,40 @@ test "a donor can't tell a withdrawal from any other reason that a share has clo
 
     expect donor.client.delete("/people/{donor.id}").status() == 403
     worlds.also_get(["/shares?limit=1"])
+  })
+}
+
+test "when memory is short, nothing is added, and access can still be taken away" with scenarios {
+  with_server(() => {
+    (sana, omar) = (add_person("sana", "caseworker"), add_person("omar", "caseworker"))
+    (admin, donor) = (log_in("admin"), add_person("relief", "donor"))
+    widow = add_widow(sana.client, "Bibi")
+    (family, client) = (widow.family, sana.client)
+    (agreed, undecided) = (widow.share(donor), widow.propose(donor).text_at("id"))
+    letter = client.post("{family}/papers", card_json).text_at("id")
+
+    runtime.simulate_memory_shortage(true)
+    additions = [
+      client.post("/families", `{"name":"Noor"}`),
+      client.post("{family}/papers", card_json),
+      client.call_with_bytes("PUT", "{family}/papers/{letter}/file", scan_of("letter")),
+      widow.propose(donor),
+      widow.consent(undecided),
+      donor.download(agreed, widow.card),
+    ]
+
+    expect additions.map(reply => reply.status()) == [507, 507, 507, 507, 507, 507]
+
+    expect client.put("{family}/private-details/cnic", "").status() == 200
+    closings = [
+      client.delete("/proposals/{undecided}/consent"),
+      client.delete("/proposals/{agreed}/consent"),
+      client.delete("{family}/papers/{widow.card}"),
+      client.put("{family}/caseworker", handover(omar)),
+      admin.delete("/people/{sana.id}"),
+      omar.client.delete(family),
+    ]
+
+    expect closings.map(reply => reply.status()) == [204, 204, 204, 204, 204, 204]
   })
 }
