@@ -31,4 +31,5 @@
 - A donor is shown ids, and which of their required facts each paper proves. They get the same 404 for every paper that they can't have.
 - A gap's reason is `private` only if every paper for that fact exposes a private detail. If renewing a paper would prove it, the reason is `expired`.
 - If the family's papers, marks or disclosures, or the date, change during a search, the request gets 409 `changed` and can be sent again.
+- When the server's memory is full, whatever adds a record gets 507, including a consent and a paper's first download. A little room is kept so that she can still mark a detail, refuse or withdraw, and so that papers and families can be removed or handed over.
 - An admin chooses each person's first password and can reset it, so an admin is trusted not to act as them.

@@ -9,6 +9,7 @@ import ./family { Family }
 import ./paper { Detail, Title }
 import ./paging { PageWanted }
 import ./role { Role }
+import ./room
 import ./state { database, State }
 
 pub fn add_routes(edit router: http.Router<Text>) {
@@ -36,7 +37,7 @@ fn view(id: Str, family: Family) -> FamilyView {
 data NewFamily is Json { name: Title }
 
 fn create(caller: Staff<Text>, request: Request, new: NewFamily) -> Response {
-  database.write(request, caller, (state, tx) => {
+  room.write_if_left(request, caller, (state, tx) => {
     (id, family) = (tx.new_id(), Family { name: new.name, caseworker: tx.user_id })
     state.families.insert(id, Private(id, family))
     Created(view(id, family)).respond()

@@ -10,6 +10,7 @@ import server/verbs { Verbs }
 import ./access
 import ./family { Family, Scan }
 import ./paper { Details, Facts, Paper, Title }
+import ./room
 import ./state { database }
 
 const max_scan_bytes = 16 << 20
@@ -45,7 +46,7 @@ data NewPaper is Json { title: Title, proves: Facts, exposes: Details, expires: 
 
 fn describe(caller: Staff<Text>, request: Request, id: Str, new: NewPaper) -> Response {
   expires = error.check_field("expires", new.expires, "is needed, and may be null")
-  database.write(request, caller, (state, tx) => {
+  room.write_if_left(request, caller, (state, tx) => {
     var family = access.open_to_change(state, tx, id).family
     paper = Paper {
       id: tx.new_id(),
@@ -80,6 +81,7 @@ fn remove(caller: Staff<Text>, request: Request, id: Str, paper_id: Str) -> Resp
 }
 
 fn upload(caller: Staff<Text>, edit out: http.Stream, request: Request, id: Str, paper_id: Str) {
+  has_room = room.is_left()
   attachments.receive_only(
     [:pdf, :jpeg, :png, :webp],
     request,
@@ -91,6 +93,7 @@ fn upload(caller: Staff<Text>, edit out: http.Stream, request: Request, id: Str,
     // This runs before the body is read, and again in the change. The family's quota pays.
     (state, tx) => {
       access.open_to_change(state, tx, id).family.check_awaits_scan(paper_id)
+      if not has_room { fail room.ran_out() }
       copy id
     },
     (state, tx, file, file_type) => {

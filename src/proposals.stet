@@ -11,6 +11,7 @@ import ./paging { PageWanted }
 import ./paper { Detail, Facts, date_in_pakistan }
 import ./proposal { Consent, Proposal, Statement, Status, Terms, Withdrawal }
 import ./role { Role }
+import ./room
 import ./selection { Gap }
 import ./state { database }
 
@@ -80,7 +81,7 @@ fn propose(caller: Staff<Text>, request: Request, id: Str, wanted: Requirements)
   )
   search = request.compute(() => offer.search(situation))
 
-  database.write(request, caller, (state, tx) => {
+  room.write_if_left(request, caller, (state, tx) => {
     case = access.open_to_change(state, tx, id)
     if not (tx.members.get(wanted.donor) is some(member)
         and member.role == Role.donor.rank
@@ -134,7 +135,7 @@ fn show(caller: Staff<Text>, request: Request, id: Str) -> ProposalView {
 data NewConsent is Json { statement: Statement }
 
 fn record_consent(caller: Staff<Text>, request: Request, id: Str, new: NewConsent) -> Response {
-  database.write(request, caller, (state, tx) => {
+  room.write_if_left(request, caller, (state, tx) => {
     (case, proposal) = access.open_proposal_to_change(state, tx, id)
     match proposal.status(case.family, date_in_pakistan(tx.now)) {
       :awaiting_consent => {}
