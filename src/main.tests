@@ -381,6 +381,19 @@ test "what a donor has downloaded is allowed for, for that donor and that family
   })
 }
 
+test "a download that's answered without the paper doesn't count as seen" with scenarios {
+  with_server(() => {
+    (sana, donor) = (add_person("sana", "caseworker").client, add_person("relief", "donor"))
+    widow = add_widow(sana, "Bibi")
+    path = "/shares/{widow.share(donor, ["children"])}/papers/{widow.registration}"
+    expect not donor.client.with_header("if-none-match", "*").get(path).contains("%PDF")
+
+    proposed = widow.propose(donor)
+    expect paper_ids(proposed) == [widow.card, widow.certificate]
+    expect proposed.json_at("new_details") == `["cnic","cause_of_death"]`
+  })
+}
+
 test "whatever fails, a paper that's sent is recorded, and a withdrawal that's confirmed holds"
     with scenarios {
   set_time_limit(5m)
