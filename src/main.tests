@@ -394,6 +394,45 @@ test "a download that's answered without the paper doesn't count as seen" with s
   })
 }
 
+// Each is a request's headers. TAG stands for the scan's ETag, which the donor might have been
+// told.
+fn ways_to_ask() -> List<List<(Text, Text)>> {
+  var ways: List<List<(Text, Text)>> = [[]]
+  for name in ["if-match", "if-none-match", "if-range"] {
+    for value in ["*", "TAG", `"another"`] { ways.push([(name, value)]) }
+  }
+
+  for name in ["if-modified-since", "if-unmodified-since", "if-range"] {
+    for date in ["Sat, 01 Jan 2000 00:00:00 GMT", "Sat, 01 Jan 2050 00:00:00 GMT"] {
+      ways.push([(name, date)])
+    }
+  }
+
+  ways + ["bytes=0-4", "bytes=9999-"].flat_map(range => ways.map(way => way + [("range", range)]))
+}
+
+test "however a donor asks for a paper, it's recorded just if some of it is sent" with scenarios {
+  with_server(() => {
+    (sana, donor) = (add_person("sana", "caseworker").client, add_person("relief", "donor"))
+    for headers in ways_to_ask() {
+      widow = add_widow(sana, "Bibi")
+      tag = sana.get("{widow.family}/papers/{widow.card}/file").header("etag")
+      var client = donor.client
+      for (name, value) in headers { client = client.with_header(name, value.replace("TAG", tag)) }
+
+      path = "/shares/{widow.share(donor)}/papers/{widow.card}"
+      was_sent = client.get(path).body.starts_with("%PDF")
+      recorded = sana.get("{widow.family}/disclosures").int_at("disclosures.size")
+      expect (headers, recorded) == (headers, if was_sent { 1 } else { 0 })
+
+      // They can still have it, and can resume a download that broke off.
+      expect donor.client.get(path).body == scan_of("Bibi card")
+      resuming = donor.client.with_header("if-range", tag).with_header("range", "bytes=9-")
+      expect resuming.get(path).body == "the scan of Bibi card"
+    }
+  })
+}
+
 test "whatever fails, a paper that's sent is recorded, and a withdrawal that's confirmed holds"
     with scenarios {
   set_time_limit(5m)
