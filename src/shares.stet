@@ -1,5 +1,6 @@
 // The donor's routes. A share is a proposal that she has consented to, and it has the same id. A
 // donor isn't told about any other proposal, or why a share has gone.
+import error
 import json { Json }
 import time { Date }
 import server/http { Request, SignedIn }
@@ -59,6 +60,14 @@ fn list(caller: SignedIn<Text>, request: Request, wanted: PageWanted) -> SharePa
   })
 }
 
+// Such a request may be answered without any of the scan, by a 304, a 412 or a 416. So it can't be
+// the one that's recorded.
+fn is_conditional(request: Request) -> Bool {
+  request.header("if-match") is not none
+    or request.header("if-none-match") is not none
+    or request.header("if-range") is not none
+}
+
 // The disclosure is saved before the first byte is sent, so no paper leaves without a record.
 fn download(
   caller: SignedIn<Text>,
@@ -68,18 +77,22 @@ fn download(
   paper_id: Str,
 ) {
   claim before papers.send_scan(_, _, sent, _) {
-    any record_download(_, _, asked_id, asked_paper) returned scan {
+    any record_download(_, _, asked_id, asked_paper, _) returned scan {
       asked_id == id and asked_paper == paper_id and identical(scan, sent)
     }
   }
 
   claim before papers.send_scan(_, _, _, _) { saved_state.Database.change returned _ }
 
-  scan = database.change(caller, (state, tx) => record_download(edit state, tx, id, paper_id))
+  has_condition = is_conditional(request)
+  scan = database.change(
+    caller,
+    (state, tx) => record_download(edit state, tx, id, paper_id, has_condition),
+  )
   papers.send_scan(request, paper_id, scan, edit out)
 }
 
-fn record_download(edit state: State, tx: Tx, id: Str, paper_id: Str) -> Scan {
+fn record_download(edit state: State, tx: Tx, id: Str, paper_id: Str, has_condition: Bool) -> Scan {
   claim if succeeds {
     access.release(old state, tx, id, paper_id) returns released
       and identical(result, released.scan)
@@ -90,6 +103,10 @@ fn record_download(edit state: State, tx: Tx, id: Str, paper_id: Str) -> Scan {
   family_id = released.share.family_id
   key: (Text, Text, Text) = (family_id, tx.user_id, paper_id)
   if not state.disclosures.has(key) {
+    if has_condition {
+      fail error.new(400, "a paper's first download can't have a condition", code: "conditional")
+    }
+
     disclosure = Disclosure { details: released.paper.exposes, first_sent_at: tx.now }
     state.disclosures.insert(key, Private(family_id, disclosure))
   }
