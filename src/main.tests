@@ -586,6 +586,23 @@ test "an erased family's scans leave the data folder at once, and its records wi
   })
 }
 
+test "an admin who repeats a request isn't sent an erased family's records" with scenarios {
+  with_server(() => {
+    (sana, donor) = (add_person("sana", "caseworker").client, add_person("relief", "donor"))
+    widow = add_widow(sana, "Zainab")
+    as_admin = scenes.Widow {
+      ..widow,
+      caseworker: log_in("admin").with_header("idempotency-key", "k"),
+    }
+
+    id = widow.propose(donor).text_at("id")
+    expect as_admin.consent(id).contains("Zainab certificate")
+
+    expect sana.delete(widow.family).status() == 204
+    expect not as_admin.consent(id).contains("Zainab certificate")
+  })
+}
+
 test "a reply that was kept for an idempotency key is gone two days after an erasure"
     with scenarios {
   with_server(() => {
