@@ -603,6 +603,55 @@ test "an admin who repeats a request isn't sent an erased family's records" with
   })
 }
 
+type Writer = caseworker | former_caseworker | first_admin | second_admin
+
+test "whoever wrote to a family, no repeat shows any of it once it's erased" with scenarios {
+  (writer, is_erased_by_admin) = (each(Writer.all), each(false, true))
+  with_server(() => {
+    (sana, omar) = (add_person("sana", "caseworker"), add_person("omar", "caseworker"))
+    (admin, donor) = (log_in("admin"), add_person("relief", "donor"))
+    client = match writer {
+      :caseworker | :former_caseworker => sana.client
+      :first_admin => admin
+      :second_admin => add_person("zara", "admin").client
+    }
+
+    new_family = `{"name":"Zainab"}`
+    creator = client.with_header("idempotency-key", "new")
+    family = "/families/{creator.post("/families", new_family).text_at("id")}"
+    expect client.put("{family}/caseworker", handover(sana)).status() == 204
+    _ = add_paper(client, family, "Zainab card", ["identity"], ["cnic"])
+    ask = json.object().put("donor", donor.id).put("required", ["identity"]).finish()
+    id = client.post("{family}/proposals", ask).text_at("id")
+
+    // These are the other writes whose replies have a body.
+    writes: List<(Text, Text, Text)> = [
+      ("POST", "{family}/papers", card_json),
+      ("POST", "{family}/proposals", ask),
+      ("POST", "/proposals/{id}/consent", `{"statement":"thumbprint"}`),
+      ("PUT", "{family}/private-details/cnic", ""),
+    ]
+
+    for (method, path, body) in writes {
+      keyed = client.with_header("idempotency-key", path)
+      first = keyed.call(method, path, body)
+      expect first.status() < 300 and keyed.call(method, path, body).body == first.body
+    }
+
+    keeper = if writer is :former_caseworker { omar } else { sana }
+    expect admin.put("{family}/caseworker", handover(keeper)).status() == 204
+    eraser = if is_erased_by_admin { admin } else { keeper.client }
+    expect eraser.delete(family).status() == 204
+
+    expect creator.post("/families", new_family).text_at("error") == "already_done"
+    for (method, path, body) in writes {
+      // A proposal's search opens the family before its key is looked at.
+      expect client.with_header("idempotency-key", path).call(method, path, body).text_at("error")
+        == if path.ends_with("/proposals") { "not_found" } else { "already_done" }
+    }
+  })
+}
+
 test "a reply that was kept for an idempotency key is gone two days after an erasure"
     with scenarios {
   with_server(() => {
