@@ -26,7 +26,8 @@
 - A whole set lapses when any of its papers expires, is removed or exposes a detail that she marks as private. Lifting the mark doesn't revive it.
 - A withdrawal or a lapse stops new downloads. One that has already begun isn't cut off.
 - What a donor has seen is remembered after a withdrawal or the paper's removal, until the family is erased.
-- A removed paper's scan, or an erased family's, is deleted from the data folder at once. The rest of what was removed can stay in the store's files for a day. A reply that was kept for an idempotency key can stay for two, and an admin who repeats their own request is sent it for the first of those.
+- A removed paper's scan, or an erased family's, is deleted from the data folder at once. The rest of what was removed can stay in the store's files for a day. A reply that was kept for an idempotency key can stay for two.
+- Once a family is erased, its caseworker and every admin get 409 `already_done` if they repeat any earlier request with its idempotency key. So does a caseworker who has handed a family over. Removing a paper doesn't do that, so a repeat can still show its title.
 - A download counts as seen as soon as it's allowed, even if it then breaks off. So a donor's first download of a paper gets 400 `conditional` if it has If-Match, If-None-Match or If-Range, since its reply might have none of the scan.
 - A donor is shown ids, and which of their required facts each paper proves. They get the same 404 for every paper that they can't have.
 - A gap's reason is `private` only if every paper for that fact exposes a private detail. If renewing a paper would prove it, the reason is `expired`.

@@ -71,7 +71,12 @@ fn view_for(state: State, caller: Staff<Text>, id: Str) -> FamilyView {
 
 fn erase(caller: Staff<Text>, request: Request, id: Str) -> Response {
   database.write(request, caller, (state, tx) => {
+    // Otherwise those who could open the family could repeat an old request, and be sent its reply.
     tx.withhold_stored_responses(access.open_to_change(state, tx, id).family.caseworker)
+    for admin in tx.members.list().items.filter(member => member.role >= Role.admin.rank) {
+      tx.withhold_stored_responses(admin.id)
+    }
+
     state.erase_family(id)
     http.empty(204)
   })
