@@ -103,6 +103,7 @@ test "a family that's handed over is closed to its former caseworker" with scena
     repeating = sana.client.with_header("idempotency-key", "k")
     family = add_family(repeating, "Bibi")
     (to_omar, to_sana) = (handover(omar), handover(sana))
+    expect sana.client.put("{family}/private-details/address", "").status() == 200
 
     expect omar.client.put("{family}/caseworker", to_omar).status() == 404
     expect sana.client.put("{family}/caseworker", handover(donor)).status() == 422
@@ -110,6 +111,7 @@ test "a family that's handed over is closed to its former caseworker" with scena
     expect sana.client.get(family).status() == 404
     expect not repeating.post("/families", `{"name":"Bibi"}`).contains("Bibi")
     expect omar.client.get("/families").text_at("families.0.name") == "Bibi"
+    expect omar.client.get(family).json_at("private_details") == `["address"]`
     expect log_in("admin").put("{family}/caseworker", to_sana).status() == 204
   })
 }

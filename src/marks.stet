@@ -28,6 +28,12 @@ pub fn are_recorded(was: Family, now: Family) -> Bool {
   })
 }
 
+// `State.rules` asks this too, so that a mark can't go astray in some other change to her record.
+pub fn are_not_lost(was: Family, now: Family) -> Bool {
+  was.private_details.all(detail => now.private_details.has(detail))
+    or now == Family { ..was, private_details: now.private_details }
+}
+
 // A family's record after each of some changes, through all of which it had the paper.
 spec fn is_history(history: [Family], paper: Paper) -> Bool {
   history.size > 0

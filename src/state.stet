@@ -143,6 +143,15 @@ pub State is saved_state.Stored {
       tx.keeps_rule("a mark is recorded on the papers that it withholds, for good", marks_kept)
     proved require kept_marks
 
+    lifted_alone = families.all_changes(before.families, (_, was, now) => match (was, now) {
+      (some(old_row), some(new_row)) => marks.are_not_lost(opened(old_row), opened(new_row))
+      else => true
+    })
+
+    kept_lifted_alone =
+      tx.keeps_rule("a mark is lifted only by a change that does nothing else", lifted_alone)
+    proved require kept_lifted_alone
+
     in_order = proposals.all_changes(before.proposals, (_, was, now) => match (was, now) {
       (none, some(row)) => opened(row).consent is none
       (some(old_row), some(new_row)) =>

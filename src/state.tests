@@ -114,6 +114,18 @@ test "a mark is recorded on the papers that it withholds, for good" {
   expect not may_change(state, family => family.private_details.push("cnic"))
 }
 
+test "a mark is lifted only by a change that does nothing else" {
+  var state = with_card()
+  change_family(edit state, family => family.mark_private("address"))
+  expect may_change(state, family => family.lift_mark("address"))
+  for loses_mark in [false, true] {
+    expect may_change(state, family => {
+      family.caseworker = "omar"
+      if loses_mark { family.private_details = [] }
+    }) == not loses_mark
+  }
+}
+
 fn may_change(before: State, change: fn(edit Family)) -> Bool {
   is_allowed("sana", before, state => change_family(edit state, change))
 }
