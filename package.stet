@@ -7,6 +7,8 @@ limits src/main.stet
   // `including` lets an operator link a subfolder to another disk, which they name in MORE_DATA.
   may edit ($DATA or data) including $MORE_DATA
   nobody may use saved_state.Tx.skip_proof
+  // So a change that succeeds has been saved, as the record of a download has to be.
+  nobody may use saved_state.Tx.rollback, saved_state.Tx.dry_run
   // A scan leaves only by the caseworker's download, or by the donor's.
   only src/papers may use server/attachments
   only src/papers, src/shares may use src/papers.send_scan

@@ -70,6 +70,8 @@ pub check Share { pub readonly family_id: Text, proposal: Proposal, family: Fami
 
 pub fn Share.required(self) -> [Fact] { @proposal.terms.required }
 
+pub spec fn Share.terms(self) -> Terms { @proposal.terms }
+
 pub spec fn Share.record(self) -> Family { @family }
 
 pub fn Share.papers(self) -> List<Paper> { @proposal.terms.papers_among(@family.papers) }

@@ -70,6 +70,7 @@ pub fn Family.check_awaits_scan(self, paper_id: Str) {
 }
 
 pub fn Family.add_scan(edit self, paper_id: Str, take scan: Scan) {
+  claim if succeeds { @scans.get(paper_id) == old scan }
   claim @alters_no_paper_of(old self)
 
   @check_awaits_scan(paper_id)

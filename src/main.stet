@@ -32,6 +32,13 @@ claim never uses private_rows.read_as except [
 // Each of these claims which scan it sends.
 claim never uses papers.send_scan except [papers.download, shares.download]
 
+// Nothing else can reach the scans' files. The store's maintenance deletes those that were removed.
+claim never uses saved_state.Database.upload_folder except [
+  papers.send_scan,
+  papers.upload,
+  saved_state.run_maintenance,
+]
+
 // Every other route has to leave room for these, which keep her marks, take access away or look
 // after accounts.
 claim never uses saved_state.Database.write except [

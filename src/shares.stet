@@ -47,6 +47,15 @@ fn view(id: Str, family_id: Str, required: [Fact], in_set: [Paper]) -> ShareView
 
 // What the donor's list shows for a proposal, if anything. privacy.stet proves what it leaves out.
 pub fn entry_for(state: State, caller: SignedIn<Text>, id: Str, today: Date) -> ShareView? {
+  // It names no paper outside the set that she agreed to, and no fact that the donor didn't ask
+  // about.
+  claim if result is some(entry) {
+    access.open_share(state, caller, id, today) is some(share) and every shown in entry.papers {
+      share.terms().papers.has(shown.id)
+        and every fact in shown.proves { share.terms().required.has(fact) }
+    }
+  }
+
   share = try access.open_share(state, caller, id, today)
   view(id, share.family_id, share.required(), share.papers())
 }
