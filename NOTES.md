@@ -1,6 +1,12 @@
 # Notes
 
 ## Open questions
+- **How is an admin removed?** Taken as never. No admin can disable another or reset their password, so one who leaves the fund, or whose account is stolen, keeps every family's records. The alternatives are to let admins disable each other, or to add an owner above them.
+- **Should a photo's location be removed?** Taken as no: a scan is sent exactly as it was uploaded. So a paper that was photographed at her home can give a donor her address, even if she has marked that as private. The alternatives are to strip it, which alters the evidence, or to accept only PDFs from a scanner.
+- **Does a withdrawal cover her other consents for that donor?** Taken as no. If two sets that she agreed to have the same paper, the donor can download it until she has withdrawn from both. The alternative is that a withdrawal, or a new consent, closes the donor's other sets.
+- **Does a mark cover a fact with the same label?** Taken as no. A paper that proves `disability` is shared despite a mark on `disability`, unless its `exposes` has that too. The alternative is to count each fact as a detail.
+- **May donors see ids?** Taken as yes. An id shows when a family or a paper was entered, and two donors get the same id for a family, so they can pool what each was sent. The alternative is a random id for each share.
+- **How soon must an erased family be off the disk?** Taken as at once for its scans, and within two days for the rest. Sooner would mean rewriting the whole store at each erasure, and keeping no replies for idempotency keys.
 - **What is "revealing the least"?** Taken as: the fewest details that are new to this donor, then the fewest papers that are new to them, then the fewest papers. Every detail weighs the same.
 - **When has a donor "seen" a paper?** Taken as: once they have started to download it. Consent alone doesn't count.
 - **If some facts can't be proved, should the rest be offered?** Taken as no, since she would reveal papers for a request that may fail anyway.
@@ -17,6 +23,7 @@
 6. Nobody but her caseworker and the fund's admin sees or changes her family's records.
 7. A proposal tells her every detail that its papers expose, and which of those are new to the donor.
 8. No paper is sent to a donor without a record of it.
+9. A private mark stays until she has it lifted.
 
 ## Other rules
 - A paper is valid through the whole of its expiry date, in Pakistan's time (UTC+5).

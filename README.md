@@ -64,6 +64,7 @@ curl -s -H "Authorization: Bearer $(log_in relief)" $api/shares/$share/papers/$p
 - An error is `{"error": CODE, "message": …}`. If a fact can't be proved, the reply is 422 `unprovable`, with `gaps` such as `[{"fact": "income", "reason": "expired"}]`. The other reasons are `no_paper` and `private`.
 - Lists of families, proposals, disclosures and shares take `limit` and `from`, which is the previous page's `next`.
 - A family can have 64 papers, 256 private details and 2,000 proposals. A paper can have 32 facts, 32 details and a file of 16 MiB, and a donor can require 32 facts at once.
+- `GET /shares` looks at each of the donor's lapsed sets on its way. Ten thousand ordinary ones take 30 ms, and 2,000 of the largest size take 1.4 s.
 - The search is exact, and takes milliseconds for an ordinary family. If a large collection is too tangled, it gives up after some seconds with 422 `search_too_large`, and doesn't guess.
 
 ## What's proved, and what's tested
@@ -90,15 +91,17 @@ The proofs assume that the store and sign-in work, and that the data was saved b
 **Proved of what's kept hidden:**
 - For staff, a family's records open only to its caseworker or an admin.
 - Whoever is refused a family, a proposal or a shared paper by those checks gets the same 404, whatever is stored.
-- An entry in a donor's list has ids, and which required facts each paper proves. While it's open, it doesn't depend on her name, her caseworker or her marks. These proofs don't cover paging, a reply's other headers, or timing.
+- An entry in a donor's list has ids, and which required facts each paper proves. It names no paper outside the set, and no fact that wasn't required. While it's open, it doesn't depend on her name, her caseworker or her marks. These proofs don't cover paging, a reply's other headers, or timing.
 
-**Proved of every route, and also checked on every change:** papers, scans, proposed sets and consents are never rewritten, and a withdrawal is final. Only her caseworker or an admin changes a family or its proposals. A mark is recorded on the papers that it withholds. A record of a download is made for that donor alone, has its paper's details, and stays until the family is erased. An erased family leaves no rows.
+**Proved of every route, and also checked on every change:** papers, scans, proposed sets and consents are never rewritten, and a withdrawal is final. Only her caseworker or an admin changes a family or its proposals. A mark is recorded on the papers that it withholds, and is lifted only by a change that does nothing else to the family. A record of a download is made for that donor alone, has its paper's details, and stays until the family is erased. An erased family leaves no rows.
 
 **Only tested:**
 - That each handler passes on what the request said, saves the mark, consent or withdrawal that it was asked for, and replies with what's stored. That includes showing her `exposes`, and that a valid request is accepted.
 - Working out today's date in Pakistan, which the code and its claims share.
 - Accounts and roles, the spelling of labels, the limits, and paging.
-- That removed scans and erased records leave the data folder.
+- That a download isn't recorded if a condition would keep the scan from being sent.
+- That removed scans and erased records leave the data folder, and that a repeated request shows nothing of an erased family.
+- That she can still mark a detail, refuse or withdraw when memory is full. A full disk isn't tested for that.
 - That no route's reply shows an outsider a proposal that awaits consent, another paper, a mark, another donor's download, or why a share has closed.
 - What survives crashes and races.
 
