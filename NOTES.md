@@ -5,14 +5,6 @@
 - **Should a photo's location be removed?** Taken as no: a scan is sent exactly as it was uploaded. So a paper that was photographed at her home can give a donor her address, even if she has marked that as private. The alternatives are to strip it, which alters the evidence, or to accept only PDFs from a scanner.
 - **Does a withdrawal cover her other consents for that donor?** Taken as no. If two sets that she agreed to have the same paper, the donor can download it until she has withdrawn from both. The alternative is that a withdrawal, or a new consent, closes the donor's other sets.
 - **Does a mark cover a fact with the same label?** Taken as no. A paper that proves `disability` is shared despite a mark on `disability`, unless its `exposes` has that too. The alternative is to count each fact as a detail.
-- **May donors see ids?** Taken as yes. An id shows when a family or a paper was entered, and two donors get the same id for a family, so they can pool what each was sent. The alternative is a random id for each share.
-- **How soon must an erased family be off the disk?** Taken as at once for its scans, and within two days for the rest. Sooner would mean rewriting the whole store at each erasure, and keeping no replies for idempotency keys.
-- **What is "revealing the least"?** Taken as: the fewest details that are new to this donor, then the fewest papers that are new to them, then the fewest papers. Every detail weighs the same.
-- **When has a donor "seen" a paper?** Taken as: once they have started to download it. Consent alone doesn't count.
-- **If some facts can't be proved, should the rest be offered?** Taken as no, since she would reveal papers for a request that may fail anyway.
-- **Should consent run out by itself?** Taken as no. It lasts until she withdraws it or a paper in the set can no longer be shared.
-- **Who enters a donor's requirements?** Taken as her caseworker. A donor who could run the search would learn what the family has and hides, without her consent.
-- **Should the fund have a fixed list of labels?** Taken as no. So a mark on `home_address` doesn't cover a paper that's labeled `address`, and caseworkers have to agree on their words.
 
 ## Rules that must always hold
 1. A proposed set proves every fact that the donor requires, with papers that haven't expired. Otherwise we are told which facts can't be proved.
@@ -26,6 +18,11 @@
 9. A private mark stays until she has it lifted.
 
 ## Other rules
+- A set reveals the least if it has the fewest details that are new to this donor, then the fewest papers that are new to them, then the fewest papers. Every detail weighs the same.
+- Her caseworker enters a donor's requirements. A donor who could run the search would learn what the family has and hides.
+- If some facts can't be proved, the rest aren't offered.
+- Consent doesn't run out by itself. It lasts until she withdraws it or a paper in the set can no longer be shared.
+- The fund has no fixed list of labels. So a mark on `home_address` doesn't cover a paper that's labeled `address`, and caseworkers have to agree on their words.
 - A paper is valid through the whole of its expiry date, in Pakistan's time (UTC+5).
 - A paper isn't proposed until its file has been uploaded. To correct a paper, remove it and add it again.
 - Within a family, one label is one detail. So two people's card numbers need two labels, such as `her_cnic` and `son_cnic`.
@@ -35,8 +32,8 @@
 - What a donor has seen is remembered after a withdrawal or the paper's removal, until the family is erased.
 - A removed paper's scan, or an erased family's, is deleted from the data folder at once. The rest of what was removed can stay in the store's files for a day. A reply that was kept for an idempotency key can stay for two.
 - Once a family is erased, its caseworker and every admin get 409 `already_done` if they repeat any earlier request with its idempotency key. So does a caseworker who has handed a family over. Removing a paper doesn't do that, so a repeat can still show its title.
-- A download counts as seen as soon as it's allowed, even if it then breaks off. So a donor's first download of a paper gets 400 `conditional` if it has If-Match, If-None-Match or If-Range, since its reply might have none of the scan.
-- A donor is shown ids, and which of their required facts each paper proves. They get the same 404 for every paper that they can't have.
+- A donor has seen a paper as soon as a download of it is allowed, even if that then breaks off. Consent alone doesn't count. So a donor's first download of a paper gets 400 `conditional` if it has If-Match, If-None-Match or If-Range, since its reply might have none of the scan.
+- A donor is shown ids, and which of their required facts each paper proves. They get the same 404 for every paper that they can't have. An id shows when a family or a paper was entered, and two donors get the same id for a family.
 - A gap's reason is `private` only if every paper for that fact exposes a private detail. If renewing a paper would prove it, the reason is `expired`.
 - If the family's papers, marks or disclosures, or the date, change during a search, the request gets 409 `changed` and can be sent again.
 - When the server's memory is full, whatever adds a record gets 507, including a consent and a paper's first download. A little room is kept so that she can still mark a detail, refuse or withdraw, and so that papers and families can be removed or handed over.
