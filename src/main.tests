@@ -9,8 +9,10 @@ import server/scenarios {
   start, stored_rows, wait,
 }
 import server/two_worlds
+import ./samples
 import ./scenes {
-  add_family, add_paper, add_person, add_widow, log_in, paper_ids, read_pages, scan_of,
+  add_family, add_paper, add_person, add_widow, describe_photo, log_in, paper_ids, read_pages,
+  scan_of,
 }
 
 fn with_server(scene: fn()) {
@@ -171,6 +173,34 @@ test "a paper gets one file, even when two are sent at once" with scenarios {
 
     expect statuses.sorted() == [204, 409]
     expect sana.get(file).body == scan_of(if statuses[0] == 204 { "0" } else { "1" })
+  })
+}
+
+test "a photo reaches staff and donors the same way up, and without its camera's notes"
+    with scenarios {
+  with_server(() => {
+    (sana, donor) = (add_person("sana", "caseworker").client, add_person("relief", "donor"))
+    widow = add_widow(sana, "Bibi")
+    (photo, file) = describe_photo(sana, widow.family)
+    parts = samples.jpeg_parts()
+    taken = samples.jpeg_of(
+      [samples.exif_segment(samples.camera_exif(6)), samples.xmp_segment()]
+        + parts[..8]
+        + [samples.segment(0xfe, samples.secret)]
+        + parts[8..]
+    ) + samples.thumbnail()
+    expect sana.call_with_bytes("PUT", file, taken).status() == 204
+
+    path = "/shares/{widow.share(donor, ["residence"])}/papers/{photo}"
+    sent = donor.client.get(path)
+    expect not sent.bytes().contains(samples.secret)
+    expect sent.bytes() == samples.jpeg_of([samples.exif_segment(samples.bare_exif(6))] + parts)
+    expect sent.header("content-type") == "image/jpeg" and sana.get(file).bytes() == sent.bytes()
+    expect scenarios.count_writes_containing(samples.secret) == 0
+
+    resuming =
+      donor.client.with_header("if-range", sent.header("etag")).with_header("range", "bytes=100-")
+    expect resuming.get(path).bytes() == sent.bytes()[100..]
   })
 }
 

@@ -45,6 +45,13 @@ pub fn add_paper(
   id
 }
 
+// Describes a paper that proves `residence`, and returns its id and the path of its file.
+pub fn describe_photo(caseworker: TestClient, family: Str) -> (Text, Text) {
+  body = `{"title":"bill","proves":["residence"],"exposes":[],"expires":null}`
+  id = caseworker.post("{family}/papers", body).text_at("id")
+  (id, "{family}/papers/{id}/file")
+}
+
 // A widow whose identity and widowhood can be proved by `card` and `certificate`, or by
 // `registration`, which exposes more. The card expires at the end of the scene's first day.
 pub data Widow {
