@@ -204,6 +204,18 @@ test "a photo reaches staff and donors the same way up, and without its camera's
   })
 }
 
+test "whatever was added to a picture, just the picture is stored" (photo: samples.Photo)
+    with scenarios {
+  with_server(() => {
+    admin = log_in("admin")
+    (_, file) = describe_photo(admin, add_family(admin, "Bibi"))
+    (taken, stored) = photo.files()
+    expect admin.call_with_bytes("PUT", file, taken).status() == 204
+    expect admin.get(file).bytes() == stored
+    expect scenarios.count_writes_containing(samples.secret) == 0
+  })
+}
+
 test "the least revealing set is proposed, from the papers that are valid that day" with scenarios {
   with_server(() => {
     (sana, donor) = (add_person("sana", "caseworker").client, add_person("relief", "donor"))

@@ -1,6 +1,7 @@
 // Tiny pictures for tests, and the notes that cameras and editors add to them. The compressed data
 // was made by real encoders.
 import codec
+import crc
 
 pub fn hex(digits: Str) -> List<u8> { codec.from_hex(digits) else panic("that's hex") }
 
@@ -72,4 +73,140 @@ pub fn exif_segment(block: [u8]) -> List<u8> { segment(0xe1, concat(["Exif", [0,
 
 pub fn xmp_segment() -> List<u8> {
   segment(0xe1, concat(["http://ns.adobe.com/xap/1.0/", [0], "<x:xmpmeta>{secret}</x:xmpmeta>"]))
+}
+
+pub fn png_chunk(name: Str, body: [u8]) -> List<u8> {
+  named = concat([name, body])
+  concat([u32(body.size).be_bytes(), named, crc.crc32(0, named).be_bytes()])
+}
+
+// An animated PNG of 2 by 1 pixels, with a palette, transparency and a color profile.
+pub fn png_parts() -> List<List<u8>> {
+  frame = hex("000000020000000100000000000000000001000a0000")
+  pixels = hex("789c636060040000040002")
+  [
+    png_chunk("IHDR", hex("00000002000000010803000000")),
+    png_chunk("gAMA", hex("0000b18f")),
+    png_chunk("iCCP", concat(["icc", hex("0000789c2b28ca4fcbcc4905000bfe02f2")])),
+    png_chunk("pHYs", hex("000000010000000200")),
+    png_chunk("PLTE", hex("ff00000000ff")),
+    png_chunk("tRNS", hex("ff80")),
+    png_chunk("acTL", hex("0000000200000000")),
+    png_chunk("fcTL", hex("00000000") + frame),
+    png_chunk("IDAT", pixels[..4]) + png_chunk("IDAT", pixels[4..]),
+    png_chunk("fcTL", hex("00000001") + frame),
+    png_chunk("fdAT", hex("00000002") + pixels),
+  ]
+}
+
+pub fn png_of(parts: [List<u8>]) -> List<u8> {
+  concat([hex("89504e470d0a1a0a"), parts.join([]), png_chunk("IEND", [])])
+}
+
+pub fn webp_chunk(name: Str, body: [u8]) -> List<u8> {
+  concat([name, u32(body.size).le_bytes(), body, List.filled(body.size % 2, u8(0))])
+}
+
+// These two are each 2 by 1 pixels, one of which is half transparent.
+pub fn lossless_webp() -> List<u8> {
+  webp_chunk("VP8L", hex("2f010000100f10fb3fff0ffc8f0a1588e87f00"))
+}
+
+pub fn lossy_webp() -> List<List<u8>> {
+  pixels = "d001009d012a0200010002c04c25a00274010efe03c80000fef5f340b43cf07ff2cfffd96ffb2de10000"
+  [webp_chunk("ALPH", hex("00ff80")), webp_chunk("VP8 ", hex(pixels))]
+}
+
+pub fn webp_frame(parts: [List<u8>]) -> List<u8> {
+  webp_chunk("ANMF", hex("00000000000001000000000064000000") + parts.join([]))
+}
+
+pub fn webp_of(parts: [List<u8>]) -> List<u8> {
+  webp_chunk("RIFF", concat(["WEBP", parts.join([])]))
+}
+
+// This puts a header before the parts, with the flags that they call for.
+pub fn extended_webp_of(parts: [List<u8>]) -> List<u8> {
+  var flags: u8 = 0x10
+  for (name, flag) in [("ICCP", 0x20), ("EXIF", 0x08), ("XMP ", 0x04), ("ANIM", 0x02)] {
+    if parts.any(part => part.starts_with(name)) { flags |= u8(flag) }
+  }
+
+  webp_of([webp_chunk("VP8X", concat([[flags], hex("000000010000000000")]))] + parts)
+}
+
+pub type Format = jpeg | png | still_webp | animated_webp
+
+// What's needed to show the picture. A note may follow any of these parts.
+pub fn Format.parts(self) -> List<List<u8>> {
+  match self {
+    :jpeg => jpeg_parts()
+    :png => png_parts()
+    :still_webp => [webp_chunk("ICCP", "profile"), lossy_webp().join([])]
+    :animated_webp => [
+      webp_chunk("ANIM", hex("ffffffff0000")),
+      webp_frame(lossy_webp()),
+      webp_frame([lossless_webp()]),
+    ]
+  }
+}
+
+pub fn Format.file_of(self, parts: [List<u8>]) -> List<u8> {
+  match self {
+    :jpeg => jpeg_of(parts)
+    :png => png_of(parts)
+    :still_webp | :animated_webp => extended_webp_of(parts)
+  }
+}
+
+fn Format.exif(self, block: [u8]) -> List<u8> {
+  match self {
+    :jpeg => exif_segment(block)
+    :png => png_chunk("eXIf", block)
+    :still_webp | :animated_webp => webp_chunk("EXIF", block)
+  }
+}
+
+// Every other kind of note, including some that no standard names.
+pub fn Format.notes(self) -> List<List<u8>> {
+  match self {
+    :jpeg => [
+      xmp_segment(),
+      segment(0xfe, concat([[0xff, 0xd9], secret])),
+      segment(0xe0, concat(["JFXX", [0, 0x10], thumbnail()])),
+      segment(0xe2, concat(["MPF", [0], secret])),
+    ] + List.filled_by(16, at => segment(u8(0xe0 + at), secret))
+    :png =>
+      ["tEXt", "iTXt", "zTXt", "tIME", "sPLT", "caBX", "prVW"].map(name => png_chunk(name, secret))
+    :still_webp | :animated_webp => ["XMP ", "C2PA", "PSAI"].map(name => webp_chunk(name, secret))
+  }
+}
+
+// `other` picks one of the format's notes, and `after` one of its parts.
+pub type Note = exif(Orientation) | other(u8)
+pub data Addition { note: Note, after: u8 }
+pub type Additions = List<Addition> where it.size <= 8
+pub data Photo { format: Format, additions: Additions, has_trailer: Bool }
+
+// Returns the file as it was taken, and as it should be stored. Viewers go by the first Exif block.
+pub fn Photo.files(self) -> (List<u8>, List<u8>) {
+  (parts, notes) = (@format.parts(), @format.notes())
+  var taken = List<List<u8>>(), stored = List<List<u8>>(), has_exif = false
+  for at, part in parts {
+    taken.push(part)
+    stored.push(part)
+    for addition in @additions.filter(addition => Int(addition.after) % parts.size == at) {
+      match addition.note {
+        :other(pick) => taken.push(notes[Int(pick) % notes.size])
+        :exif(orientation) => {
+          taken.push(@format.exif(camera_exif(orientation)))
+          if orientation != 1 and not has_exif { stored.push(@format.exif(bare_exif(orientation))) }
+          has_exif = true
+        }
+      }
+    }
+  }
+
+  trailer = if @has_trailer { thumbnail() } else { [] }
+  (@format.file_of(taken) + trailer, @format.file_of(stored))
 }
