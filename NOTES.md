@@ -2,7 +2,6 @@
 
 ## Open questions
 - **How is an admin removed?** Taken as never. No admin can disable another or reset their password, so one who leaves the fund, or whose account is stolen, keeps every family's records. The alternatives are to let admins disable each other, or to add an owner above them.
-- **Should a photo's location be removed?** Taken as no: a scan is sent exactly as it was uploaded. So a paper that was photographed at her home can give a donor her address, even if she has marked that as private. The alternatives are to strip it, which alters the evidence, or to accept only PDFs from a scanner.
 - **Does a withdrawal cover her other consents for that donor?** Taken as no. If two sets that she agreed to have the same paper, the donor can download it until she has withdrawn from both. The alternative is that a withdrawal, or a new consent, closes the donor's other sets.
 - **Does a mark cover a fact with the same label?** Taken as no. A paper that proves `disability` is shared despite a mark on `disability`, unless its `exposes` has that too. The alternative is to count each fact as a detail.
 
@@ -16,6 +15,7 @@
 7. A proposal tells her every detail that its papers expose, and which of those are new to the donor.
 8. No paper is sent to a donor without a record of it.
 9. A private mark stays until she has it lifted.
+10. A picture that's uploaded reaches nobody with its camera's notes, and looks just as it did.
 
 ## Other rules
 - A set reveals the least if it has the fewest details that are new to this donor, then the fewest papers that are new to them, then the fewest papers. Every detail weighs the same.
@@ -25,6 +25,8 @@
 - The fund has no fixed list of labels. So a mark on `home_address` doesn't cover a paper that's labeled `address`, and caseworkers have to agree on their words.
 - A paper is valid through the whole of its expiry date, in Pakistan's time (UTC+5).
 - A paper isn't proposed until its file has been uploaded. To correct a paper, remove it and add it again.
+- A picture is turned as its first Exif block says. An Exif block that can't be read is dropped, and doesn't make the picture broken. An orientation that's only in XMP, or a color space that's only in Exif, is lost, as it is in a browser.
+- An upload that fails while its file is being saved, as on a full disk, has used its idempotency key. The same upload can be repeated with that key, and another needs a new one.
 - Within a family, one label is one detail. So two people's card numbers need two labels, such as `her_cnic` and `son_cnic`.
 - A private detail is withheld even from a donor who has already seen it.
 - A whole set lapses when any of its papers expires, is removed or exposes a detail that she marks as private. Lifting the mark doesn't revive it.

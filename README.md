@@ -62,6 +62,8 @@ curl -s -H "Authorization: Bearer $(log_in relief)" $api/shares/$share/papers/$p
 
 - Facts and details are labels that the fund chooses: lower-case words joined by `_`, of up to 64 bytes.
 - An error is `{"error": CODE, "message": …}`. If a fact can't be proved, the reply is 422 `unprovable`, with `gaps` such as `[{"fact": "income", "reason": "expired"}]`. The other reasons are `no_paper` and `private`.
+- A JPEG, PNG or WebP is stored without its Exif, XMP, comments, text, thumbnails or anything after its end. Its compressed pixels, color profile and orientation are kept, and everyone downloads that file. One whose structure is broken or cut short gets 422 `bad_picture`.
+- **PDFs aren't cleaned, and nor are pictures that were stored before the vault did that.** They're sent byte for byte, with any location that's in them or in a photo inside them. To clean an old picture, remove its paper and add it again.
 - Lists of families, proposals, disclosures and shares take `limit` and `from`, which is the previous page's `next`.
 - A family can have 64 papers, 256 private details and 2,000 proposals. A paper can have 32 facts, 32 details and a file of 16 MiB, and a donor can require 32 facts at once.
 - `GET /shares` looks at each of the donor's lapsed sets on its way. Ten thousand ordinary ones take 30 ms, and 2,000 of the largest size take 1.4 s.
@@ -97,6 +99,7 @@ The proofs assume that the store and sign-in work, and that the data was saved b
 
 **Only tested:**
 - That each handler passes on what the request said, saves the mark, consent or withdrawal that it was asked for, and replies with what's stored. That includes showing her `exposes`, and that a valid request is accepted.
+- Cleaning pictures, and that an upload is done once for its idempotency key.
 - Working out today's date in Pakistan, which the code and its claims share.
 - Accounts and roles, the spelling of labels, the limits, and paging.
 - That a download isn't recorded if a condition would keep the scan from being sent.
@@ -105,4 +108,4 @@ The proofs assume that the store and sign-in work, and that the data was saved b
 - That no route's reply shows an outsider a proposal that awaits consent, another paper, a mark, another donor's download, or why a share has closed.
 - What survives crashes and races.
 
-**Not checked at all:** that a caseworker's labels are true and complete. The vault doesn't read scans, and sends them byte for byte, including any location that a camera stored in a photo. An id shows when it was made, so a donor can tell when a family or a shared paper was entered.
+**Not checked at all:** that a caseworker's labels are true and complete. The vault doesn't decode a picture's pixels or its color profile, so it won't notice damage or text inside those. An id shows when it was made, so a donor can tell when a family or a shared paper was entered.

@@ -35,7 +35,7 @@ claim never uses papers.send_scan except [papers.download, shares.download]
 // Nothing else can reach the scans' files. The store's maintenance deletes those that were removed.
 claim never uses saved_state.Database.upload_folder except [
   papers.send_scan,
-  papers.upload,
+  papers.save_scan,
   saved_state.run_maintenance,
 ]
 

@@ -216,6 +216,101 @@ test "whatever was added to a picture, just the picture is stored" (photo: sampl
   })
 }
 
+test "a PNG and a WebP come back without their notes" with scenarios {
+  with_server(() => {
+    admin = log_in("admin")
+    (family, exif, secret) = (add_family(admin, "Bibi"), samples.camera_exif(1), samples.secret)
+    png_notes: List<List<u8>> = [
+      samples.png_chunk("eXIf", exif),
+      samples.png_chunk("tEXt", "Comment\0{secret}"),
+      samples.png_chunk("iTXt", "Comment\0\0\0\0\0{secret}"),
+    ]
+
+    webp_notes: List<List<u8>> = [
+      samples.webp_chunk("EXIF", exif),
+      samples.webp_chunk("XMP ", secret),
+    ]
+    for (format, notes, media_type) in [
+      (samples.Format.png, png_notes, "image/png"),
+      (samples.Format.still_webp, webp_notes, "image/webp"),
+    ] {
+      (_, file) = describe_photo(admin, family)
+      taken = format.file_of(format.parts() + notes)
+      expect admin.call_with_bytes("PUT", file, taken).status() == 204
+      expect admin.get(file).bytes() == format.file_of(format.parts())
+      expect admin.get(file).header("content-type") == media_type
+    }
+  })
+}
+
+fn turned_photo() -> List<u8> {
+  samples.jpeg_of([samples.exif_segment(samples.camera_exif(6))] + samples.jpeg_parts())
+}
+
+test "a broken picture is refused, and its paper still awaits a file" with scenarios {
+  with_server(() => {
+    (sana, omar) =
+      (add_person("sana", "caseworker").client, add_person("omar", "caseworker").client)
+    family = add_family(sana, "Bibi")
+    (_, file) = describe_photo(sana, family)
+    (keyed, half) = (sana.with_header("idempotency-key", "k"), turned_photo()[..190])
+    expect omar.call_with_bytes("PUT", file, half).status() == 404
+    refused = keyed.call_with_bytes("PUT", file, half)
+    expect refused.status() == 422 and refused.text_at("error") == "bad_picture"
+    expect sana.get("{family}/papers").json_at("papers.0.has_file") == "false"
+    expect scenarios.count_writes_containing(samples.secret) == 0
+
+    expect keyed.with_slow_body(5m)
+        .with_timeout(10m)
+        .call_with_bytes("PUT", file, turned_photo())
+        .status()
+      == 204
+    expect sana.call_with_bytes("PUT", file, half).text_at("error") == "has_file"
+  })
+}
+
+test "an upload is done once for its idempotency key" with scenarios {
+  with_server(() => {
+    sana = add_person("sana", "caseworker").client
+    (family, keyed) = (add_family(sana, "Bibi"), sana.with_header("idempotency-key", "k"))
+    ((id, file), (_, other_file)) = (describe_photo(sana, family), describe_photo(sana, family))
+    statuses = simulate(only: [], () => {
+      tasks.map_index(2, _ => keyed.call_with_bytes("PUT", file, turned_photo()).status())
+    })
+
+    expect statuses == [204, 204]
+    for client in [sana, sana.with_header("idempotency-key", "another")] {
+      expect client.call_with_bytes("PUT", file, turned_photo()).text_at("error") == "has_file"
+    }
+
+    expect keyed.call_with_bytes("PUT", file, scan_of("bill")).text_at("error") == "key_reused"
+    expect keyed.call_with_bytes("PUT", other_file, turned_photo()).text_at("error") == "key_reused"
+    expect sana.get(other_file).status() == 404
+
+    expect sana.delete("{family}/papers/{id}").status() == 204
+    expect keyed.call_with_bytes("PUT", file, turned_photo()).status() == 204
+    expect becomes_true(1m, () => count_files_containing("ICC_PROFILE") == 0)
+    expect sana.delete(family).status() == 204
+    expect keyed.call_with_bytes("PUT", file, turned_photo()).text_at("error") == "already_done"
+  })
+}
+
+test "whatever fails, an upload's repeat is confirmed just if its file is the one that's stored"
+    with scenarios {
+  set_time_limit(5m)
+  has_rival = each(false, true)
+  with_server(() => {
+    admin = log_in("admin")
+    (_, file) = describe_photo(admin, add_family(admin, "Bibi"))
+    keyed = admin.with_header("idempotency-key", "k")
+    _ = simulate(() => keyed.call_with_bytes("PUT", file, scan_of("first")))
+    is_beaten = has_rival and admin.call_with_bytes("PUT", file, scan_of("rival")).status() == 204
+    expect keyed.call_with_bytes("PUT", file, scan_of("first")).status()
+      == if is_beaten { 409 } else { 204 }
+    expect admin.get(file).body == scan_of(if is_beaten { "rival" } else { "first" })
+  })
+}
+
 test "the least revealing set is proposed, from the papers that are valid that day" with scenarios {
   with_server(() => {
     (sana, donor) = (add_person("sana", "caseworker").client, add_person("relief", "donor"))

@@ -5,12 +5,12 @@ import time { Date }
 import server/attachments
 import server/http { Created, Reply, Request, Response, Staff }
 import server/private_rows { Private }
-import server/rules
 import server/verbs { Verbs }
 import ./access
 import ./family { Family, Scan }
 import ./paper { Details, Facts, Paper, Title }
 import ./room
+import ./scan_file { ScanFile }
 import ./state { database }
 
 const max_scan_bytes = 16 << 20
@@ -20,8 +20,8 @@ pub fn add_routes(edit router: http.Router<Text>) {
   router.read("GET /families/:id/papers", list)
   router.write("DELETE /families/:id/papers/:paper_id", remove)
   router.stream("GET /families/:id/papers/:paper_id/file", download)
-  router.with(http.Options { max_body: max_scan_bytes, stream_body: true }, group => {
-    group.write_stream("PUT /families/:id/papers/:paper_id/file", upload)
+  router.with(http.Options { max_body: max_scan_bytes }, group => {
+    group.write("PUT /families/:id/papers/:paper_id/file", upload)
   })
 }
 
@@ -80,29 +80,62 @@ fn remove(caller: Staff<Text>, request: Request, id: Str, paper_id: Str) -> Resp
   })
 }
 
-fn upload(caller: Staff<Text>, edit out: http.Stream, request: Request, id: Str, paper_id: Str) {
-  has_room = room.is_left()
-  attachments.receive_only(
-    [:pdf, :jpeg, :png, :webp],
-    request,
-    rules.staff(caller),
-    database.upload_folder(),
-    max_scan_bytes,
-    edit out,
-    database,
-    // This runs before the body is read, and again in the change. The family's quota pays.
-    (state, tx) => {
-      access.open_to_change(state, tx, id).family.check_awaits_scan(paper_id)
-      if not has_room { fail room.ran_out() }
-      copy id
-    },
-    (state, tx, file, file_type) => {
-      var family = access.open_to_change(state, tx, id).family
-      family.add_scan(paper_id, Scan { file, media_type: file_type.media_type })
-      state.families.put(id, Private(id, family))
-      http.empty(204)
-    },
+// `attachments.receive` would put a picture on the disk with its notes, and `create_many` doesn't
+// look at an idempotency key. So a write that changes nothing first decides the reply, and keeps it
+// for the key. A repeat goes on to save the file too, in case the first try stopped in between.
+fn upload(
+  caller: Staff<Text>,
+  request: Request,
+  id: Str,
+  paper_id: Str,
+  body: http.Body,
+) -> Response {
+  file = request.compute(() => Frozen.of(scan_file.clean(body.bytes))) catch refusal {
+    return reply_to_upload(caller, request, id, paper_id, refusal)
+  }
+
+  reply = reply_to_upload(caller, request, id, paper_id, none)
+  save_scan(
+    caller,
+    id,
+    paper_id,
+    file.value,
+    has_key: request.header("idempotency-key") is not none,
   )
+  reply
+}
+
+// A fault in the file is only reported to someone who could have uploaded it.
+fn reply_to_upload(
+  caller: Staff<Text>,
+  request: Request,
+  id: Str,
+  paper_id: Str,
+  refusal: error.Error?,
+) -> Response {
+  room.write_if_left(request, caller, (state, tx) => {
+    access.open_to_change(state, tx, id).family.check_awaits_scan(paper_id)
+    if refusal is some(reason) { fail reason }
+    http.empty(204)
+  })
+}
+
+// The family's quota pays for the file.
+fn save_scan(caller: Staff<Text>, id: Str, paper_id: Str, file: ScanFile, has_key: Bool) {
+  claim before attachments.create_many(_, _, _, contents, _, _) {
+    contents.size == 1 and contents[0] == file.bytes
+  }
+
+  folder = database.upload_folder()
+  attachments.create_many(caller, id, folder, [file.bytes[..]], database, (state, tx, saved) => {
+    var family = access.open_to_change(state, tx, id).family
+
+    // Another try with this key may have saved it, and the paper may have been removed since.
+    is_saved = family.scans.get(paper_id)?.file.sha256 == saved[0].sha256
+    if has_key and (is_saved or family.paper(paper_id) is none) { return }
+    family.add_scan(paper_id, Scan { file: saved[0], media_type: file.media_type })
+    state.families.put(id, Private(id, family))
+  })
 }
 
 fn download(caller: Staff<Text>, edit out: http.Stream, request: Request, id: Str, paper_id: Str) {

@@ -1,5 +1,6 @@
 // Runs the built server at its limits: 64 papers with 32 details each, 32 required facts, 256
-// private details and a scan of 16 MiB. Tests of behavior are in src/main.tests.
+// private details, and a PDF and a photo of 16 MiB. Tests of behavior are in src/main.tests.
+import codec
 import exec
 import json { Json }
 import random
@@ -45,11 +46,25 @@ fn check_hardest_search(staff: web.Client, donor: Str) {
   }
 }
 
+// Half of this JPEG is two million empty comments, and the other half is escaped data.
+fn check_largest_photo(staff: web.Client) {
+  family = staff.post_json<WithId>("/families", `{"name":"Amina"}`).id
+  paper = `{"title":"bill","proves":["residence"],"exposes":[],"expires":null}`
+  id = staff.post_json<WithId>("/families/{family}/papers", paper).id
+  picture = "ffc0000b080008001001011100ffda0008010100003f00{"ff00".repeat(4 << 20)}ffd9"
+  comments = "fffe0002".repeat((2 << 20) - 7)
+  photo = codec.from_hex("ffd8{comments}{picture}") else panic("that's hex")
+  file: Url = "/families/{family}/papers/{id}/file"
+  _ = staff.request(file, web.Request { method: "PUT", body: :bytes("image/jpeg", photo) })
+  if codec.hex(staff.get(file).body) != "ffd8{picture}" { panic("the photo wasn't cleaned") }
+}
+
 fn main() {
   var server = start()
   staff = log_in("admin")
   donor = add_donor(staff, "relief")
   check_hardest_search(staff, donor)
+  check_largest_photo(staff)
 
   family = add_largest_family(staff)
   proposal =
