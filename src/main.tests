@@ -408,6 +408,62 @@ test "consent is recorded once, and a withdrawal is final" with scenarios {
   })
 }
 
+// Her papers are a death certificate, a pay slip and a school letter, whose ids are returned too.
+fn add_working_widow(caseworker: scenarios.TestClient) -> (scenes.Widow, Text, Text) {
+  widow = add_widow(caseworker, "Bibi")
+  slip = add_paper(caseworker, widow.family, "slip", ["income"], ["employer"])
+  (widow, slip, add_paper(caseworker, widow.family, "letter", ["schooling"], ["school"]))
+}
+
+test "a withdrawal closes every set that she had agreed to for that donor" with scenarios {
+  with_server(() => {
+    sana = add_person("sana", "caseworker").client
+    (relief, trust) = (add_person("relief", "donor"), add_person("trust", "donor"))
+    (widow, slip, letter) = add_working_widow(sana)
+    a = widow.share(relief, ["widowhood"])
+    b = widow.share(relief, ["widowhood", "income"])
+    c = widow.share(relief, ["schooling"])
+    d = widow.share(trust, ["widowhood"])
+    e = widow.propose(relief, ["income"]).text_at("id")
+
+    expect sana.delete("/proposals/{b}/consent").status() == 204
+    for (id, paper) in [(a, widow.certificate), (b, widow.certificate), (b, slip), (c, letter)] {
+      expect relief.download(id, paper).status() == 404
+      expect widow.status(id) == "withdrawn"
+      expect sana.get("/proposals/{id}").json_at("withdrawal")
+        == sana.get("/proposals/{b}").json_at("withdrawal")
+    }
+
+    expect relief.client.get("/shares").int_at("shares.size") == 0
+    expect widow.status(d) == "consented" and widow.status(e) == "awaiting_consent"
+
+    expect widow.consent(e).status() == 200
+    for id in [b, a] {
+      expect sana.delete("/proposals/{id}/consent").status() == 204
+    }
+
+    expect widow.status(e) == "consented" and relief.download(e, slip).body == scan_of("slip")
+  })
+}
+
+test "a refusal closes just its own set, and a withdrawal from a lapsed set closes the others"
+    with scenarios {
+  with_server(() => {
+    (sana, relief) = (add_person("sana", "caseworker").client, add_person("relief", "donor"))
+    (widow, _, letter) = add_working_widow(sana)
+    a = widow.share(relief, ["widowhood"])
+    b = widow.propose(relief, ["widowhood", "income"]).text_at("id")
+    c = widow.share(relief, ["schooling"])
+
+    expect sana.delete("/proposals/{b}/consent").status() == 204
+    expect [a, b, c].map(id => widow.status(id)) == ["consented", "withdrawn", "consented"]
+    expect sana.delete("{widow.family}/papers/{letter}").status() == 204
+    expect widow.status(c) == "lapsed"
+    expect sana.delete("/proposals/{c}/consent").status() == 204
+    expect [a, b, c].all(id => widow.status(id) == "withdrawn")
+  })
+}
+
 test "she can't consent to a set that has gone stale" with scenarios {
   with_server(() => {
     (sana, donor) = (add_person("sana", "caseworker").client, add_person("relief", "donor"))
