@@ -464,6 +464,50 @@ test "a refusal closes just its own set, and a withdrawal from a lapsed set clos
   })
 }
 
+type History = undecided | agreed | lapsed_undecided | lapsed_agreed | refused | withdrawn
+
+test "of all the sets in the vault, saying no changes just the ones that it should" with scenarios {
+  chosen = each(History.all)
+  with_server(() => {
+    sana = add_person("sana", "caseworker").client
+    donors = [add_person("relief", "donor"), add_person("trust", "donor")]
+    widows = [add_widow(sana, "Bibi"), add_widow(sana, "Noor")]
+
+    // Each history gets two sets for one family and donor, and one for another of each. The
+    // withdrawn ones come first, or they would close the rest.
+    var sets = List<(Text, History, Bool)>()
+    for history in History.all.reversed() {
+      for (family, donor) in [(0, 0), (0, 0), (0, 1), (1, 0)] {
+        fact = if history is :lapsed_undecided | :lapsed_agreed { "identity" } else { "children" }
+        id = widows[family].propose(donors[donor], [fact]).text_at("id")
+        if history is :agreed | :lapsed_agreed | :withdrawn { _ = widows[family].consent(id) }
+        if history is :refused | :withdrawn { _ = sana.delete("/proposals/{id}/consent") }
+        sets.push((id, history, family == 0 and donor == 0))
+      }
+    }
+
+    wait(10h)  // Her card expires.
+    before = sets.map(set => sana.get("/proposals/{set.0}").body)
+    target = sets.first_where(set => set.1 == chosen)?.0 else panic("every history has sets")
+    expect sana.delete("/proposals/{target}/consent").status() == 204
+    record = sana.get("/proposals/{target}").json_at("withdrawal")
+    for at, (id, history, is_same_pair) in sets {
+      now = sana.get("/proposals/{id}")
+      closes = if id == target {
+        chosen is not :refused | :withdrawn
+      } else {
+        is_same_pair and history is :agreed and chosen is :agreed | :lapsed_agreed
+      }
+
+      if closes {
+        expect now.text_at("status") == "withdrawn" and now.json_at("withdrawal") == record
+      } else {
+        expect now.body == before[at]
+      }
+    }
+  })
+}
+
 test "she can't consent to a set that has gone stale" with scenarios {
   with_server(() => {
     (sana, donor) = (add_person("sana", "caseworker").client, add_person("relief", "donor"))

@@ -2,10 +2,12 @@
 import server/private_rows { Private }
 import server/saved_state { Tx }
 import server/store { InMemory, Table }
+import ./access
 import ./disclosure { Disclosure }
 import ./family { Family }
 import ./marks
 import ./offer { Records }
+import ./paper { date_in_pakistan }
 import ./proposal { Proposal }
 import ./role { Role }
 
@@ -83,6 +85,27 @@ spec fn State.justifies(self, row: Private<Proposal>, now: Moment) -> Bool {
   }
 
   records.call_for(terms) and records.allow(terms) and records.bear_out(terms)
+}
+
+// Wherever she has just withdrawn a consent, that donor can't open any set of her family's.
+spec fn State.honors_withdrawals_since(self, before: State, now: Moment) -> Bool {
+  every id: Text {
+    if before.proposals.row(id) is some(was)
+        and opened(was).consent is not none
+        and opened(was).withdrawal is none
+        and @proposals.row(id) is some(row)
+        and opened(row).withdrawal is not none {
+      @shares_nothing(row.owner, opened(row).terms.donor, now)
+    }
+  }
+}
+
+spec fn State.shares_nothing(self, family_id: Str, donor: Str, now: Moment) -> Bool {
+  every id: Text {
+    if @proposals.row(id) is some(row) and row.owner == family_id {
+      not access.is_shared(self, donor, id, date_in_pakistan(now))
+    }
+  }
 }
 
 pub fn State.erase_family(edit self, id: Str) {
@@ -199,6 +222,7 @@ pub State is saved_state.Stored {
     if not tx.skips_proof {
       proved require if before.is_valid() { after.is_valid() }
       proved require if before.is_valid() { after.justifies_proposals_since(before, tx.now) }
+      proved require after.honors_withdrawals_since(before, tx.now)
     }
   }
 }
