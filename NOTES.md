@@ -2,7 +2,7 @@
 
 ## Open questions
 - **How is an admin removed?** Taken as never. No admin can disable another or reset their password, so one who leaves the fund, or whose account is stolen, keeps every family's records. The alternatives are to let admins disable each other, or to add an owner above them.
-- **Does a withdrawal cover her other consents for that donor?** Taken as no. If two sets that she agreed to have the same paper, the donor can download it until she has withdrawn from both. The alternative is that a withdrawal, or a new consent, closes the donor's other sets.
+- **Should withdrawals that were recorded before rule 11 close her other sets now?** Taken as no, since repeating a withdrawal changes nothing. A set that one left open stays open until she withdraws from it.
 - **Does a mark cover a fact with the same label?** Taken as no. A paper that proves `disability` is shared despite a mark on `disability`, unless its `exposes` has that too. The alternative is to count each fact as a detail.
 
 ## Rules that must always hold
@@ -16,6 +16,7 @@
 8. No paper is sent to a donor without a record of it.
 9. A private mark stays until she has it lifted.
 10. A picture that's uploaded reaches nobody with its camera's notes, and looks just as it did.
+11. Once she withdraws a consent, that donor can start no download of her papers until she consents again.
 
 ## Other rules
 - A set reveals the least if it has the fewest details that are new to this donor, then the fewest papers that are new to them, then the fewest papers. Every detail weighs the same.
@@ -30,6 +31,7 @@
 - Within a family, one label is one detail. So two people's card numbers need two labels, such as `her_cnic` and `son_cnic`.
 - A private detail is withheld even from a donor who has already seen it.
 - A whole set lapses when any of its papers expires, is removed or exposes a detail that she marks as private. Lifting the mark doesn't revive it.
+- A set that had already lapsed stays `lapsed` when she withdraws from another.
 - A withdrawal or a lapse stops new downloads. One that has already begun isn't cut off.
 - What a donor has seen is remembered after a withdrawal or the paper's removal, until the family is erased.
 - A removed paper's scan, or an erased family's, is deleted from the data folder at once. The rest of what was removed can stay in the store's files for a day. A reply that was kept for an idempotency key can stay for two.
@@ -38,5 +40,5 @@
 - A donor is shown ids, and which of their required facts each paper proves. They get the same 404 for every paper that they can't have. An id shows when a family or a paper was entered, and two donors get the same id for a family.
 - A gap's reason is `private` only if every paper for that fact exposes a private detail. If renewing a paper would prove it, the reason is `expired`.
 - If the family's papers, marks or disclosures, or the date, change during a search, the request gets 409 `changed` and can be sent again.
-- When the server's memory is full, whatever adds a record gets 507, including a consent and a paper's first download. A little room is kept so that she can still mark a detail, refuse or withdraw, and so that papers and families can be removed or handed over.
+- When the server's memory is full, whatever adds a record gets 507, including a consent and a paper's first download. A little room is kept so that she can still mark a detail, refuse or withdraw, and so that papers and families can be removed or handed over. That room lets one withdrawal close about 500 ordinary sets, or 4 of the largest. Past that it gets 507 and closes none, though a mark or a removal still closes them.
 - An admin chooses each person's first password and can reset it, so an admin is trusted not to act as them.

@@ -508,6 +508,23 @@ test "of all the sets in the vault, saying no changes just the ones that it shou
   })
 }
 
+test "withdrawals and a consent that race are each done whole" with scenarios {
+  with_server(() => {
+    (sana, donor) = (add_person("sana", "caseworker").client, add_person("relief", "donor"))
+    (widow, admin) = (add_widow(sana, "Bibi"), log_in("admin"))
+    ids = [widow.share(donor), widow.share(donor), widow.propose(donor).text_at("id")]
+    statuses = simulate(only: [], () => tasks.map_index(3, i => match i {
+      0 => sana.delete("/proposals/{ids[0]}/consent").status()
+      1 => admin.delete("/proposals/{ids[1]}/consent").status()
+      else => widow.consent(ids[2]).status()
+    }))
+
+    records = ids.map(id => sana.get("/proposals/{id}").json_at("withdrawal"))
+    expect statuses == [204, 204, 200] and records[0] != "null" and records[1] == records[0]
+    expect records[2] == if widow.status(ids[2]) == "consented" { "null" } else { records[0] }
+  })
+}
+
 test "she can't consent to a set that has gone stale" with scenarios {
   with_server(() => {
     (sana, donor) = (add_person("sana", "caseworker").client, add_person("relief", "donor"))
@@ -957,16 +974,25 @@ test "a donor's pages have each open share once, whatever has closed around them
     (sana, donor) = (add_person("sana", "caseworker").client, add_person("relief", "donor"))
     (widow, other_donor) = (add_widow(sana, "Bibi"), add_person("trust", "donor"))
 
-    // Each open share has closed ones on both sides. Those with her card lapse at midnight.
-    var open = List<Text>()
+    // Each open share has closed ones on both sides. Those with her card lapse at midnight. One is
+    // a neighbor's, so that it can be withdrawn alone.
+    var open = List<Text>(), lapsing = List<Text>()
     for round in 0..6 {
-      if round > 0 { open.insert(0, widow.share(donor, ["children"])) }
-      for _ in 0..3 { _ = widow.share(donor, ["identity"]) }
+      owner = if round == 4 { add_widow(sana, "Noor") } else { widow }
+      if round > 0 {
+        open.insert(0, owner.propose(donor, ["children"]).text_at("id"))
+      }
+
+      for _ in 0..3 {
+        lapsing.push(widow.propose(donor, ["identity"]).text_at("id"))
+      }
+
       _ = widow.propose(donor, ["children"])
       _ = widow.share(other_donor, ["children"])
       expect sana.delete("/proposals/{widow.share(donor, ["children"])}/consent").status() == 204
     }
 
+    for id in open + lapsing { expect widow.consent(id).status() == 200 }
     expect read_pages(donor.client, "/shares", 200)[0].size == 23
     wait(10h)
     for limit in [1, 2, 5, 6] {

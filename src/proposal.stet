@@ -30,7 +30,7 @@ pub type Statement = Text where not it.is_blank() and it.char_count() <= 2_000
 
 pub data Consent is Json { statement: Statement, recorded_by: Text, recorded_at: Moment }
 
-// A withdrawal is final. It closes this set alone, and not others that have the same papers.
+// A withdrawal is final. Sets that were closed by the same one have equal records.
 pub data Withdrawal is Json { recorded_by: Text, recorded_at: Moment }
 
 pub data Proposal { terms: Terms, consent: Consent? = none, withdrawal: Withdrawal? = none }

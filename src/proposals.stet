@@ -2,6 +2,7 @@
 // and records whether she agrees to it.
 import error
 import json { Json }
+import time { Date }
 import server/http { Created, Reply, Request, Response, Staff }
 import server/private_rows { Private }
 import server/verbs { Verbs }
@@ -9,11 +10,11 @@ import ./access { Case }
 import ./offer { Requirements }
 import ./paging { PageWanted }
 import ./paper { Detail, Facts, date_in_pakistan }
-import ./proposal { Consent, Proposal, Statement, Status, Terms, Withdrawal }
+import ./proposal { Consent, Proposal, Statement, Status, Terms, Withdrawal, is_still_safe }
 import ./role { Role }
 import ./room
 import ./selection { Gap }
-import ./state { database }
+import ./state { database, State }
 
 const max_proposals_per_family = 2_000
 
@@ -22,7 +23,11 @@ pub fn add_routes(edit router: http.Router<Text>) {
   router.read("GET /families/:id/proposals", list)
   router.read("GET /proposals/:id", show)
   router.write("POST /proposals/:id/consent", record_consent)
-  router.write("DELETE /proposals/:id/consent", withdraw)
+
+  // A withdrawal may rewrite all of a family's proposals, which is 280 MB at their largest.
+  router.with(http.Options { cpu: 30s, memory: 1 << 30 }, group => {
+    group.write("DELETE /proposals/:id/consent", withdraw)
+  })
 }
 
 // `title` is null once the paper has been removed.
@@ -159,8 +164,62 @@ fn withdraw(caller: Staff<Text>, request: Request, id: Str) -> Response {
     if proposal.withdrawal is none {
       withdrawal = Withdrawal { recorded_by: tx.user_id, recorded_at: tx.now }
       state.proposals.put(id, Private(case.id(), Proposal { ..proposal, withdrawal }))
+      if proposal.consent is not none {
+        close_shares(edit state, case, proposal.terms.donor, withdrawal, date_in_pakistan(tx.now))
+      }
     }
 
     http.empty(204)
   })
+}
+
+// Her sets for one donor often have papers in common, so closing just one would keep nothing back.
+fn close_shares(edit state: State, case: Case, donor: Str, withdrawal: Withdrawal, today: Date) {
+  claim identical(state.families, old state.families)
+  claim identical(state.disclosures, old state.disclosures)
+  claim every id: Text {
+    identical(state.proposals.row(id), once_closed(old state, id, case, donor, withdrawal, today))
+  }
+
+  ids = state.proposals.all_with_key(it => it.family, case.id()).keys()
+  for done, id in ids {
+    invariant every other: Text {
+      identical(
+        state.proposals.row(other),
+        if ids[..done].has(other) {
+          once_closed(old state, other, case, donor, withdrawal, today)
+        } else {
+          (old state).proposals.row(other)
+        },
+      )
+    }
+
+    row = state.proposals.get(id) else panic("the index has only stored rows")
+    proposal = case.open(row)
+    if proposal.terms.donor == donor and proposal.status(case.family, today) is :consented {
+      state.proposals.put(id, Private(case.id(), Proposal { ..proposal, withdrawal }))
+    }
+  }
+}
+
+// The row gets the withdrawal if it's one of her family's open sets for that donor, and otherwise
+// stays as it is.
+spec fn once_closed(
+  state: State,
+  id: Str,
+  case: Case,
+  donor: Str,
+  withdrawal: Withdrawal,
+  today: Date,
+) -> Private<Proposal>? {
+  row = try state.proposals.row(id)
+  if row.read(private_rows.read_as(case.id())) is some(proposal)
+      and proposal.terms.donor == donor
+      and proposal.consent is not none
+      and proposal.withdrawal is none
+      and is_still_safe(proposal.terms, case.family, today) {
+    Private(case.id(), Proposal { ..proposal, withdrawal })
+  } else {
+    row
+  }
 }

@@ -61,3 +61,10 @@ pub fn requirements(donor: Str, fact_count: Size) -> json.Writer {
   required = List.filled_by(fact_count, fact => label("fact", fact))
   json.object().put("donor", donor).put("required", required)
 }
+
+// Proposes a set for the first facts, and records her consent. Returns its id.
+pub fn add_share(staff: web.Client, family: Str, donor: Str, fact_count: Size) -> Text {
+  ask = requirements(donor, fact_count).finish()
+  id = staff.post_json<WithId>("/families/{family}/proposals", ask).id
+  staff.post_json<WithId>("/proposals/{id}/consent", `{"statement":"thumbprint"}`).id
+}
