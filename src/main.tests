@@ -388,6 +388,32 @@ test "no paper that exposes a private detail is proposed" with scenarios {
   })
 }
 
+test "a mark withholds a paper that proves the very thing" with scenarios {
+  with_server(() => {
+    (sana, donor) = (add_person("sana", "caseworker").client, add_person("relief", "donor"))
+    family = add_family(sana, "Bibi")
+    p = add_paper(sana, family, "P", ["widowhood", "disability"], ["son_name"])
+    q = add_paper(sana, family, "Q", ["widowhood"], ["husband_name", "home_address"])
+    widow = scenes.Widow { caseworker: sana, family, card: "", certificate: p, registration: q }
+    first = widow.share(donor, ["widowhood"])
+    expect paper_ids(sana.get("/proposals/{first}")) == [p]
+
+    mark = "{family}/private-details/disability"
+    expect sana.put(mark, "").json_at("withheld_papers") == json.encode([p])
+    expect widow.status(first) == "lapsed" and donor.download(first, p).status() == 404
+    expect paper_ids(widow.propose(donor, ["widowhood"])) == [q]
+    refused = widow.propose(donor, ["disability"])
+    expect refused.status() == 422
+    expect refused.json_at("gaps") == `[{"fact":"disability","reason":"private"}]`
+
+    expect sana.delete(mark).status() == 204
+    expect widow.status(first) == "lapsed"
+    again = widow.propose(donor, ["widowhood"])
+    expect paper_ids(again) == [p] and again.text_at("status") == "awaiting_consent"
+    for field in ["exposes", "new_details"] { expect again.json_at(field) == `["son_name"]` }
+  })
+}
+
 test "consent is recorded once, and a withdrawal is final" with scenarios {
   with_server(() => {
     (sana, donor) = (add_person("sana", "caseworker"), add_person("relief", "donor"))
