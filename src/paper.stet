@@ -31,8 +31,13 @@ pub spec fn is_unexpired(paper: Paper, today: Date) -> Bool {
   if paper.expires is some(last_day) { today <= last_day } else { true }
 }
 
+// A paper gives away what it proves, as well as its details.
+pub spec fn has_label(paper: Paper, label: Detail) -> Bool {
+  paper.exposes.has(label) or any fact in paper.proves { Str(fact) == Str(label) }
+}
+
 pub spec fn keeps_private(paper: Paper, private_details: [Detail]) -> Bool {
-  every detail in private_details { not paper.exposes.has(detail) }
+  every detail in private_details { not has_label(paper, detail) }
 }
 
 pub fn Paper.has_expired(self, today: Date) -> Bool {

@@ -108,6 +108,8 @@ fn random_situation(seed: u64) -> Situation {
 fn model_score(situation: Situation, set: [Paper]) -> (Int, Int, Int)? {
   exposed = Set.of(set.flat_map(paper => paper.exposes))
   if situation.private_details.any(detail => exposed.has(detail)) { return none }
+  proved_labels = set.flat_map(paper => paper.proves).map(fact => Text(fact))
+  if situation.private_details.any(detail => proved_labels.has(Text(detail))) { return none }
   if set.any(paper => (paper.expires else today) < today) { return none }
   if not situation.required.all(fact => set.any(paper => paper.proves.has(fact))) { return none }
   (
