@@ -3,13 +3,12 @@
 ## Open questions
 - **How is an admin removed?** Taken as never. No admin can disable another or reset their password, so one who leaves the fund, or whose account is stolen, keeps every family's records. The alternatives are to let admins disable each other, or to add an owner above them.
 - **Should withdrawals that were recorded before rule 11 close her other sets now?** Taken as no, since repeating a withdrawal changes nothing. A set that one left open stays open until she withdraws from it.
-- **Does a mark cover a fact with the same label?** Taken as no. A paper that proves `disability` is shared despite a mark on `disability`, unless its `exposes` has that too. The alternative is to count each fact as a detail.
 
 ## Rules that must always hold
 1. A proposed set proves every fact that the donor requires, with papers that haven't expired. Otherwise we are told which facts can't be proved.
 2. No paper in a proposed set can be dropped without losing a proof.
 3. No other set would reveal less to that donor, allowing for what they have already seen.
-4. A detail that she has marked as private is never exposed, even if she marks it after she has consented.
+4. A detail that she has marked as private is never exposed, even if she marks it after she has consented. A mark withholds every paper that has its label among its facts or its details, whatever the donor asked for.
 5. A donor downloads nothing until her consent is recorded, and then only the set that she agreed to.
 6. Nobody but her caseworker and the fund's admin sees or changes her family's records.
 7. A proposal tells her every detail that its papers expose, and which of those are new to the donor.
@@ -30,7 +29,7 @@
 - An upload that fails while its file is being saved, as on a full disk, has used its idempotency key. The same upload can be repeated with that key, and another needs a new one.
 - Within a family, one label is one detail. So two people's card numbers need two labels, such as `her_cnic` and `son_cnic`.
 - A private detail is withheld even from a donor who has already seen it.
-- A whole set lapses when any of its papers expires, is removed or exposes a detail that she marks as private. Lifting the mark doesn't revive it.
+- A whole set lapses when any of its papers expires, is removed or is withheld by a mark. Lifting the mark doesn't revive it.
 - A set that had already lapsed stays `lapsed` when she withdraws from another.
 - A withdrawal or a lapse stops new downloads. One that has already begun isn't cut off.
 - What a donor has seen is remembered after a withdrawal or the paper's removal, until the family is erased.
@@ -38,7 +37,7 @@
 - Once a family is erased, its caseworker and every admin get 409 `already_done` if they repeat any earlier request with its idempotency key. So does a caseworker who has handed a family over. Removing a paper doesn't do that, so a repeat can still show its title.
 - A donor has seen a paper as soon as a download of it is allowed, even if that then breaks off. Consent alone doesn't count. So a donor's first download of a paper gets 400 `conditional` if it has If-Match, If-None-Match or If-Range, since its reply might have none of the scan.
 - A donor is shown ids, and which of their required facts each paper proves. They get the same 404 for every paper that they can't have. An id shows when a family or a paper was entered, and two donors get the same id for a family.
-- A gap's reason is `private` only if every paper for that fact exposes a private detail. If renewing a paper would prove it, the reason is `expired`.
+- A gap's reason is `private` only if every paper for that fact is withheld by a mark. If renewing a paper would prove it, the reason is `expired`.
 - If the family's papers, marks or disclosures, or the date, change during a search, the request gets 409 `changed` and can be sent again.
 - When the server's memory is full, whatever adds a record gets 507, including a consent and a paper's first download. A little room is kept so that she can still mark a detail, refuse or withdraw, and so that papers and families can be removed or handed over. That room lets one withdrawal close about 500 ordinary sets, or 4 of the largest. Past that it gets 507 and closes none, though a mark or a removal still closes them.
 - An admin chooses each person's first password and can reset it, so an admin is trusted not to act as them.

@@ -61,6 +61,7 @@ curl -s -H "Authorization: Bearer $(log_in relief)" $api/shares/$share/papers/$p
 | | `GET /shares/:id/papers/:paper` | Downloads one paper of a set |
 
 - Facts and details are labels that the fund chooses: lower-case words joined by `_`, of up to 64 bytes.
+- A mark withholds every paper that has its label among its facts or its details. Facts don't count in `exposes`, in `new_details` or in ranking the sets.
 - An error is `{"error": CODE, "message": …}`. If a fact can't be proved, the reply is 422 `unprovable`, with `gaps` such as `[{"fact": "income", "reason": "expired"}]`. The other reasons are `no_paper` and `private`.
 - A JPEG, PNG or WebP is stored without its Exif, XMP, comments, text, thumbnails or anything after its end. Its compressed pixels, color profile and orientation are kept, and everyone downloads that file. One whose structure is broken or cut short gets 422 `bad_picture`.
 - **PDFs aren't cleaned, and nor are pictures that were stored before the vault did that.** They're sent byte for byte, with any location that's in them or in a photo inside them. To clean an old picture, remove its paper and add it again.
@@ -75,7 +76,7 @@ curl -s -H "Authorization: Bearer $(log_in relief)" $api/shares/$share/papers/$p
 The proofs assume that the store and sign-in work, and that the data was saved by this program. They're about requests that don't panic.
 
 **Proved of every proposal that any route saves,** against the family's stored papers and marks, and that donor's recorded downloads, at that moment:
-- It proves every fact that it lists as required, with papers that have a file, are unexpired and expose no private detail.
+- It proves every fact that it lists as required, with papers that have a file, are unexpired, and have no fact or detail that she has marked.
 - No paper in it can be dropped without losing a proof.
 - No other such set has fewer details that are new to the donor. Ties go to fewer new papers, and then to fewer papers.
 - Its `exposes` has just the details on those papers, and its `new_details` has just those of them that the donor hasn't been sent.
@@ -86,9 +87,9 @@ The proofs assume that the store and sign-in work, and that the data was saved b
 - It never gives up on a family with 18 papers or fewer.
 
 **Proved of downloads:**
-- A donor is sent a scan only if its paper is in a stored set for that donor, to which she has consented and from which she hasn't withdrawn. At the moment that it's allowed, every paper in the set is unexpired and exposes no private detail. The check refuses nothing else.
+- A donor is sent a scan only if its paper is in a stored set for that donor, to which she has consented and from which she hasn't withdrawn. At the moment that it's allowed, every paper in the set is unexpired, and has no fact or detail that she has marked. The check refuses nothing else.
 - The download is recorded before the scan is sent.
-- Once she marks a detail on one of a set's papers, the set never opens again, even if the mark is lifted. This covers any run of changes in which the paper stays. That a removed paper's id never comes back is left to the store.
+- Once she marks a fact or a detail of one of a set's papers, the set never opens again, even if the mark is lifted. This covers any run of changes in which the paper stays. That a removed paper's id never comes back is left to the store.
 - After any change that withdraws a consent, none of her family's sets is open to that donor. Closing them gives each the same record, and changes no other set. That a refusal or a repeat doesn't close them is only tested. A set that has expired is closed by the clock, so it would open again if the clock were set back.
 - The only other route that sends a scan is the staff's download, which sends it from a family that was opened for that caller.
 

@@ -111,7 +111,7 @@ fn mark_private(caller: Staff<Text>, request: Request, id: Str, label: Str) -> R
     var family = access.open_to_change(state, tx, id).family
     family.mark_private(detail)
     state.families.put(id, Private(id, family))
-    http.json_of(200, Marked { withheld_papers: family.ids_exposing(detail) })
+    http.json_of(200, Marked { withheld_papers: family.ids_withheld_by(detail) })
   })
 }
 

@@ -2,7 +2,7 @@
 import error
 import server/attachments
 import ./marks
-import ./paper { Detail, Paper, Papers, Title, max_papers }
+import ./paper { Detail, Paper, Papers, Title, has_label, max_papers }
 
 const max_private_details = 256
 
@@ -102,7 +102,7 @@ pub fn Family.mark_private(edit self, detail: Detail) {
   claim if succeeds and not (old @private_details).has(detail) {
     @marks_made == old @marks_made + 1 and every id: Text {
       @last_mark_on(id)
-        == if @ids_exposing(detail).has(id) { @marks_made } else { (old self).last_mark_on(id) }
+        == if @ids_withheld_by(detail).has(id) { @marks_made } else { (old self).last_mark_on(id) }
     }
   }
 
@@ -113,7 +113,7 @@ pub fn Family.mark_private(edit self, detail: Detail) {
 
   @private_details.push(detail)
   @marks_made += 1
-  withheld = @ids_exposing(detail)
+  withheld = @ids_withheld_by(detail)
   for done, id in withheld {
     invariant every other: Text {
       @last_mark_on(other)
@@ -134,10 +134,10 @@ pub fn Family.lift_mark(edit self, detail: Detail) {
   @private_details.retain(marked => marked != detail)
 }
 
-pub fn Family.ids_exposing(self, detail: Detail) -> List<Text> {
+pub fn Family.ids_withheld_by(self, detail: Detail) -> List<Text> {
   claim every id: Text {
-    result.has(id) == any paper in @papers { paper.id == id and paper.exposes.has(detail) }
+    result.has(id) == any paper in @papers { paper.id == id and has_label(paper, detail) }
   }
 
-  @papers.filter(paper => paper.exposes.has(detail)).map(paper => paper.id)
+  @papers.filter(paper => paper.is_withheld_by([detail])).map(paper => paper.id)
 }

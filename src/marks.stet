@@ -1,7 +1,7 @@
 // Why a private mark ends an earlier consent for good, even if the mark is lifted afterward.
 import time { Date }
 import ./family { Family }
-import ./paper { Detail, Paper }
+import ./paper { Detail, Paper, has_label }
 import ./proposal { Proposal }
 
 // The record on a paper only ever changes to the number of a new mark, and has to if that mark
@@ -11,8 +11,8 @@ pub spec fn may_follow(was: Family, now: Family) -> Bool {
   now.marks_made >= was.marks_made and every paper in now.papers {
     now.last_mark_on(paper.id) > was.marks_made
       or (now.last_mark_on(paper.id) == was.last_mark_on(paper.id)
-        and every detail in paper.exposes {
-          if now.private_details.has(detail) { was.private_details.has(detail) }
+        and every detail in now.private_details {
+          if has_label(paper, detail) { was.private_details.has(detail) }
         })
   }
 }
@@ -24,7 +24,8 @@ pub fn are_recorded(was: Family, now: Family) -> Bool {
   added = now.private_details.filter(detail => not was.private_details.has(detail))
   now.marks_made >= was.marks_made and now.papers.all(paper => {
     now.last_mark_on(paper.id) > was.marks_made
-      or (now.last_mark_on(paper.id) == was.last_mark_on(paper.id) and not paper.exposes_any(added))
+      or (now.last_mark_on(paper.id) == was.last_mark_on(paper.id)
+        and not paper.is_withheld_by(added))
   })
 }
 
@@ -41,7 +42,7 @@ spec fn is_history(history: [Family], paper: Paper) -> Bool {
     and (every at in 1..history.size { may_follow(history[at - 1], history[at]) })
 }
 
-// A set is proposed, and a detail on one of its papers is marked as private some time later.
+// A set is proposed, and a label on one of its papers is marked as private some time later.
 // Whatever happens after that, the set is never open to the donor.
 pub proof fn a_mark_ends_consent_for_good(
   history: [Family],
@@ -52,7 +53,7 @@ pub proof fn a_mark_ends_consent_for_good(
 ) {
   require is_history(history, paper)
   require proposal.terms.marks_made == history[0].marks_made
-  require proposal.terms.papers.has(paper.id) and paper.exposes.has(detail)
+  require proposal.terms.papers.has(paper.id) and has_label(paper, detail)
   require not history[0].private_details.has(detail)
   require any family in history { family.private_details.has(detail) }
   claim proposal.status(history[history.size - 1], today) is :lapsed | :withdrawn
@@ -62,7 +63,7 @@ pub proof fn a_mark_ends_consent_for_good(
 
 proof fn record_outlasts_mark(history: [Family], paper: Paper, detail: Detail, last: Int) {
   require is_history(history, paper) and 0 <= last < history.size
-  require paper.exposes.has(detail) and not history[0].private_details.has(detail)
+  require has_label(paper, detail) and not history[0].private_details.has(detail)
   decreases last
   claim history[last].marks_made >= history[0].marks_made
   claim if any at in 0..=last { history[at].private_details.has(detail) } {

@@ -46,14 +46,16 @@ pub fn Paper.has_expired(self, today: Date) -> Bool {
   @expires is some(last_day) and last_day < today
 }
 
-pub fn Paper.exposes_any(self, private_details: [Detail]) -> Bool {
+pub fn Paper.is_withheld_by(self, private_details: [Detail]) -> Bool {
   claim result == not keeps_private(self, private_details)
 
-  @exposes.any(detail => private_details.has(detail))
+  private_details.any(detail => {
+    @exposes.has(detail) or @proves.any(fact => Str(fact) == Str(detail))
+  })
 }
 
 pub fn Paper.may_be_shared(self, private_details: [Detail], today: Date) -> Bool {
   claim result == (is_unexpired(self, today) and keeps_private(self, private_details))
 
-  not @has_expired(today) and not @exposes_any(private_details)
+  not @has_expired(today) and not @is_withheld_by(private_details)
 }

@@ -39,7 +39,7 @@ pub data Proposal { terms: Terms, consent: Consent? = none, withdrawal: Withdraw
 // back too, since they would reveal something and no longer meet the donor's requirements.
 pub type Status = awaiting_consent | consented | withdrawn | lapsed
 
-// Every paper of the set is still in the vault, is unexpired, and exposes nothing that's private,
+// Every paper of the set is still in the vault, is unexpired, and has no label that's private,
 // or that has been at any time since it was proposed.
 pub spec fn is_still_safe(terms: Terms, family: Family, today: Date) -> Bool {
   every id in terms.papers {

@@ -182,7 +182,7 @@ fn obstacle(situation: Situation, fact: Fact) -> Reason? {
   claim if result is some(reason) { reason == reason_for(situation, fact) }
 
   proofs = situation.papers.filter(paper => paper.proves.has(fact))
-  discreet = proofs.filter(paper => not paper.exposes_any(situation.private_details))
+  discreet = proofs.filter(paper => not paper.is_withheld_by(situation.private_details))
   if proofs.is_empty() { return :no_paper }
   if discreet.is_empty() { return :private }
   if discreet.all(paper => paper.has_expired(situation.today)) { :expired } else { none }
