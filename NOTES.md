@@ -29,7 +29,7 @@
 - An upload that fails while its file is being saved, as on a full disk, has used its idempotency key. The same upload can be repeated with that key, and another needs a new one.
 - Within a family, one label is one detail. So two people's card numbers need two labels, such as `her_cnic` and `son_cnic`.
 - A private detail is withheld even from a donor who has already seen it.
-- A whole set lapses when any of its papers expires, is removed or is withheld by a mark. Lifting the mark doesn't revive it.
+- A whole set lapses when any of its papers expires, is removed or is withheld by a mark. Lifting the mark doesn't revive it. That goes for a mark that was stored before marks covered facts, unless it had been lifted by then.
 - A set that had already lapsed stays `lapsed` when she withdraws from another.
 - A withdrawal or a lapse stops new downloads. One that has already begun isn't cut off.
 - What a donor has seen is remembered after a withdrawal or the paper's removal, until the family is erased.

@@ -98,7 +98,7 @@ The proofs assume that the store and sign-in work, and that the data was saved b
 - Whoever is refused a family, a proposal or a shared paper by those checks gets the same 404, whatever is stored.
 - An entry in a donor's list has ids, and which required facts each paper proves. It names no paper outside the set, and no fact that wasn't required. While it's open, it doesn't depend on her name, her caseworker or her marks. These proofs don't cover paging, a reply's other headers, or timing.
 
-**Proved of every route, and also checked on every change:** papers, scans, proposed sets and consents are never rewritten, and a withdrawal is final. Only her caseworker or an admin changes a family or its proposals. A mark is recorded on the papers that it withholds, and is lifted only by a change that does nothing else to the family. A record of a download is made for that donor alone, has its paper's details, and stays until the family is erased. An erased family leaves no rows.
+**Proved of every route, and also checked on every change:** papers, scans, proposed sets and consents are never rewritten, and a withdrawal is final. Only her caseworker or an admin changes a family or its proposals. A mark is recorded on the papers that it withholds, and is lifted only by a change that does nothing to the family but to its marks. A record of a download is made for that donor alone, has its paper's details, and stays until the family is erased. An erased family leaves no rows.
 
 **Only tested:**
 - That each handler passes on what the request said, saves the mark, consent or withdrawal that it was asked for, and replies with what's stored. That includes showing her `exposes`, and that a valid request is accepted.

@@ -11,8 +11,9 @@ pub data Scan { file: attachments.File, media_type: Text }
 
 // `name` is for the fund's own staff, and is never sent to a donor. `scans` is by the paper's id.
 //
-// Her private marks are numbered from 1, and `last_withheld_by` has the latest that withheld each
-// paper. That outlasts the mark, so lifting it doesn't bring an old consent back.
+// A private mark gets the next number when it's made and when it's lifted, and `last_withheld_by`
+// has the latest for each paper that it withheld. That outlasts the mark, so lifting it doesn't
+// bring an old consent back.
 pub data Family {
   name: Title,
   caseworker: Text,
@@ -112,6 +113,32 @@ pub fn Family.mark_private(edit self, detail: Detail) {
   }
 
   @private_details.push(detail)
+  @record_mark(detail)
+}
+
+// The mark is recorded again, because an earlier release didn't record one on a paper that only
+// proves its label. Without this, lifting such a mark would bring a lapsed set back.
+pub fn Family.lift_mark(edit self, detail: Detail) {
+  claim every other: Detail {
+    @private_details.has(other) == (other != detail and (old @private_details).has(other))
+  }
+
+  claim identical(self, (old self).with_marks_of(self))
+  claim marks.may_follow(old self, self)
+  claim if (old self).is_valid() { @is_valid() }
+
+  if not @private_details.has(detail) { return }
+  @private_details.retain(marked => marked != detail)
+  @record_mark(detail)
+}
+
+fn Family.record_mark(edit self, detail: Detail) {
+  claim @marks_made == old @marks_made + 1
+  claim every id: Text {
+    @last_mark_on(id)
+      == if @ids_withheld_by(detail).has(id) { @marks_made } else { (old self).last_mark_on(id) }
+  }
+
   @marks_made += 1
   withheld = @ids_withheld_by(detail)
   for done, id in withheld {
@@ -124,14 +151,13 @@ pub fn Family.mark_private(edit self, detail: Detail) {
   }
 }
 
-pub fn Family.lift_mark(edit self, detail: Detail) {
-  claim every other: Detail {
-    @private_details.has(other) == (other != detail and (old @private_details).has(other))
+pub fn Family.with_marks_of(self, other: Family) -> Family {
+  Family {
+    ..self,
+    private_details: other.private_details,
+    marks_made: other.marks_made,
+    last_withheld_by: other.last_withheld_by,
   }
-
-  claim identical(self, Family { ..old self, private_details: @private_details })
-
-  @private_details.retain(marked => marked != detail)
 }
 
 pub fn Family.ids_withheld_by(self, detail: Detail) -> List<Text> {

@@ -5,8 +5,8 @@ import ./family { Family }
 import ./paper { Detail, Facts, Paper, is_unexpired, keeps_private }
 
 // What she is asked to agree to. `papers` has ids, `exposes` has every detail on those papers, and
-// `new_details` has the ones that the donor hadn't seen. `marks_made` is the family's count of
-// private marks at the time.
+// `new_details` has the ones that the donor hadn't seen. `marks_made` is the number of the
+// family's latest mark at the time.
 pub data Terms {
   donor: Text,
   required: Facts,

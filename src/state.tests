@@ -114,6 +114,24 @@ test "a mark is recorded on the papers that it withholds, for good" {
   expect not may_change(state, family => family.private_details.push("cnic"))
 }
 
+test "a mark that an earlier release didn't record on a paper still ends its sets for good" {
+  var state = with_card()
+  change_family(edit state, family => family.private_details.push("identity"))
+  expect not may_change(state, family => family.private_details = [])
+  expect may_change(state, family => family.lift_mark("identity"))
+
+  var family = copy opened(state.families.get("f") else panic("it's there"))
+  today = date_in_pakistan(Moment.epoch())
+  expect new_proposal().status(family, today) == :lapsed
+  family.lift_mark("identity")
+  expect new_proposal().status(family, today) == :lapsed
+
+  // A set that's proposed afterward is open, even if the request to lift the mark is repeated.
+  later = Proposal { terms: Terms { ..new_proposal().terms, marks_made: family.marks_made } }
+  family.lift_mark("identity")
+  expect later.status(family, today) == :awaiting_consent
+}
+
 test "a mark is lifted only by a change that does nothing else" {
   var state = with_card()
   change_family(edit state, family => family.mark_private("address"))
