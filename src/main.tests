@@ -45,6 +45,22 @@ test "a disabled person is shut out at once" with scenarios {
   })
 }
 
+test "an admin can disable the first admin, and a restart doesn't undo it" with scenarios {
+  with_server(() => {
+    (first, second) = (log_in("admin"), add_person("zara", "admin"))
+    path = "/people/{first.get("/people").text_at("people.0.id")}"
+    expect second.client.put("{path}/password", `{"password":"a fresh password"}`).status() == 403
+    expect second.client.delete(path).status() == 204
+    expect first.get("/families").status() == 401
+
+    kill()
+    start([])
+    expect anonymous().post("/login", "name=admin&password=admin+password", :form).status() == 403
+    expect second.client.delete("/people/{second.id}").status() == 403
+    expect second.client.get("/families").status() == 200
+  })
+}
+
 test "a person can replace the password that the admin gave them" with scenarios {
   with_server(() => {
     sana = add_person("sana", "caseworker").client
