@@ -61,6 +61,37 @@ test "an admin can disable the first admin, and a restart doesn't undo it" with 
   })
 }
 
+test "an admin, and only an admin, can shut out anyone else" with scenarios {
+  (callers_role, role) = (each(Role.all), each(Role.all))
+  with_server(() => {
+    (caller, person) = (add_person("zara", callers_role.name), add_person("omar", role.name))
+    is_admin = callers_role is :admin
+    expect caller.client.delete("/people/{caller.id}").status() == 403
+    expect caller.client.delete("/people/nobody").status() == if is_admin { 404 } else { 403 }
+    expect caller.client.delete("/people/{person.id}").status() == if is_admin { 204 } else { 403 }
+    expect person.client.get("/shares").status() == if is_admin { 401 } else { 200 }
+    expect caller.client.get("/shares").status() == 200
+  })
+}
+
+test "however admins disable each other at once, one of them is left" with scenarios {
+  count = each(2, 3)
+  with_server(() => {
+    admins = List.filled_by(count, at => add_person("admin_{at}", "admin"))
+    first_id = admins[0].client.get("/people").text_at("people.0.id")
+    expect admins[0].client.delete("/people/{first_id}").status() == 204
+
+    // Each disables the next. With a slow disk, they're all signed in before any change is saved.
+    set_disk_fault(each(scenarios.DiskFault.ok, :slow(1s)))
+    statuses = simulate(only: [], () => tasks.map_index(count, at => {
+      admins[at].client.delete("/people/{admins[(at + 1) % count].id}").status()
+    }))
+
+    expect statuses.sorted() == List.filled(count - 1, 204) + [401]
+    expect admins.count(admin => admin.client.get("/families").status() == 200) == 1
+  })
+}
+
 test "a person can replace the password that the admin gave them" with scenarios {
   with_server(() => {
     sana = add_person("sana", "caseworker").client
