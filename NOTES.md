@@ -1,7 +1,6 @@
 # Notes
 
 ## Open questions
-- **How is an admin removed?** Taken as never. No admin can disable another or reset their password, so one who leaves the fund, or whose account is stolen, keeps every family's records. The alternatives are to let admins disable each other, or to add an owner above them.
 - **Should withdrawals that were recorded before rule 11 close her other sets now?** Taken as no, since repeating a withdrawal changes nothing. A set that one left open stays open until she withdraws from it.
 
 ## Rules that must always hold
@@ -16,6 +15,7 @@
 9. A private mark stays until she has it lifted.
 10. A picture that's uploaded reaches nobody with its camera's notes, and looks just as it did.
 11. Once she withdraws a consent, that donor can start no download of her papers until she consents again.
+12. The fund never loses its last active admin.
 
 ## Other rules
 - A set reveals the least if it has the fewest details that are new to this donor, then the fewest papers that are new to them, then the fewest papers. Every detail weighs the same.
@@ -40,4 +40,4 @@
 - A gap's reason is `private` only if every paper for that fact is withheld by a mark. If renewing a paper would prove it, the reason is `expired`.
 - If the family's papers, marks or disclosures, or the date, change during a search, the request gets 409 `changed` and can be sent again.
 - When the server's memory is full, whatever adds a record gets 507, including a consent and a paper's first download. A little room is kept so that she can still mark a detail, refuse or withdraw, and so that papers and families can be removed or handed over. That room lets one withdrawal close about 500 ordinary sets, or 4 of the largest. Past that it gets 507 and closes none, though a mark or a removal still closes them.
-- An admin chooses each person's first password and can reset it, so an admin is trusted not to act as them.
+- An admin chooses each person's first password and can reset a donor's or a caseworker's, so an admin is trusted not to act as them.

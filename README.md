@@ -44,7 +44,7 @@ curl -s -H "Authorization: Bearer $(log_in relief)" $api/shares/$share/papers/$p
 | | `POST /password` | Takes `password` and `new_password` |
 | Admin | `POST /people` | Adds an account from `name`, `password` and `role`: `donor`, `caseworker` or `admin` |
 | | `PUT /people/:id/password` | Gives a donor or a caseworker a new `password` |
-| | `DELETE /people/:id` | Disables a donor or a caseworker |
+| | `DELETE /people/:id` | Disables anyone else, even another admin |
 | Staff | `GET /people` | Lists the accounts |
 | | `POST /families`, `GET /families` | Adds a family by `name`, or lists the caller's. An admin is shown all |
 | Her caseworker, or an admin | `GET`, `DELETE /families/:id` | Shows a family, or erases it with all of its records |
@@ -104,7 +104,7 @@ The proofs assume that the store and sign-in work, and that the data was saved b
 - That each handler passes on what the request said, saves the mark, consent or withdrawal that it was asked for, and replies with what's stored. That includes showing her `exposes`, and that a valid request is accepted.
 - Cleaning pictures, and that an upload is done once for its idempotency key.
 - Working out today's date in Pakistan, which the code and its claims share.
-- Accounts and roles, the spelling of labels, the limits, and paging.
+- Accounts and roles, that an active admin is always left, the spelling of labels, the limits, and paging.
 - That a download isn't recorded if a condition would keep the scan from being sent.
 - That removed scans and erased records leave the data folder, and that a repeated request shows nothing of an erased family.
 - That she can still mark a detail, refuse or withdraw when memory is full. A full disk isn't tested for that.

@@ -96,10 +96,17 @@ fn reset_password(
 }
 
 // The account is kept, so that the records which name it still make sense.
+//
+// The store checks inside the change that the caller is still an active admin. So as long as they
+// can't disable themselves, the fund keeps one.
 fn disable(caller: Staff<Text>, request: Request, id: Str) -> Response {
   require_admin(caller)
   database.write(request, caller, (_, tx) => {
-    members.disable(edit tx, id, members.as_staff(caller), database)
+    if id == tx.user_id {
+      fail error.new(403, "you can't disable yourself", code: "outranked")
+    }
+
+    members.disable(edit tx, id, members.allowed_by_app(), database)
     http.empty(204)
   })
 }

@@ -54,6 +54,9 @@ claim never uses saved_state.Database.write except [
   proposals.withdraw,
 ]
 
+// No other route may act on an admin's account.
+claim never uses members.allowed_by_app except [accounts.disable]
+
 fn add_routes(edit router: http.Router<Text>) {
   accounts.add_routes(edit router)
   families.add_routes(edit router)
