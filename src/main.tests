@@ -207,6 +207,21 @@ test "a paper's description has to be complete, and a family has at most 64" wit
   })
 }
 
+test "a name or a title of only white space is refused, as an empty one is" with scenarios {
+  with_server(() => {
+    sana = add_person("sana", "caseworker").client
+    papers = "{add_family(sana, " Bibi ")}/papers"
+    for blank in ["", "   ", "\t ", "\r\n", "\u{a0}\u{3000}", "\u{200c}"] {
+      expect sana.post("/families", json.object().put("name", blank).finish()).status() == 400
+      expect sana.post(papers, card_json.replace(`"card"`, json.quote(blank))).status() == 400
+    }
+
+    families = sana.get("/families")
+    expect families.int_at("families.size") == 1 and families.text_at("families.0.name") == " Bibi "
+    expect sana.get(papers).int_at("papers.size") == 0
+  })
+}
+
 test "a paper gets one file, even when two are sent at once" with scenarios {
   with_server(() => {
     sana = add_person("sana", "caseworker").client
