@@ -23,6 +23,7 @@
 - If some facts can't be proved, the rest aren't offered.
 - Consent doesn't run out by itself. It lasts until she withdraws it or a paper in the set can no longer be shared.
 - The fund has no fixed list of labels. So a mark on `home_address` doesn't cover a paper that's labeled `address`, and caseworkers have to agree on their words.
+- A new family's name or paper's title is refused if it has only white space, which includes Unicode's spaces and zero-width characters.
 - A paper is valid through the whole of its expiry date, in Pakistan's time (UTC+5).
 - A paper isn't proposed until its file has been uploaded. To correct a paper, remove it and add it again.
 - A picture is turned as its first Exif block says. An Exif block that can't be read is dropped, and doesn't make the picture broken. An orientation that's only in XMP, or a color space that's only in Exif, is lost, as it is in a browser.

@@ -6,7 +6,7 @@ import server/private_rows { Private }
 import server/verbs { Verbs }
 import ./access
 import ./family { Family }
-import ./paper { Detail, Title }
+import ./paper { Detail, NewTitle }
 import ./paging { PageWanted }
 import ./role { Role }
 import ./room
@@ -34,7 +34,7 @@ fn view(id: Str, family: Family) -> FamilyView {
   }
 }
 
-data NewFamily is Json { name: Title }
+data NewFamily is Json { name: NewTitle }
 
 fn create(caller: Staff<Text>, request: Request, new: NewFamily) -> Response {
   room.write_if_left(request, caller, (state, tx) => {

@@ -3,6 +3,9 @@ import time { Date }
 
 pub type Title = Text where 1 <= it.char_count() <= 200
 
+// A Title that's already stored may be blank.
+pub type NewTitle = Title where not it.is_blank(), "can't be blank"
+
 // Something that a paper proves, such as "widowhood".
 pub type Fact = distinct Text where is_label(it), "must be lower-case words joined by _"
 

@@ -8,7 +8,7 @@ import server/private_rows { Private }
 import server/verbs { Verbs }
 import ./access
 import ./family { Family, Scan }
-import ./paper { Details, Facts, Paper, Title }
+import ./paper { Details, Facts, NewTitle, Paper }
 import ./room
 import ./scan_file { ScanFile }
 import ./state { database }
@@ -42,7 +42,7 @@ fn view(family: Family, paper: Paper) -> PaperView {
 }
 
 // No field may be left out, so that a slip can't make a paper look harmless or everlasting.
-data NewPaper is Json { title: Title, proves: Facts, exposes: Details, expires: Date?? }
+data NewPaper is Json { title: NewTitle, proves: Facts, exposes: Details, expires: Date?? }
 
 fn describe(caller: Staff<Text>, request: Request, id: Str, new: NewPaper) -> Response {
   expires = error.check_field("expires", new.expires, "is needed, and may be null")
