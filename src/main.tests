@@ -432,6 +432,24 @@ test "a proposal is for an active donor, and needs a fact" with scenarios {
   })
 }
 
+test "she can't consent for a donor who has been disabled, but can still say no" with scenarios {
+  with_server(() => {
+    (sana, donor) = (add_person("sana", "caseworker").client, add_person("relief", "donor"))
+    widow = add_widow(sana, "Bibi")
+    (agreed, undecided) = (widow.share(donor), widow.propose(donor).text_at("id"))
+    expect log_in("admin").delete("/people/{donor.id}").status() == 204
+
+    refused = widow.consent(undecided)
+    expect refused.status() == 422 and refused.text_at("error") == "no_such_donor"
+    expect widow.status(undecided) == "awaiting_consent"
+    expect widow.consent(agreed).text_at("error") == "consented"
+    for id in [undecided, agreed] {
+      expect sana.delete("/proposals/{id}/consent").status() == 204
+      expect widow.consent(id).text_at("error") == "withdrawn"
+    }
+  })
+}
+
 test "no paper that exposes a private detail is proposed" with scenarios {
   with_server(() => {
     (sana, donor) = (add_person("sana", "caseworker").client, add_person("relief", "donor"))
