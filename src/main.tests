@@ -450,6 +450,40 @@ test "she can't consent for a donor who has been disabled, but can still say no"
   })
 }
 
+// Each step that takes her papers closer to somebody else.
+type Grant = proposal | consent | handover
+
+test "nothing is granted to someone who was disabled first, even just before" with scenarios {
+  (grant, is_disabled_first) = (each(Grant.all), each(false, true))
+  with_server(() => {
+    (sana, admin) = (add_person("sana", "caseworker").client, log_in("admin"))
+    (omar, donor) = (add_person("omar", "caseworker"), add_person("relief", "donor"))
+    widow = add_widow(sana, "Bibi")
+    (id, person) =
+      (widow.propose(donor).text_at("id"), if grant is :handover { omar } else { donor })
+
+    // The second request arrives while the first is still being saved.
+    set_disk_fault(:slow(2s))
+    (disabled, granted) = tasks.all(
+      () => {
+        if not is_disabled_first { wait(1s) }
+        admin.delete("/people/{person.id}")
+      },
+      () => {
+        if is_disabled_first { wait(1s) }
+        match grant {
+          :proposal => widow.propose(donor)
+          :consent => widow.consent(id)
+          :handover => sana.put("{widow.family}/caseworker", handover(omar))
+        }
+      },
+    )
+
+    expect disabled.status() == 204
+    expect if is_disabled_first { granted.status() == 422 } else { granted.status() < 300 }
+  })
+}
+
 test "no paper that exposes a private detail is proposed" with scenarios {
   with_server(() => {
     (sana, donor) = (add_person("sana", "caseworker").client, add_person("relief", "donor"))
