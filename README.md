@@ -65,6 +65,7 @@ curl -s -H "Authorization: Bearer $(log_in relief)" $api/shares/$share/papers/$p
 - An error is `{"error": CODE, "message": …}`. If a fact can't be proved, the reply is 422 `unprovable`, with `gaps` such as `[{"fact": "income", "reason": "expired"}]`. The other reasons are `no_paper` and `private`.
 - A JPEG, PNG or WebP is stored without its Exif, XMP, comments, text, thumbnails or anything after its end. Its compressed pixels, color profile and orientation are kept, and everyone downloads that file. One whose structure is broken or cut short gets 422 `bad_picture`.
 - **PDFs aren't cleaned, and nor are pictures that were stored before the vault did that.** They're sent byte for byte, with any location that's in them or in a photo inside them. To clean an old picture, remove its paper and add it again.
+- A proposal or a consent for a donor who has been disabled gets 422 `no_such_donor`. She can still refuse or withdraw.
 - Withdrawing from a set that she had consented to, even a lapsed one, also withdraws her family's other `consented` sets for that donor, with the same record. A refusal closes just its own set. Closing 2,000 ordinary sets takes 50 ms, and 2,000 of the largest hold up other writes for 6 s.
 - Lists of families, proposals, disclosures and shares take `limit` and `from`, which is the previous page's `next`.
 - A family can have 64 papers, 256 private details and 2,000 proposals. A paper can have 32 facts, 32 details and a file of 16 MiB, and a donor can require 32 facts at once.

@@ -5,6 +5,7 @@ import json { Json }
 import time { Date }
 import server/http { Created, Reply, Request, Response, Staff }
 import server/private_rows { Private }
+import server/saved_state { Tx }
 import server/verbs { Verbs }
 import ./access { Case }
 import ./offer { Requirements }
@@ -88,12 +89,7 @@ fn propose(caller: Staff<Text>, request: Request, id: Str, wanted: Requirements)
 
   room.write_if_left(request, caller, (state, tx) => {
     case = access.open_to_change(state, tx, id)
-    if not (tx.members.get(wanted.donor) is some(member)
-        and member.role == Role.donor.rank
-        and not member.disabled) {
-      fail error.new(422, "no active donor has that id", code: "no_such_donor")
-    }
-
+    require_active_donor(tx, wanted.donor)
     match search.offer(state, case, wanted, tx.now) {
       :unprovable(gaps) => http.json(422, json.encode(Unprovable { gaps }))
       :proposed(terms) => {
@@ -110,6 +106,14 @@ fn propose(caller: Staff<Text>, request: Request, id: Str, wanted: Requirements)
       }
     }
   })
+}
+
+fn require_active_donor(tx: Tx, id: Str) {
+  if not (tx.members.get(id) is some(member)
+      and member.role == Role.donor.rank
+      and not member.disabled) {
+    fail error.new(422, "no active donor has that id", code: "no_such_donor")
+  }
 }
 
 data ProposalPage { proposals: List<ProposalView>, next: Text? }
@@ -149,6 +153,7 @@ fn record_consent(caller: Staff<Text>, request: Request, id: Str, new: NewConsen
       :lapsed => fail error.conflict("this proposal has lapsed, so make another", code: "lapsed")
     }
 
+    require_active_donor(tx, proposal.terms.donor)
     consent = Consent { statement: new.statement, recorded_by: tx.user_id, recorded_at: tx.now }
     consented = Proposal { ..proposal, consent }
     state.proposals.put(id, Private(case.id(), consented))
