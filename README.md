@@ -66,10 +66,10 @@ curl -s -H "Authorization: Bearer $(log_in relief)" $api/shares/$share/papers/$p
 - A JPEG, PNG or WebP is stored without its Exif, XMP, comments, text, thumbnails or anything after its end. Its compressed pixels, color profile and orientation are kept, and everyone downloads that file. One whose structure is broken or cut short gets 422 `bad_picture`.
 - **PDFs aren't cleaned, and nor are pictures that were stored before the vault did that.** They're sent byte for byte, with any location that's in them or in a photo inside them. To clean an old picture, remove its paper and add it again.
 - A proposal or a consent for a donor who has been disabled gets 422 `no_such_donor`. She can still refuse or withdraw.
-- Withdrawing from a set that she had consented to, even a lapsed one, also withdraws her family's other `consented` sets for that donor, with the same record. A refusal closes just its own set. Closing 2,000 ordinary sets takes 50 ms, and 2,000 of the largest hold up other writes for 6 s.
+- Withdrawing from a set that she had consented to, even a lapsed one, also withdraws her family's other `consented` sets for that donor, with the same record. A refusal closes just its own set. Closing 2,000 ordinary sets takes 50 ms, and 2,000 of the largest hold up other writes for up to 10 s.
 - Lists of families, proposals, disclosures and shares take `limit` and `from`, which is the previous page's `next`.
 - A family can have 64 papers, 256 private details and 2,000 proposals. A paper can have 32 facts, 32 details and a file of 16 MiB, and a donor can require 32 facts at once.
-- `GET /shares` looks at each of the donor's lapsed sets on its way. Ten thousand ordinary ones take 30 ms, and 2,000 of the largest size take 1.4 s.
+- `GET /shares` looks at each of the donor's lapsed sets on its way. Ten thousand ordinary ones take 30 ms, and 2,000 of the largest size take up to 6 s if the family has all 256 marks.
 - The search is exact, and takes milliseconds for an ordinary family. If a large collection is too tangled, it gives up after some seconds with 422 `search_too_large`, and doesn't guess.
 
 ## What's proved, and what's tested
@@ -91,7 +91,7 @@ The proofs assume that the store and sign-in work, and that the data was saved b
 - A donor is sent a scan only if its paper is in a stored set for that donor, to which she has consented and from which she hasn't withdrawn. At the moment that it's allowed, every paper in the set is unexpired, and has no fact or detail that she has marked. The check refuses nothing else.
 - The download is recorded before the scan is sent.
 - Once she marks a fact or a detail of one of a set's papers, the set never opens again, even if the mark is lifted. This covers any run of changes in which the paper stays. That a removed paper's id never comes back is left to the store.
-- After any change that withdraws a consent, none of her family's sets is open to that donor. Closing them gives each the same record, and changes no other set. That a refusal or a repeat doesn't close them is only tested. A set that has expired is closed by the clock, so it would open again if the clock were set back.
+- After any change that withdraws a consent, none of her family's sets is open to that donor. The step that closes them changes no other set. That they get the first set's record, and that a refusal or a repeat doesn't close them, is only tested. A set that has expired is closed by the clock, so it would open again if the clock were set back.
 - The only other route that sends a scan is the staff's download, which sends it from a family that was opened for that caller.
 
 **Proved of what's kept hidden:**
