@@ -8,9 +8,9 @@ import server/http { Request, Response, Staff }
 import server/saved_state
 import ./state { database, State }
 
-pub fn is_left() -> Bool { not serving.lasts_past(75, 0) }
+fn is_left() -> Bool { not serving.lasts_past(75, 0) }
 
-pub fn ran_out() -> error.Error { error.new(507, "there's no room to save it", code: "memory") }
+fn ran_out() -> error.Error { error.new(507, "there's no room to save it", code: "memory") }
 
 // Like `database.write`, but doesn't use the reserve. It fails inside the change, so that a repeat
 // of a request that was saved still gets its reply.
