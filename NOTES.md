@@ -1,28 +1,34 @@
 # Notes
 
 ## Open questions
-- **Should withdrawals that were recorded before rule 11 close her other sets now?** Taken as no, since repeating a withdrawal changes nothing. A set that one left open stays open until she withdraws from it.
+None.
 
 ## Rules that must always hold
 1. A proposed set proves every fact that the donor requires, with papers that haven't expired. Otherwise we are told which facts can't be proved.
 2. No paper in a proposed set can be dropped without losing a proof.
-3. No other set would reveal less to that donor, allowing for what they have already seen.
+3. No other set would show that donor less, allowing for what they have already seen. The gravest details count first, by the levels at the moment that it's proposed.
 4. A detail that she has marked as private is never exposed, even if she marks it after she has consented. A mark withholds every paper that has its label among its facts or its details, whatever the donor asked for.
 5. A donor downloads nothing until her consent is recorded, and then only the set that she agreed to.
 6. Nobody but her caseworker and the fund's admin sees or changes her family's records.
 7. A proposal tells her every detail that its papers expose, and which of those are new to the donor.
 8. No paper is sent to a donor without a record of it.
-9. A private mark stays until she has it lifted.
+9. A private mark stays until she has it lifted, and lifting it closes no open set.
 10. A picture that's uploaded reaches nobody with its camera's notes, and looks just as it did.
 11. Once she withdraws a consent, that donor can start no download of her papers until she consents again.
 12. The fund never loses its last active admin.
+13. Her consent is never recorded for a set that shows a detail as milder than it is at that moment.
+14. No change to the fund's list or to a rating lifts or weakens a mark, alters a paper or a proposal, or opens or closes a share.
+15. Donors are never shown ratings or levels.
 
 ## Other rules
-- A set reveals the least if it has the fewest details that are new to this donor, then the fewest papers that are new to them, then the fewest papers. Every detail weighs the same.
+- A set reveals the least if it has the fewest `grave` details that are new to this donor, then the fewest new `serious` ones, and then the fewest new `mild` ones. Ties go to the fewest papers that are new to them, and then to the fewest papers.
+- A detail's level is her rating, whether higher or lower, or else the list's, or else `serious`. A rating withholds no paper.
+- A proposal's `levels` never change, and one that was stored before there were levels shows `serious` throughout. Its consent gets 409 `outdated` while any detail in `exposes` has a higher level than it shows, even one that the donor has seen. Every other refusal of a consent comes first.
 - Her caseworker enters a donor's requirements. A donor who could run the search would learn what the family has and hides.
 - If some facts can't be proved, the rest aren't offered.
 - Consent doesn't run out by itself. It lasts until she withdraws it or a paper in the set can no longer be shared.
-- The fund has no fixed list of labels. So a mark on `home_address` doesn't cover a paper that's labeled `address`, and caseworkers have to agree on their words.
+- While the fund's list isn't empty, a new paper, proposal, mark or rating may use only listed labels and the family's own, which are those now on its papers, marks and ratings. A paper counts even if it has no file. `unknown_label` comes straight after the check of access, so it's before `no_such_donor`, a limit's 409 and any gaps. Lifting a mark or removing a rating never gets it.
+- A mark covers only its own label. So one on `home_address` doesn't cover an older paper that's labeled `address`, which the family's `unlisted` points out.
 - A new family's name or paper's title is refused if it has only white space, which includes Unicode's spaces and zero-width characters.
 - A paper is valid through the whole of its expiry date, in Pakistan's time (UTC+5).
 - A paper isn't proposed until its file has been uploaded. To correct a paper, remove it and add it again.
@@ -32,6 +38,7 @@
 - A private detail is withheld even from a donor who has already seen it.
 - A whole set lapses when any of its papers expires, is removed or is withheld by a mark. Lifting the mark doesn't revive it. That goes for a mark that was stored before marks covered facts, unless it had been lifted by then.
 - A set that had already lapsed stays `lapsed` when she withdraws from another.
+- A withdrawal that was recorded before rule 11 doesn't close her other sets, and nor does repeating it. A set that it left open stays open until she withdraws again, from a set that isn't yet withdrawn.
 - A withdrawal or a lapse stops new downloads. One that has already begun isn't cut off.
 - What a donor has seen is remembered after a withdrawal or the paper's removal, until the family is erased.
 - A removed paper's scan, or an erased family's, is deleted from the data folder at once. The rest of what was removed can stay in the store's files for a day. A reply that was kept for an idempotency key can stay for two.
@@ -39,6 +46,6 @@
 - A donor has seen a paper as soon as a download of it is allowed, even if that then breaks off. Consent alone doesn't count. So a donor's first download of a paper gets 400 `conditional` if it has If-Match, If-None-Match or If-Range, since its reply might have none of the scan.
 - A donor is shown ids, and which of their required facts each paper proves. They get the same 404 for every paper that they can't have. An id shows when a family or a paper was entered, and two donors get the same id for a family.
 - A gap's reason is `private` only if every paper for that fact is withheld by a mark. If renewing a paper would prove it, the reason is `expired`.
-- If the family's papers, marks or disclosures, or the date, change during a search, the request gets 409 `changed` and can be sent again.
-- When the server's memory is full, whatever adds a record gets 507, including a consent and a paper's first download. A little room is kept so that she can still mark a detail, refuse or withdraw, and so that papers and families can be removed or handed over. That room lets one withdrawal close about 500 ordinary sets, or 4 of the largest. Past that it gets 507 and closes none, though a mark or a removal still closes them.
+- If the family's papers, marks or disclosures, or the date, change during a search, the request gets 409 `changed` and can be sent again. So it does if a detail on any of her papers that has a file changes level.
+- When the server's memory is full, whatever adds a record gets 507, including a consent and a paper's first download, and so does any change to the list or to a rating. A little room is kept so that she can still mark a detail, refuse or withdraw, and so that papers and families can be removed or handed over. That room lets one withdrawal close about 500 ordinary sets, or 4 of the largest. Past that it gets 507 and closes none, though a mark or a removal still closes them.
 - An admin chooses each person's first password and can reset a donor's or a caseworker's, so an admin is trusted not to act as them.
