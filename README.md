@@ -45,7 +45,9 @@ curl -s -H "Authorization: Bearer $(log_in relief)" $api/shares/$share/papers/$p
 | Admin | `POST /people` | Adds an account from `name`, `password` and `role`: `donor`, `caseworker` or `admin` |
 | | `PUT /people/:id/password` | Gives a donor or a caseworker a new `password` |
 | | `DELETE /people/:id` | Disables anyone else, even another admin |
+| | `PUT /labels` | Replaces the fund's list of labels, as in `{"labels": {"village": "mild", "sect": "grave"}}` |
 | Staff | `GET /people` | Lists the accounts |
+| | `GET /labels` | Shows the fund's list, in that form |
 | | `POST /families`, `GET /families` | Adds a family by `name`, or lists the caller's. An admin is shown all |
 | Her caseworker, or an admin | `GET`, `DELETE /families/:id` | Shows a family, or erases it with all of its records |
 | | `PUT /families/:id/caseworker` | Hands it over to `caseworker` |
@@ -61,6 +63,7 @@ curl -s -H "Authorization: Bearer $(log_in relief)" $api/shares/$share/papers/$p
 | | `GET /shares/:id/papers/:paper` | Downloads one paper of a set |
 
 - Facts and details are labels that the fund chooses: lower-case words joined by `_`, of up to 64 bytes.
+- The fund's list starts empty, and gives each of up to 500 labels a level: `mild`, `serious` or `grave`.
 - A mark withholds every paper that has its label among its facts or its details. Facts don't count in `exposes`, in `new_details` or in ranking the sets.
 - An error is `{"error": CODE, "message": …}`. If a fact can't be proved, the reply is 422 `unprovable`, with `gaps` such as `[{"fact": "income", "reason": "expired"}]`. The other reasons are `no_paper` and `private`.
 - A JPEG, PNG or WebP is stored without its Exif, XMP, comments, text, thumbnails or anything after its end. Its compressed pixels, color profile and orientation are kept, and everyone downloads that file. One whose structure is broken or cut short gets 422 `bad_picture`.

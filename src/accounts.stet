@@ -60,7 +60,7 @@ fn list(_: Staff<Text>) -> People {
   }
 }
 
-fn require_admin(caller: Staff<Text>) {
+pub fn require_admin(caller: Staff<Text>) {
   if not access.is_admin(caller) { fail error.forbidden("only an admin can do that") }
 }
 

@@ -13,6 +13,7 @@ import server/saved_state
 import ./access
 import ./accounts
 import ./families
+import ./labels
 import ./papers
 import ./privacy
 import ./proposals
@@ -60,6 +61,7 @@ claim never uses members.allowed_by_app except [accounts.disable]
 fn add_routes(edit router: http.Router<Text>) {
   accounts.add_routes(edit router)
   families.add_routes(edit router)
+  labels.add_routes(edit router)
   papers.add_routes(edit router)
   proposals.add_routes(edit router)
   shares.add_routes(edit router)

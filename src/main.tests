@@ -11,8 +11,8 @@ import server/scenarios {
 import server/two_worlds
 import ./samples
 import ./scenes {
-  add_family, add_paper, add_person, add_widow, describe_photo, log_in, paper_ids, read_pages,
-  scan_of,
+  add_family, add_paper, add_person, add_widow, describe_photo, empty_list, log_in, paper_ids,
+  put_list, read_pages, scan_of, usual_list,
 }
 
 fn with_server(scene: fn()) {
@@ -1178,6 +1178,56 @@ test "a family's pages of disclosures have each donor's first download of each p
   })
 }
 
+test "an admin replaces the fund's list whole, and staff read it" with scenarios {
+  with_server(() => {
+    (sana, donor) = (add_person("sana", "caseworker").client, add_person("relief", "donor").client)
+    for client in [sana, donor] {
+      for body in [usual_list, "nonsense"] { expect client.put("/labels", body).status() == 403 }
+    }
+
+    expect sana.get("/labels").body == empty_list
+    put_list(usual_list)
+    power_loss()
+    start([])
+    expect sana.get("/labels").body == usual_list and donor.get("/labels").status() == 403
+    for list in [`{"labels":{"caste":"grave","village":"serious"}}`, empty_list] {
+      put_list(list)
+      expect sana.get("/labels").body == list
+    }
+  })
+}
+
+fn list_of(count: Size) -> Text {
+  labels = List.filled_by(count, at => json.quote("{at}_".pad_end(64, 'x')) + `:"serious"`)
+  `{"labels":{` + labels.sorted().join(",") + "}}"
+}
+
+test "a bad list is refused, and changes nothing" with scenarios {
+  with_server(() => {
+    admin = log_in("admin")
+    put_list(list_of(500))
+    bad_labels = [
+      `{"village":"high"}`,
+      `{"village":"Mild"}`,
+      `{"village":null}`,
+      `{"village":0}`,
+      `{"sect":"grave","Village":"mild"}`,
+      `{"":"mild"}`,
+      `{"village":"mild","village":"mild"}`,
+      `{"village":"mild","\u0076illage":"grave"}`,
+      `[["village","mild"]]`,
+      "[]",
+      "null",
+    ]
+
+    for body in bad_labels.map(labels => `{"labels":` + labels + "}") + ["\{}", list_of(501)] {
+      expect (body, admin.put("/labels", body).status()) == (body, 400)
+    }
+
+    expect admin.get("/labels").body == list_of(500)
+  })
+}
+
 // A caseworker, a family that has been through every step, and its donor. The next three tests
 // find each route by themselves.
 fn set_up_customer(name: Str) -> Customer {
@@ -1191,6 +1241,7 @@ fn set_up_customer(name: Str) -> Customer {
   former = "/people/{add_person("{name}_former", "donor").id}"
   _ = admin.put("{former}/password", `{"password":"a fresh password"}`)
   _ = admin.delete(former)
+  _ = admin.put("/labels", empty_list)
 
   // The access test only tries a consent as someone who takes no later step here. So the donor uses
   // a second session for these.
@@ -1200,12 +1251,13 @@ fn set_up_customer(name: Str) -> Customer {
   Customer {
     people: [caseworker.client, donor.client],
     staff: [admin],
-    staff_only: ["POST /people", "DELETE /people/:id", "PUT /people/:id/password"],
+    staff_only: ["POST /people", "DELETE /people/:id", "PUT /people/:id/password", "PUT /labels"],
     leavers: [(spare, spare.new_request("POST", "/logout", ""))],
     refused: [
       (donor.client, "/families/*"),
       (donor.client, "/proposals/*"),
       (donor.client, "/people/*"),
+      (donor.client, "/labels"),
     ],
   }
 }
@@ -1213,10 +1265,11 @@ fn set_up_customer(name: Str) -> Customer {
 test "each route keeps caseworkers' families apart" with scenarios {
   set_time_limit(5m)
 
-  // Staff and donors belong to the whole fund. So any caseworker may list them, hand their own
-  // family to any colleague, and propose its papers for any donor.
+  // Staff, donors and labels belong to the whole fund. So any caseworker may list them, hand their
+  // own family to any colleague, and propose its papers for any donor.
   access_test.run(with_server, set_up_customer, [
     :shared_reply("GET /people"),
+    :shared_reply("GET /labels"),
     :shared_input("PUT /families/:id/caseworker", "caseworker"),
     :shared_input("POST /families/:id/proposals", "donor"),
   ])
@@ -1319,9 +1372,10 @@ test "when memory is short, nothing is added, and access can still be taken away
       widow.propose(donor),
       widow.consent(undecided),
       donor.download(agreed, widow.card),
+      admin.put("/labels", usual_list),
     ]
 
-    expect additions.map(reply => reply.status()) == [507, 507, 507, 507, 507, 507]
+    expect additions.map(reply => reply.status()) == List.filled(7, 507)
 
     expect client.put("{family}/private-details/cnic", "").status() == 200
     closings = [

@@ -131,3 +131,12 @@ pub fn read_pages(
     from = page.text_at("next")
   }
 }
+
+// The fund's list, in the order that it's read back.
+pub const usual_list = `{"labels":{"cause_of_death":"grave","council_name":"mild",`
+  + `"her_name":"mild","home_address":"serious","husband_cnic":"serious","husband_name":"mild",`
+  + `"income":"mild","residence":"mild","sect":"grave","village":"mild","widowhood":"mild"}}`
+
+pub const empty_list = `{"labels":{}}`
+
+pub fn put_list(list: Str) { expect log_in("admin").put("/labels", list).status() == 204 }

@@ -5,6 +5,7 @@ import server/store { InMemory, Table }
 import ./access
 import ./disclosure { Disclosure }
 import ./family { Family }
+import ./level { LabelList }
 import ./marks
 import ./offer { Records }
 import ./paper { date_in_pakistan }
@@ -18,6 +19,7 @@ pub type State {
   pub proposals: Table<Text, Private<Proposal>, InMemory, ProposalIndexes> = Table(),
   // The key is the ids of the family, the donor and the paper.
   pub disclosures: Table<(Text, Text, Text), Private<Disclosure>> = Table(),
+  pub labels: LabelList = Table(),
 }
 
 pub State is store.Tables
@@ -109,7 +111,8 @@ spec fn State.shares_nothing(self, family_id: Str, donor: Str, now: Moment) -> B
 }
 
 pub fn State.erase_family(edit self, id: Str) {
-  State { families: _, proposals: _, disclosures: _ } = self  // A new table has to be listed here.
+  // A new table has to be listed here.
+  State { families: _, proposals: _, disclosures: _, labels: _ } = self
   @families.remove(id)
   proposal_ids = @proposals.all_with_key(it => it.family, id).keys()
   for done, proposal_id in proposal_ids {
@@ -130,7 +133,7 @@ pub State is saved_state.Stored {
   // This runs after every change, whichever route made it. If a rule is broken, nothing is saved.
   fn rules(before: State, after: State, edit tx: Tx) {
     // A new table won't compile until it's listed here.
-    State { families, proposals, disclosures } = after
+    State { families, proposals, disclosures, labels } = after
 
     is_filed =
       families.all_changes(before.families, (id, _, row) => row is none or row?.owner == id)
@@ -217,6 +220,17 @@ pub State is saved_state.Stored {
     kept_nothing_left =
       tx.keeps_rule("a family that's erased leaves no records behind", nothing_left)
     proved require kept_nothing_left
+
+    list_alone = labels.all_changes(before.labels, (_, _, _) => false)
+      or (tx.role >= Role.admin.rank
+        and families.all_changes(before.families, (_, _, _) => false)
+        and proposals.all_changes(before.proposals, (_, _, _) => false)
+        and disclosures.all_changes(before.disclosures, (_, _, _) => false))
+    kept_list_alone = tx.keeps_rule(
+      "only an admin changes the list, by a change that does nothing else",
+      list_alone,
+    )
+    proved require kept_list_alone
 
     // The rest is only proved, and never runs.
     if not tx.skips_proof {

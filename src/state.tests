@@ -234,3 +234,26 @@ test "a family that's erased leaves no records behind" {
     expect not is_allowed("sana", before, state => state.families.remove("f"))
   }
 }
+
+fn is_allowed_for_admin(before: State, make_edit: fn(edit State)) -> Bool {
+  var after = copy before, tx = saved_state.fake_tx("zara", Moment.epoch(), role: Role.admin.rank)
+  make_edit(edit after)
+  saved_state.run_rules(before, after, edit tx)
+  tx.broken_rule is none
+}
+
+test "only an admin changes the list, by a change that does nothing else" {
+  expect is_allowed_for_admin(with_card(), state => state.labels.put("cnic", :grave))
+  expect not is_allowed("sana", with_card(), state => state.labels.put("cnic", :grave))
+  for changes_list in [false, true] {
+    expect is_allowed_for_admin(with_card(), state => {
+      if changes_list { state.labels.put("cnic", :grave) }
+      change_family(edit state, family => family.remove_paper("card"))
+    }) == not changes_list
+
+    expect is_allowed_for_admin(with_card(), state => {
+      if changes_list { state.labels.put("cnic", :grave) }
+      save_proposal(edit state, new_proposal())
+    }) == not changes_list
+  }
+}
