@@ -49,9 +49,10 @@ curl -s -H "Authorization: Bearer $(log_in relief)" $api/shares/$share/papers/$p
 | Staff | `GET /people` | Lists the accounts |
 | | `GET /labels` | Shows the fund's list, in that form |
 | | `POST /families`, `GET /families` | Adds a family by `name`, or lists the caller's. An admin is shown all |
-| Her caseworker, or an admin | `GET`, `DELETE /families/:id` | Shows a family, or erases it with all of its records |
+| Her caseworker, or an admin | `GET`, `DELETE /families/:id` | Shows a family with its `ratings`, or erases it with all of its records |
 | | `PUT /families/:id/caseworker` | Hands it over to `caseworker` |
 | | `PUT`, `DELETE /families/:id/private-details/:label` | Marks a detail as private and lists the papers that this withholds, or lifts the mark |
+| | `PUT`, `DELETE /families/:id/ratings/:label` | Records the `level` that she gives a label, or removes her rating |
 | | `POST`, `GET /families/:id/papers` | Describes a paper by `title`, `proves`, `exposes` and `expires` (a date or null), or lists them |
 | | `PUT`, `GET /families/:id/papers/:paper/file` | Uploads its PDF, JPEG, PNG or WebP, once, or downloads it |
 | | `DELETE /families/:id/papers/:paper` | Removes a paper |
@@ -71,7 +72,7 @@ curl -s -H "Authorization: Bearer $(log_in relief)" $api/shares/$share/papers/$p
 - A proposal or a consent for a donor who has been disabled gets 422 `no_such_donor`. She can still refuse or withdraw.
 - Withdrawing from a set that she had consented to, even a lapsed one, also withdraws her family's other `consented` sets for that donor, with the same record. A refusal closes just its own set. Closing 2,000 ordinary sets takes 50 ms, and 2,000 of the largest hold up other writes for up to 10 s.
 - Lists of families, proposals, disclosures and shares take `limit` and `from`, which is the previous page's `next`.
-- A family can have 64 papers, 256 private details and 2,000 proposals. A paper can have 32 facts, 32 details and a file of 16 MiB, and a donor can require 32 facts at once.
+- A family can have 64 papers, 256 private details, 256 ratings and 2,000 proposals. A paper can have 32 facts, 32 details and a file of 16 MiB, and a donor can require 32 facts at once.
 - `GET /shares` looks at each of the donor's lapsed sets on its way. Ten thousand ordinary ones take 30 ms, and 2,000 of the largest size take up to 6 s if the family has all 256 marks.
 - The search is exact, and takes milliseconds for an ordinary family. If a large collection is too tangled, it gives up after some seconds with 422 `search_too_large`, and doesn't guess.
 

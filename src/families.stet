@@ -1,11 +1,13 @@
 // The routes for a family's record.
 import error
+import format { Flat }
 import json { Json }
 import server/http { Created, Reply, Request, Response, Staff }
 import server/private_rows { Private }
 import server/verbs { Verbs }
 import ./access
 import ./family { Family }
+import ./level { Level }
 import ./paper { Detail, NewTitle }
 import ./paging { PageWanted }
 import ./role { Role }
@@ -21,6 +23,8 @@ pub fn add_routes(edit router: http.Router<Text>) {
   router.read("GET /families/:id/disclosures", list_disclosures)
   router.write("PUT /families/:id/private-details/:label", mark_private)
   router.write("DELETE /families/:id/private-details/:label", unmark_private)
+  router.write("PUT /families/:id/ratings/:label", rate)
+  router.write("DELETE /families/:id/ratings/:label", remove_rating)
 }
 
 data FamilyView is Json { id: Text, name: Text, caseworker: Text, private_details: List<Detail> }
@@ -57,16 +61,18 @@ fn list(caller: Staff<Text>, request: Request, wanted: PageWanted) -> FamilyPage
         .page(wanted.from, wanted.limit, (id, _) => copy id)
     }
 
-    FamilyPage { families: page.items.map(id => view_for(state, caller, id)), next: page.next }
+    families = page.items.map(id => view(id, access.open_case(state, caller, id).family))
+    FamilyPage { families, next: page.next }
   })
 }
 
-fn show(caller: Staff<Text>, request: Request, id: Str) -> FamilyView {
-  database.read(request, state => view_for(state, caller, id))
-}
+data FullView is Json { summary: Flat<FamilyView>, ratings: Map<Detail, Level> }
 
-fn view_for(state: State, caller: Staff<Text>, id: Str) -> FamilyView {
-  view(id, access.open_case(state, caller, id).family)
+fn show(caller: Staff<Text>, request: Request, id: Str) -> FullView {
+  database.read(request, state => {
+    family = access.open_case(state, caller, id).family
+    FullView { summary: Flat(view(id, family)), ratings: family.ratings }
+  })
 }
 
 fn erase(caller: Staff<Text>, request: Request, id: Str) -> Response {
@@ -120,6 +126,28 @@ fn unmark_private(caller: Staff<Text>, request: Request, id: Str, label: Str) ->
   database.write(request, caller, (state, tx) => {
     var family = access.open_to_change(state, tx, id).family
     family.lift_mark(detail)
+    state.families.put(id, Private(id, family))
+    http.empty(204)
+  })
+}
+
+data Rating is Json { level: Level }
+
+fn rate(caller: Staff<Text>, request: Request, id: Str, label: Str, rating: Rating) -> Response {
+  detail = detail_named(label)
+  room.write_if_left(request, caller, (state, tx) => {
+    var family = access.open_to_change(state, tx, id).family
+    family.rate(detail, rating.level)
+    state.families.put(id, Private(id, family))
+    http.empty(204)
+  })
+}
+
+fn remove_rating(caller: Staff<Text>, request: Request, id: Str, label: Str) -> Response {
+  detail = detail_named(label)
+  room.write_if_left(request, caller, (state, tx) => {
+    var family = access.open_to_change(state, tx, id).family
+    family.remove_rating(detail)
     state.families.put(id, Private(id, family))
     http.empty(204)
   })

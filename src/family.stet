@@ -1,10 +1,12 @@
 // A family that the fund supports, and its collection of papers.
 import error
 import server/attachments
+import ./level { Level }
 import ./marks
 import ./paper { Detail, Paper, Papers, Title, has_label, max_papers }
 
 const max_private_details = 256
+const max_ratings = 256
 
 // The uploaded file of a paper.
 pub data Scan { file: attachments.File, media_type: Text }
@@ -14,6 +16,8 @@ pub data Scan { file: attachments.File, media_type: Text }
 // A private mark gets the next number when it's made and when it's lifted, and `last_withheld_by`
 // has the latest for each paper that it withheld. That outlasts the mark, so lifting it doesn't
 // bring an old consent back.
+//
+// `ratings` has the levels that she has given to labels herself.
 pub data Family {
   name: Title,
   caseworker: Text,
@@ -22,6 +26,7 @@ pub data Family {
   scans: Map<Text, Scan> = Map(),
   marks_made: Int = 0,
   last_withheld_by: Map<Text, Int> = Map(),
+  ratings: Map<Detail, Level> = Map(),
 }
 
 // What every stored family satisfies. `State.rules` proves that each change keeps it true.
@@ -166,4 +171,30 @@ pub fn Family.ids_withheld_by(self, detail: Detail) -> List<Text> {
   }
 
   @papers.filter(paper => paper.is_withheld_by([detail])).map(paper => paper.id)
+}
+
+pub fn Family.rate(edit self, label: Detail, level: Level) {
+  claim if succeeds { @ratings.get(label) == level }
+  claim every other: Detail {
+    other == label or @ratings.get(other) == (old @ratings).get(other)
+  }
+
+  claim identical(self, Family { ..old self, ratings: @ratings })
+
+  if not @ratings.has(label) and @ratings.size >= max_ratings {
+    fail error.conflict("a family can have at most 256 ratings", code: "too_many_details")
+  }
+
+  @ratings[label] = level
+}
+
+pub fn Family.remove_rating(edit self, label: Detail) {
+  claim not @ratings.has(label)
+  claim every other: Detail {
+    other == label or @ratings.get(other) == (old @ratings).get(other)
+  }
+
+  claim identical(self, Family { ..old self, ratings: @ratings })
+
+  @ratings.retain((rated, _) => rated != label)
 }

@@ -12,7 +12,7 @@ import server/two_worlds
 import ./samples
 import ./scenes {
   add_family, add_paper, add_person, add_widow, describe_photo, empty_list, log_in, paper_ids,
-  put_list, read_pages, scan_of, usual_list,
+  put_list, rate, read_pages, scan_of, usual_list,
 }
 
 fn with_server(scene: fn()) {
@@ -965,8 +965,9 @@ test "an erased family's scans leave the data folder at once, and its records wi
     erased = add_widow(sana, "Zainab")
     _ = add_paper(sana, erased.family, "slip", ["her_income"], ["her_employer"])
     expect sana.put("{erased.family}/private-details/her_illness", "").status() == 200
+    expect rate(sana, erased.family, "her_caste", "grave").status() == 204
     expect donor.download(erased.share(donor), erased.card).status() == 200
-    texts = ["Zainab", "her_income", "her_employer", "her_illness", "thumbprint"]
+    texts = ["Zainab", "her_income", "her_employer", "her_illness", "her_caste", "thumbprint"]
     for text in texts {
       expect count_files_containing(text) > 0 and not since.was_logged(text)
     }
@@ -1228,6 +1229,55 @@ test "a bad list is refused, and changes nothing" with scenarios {
   })
 }
 
+test "her ratings are kept until they're removed, and only her staff can change them"
+    with scenarios {
+  with_server(() => {
+    (sana, omar) =
+      (add_person("sana", "caseworker").client, add_person("omar", "caseworker").client)
+    (family, donor) = (add_family(sana, "Bibi"), add_person("relief", "donor").client)
+    expect sana.get(family).json_at("ratings") == "\{}"
+    for (label, level) in [("village", "mild"), ("sect", "mild"), ("village", "grave")] {
+      expect rate(sana, family, label, level).status() == 204
+    }
+
+    expect rate(log_in("admin"), family, "caste", "serious").status() == 204
+    expect rate(sana, family, "Village", "mild").status() == 400
+    expect rate(sana, family, "village", "high").status() == 400
+    expect sana.put("{family}/ratings/village", "\{}").status() == 400
+    for (outsider, status) in [(omar, 404), (donor, 403)] {
+      expect rate(outsider, family, "village", "mild").status() == status
+      expect outsider.delete("{family}/ratings/village").status() == status
+    }
+
+    power_loss()
+    start([])
+    expect sana.get(family).json_at("ratings")
+      == `{"village":"grave","sect":"mild","caste":"serious"}`
+    for _ in 0..2 {
+      expect sana.delete("{family}/ratings/village").status() == 204
+    }
+
+    expect sana.get(family).json_at("ratings") == `{"sect":"mild","caste":"serious"}`
+  })
+}
+
+test "past 256 ratings a new one is refused, and she can still change the others" with scenarios {
+  with_server(() => {
+    admin = log_in("admin")
+    family = add_family(admin, "Bibi")
+    for at in 0..256 {
+      expect rate(admin, family, "detail_{at}", "mild").status() == 204
+    }
+
+    refused = rate(admin, family, "one_more", "grave")
+    expect refused.status() == 409 and refused.text_at("error") == "too_many_details"
+    expect rate(admin, family, "detail_0", "grave").status() == 204
+    expect admin.put("{family}/private-details/one_more", "").status() == 200
+    expect admin.delete("{family}/ratings/detail_1").status() == 204
+    expect rate(admin, family, "one_more", "grave").status() == 204
+  })
+}
+
 // A caseworker, a family that has been through every step, and its donor. The next three tests
 // find each route by themselves.
 fn set_up_customer(name: Str) -> Customer {
@@ -1236,6 +1286,7 @@ fn set_up_customer(name: Str) -> Customer {
   _ = add_paper(caseworker.client, widow.family, "{name} letter", ["{name}_fact"], [])
   _ = widow.propose(donor, ["children"])
   _ = caseworker.client.put("{widow.family}/private-details/{name}_secret", "")
+  _ = rate(caseworker.client, widow.family, "{name}_worry", "grave")
   _ = caseworker.client.put("{widow.family}/caseworker", handover(caseworker))
   admin = log_in("admin")
   former = "/people/{add_person("{name}_former", "donor").id}"
@@ -1295,7 +1346,7 @@ test "until she consents, nobody else can tell that a set was proposed" with sce
   })
 }
 
-type Secret = mark | other_paper | other_donors_download
+type Secret = mark | rating | other_paper | other_donors_download
 
 test "a donor with a share can't tell what else the family has, hides or has shown" with scenarios {
   set_time_limit(5m)
@@ -1308,6 +1359,7 @@ test "a donor with a share can't tell what else the family has, hides or has sho
     (id, others_id) = (widow.share(donor), widow.share(other_donor, ["children"]))
     _ = worlds.secretly(owner: sana, outsiders: [donor.client, omar], () => match secret {
       :mark => sana.put("{widow.family}/private-details/address", "")
+      :rating => rate(sana, widow.family, "cnic", "grave")
       :other_paper => sana.post("{widow.family}/papers", card_json)
       :other_donors_download => other_donor.download(others_id, widow.registration)
     })
@@ -1373,9 +1425,10 @@ test "when memory is short, nothing is added, and access can still be taken away
       widow.consent(undecided),
       donor.download(agreed, widow.card),
       admin.put("/labels", usual_list),
+      rate(client, family, "cnic", "grave"),
     ]
 
-    expect additions.map(reply => reply.status()) == List.filled(7, 507)
+    expect additions.map(reply => reply.status()) == List.filled(8, 507)
 
     expect client.put("{family}/private-details/cnic", "").status() == 200
     closings = [

@@ -140,3 +140,7 @@ pub const usual_list = `{"labels":{"cause_of_death":"grave","council_name":"mild
 pub const empty_list = `{"labels":{}}`
 
 pub fn put_list(list: Str) { expect log_in("admin").put("/labels", list).status() == 204 }
+
+pub fn rate(caseworker: TestClient, family: Str, label: Str, level: Str) -> Reply {
+  caseworker.put("{family}/ratings/{label}", json.object().put("level", level).finish())
+}

@@ -232,6 +232,17 @@ pub State is saved_state.Stored {
     )
     proved require kept_list_alone
 
+    rated_alone = families.all_changes(before.families, (_, was, now) => match (was, now) {
+      (some(old_row), some(new_row)) => opened(old_row).ratings == opened(new_row).ratings
+        or (opened(new_row) == Family { ..opened(old_row), ratings: opened(new_row).ratings }
+          and proposals.all_changes(before.proposals, (_, _, _) => false))
+      else => true
+    })
+
+    kept_rated_alone =
+      tx.keeps_rule("a rating is changed only by a change that does nothing else", rated_alone)
+    proved require kept_rated_alone
+
     // The rest is only proved, and never runs.
     if not tx.skips_proof {
       proved require if before.is_valid() { after.is_valid() }

@@ -257,3 +257,21 @@ test "only an admin changes the list, by a change that does nothing else" {
     }) == not changes_list
   }
 }
+
+test "a rating is changed only by a change that does nothing else" {
+  expect may_change(with_card(), family => family.rate("cnic", :grave))
+  for rates in [false, true] {
+    expect may_change(with_card(), family => {
+      if rates { family.rate("cnic", :grave) }
+      family.mark_private("cnic")
+    }) == not rates
+
+    expect is_allowed("sana", with_card(), state => {
+      if rates {
+        change_family(edit state, family => family.rate("cnic", :grave))
+      }
+
+      save_proposal(edit state, new_proposal())
+    }) == not rates
+  }
+}
