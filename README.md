@@ -49,7 +49,7 @@ curl -s -H "Authorization: Bearer $(log_in relief)" $api/shares/$share/papers/$p
 | Staff | `GET /people` | Lists the accounts |
 | | `GET /labels` | Shows the fund's list, in that form |
 | | `POST /families`, `GET /families` | Adds a family by `name`, or lists the caller's. An admin is shown all |
-| Her caseworker, or an admin | `GET`, `DELETE /families/:id` | Shows a family with its `ratings`, or erases it with all of its records |
+| Her caseworker, or an admin | `GET`, `DELETE /families/:id` | Shows a family with its `ratings` and its `unlisted` labels, or erases it with all of its records |
 | | `PUT /families/:id/caseworker` | Hands it over to `caseworker` |
 | | `PUT`, `DELETE /families/:id/private-details/:label` | Marks a detail as private and lists the papers that this withholds, or lifts the mark |
 | | `PUT`, `DELETE /families/:id/ratings/:label` | Records the `level` that she gives a label, or removes her rating |
@@ -65,6 +65,7 @@ curl -s -H "Authorization: Bearer $(log_in relief)" $api/shares/$share/papers/$p
 
 - Facts and details are labels that the fund chooses: lower-case words joined by `_`, of up to 64 bytes.
 - The fund's list starts empty, and gives each of up to 500 labels a level: `mild`, `serious` or `grave`.
+- While the list isn't empty, a new paper, proposal, mark or rating may use only listed labels and the family's own: those now on its papers, marks and ratings. Any others get 422 `unknown_label`, with those `labels`. A family's `unlisted` has its own labels that the list lacks, and is empty while the list is.
 - A mark withholds every paper that has its label among its facts or its details. Facts don't count in `exposes`, in `new_details` or in ranking the sets.
 - An error is `{"error": CODE, "message": …}`. If a fact can't be proved, the reply is 422 `unprovable`, with `gaps` such as `[{"fact": "income", "reason": "expired"}]`. The other reasons are `no_paper` and `private`.
 - A JPEG, PNG or WebP is stored without its Exif, XMP, comments, text, thumbnails or anything after its end. Its compressed pixels, color profile and orientation are kept, and everyone downloads that file. One whose structure is broken or cut short gets 422 `bad_picture`.

@@ -12,7 +12,8 @@ import ./paper { Detail, NewTitle }
 import ./paging { PageWanted }
 import ./role { Role }
 import ./room
-import ./state { database, State }
+import ./state { database }
+import ./vocabulary
 
 pub fn add_routes(edit router: http.Router<Text>) {
   router.write("POST /families", create)
@@ -66,12 +67,20 @@ fn list(caller: Staff<Text>, request: Request, wanted: PageWanted) -> FamilyPage
   })
 }
 
-data FullView is Json { summary: Flat<FamilyView>, ratings: Map<Detail, Level> }
+data FullView is Json {
+  summary: Flat<FamilyView>,
+  ratings: Map<Detail, Level>,
+  unlisted: List<Detail>,
+}
 
 fn show(caller: Staff<Text>, request: Request, id: Str) -> FullView {
   database.read(request, state => {
     family = access.open_case(state, caller, id).family
-    FullView { summary: Flat(view(id, family)), ratings: family.ratings }
+    FullView {
+      summary: Flat(view(id, family)),
+      ratings: family.ratings,
+      unlisted: vocabulary.unlisted(state.labels, family),
+    }
   })
 }
 
@@ -115,6 +124,7 @@ fn mark_private(caller: Staff<Text>, request: Request, id: Str, label: Str) -> R
   database.write(request, caller, (state, tx) => {
     tx.allow_when_full()
     var family = access.open_to_change(state, tx, id).family
+    if vocabulary.refusal_of(state.labels, family, [detail]) is some(refusal) { return refusal }
     family.mark_private(detail)
     state.families.put(id, Private(id, family))
     http.json_of(200, Marked { withheld_papers: family.ids_withheld_by(detail) })
@@ -137,6 +147,7 @@ fn rate(caller: Staff<Text>, request: Request, id: Str, label: Str, rating: Rati
   detail = detail_named(label)
   room.write_if_left(request, caller, (state, tx) => {
     var family = access.open_to_change(state, tx, id).family
+    if vocabulary.refusal_of(state.labels, family, [detail]) is some(refusal) { return refusal }
     family.rate(detail, rating.level)
     state.families.put(id, Private(id, family))
     http.empty(204)

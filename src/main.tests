@@ -11,8 +11,8 @@ import server/scenarios {
 import server/two_worlds
 import ./samples
 import ./scenes {
-  add_family, add_paper, add_person, add_widow, describe_photo, empty_list, log_in, paper_ids,
-  put_list, rate, read_pages, scan_of, usual_list,
+  add_family, add_paper, add_person, add_widow, add_widow_without_papers, describe_photo,
+  empty_list, log_in, paper_ids, put_list, rate, read_pages, scan_of, usual_list,
 }
 
 fn with_server(scene: fn()) {
@@ -1275,6 +1275,86 @@ test "past 256 ratings a new one is refused, and she can still change the others
     expect admin.put("{family}/private-details/one_more", "").status() == 200
     expect admin.delete("{family}/ratings/detail_1").status() == 204
     expect rate(admin, family, "one_more", "grave").status() == 204
+  })
+}
+
+fn unknown_labels(reply: scenarios.Reply) -> Text {
+  expect reply.status() == 422 and reply.text_at("error") == "unknown_label"
+  reply.json_at("labels")
+}
+
+test "a label that's neither listed nor hers is refused, after access and before any gaps"
+    with scenarios {
+  with_server(() => {
+    (sana, omar) =
+      (add_person("sana", "caseworker").client, add_person("omar", "caseworker").client)
+    (widow, donor) = (add_widow_without_papers(sana), add_person("relief", "donor"))
+    put_list(usual_list)
+    _ = widow.add(:council_letter)
+    (papers, before) = ("{widow.family}/papers", sana.get(widow.family).body)
+    for labels in [
+      `"proves":["widow"],"exposes":["address","village"]`,
+      `"proves":["widow","address","widow"],"exposes":["widow","address"]`,
+    ] {
+      paper = `{"title":"letter","expires":null,` + labels + "}"
+      expect unknown_labels(sana.post(papers, paper)) == `["address","widow"]`
+      expect omar.post(papers, paper).status() == 404
+    }
+
+    expect unknown_labels(widow.propose(donor, ["widow", "income"])) == `["widow"]`
+    refused = widow.propose(donor, ["income"])
+    expect refused.status() == 422 and refused.text_at("error") == "unprovable"
+    expect refused.json_at("gaps") == `[{"fact":"income","reason":"no_paper"}]`
+    expect unknown_labels(widow.mark("address")) == `["address"]`
+    expect unknown_labels(rate(sana, widow.family, "address", "grave")) == `["address"]`
+
+    outsider = scenes.Widow { ..widow, caseworker: omar }
+    expect outsider.mark("address").status() == 404
+    expect outsider.propose(donor, ["widow"]).status() == 404
+    expect rate(omar, widow.family, "address", "grave").status() == 404
+    for kind in ["private-details", "ratings"] {
+      expect sana.delete("{widow.family}/{kind}/address").status() == 204
+    }
+
+    expect sana.get(papers).int_at("papers.size") == 1 and sana.get(widow.family).body == before
+    expect sana.get("{widow.family}/proposals").int_at("proposals.size") == 0
+  })
+}
+
+type Source = fact_on_paper | detail_on_paper | her_mark | her_rating
+
+test "an unlisted label is a family's own for just as long as the family has it" with scenarios {
+  source = each(Source.all)
+  with_server(() => {
+    (admin, donor) = (log_in("admin"), add_person("relief", "donor"))
+    (widow, neighbor) = (add_widow_without_papers(admin), add_widow_without_papers(admin))
+    (papers, plain) =
+      ("{widow.family}/papers", card_json.replace("identity", "income").replace("cnic", "sect"))
+    path = match source {
+      :fact_on_paper =>
+        "{papers}/{admin.post(papers, plain.replace("income", "caste")).text_at("id")}"
+      :detail_on_paper =>
+        "{papers}/{admin.post(papers, plain.replace("sect", "caste")).text_at("id")}"
+      :her_mark => "{widow.family}/private-details/caste"
+      :her_rating => "{widow.family}/ratings/caste"
+    }
+
+    if source is :her_mark { expect widow.mark("caste").status() == 200 }
+    if source is :her_rating {
+      expect rate(admin, widow.family, "caste", "mild").status() == 204
+    }
+
+    expect admin.get(widow.family).json_at("unlisted") == "[]"
+    put_list(usual_list)
+    expect admin.get(widow.family).json_at("unlisted") == `["caste"]`
+    expect widow.propose(donor, ["caste"]).text_at("error") == "unprovable"
+    expect unknown_labels(neighbor.propose(donor, ["caste"])) == `["caste"]`
+
+    second = admin.post(papers, plain.replace("sect", "caste")).text_at("id")
+    expect admin.get(widow.family).json_at("unlisted") == `["caste"]`
+    for removed in [path, "{papers}/{second}"] { expect admin.delete(removed).status() == 204 }
+    expect admin.get(widow.family).json_at("unlisted") == "[]"
+    expect unknown_labels(widow.mark("caste")) == `["caste"]`
   })
 }
 

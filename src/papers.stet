@@ -12,6 +12,7 @@ import ./paper { Details, Facts, NewTitle, Paper }
 import ./room
 import ./scan_file { ScanFile }
 import ./state { database }
+import ./vocabulary
 
 const max_scan_bytes = 16 << 20
 
@@ -48,6 +49,9 @@ fn describe(caller: Staff<Text>, request: Request, id: Str, new: NewPaper) -> Re
   expires = error.check_field("expires", new.expires, "is needed, and may be null")
   room.write_if_left(request, caller, (state, tx) => {
     var family = access.open_to_change(state, tx, id).family
+    labels = vocabulary.labels_of(new.proves) + new.exposes
+    if vocabulary.refusal_of(state.labels, family, labels) is some(refusal) { return refusal }
+
     paper = Paper {
       id: tx.new_id(),
       title: new.title,

@@ -16,6 +16,7 @@ import ./role { Role }
 import ./room
 import ./selection { Gap }
 import ./state { database, State }
+import ./vocabulary
 
 const max_proposals_per_family = 2_000
 
@@ -89,6 +90,9 @@ fn propose(caller: Staff<Text>, request: Request, id: Str, wanted: Requirements)
 
   room.write_if_left(request, caller, (state, tx) => {
     case = access.open_to_change(state, tx, id)
+    labels = vocabulary.labels_of(wanted.required)
+    if vocabulary.refusal_of(state.labels, case.family, labels) is some(refusal) { return refusal }
+
     require_active_donor(tx, wanted.donor)
     match search.offer(state, case, wanted, tx.now) {
       :unprovable(gaps) => http.json(422, json.encode(Unprovable { gaps }))

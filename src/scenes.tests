@@ -144,3 +144,29 @@ pub fn put_list(list: Str) { expect log_in("admin").put("/labels", list).status(
 pub fn rate(caseworker: TestClient, family: Str, label: Str, level: Str) -> Reply {
   caseworker.put("{family}/ratings/{label}", json.object().put("level", level).finish())
 }
+
+// Papers that a widow typically has, whose labels are on `usual_list` but for the bill's `address`.
+pub type Typical = death_certificate | council_letter | zakat_letter | bank_statement | old_bill
+
+// Returns the new paper's id.
+pub fn Widow.add(self, paper: Typical) -> Text {
+  labels: (List<Text>, List<Text>) = match paper {
+    :death_certificate => (["widowhood"], ["husband_name", "husband_cnic", "cause_of_death"])
+    :council_letter =>
+      (["widowhood", "residence"], ["husband_name", "her_name", "village", "council_name"])
+    :zakat_letter => (["income"], ["sect"])
+    :bank_statement => (["income"], ["husband_cnic", "home_address", "her_name", "village"])
+    :old_bill => (["residence"], ["address"])
+  }
+
+  add_paper(@caseworker, @family, paper.name, labels.0, labels.1)
+}
+
+pub fn add_widow_without_papers(caseworker: TestClient) -> Widow {
+  family = add_family(caseworker, "Bibi")
+  Widow { caseworker, family, card: "", certificate: "", registration: "" }
+}
+
+pub fn Widow.mark(self, label: Str) -> Reply {
+  @caseworker.put("{@family}/private-details/{label}", "")
+}

@@ -8,9 +8,10 @@ import ./family { Family }
 import ./level { LabelList }
 import ./marks
 import ./offer { Records }
-import ./paper { date_in_pakistan }
+import ./paper { Detail, date_in_pakistan }
 import ./proposal { Proposal }
 import ./role { Role }
+import ./vocabulary
 
 // The owner of each `Private` row is the id of the family that it's about, so a row can only be
 // opened through access.stet.
@@ -106,6 +107,19 @@ spec fn State.shares_nothing(self, family_id: Str, donor: Str, now: Moment) -> B
   every id: Text {
     if @proposals.row(id) is some(row) and row.owner == family_id {
       not access.is_shared(self, donor, id, date_in_pakistan(now))
+    }
+  }
+}
+
+// Each label that a family has now was listed or already its own, unless the list was empty.
+spec fn State.adds_only_known_labels_to(self, before: State) -> Bool {
+  every id: Text {
+    if before.families.row(id) is some(was) and @families.row(id) is some(row) {
+      every label: Detail {
+        if vocabulary.is_own(opened(row), label) {
+          vocabulary.is_known(before.labels, opened(was), label)
+        }
+      }
     }
   }
 }
@@ -248,6 +262,7 @@ pub State is saved_state.Stored {
       proved require if before.is_valid() { after.is_valid() }
       proved require if before.is_valid() { after.justifies_proposals_since(before, tx.now) }
       proved require after.honors_withdrawals_since(before, tx.now)
+      proved require after.adds_only_known_labels_to(before)
     }
   }
 }
