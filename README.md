@@ -65,6 +65,7 @@ curl -s -H "Authorization: Bearer $(log_in relief)" $api/shares/$share/papers/$p
 
 - Facts and details are labels that the fund chooses: lower-case words joined by `_`, of up to 64 bytes.
 - The fund's list starts empty, and gives each of up to 500 labels a level: `mild`, `serious` or `grave`.
+- A detail's level is her rating, or else the list's, or else `serious`. The best set has the fewest new `grave` details, then `serious`, then `mild`.
 - While the list isn't empty, a new paper, proposal, mark or rating may use only listed labels and the family's own: those now on its papers, marks and ratings. Any others get 422 `unknown_label`, with those `labels`. A family's `unlisted` has its own labels that the list lacks, and is empty while the list is.
 - A mark withholds every paper that has its label among its facts or its details. Facts don't count in `exposes`, in `new_details` or in ranking the sets.
 - An error is `{"error": CODE, "message": …}`. If a fact can't be proved, the reply is 422 `unprovable`, with `gaps` such as `[{"fact": "income", "reason": "expired"}]`. The other reasons are `no_paper` and `private`.
@@ -81,10 +82,10 @@ curl -s -H "Authorization: Bearer $(log_in relief)" $api/shares/$share/papers/$p
 
 The proofs assume that the store and sign-in work, and that the data was saved by this program. They're about requests that don't panic.
 
-**Proved of every proposal that any route saves,** against the family's stored papers and marks, and that donor's recorded downloads, at that moment:
+**Proved of every proposal that any route saves,** against the family's stored papers, marks and ratings, the fund's list, and that donor's recorded downloads, at that moment:
 - It proves every fact that it lists as required, with papers that have a file, are unexpired, and have no fact or detail that she has marked.
 - No paper in it can be dropped without losing a proof.
-- No other such set has fewer details that are new to the donor. Ties go to fewer new papers, and then to fewer papers.
+- No other such set has fewer details that are new to the donor, counting `grave` ones first, then `serious`, then `mild`. Ties go to fewer new papers, and then to fewer papers.
 - Its `exposes` has just the details on those papers, and its `new_details` has just those of them that the donor hasn't been sent.
 
 **Proved of the search:**

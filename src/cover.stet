@@ -4,8 +4,10 @@
 // A set of up to 64 items, with one bit for each.
 pub type Items = u64
 
+pub type Price = Int where 0 <= it <= 1 << 40
+
 // A price that's paid once if any of `items` is chosen, however many of them are.
-pub data Charge { items: Items, price: u16 }
+pub data Charge { items: Items, price: Price }
 
 // Each need is the set of items that would meet it, and one of them is enough.
 pub data Problem { needs: List<Items>, charges: List<Charge> }
@@ -20,7 +22,7 @@ pub spec fn meets(needs: [Items], set: Items) -> Bool {
 }
 
 pub spec fn price_of(charges: [Charge], set: Items) -> Int {
-  charges.sum(charge => if (charge.items & set) != 0 { Int(charge.price) } else { 0 })
+  charges.sum(charge => if (charge.items & set) != 0 { charge.price } else { 0 })
 }
 
 // The size of a full binary tree with a level for each item.
@@ -182,7 +184,7 @@ fn lowest(set: Items) -> Items {
 fn price(charges: [Charge], set: Items) -> Int {
   claim result == price_of(charges, set)
 
-  charges.sum(charge => if (charge.items & set) != 0 { Int(charge.price) } else { 0 })
+  charges.sum(charge => if (charge.items & set) != 0 { charge.price } else { 0 })
 }
 
 proof fn part_costs_no_more(charges: [Charge], part: Items, whole: Items) {

@@ -1,7 +1,7 @@
 // A family that the fund supports, and its collection of papers.
 import error
 import server/attachments
-import ./level { Level }
+import ./level { LabelList, Level }
 import ./marks
 import ./paper { Detail, Paper, Papers, Title, has_label, max_papers }
 
@@ -171,6 +171,15 @@ pub fn Family.ids_withheld_by(self, detail: Detail) -> List<Text> {
   }
 
   @papers.filter(paper => paper.is_withheld_by([detail])).map(paper => paper.id)
+}
+
+// Her own rating comes first, whether it's higher or lower than the fund's.
+pub fn Family.level_of(self, list: LabelList, detail: Detail) -> Level {
+  claim if @ratings.get(detail) is some(rated) { result == rated }
+  claim if not @ratings.has(detail) and list.row(detail) is some(listed) { result == listed }
+  claim if not @ratings.has(detail) and list.row(detail) is none { result is :serious }
+
+  @ratings.get(detail) else list.get(detail) else :serious
 }
 
 pub fn Family.rate(edit self, label: Detail, level: Level) {

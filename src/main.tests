@@ -1358,6 +1358,94 @@ test "an unlisted label is a family's own for just as long as the family has it"
   })
 }
 
+test "her own rating of a detail counts, whether it's higher or lower than the list's"
+    with scenarios {
+  with_server(() => {
+    (sana, donor) = (add_person("sana", "caseworker").client, add_person("relief", "donor"))
+    put_list(usual_list)
+    (widow, neighbor) = (add_widow_without_papers(sana), add_widow_without_papers(sana))
+    (certificate, letter) = (widow.add(:death_certificate), widow.add(:council_letter))
+    (_, neighbors_letter) = (neighbor.add(:death_certificate), neighbor.add(:council_letter))
+
+    expect rate(sana, widow.family, "village", "grave").status() == 204
+    expect widow.best_for(donor, "widowhood") == [letter]
+    expect rate(sana, widow.family, "husband_cnic", "mild").status() == 204
+    expect widow.best_for(donor, "widowhood") == [certificate]
+    expect sana.get(widow.family).json_at("ratings") == `{"village":"grave","husband_cnic":"mild"}`
+    expect neighbor.best_for(donor, "widowhood") == [neighbors_letter]
+
+    for _ in 0..2 {
+      expect sana.delete("{widow.family}/ratings/village").status() == 204
+    }
+
+    expect widow.best_for(donor, "widowhood") == [letter]
+  })
+}
+
+test "labels from before the list count as serious, and can still be marked" with scenarios {
+  with_server(() => {
+    (sana, donor) = (add_person("sana", "caseworker").client, add_person("relief", "donor"))
+    (widow, neighbor) = (add_widow_without_papers(sana), add_widow_without_papers(sana))
+    (letter, bill) = (widow.add(:council_letter), widow.add(:old_bill))
+    _ = neighbor.add(:council_letter)
+    expect widow.mark("caste").status() == 200
+
+    put_list(usual_list)
+    expect sana.get(widow.family).json_at("unlisted") == `["address","caste"]`
+    share = widow.share(donor, ["residence"])
+    expect paper_ids(sana.get("/proposals/{share}")) == [letter]
+    marked = widow.mark("address")
+    expect marked.status() == 200 and marked.json_at("withheld_papers") == json.encode([bill])
+    expect unknown_labels(neighbor.mark("address")) == `["address"]`
+
+    put_list(empty_list)
+    expect sana.get(widow.family).json_at("private_details") == `["caste","address"]`
+    expect sana.get(widow.family).json_at("unlisted") == "[]"
+    expect neighbor.mark("address").status() == 200
+    expect sana.delete("{widow.family}/private-details/address").status() == 204
+    expect widow.status(share) == "consented"
+  })
+}
+
+type Regrading = by_rating | by_unrating | by_list | overruled | other_label | same_level
+
+test "a search is refused just if one of her details changes level before it's saved"
+    with scenarios {
+  regrading = each(Regrading.all)
+  with_server(() => {
+    (admin, donor) = (log_in("admin"), add_person("relief", "donor"))
+    put_list(usual_list)
+    widow = add_widow_without_papers(admin)
+    (_, letter) = (widow.add(:death_certificate), widow.add(:council_letter))
+    expect rate(admin, widow.family, "village", "serious").status() == 204
+
+    // The search starts from the old levels, since the other change isn't on the disk yet.
+    set_disk_fault(:slow(2s))
+    (other, searched) = tasks.all(
+      () => match regrading {
+        :by_rating => rate(admin, widow.family, "husband_cnic", "mild")
+        :by_unrating => admin.delete("{widow.family}/ratings/village")
+        :by_list => admin.put("/labels", empty_list)
+        :overruled =>
+          admin.put("/labels", usual_list.replace(`"village":"mild"`, `"village":"grave"`))
+        :other_label => rate(admin, widow.family, "sect", "mild")
+        :same_level => rate(admin, widow.family, "her_name", "mild")
+      },
+      () => {
+        wait(1s)
+        widow.propose(donor, ["widowhood"])
+      },
+    )
+
+    expect other.status() == 204
+    if regrading is :by_rating | :by_unrating | :by_list {
+      expect searched.status() == 409 and searched.text_at("error") == "changed"
+    } else {
+      expect paper_ids(searched) == [letter]
+    }
+  })
+}
+
 // A caseworker, a family that has been through every step, and its donor. The next three tests
 // find each route by themselves.
 fn set_up_customer(name: Str) -> Customer {

@@ -10,6 +10,7 @@ import ./access { Case }
 import ./cover { Items }
 import ./disclosure { Disclosure }
 import ./family { Family }
+import ./level { LabelList, Level }
 import ./paper { Detail, Fact, Facts, Paper, date_in_pakistan }
 import ./proposal { Terms, is_still_safe }
 import ./selection { Gap, Outcome, Situation, is_best, is_provable }
@@ -22,6 +23,7 @@ pub data Records {
   family_id: Text,
   family: Family,
   disclosures: Table<(Text, Text, Text), Private<Disclosure>>,
+  labels: LabelList,
   donor: Text,
   now: Moment,
 }
@@ -42,10 +44,15 @@ spec fn Records.has_shown(self, detail: Detail) -> Bool {
   any paper_id: Text { @has_sent_with(paper_id, detail) }
 }
 
-// The situation has every paper that has a file, all of her marks, today's date, and just what this
-// donor has downloaded from this family.
+// The situation has every paper that has a file, the level of each of their details, all of her
+// marks, today's date, and just what this donor has downloaded from this family.
 spec fn Records.are_in(self, situation: Situation) -> Bool {
   situation.papers == @family.papers.filter(paper => @family.scans.has(paper.id))
+    and (every paper in situation.papers {
+      every detail in paper.exposes {
+        situation.level_of(detail) == @family.level_of(@labels, detail)
+      }
+    })
     and situation.private_details == @family.private_details
     and situation.today == date_in_pakistan(@now)
     and (every paper_id: Text { situation.seen_papers.has(paper_id) == @has_sent(paper_id) })
@@ -53,7 +60,14 @@ spec fn Records.are_in(self, situation: Situation) -> Bool {
 }
 
 spec fn records_of(state: State, case: Case, donor: Text, now: Moment) -> Records {
-  Records { family_id: case.id(), family: case.family, disclosures: state.disclosures, donor, now }
+  Records {
+    family_id: case.id(),
+    family: case.family,
+    disclosures: state.disclosures,
+    labels: state.labels,
+    donor,
+    now,
+  }
 }
 
 pub fn situation_for(state: State, case: Case, wanted: Requirements, now: Moment) -> Situation {
@@ -78,14 +92,22 @@ pub fn situation_for(state: State, case: Case, wanted: Requirements, now: Moment
     seen_details.extend(case.open(row.value()).details)
   }
 
+  papers = case.family.papers.filter(paper => case.family.scans.has(paper.id))
   Situation {
-    papers: case.family.papers.filter(paper => case.family.scans.has(paper.id)),
+    papers,
     required: Set.of(wanted.required).keys(),
     private_details: case.family.private_details,
+    levels: levels_of(state.labels, case.family, papers.flat_map(paper => paper.exposes)),
     seen_details: seen_details.keys(),
     seen_papers,
     today: date_in_pakistan(now),
   }
+}
+
+fn levels_of(list: LabelList, family: Family, details: [Detail]) -> Map<Detail, Level> {
+  claim every detail in details { result.get(detail) == family.level_of(list, detail) }
+
+  Map.of(details, detail => (copy detail, family.level_of(list, detail)))
 }
 
 // A finished search. It keeps its input, since the records may change before its answer is used.

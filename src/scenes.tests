@@ -170,3 +170,8 @@ pub fn add_widow_without_papers(caseworker: TestClient) -> Widow {
 pub fn Widow.mark(self, label: Str) -> Reply {
   @caseworker.put("{@family}/private-details/{label}", "")
 }
+
+// The papers of a new proposal for one fact.
+pub fn Widow.best_for(self, donor: Person, fact: Text) -> List<Text> {
+  paper_ids(@propose(donor, [fact]))
+}

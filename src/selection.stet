@@ -3,18 +3,22 @@ part selection_proofs
 
 import json { Json }
 import time { Date }
-import ./cover { Charge, Items, Problem }
+import ./cover { Charge, Items, Price, Problem }
+import ./level { Level }
 import ./paper { Detail, Fact, Paper, Papers, is_unexpired, keeps_private, max_papers }
 
-// All that a choice depends on.
+// All that a choice depends on. `levels` has every detail on the papers.
 pub data Situation {
   papers: Papers,
   required: List<Fact>,
   private_details: List<Detail>,
+  levels: Map<Detail, Level>,
   seen_details: List<Detail>,
   seen_papers: List<Text>,
   today: Date,
 }
+
+pub fn Situation.level_of(self, detail: Detail) -> Level { @levels.get(detail) else :serious }
 
 // A required fact that can't be proved, and why not.
 pub data Gap is Json { fact: Fact, reason: Reason }
@@ -26,10 +30,20 @@ pub type Outcome = proposed(Items) | unprovable(List<Gap>)
 // This takes a few seconds at most, and is enough to try every set of 18 papers.
 const max_steps = 1 << 19
 
-// Any paper costs 1. One that's new costs more than all of those together, and a new detail costs
-// more than all papers, new or not.
+const max_details = 32 * max_papers
+
+// Any paper costs 1, and one that's new costs more than all of those together. A new detail costs
+// more than all papers, new or not, and all milder details.
 const new_paper_price = max_papers + 1
-const new_detail_price = (max_papers + 1) * (max_papers + 1)
+const mild_price = (max_papers + 1) * new_paper_price
+const serious_price = (max_details + 1) * mild_price
+const grave_price = (max_details + 1) * serious_price
+
+table new_detail_price(level: Level) -> Price {
+  :mild    => mild_price
+  :serious => serious_price
+  :grave   => grave_price
+}
 
 pub fn choose(situation: Situation) -> Outcome {
   claim if succeeds {
@@ -129,12 +143,16 @@ pub spec fn has_none_to_spare(situation: Situation, set: Items) -> Bool {
 
 pub spec fn without(set: Items, at: Int) -> Items { set & ~(u64(1) <<% at) }
 
-// Compares two sets by new details, then by new papers, and then by all papers. `details` lists
-// those that are new to the donor.
+// Compares two sets by new details, the gravest first, then by new papers, and then by all papers.
+// `details` lists those that are new to the donor.
 pub spec fn reveals_no_more(situation: Situation, details: [Detail], a: Items, b: Items) -> Bool {
   papers = situation.papers
-  if detail_count(papers, details, a) != detail_count(papers, details, b) {
-    detail_count(papers, details, a) < detail_count(papers, details, b)
+  if count_at(situation, details, :grave, a) != count_at(situation, details, :grave, b) {
+    count_at(situation, details, :grave, a) < count_at(situation, details, :grave, b)
+  } else if count_at(situation, details, :serious, a) != count_at(situation, details, :serious, b) {
+    count_at(situation, details, :serious, a) < count_at(situation, details, :serious, b)
+  } else if count_at(situation, details, :mild, a) != count_at(situation, details, :mild, b) {
+    count_at(situation, details, :mild, a) < count_at(situation, details, :mild, b)
   } else if new_paper_count(situation, a) != new_paper_count(situation, b) {
     new_paper_count(situation, a) < new_paper_count(situation, b)
   } else {
@@ -146,8 +164,11 @@ pub spec fn exposes(papers: [Paper], set: Items, detail: Detail) -> Bool {
   any at in 0..papers.size { has_bit(set, at) and papers[at].exposes.has(detail) }
 }
 
-pub spec fn detail_count(papers: [Paper], details: [Detail], set: Items) -> Int {
-  details.count(detail => exposes(papers, set, detail))
+// How many of the details have that level, and are exposed by the set.
+pub spec fn count_at(situation: Situation, details: [Detail], level: Level, set: Items) -> Int {
+  details.count(
+    detail => situation.level_of(detail) == level and exposes(situation.papers, set, detail)
+  )
 }
 
 pub spec fn new_paper_count(situation: Situation, set: Items) -> Int {
@@ -217,9 +238,12 @@ fn papers_proving(papers: Papers, fact: Fact) -> Items {
 
 pub fn new_details(situation: Situation) -> List<Detail> {
   claim are_new_details(situation, result)
+  claim result.size <= max_details
 
   var details = List<Detail>()
-  for paper in situation.papers {
+  for at, paper in situation.papers {
+    invariant details.size <= 32 * at
+
     add_unseen(edit details, paper.exposes, situation.seen_details)
   }
 
@@ -234,6 +258,8 @@ fn add_unseen(edit details: List<Detail>, more: [Detail], seen: [Detail]) {
       == ((old details).has(detail) or (more.has(detail) and not seen.has(detail)))
   }
 
+  claim details.size <= (old details).size + more.size
+
   for detail in more {
     if not seen.has(detail) { details.push_unique(detail) }
   }
@@ -244,21 +270,22 @@ fn charges_of(situation: Situation, details: [Detail]) -> List<Charge> {
     cover.price_of(result, set) == weight(situation, details, set)
   }
 
-  detail_charges(situation.papers, details) + paper_charges(situation)
+  detail_charges(situation, details) + paper_charges(situation)
 }
 
-fn detail_charges(papers: Papers, details: [Detail]) -> List<Charge> {
+fn detail_charges(situation: Situation, details: [Detail]) -> List<Charge> {
   claim every set: Items {
-    cover.price_of(result, set) == new_detail_price * detail_count(papers, details, set)
+    cover.price_of(result, set) == detail_weight(situation, details, set)
   }
 
   var charges = List<Charge>()
   for at, detail in details {
     invariant every set: Items {
-      cover.price_of(charges, set) == new_detail_price * detail_count(papers, details[..at], set)
+      cover.price_of(charges, set) == detail_weight(situation, details[..at], set)
     }
 
-    charges.push(Charge { items: papers_exposing(papers, detail), price: new_detail_price })
+    price = new_detail_price(situation.level_of(detail))
+    charges.push(Charge { items: papers_exposing(situation.papers, detail), price })
   }
 
   charges
@@ -280,7 +307,7 @@ fn paper_charges(situation: Situation) -> List<Charge> {
     }
 
     price = if situation.seen_papers.has(paper.id) { 1 } else { 1 + new_paper_price }
-    charges.push(Charge { items: u64(1) << at, price: u16(price) })
+    charges.push(Charge { items: u64(1) << at, price })
   }
 
   charges

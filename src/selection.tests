@@ -11,6 +11,7 @@ fn asking(required: [Fact], papers: [Paper]) -> Situation {
     papers: copy papers,
     required: copy required,
     private_details: [],
+    levels: Map(),
     seen_details: [],
     seen_papers: [],
     today,
@@ -50,6 +51,21 @@ test "a private detail stays private, even from a donor who has seen it" {
   }
 
   expect chosen_ids(situation) == ["card", "certificate"]
+}
+
+test "one detail outweighs every milder one that a family could have" {
+  (lower, higher) = each((Level.mild, Level.serious), (:mild, :grave), (:serious, :grave))
+  facts = List.filled_by(32, at => Fact("fact_{at}"))
+  papers = List.filled_by(32, at => {
+    lasting("{at}", [facts[at]], List.filled_by(32, detail => Detail("detail_{at}_{detail}")))
+  })
+
+  var situation = asking(facts, papers + [lasting("letter", facts, ["sect"])])
+  situation.levels = Map.of(papers.flat_map(paper => paper.exposes), detail => (copy detail, lower))
+  situation.levels["sect"] = higher
+  expect chosen_ids(situation) == papers.map(paper => paper.id)
+  situation.levels["sect"] = lower
+  expect chosen_ids(situation) == ["letter"]
 }
 
 test "when details tie, papers that were seen come first, and then the fewest papers" {
@@ -98,6 +114,10 @@ fn random_situation(seed: u64) -> Situation {
     papers,
     required: some_labels(edit rng, 1 + rng.below(5), 5).map(label => Fact(label)),
     private_details: some_labels(edit rng, rng.below(2), 8).map(label => Detail(label)),
+    levels: Map.of(
+      some_labels(edit rng, rng.below(12), 8),
+      label => (Detail(label), Level.all[rng.below(3)]),
+    ),
     seen_details: some_labels(edit rng, rng.below(6), 8).map(label => Detail(label)),
     seen_papers: List.filled_by(rng.below(4), _ => "{rng.below(8)}"),
     today,
@@ -105,15 +125,19 @@ fn random_situation(seed: u64) -> Situation {
 }
 
 // A slow model, from the spec's words. It returns what a set reveals, or none if it won't do.
-fn model_score(situation: Situation, set: [Paper]) -> (Int, Int, Int)? {
+fn model_score(situation: Situation, set: [Paper]) -> (Int, Int, Int, Int, Int)? {
   exposed = Set.of(set.flat_map(paper => paper.exposes))
   if situation.private_details.any(detail => exposed.has(detail)) { return none }
   proved_labels = set.flat_map(paper => paper.proves).map(fact => Text(fact))
   if situation.private_details.any(detail => proved_labels.has(Text(detail))) { return none }
   if set.any(paper => (paper.expires else today) < today) { return none }
   if not situation.required.all(fact => set.any(paper => paper.proves.has(fact))) { return none }
+  new_levels =
+    exposed.difference(Set.of(situation.seen_details)).map(detail => situation.levels.get(detail))
   (
-    exposed.difference(Set.of(situation.seen_details)).size,
+    new_levels.count(level => level is some(:grave)),
+    new_levels.count(level => level is some(:serious) | none),
+    new_levels.count(level => level is some(:mild)),
     set.count(paper => not situation.seen_papers.has(paper.id)),
     set.size,
   )

@@ -3,9 +3,15 @@ part of selection
 
 // The price that the search gives a set.
 spec fn weight(situation: Situation, details: [Detail], set: Items) -> Int {
-  new_detail_price * detail_count(situation.papers, details, set)
+  detail_weight(situation, details, set)
     + new_paper_price * new_paper_count(situation, set)
     + paper_count(situation.papers, set)
+}
+
+spec fn detail_weight(situation: Situation, details: [Detail], set: Items) -> Int {
+  grave_price * count_at(situation, details, :grave, set)
+    + serious_price * count_at(situation, details, :serious, set)
+    + mild_price * count_at(situation, details, :mild, set)
 }
 
 spec fn is_lightest(situation: Situation, details: [Detail], set: Items) -> Bool {
@@ -38,8 +44,10 @@ proof fn dropping_lightens(situation: Situation, details: [Detail], set: Items, 
   claim weight(situation, details, without(set, at)) < weight(situation, details, set)
 
   spec rest = without(set, at)
-  prove detail_count(situation.papers, details, rest)
-    <= detail_count(situation.papers, details, set)
+  prove every level: Level {
+    count_at(situation, details, level, rest) <= count_at(situation, details, level, set)
+  }
+
   count_differs_at(
     range_list(0, situation.papers.size),
     at,

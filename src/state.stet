@@ -83,6 +83,7 @@ spec fn State.justifies(self, row: Private<Proposal>, now: Moment) -> Bool {
     family_id: row.owner,
     family: opened(family_row),
     disclosures: @disclosures,
+    labels: @labels,
     donor: terms.donor,
     now,
   }
