@@ -57,7 +57,7 @@ curl -s -H "Authorization: Bearer $(log_in relief)" $api/shares/$share/papers/$p
 | | `PUT`, `GET /families/:id/papers/:paper/file` | Uploads its PDF, JPEG, PNG or WebP, once, or downloads it |
 | | `DELETE /families/:id/papers/:paper` | Removes a paper |
 | | `POST`, `GET /families/:id/proposals` | Proposes a set for `donor` that proves the `required` facts, or lists the proposals |
-| | `GET /proposals/:id` | Shows the set, what it `exposes`, its `new_details`, and its `status`: `awaiting_consent`, `consented`, `withdrawn` or `lapsed` |
+| | `GET /proposals/:id` | Shows the set, what it `exposes` and their `levels`, its `new_details`, and its `status`: `awaiting_consent`, `consented`, `withdrawn` or `lapsed` |
 | | `POST`, `DELETE /proposals/:id/consent` | Records her consent with a `statement` of how she gave it, or her refusal or withdrawal |
 | | `GET /families/:id/disclosures` | Lists what each donor has downloaded |
 | Donor | `GET /shares` | Lists the sets that they may download now |
@@ -72,6 +72,7 @@ curl -s -H "Authorization: Bearer $(log_in relief)" $api/shares/$share/papers/$p
 - A JPEG, PNG or WebP is stored without its Exif, XMP, comments, text, thumbnails or anything after its end. Its compressed pixels, color profile and orientation are kept, and everyone downloads that file. One whose structure is broken or cut short gets 422 `bad_picture`.
 - **PDFs aren't cleaned, and nor are pictures that were stored before the vault did that.** They're sent byte for byte, with any location that's in them or in a photo inside them. To clean an old picture, remove its paper and add it again.
 - A proposal or a consent for a donor who has been disabled gets 422 `no_such_donor`. She can still refuse or withdraw.
+- A proposal's `levels` are as they were when it was made, or all `serious` if that was before the vault had levels. Its consent gets 409 `outdated` while any of its details has a higher level than that. She can still refuse it, and sets that she has already consented to stay open.
 - Withdrawing from a set that she had consented to, even a lapsed one, also withdraws her family's other `consented` sets for that donor, with the same record. A refusal closes just its own set. Closing 2,000 ordinary sets takes 50 ms, and 2,000 of the largest hold up other writes for up to 10 s.
 - Lists of families, proposals, disclosures and shares take `limit` and `from`, which is the previous page's `next`.
 - A family can have 64 papers, 256 private details, 256 ratings and 2,000 proposals. A paper can have 32 facts, 32 details and a file of 16 MiB, and a donor can require 32 facts at once.

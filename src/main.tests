@@ -1446,6 +1446,143 @@ test "a search is refused just if one of her details changes level before it's s
   })
 }
 
+test "the list changes which set is proposed, and outdates one that showed less harm"
+    with scenarios {
+  with_server(() => {
+    (sana, donor) = (add_person("sana", "caseworker").client, add_person("relief", "donor"))
+    widow = add_widow_without_papers(sana)
+    (certificate, letter) = (widow.add(:death_certificate), widow.add(:council_letter))
+    first = widow.propose(donor, ["widowhood"])
+    expect paper_ids(first) == [certificate]
+    expect first.json_at("levels")
+      == `{"husband_name":"serious","husband_cnic":"serious","cause_of_death":"serious"}`
+
+    put_list(usual_list)
+    kill()
+    start([])
+    second = widow.propose(donor, ["widowhood"])
+    expect paper_ids(second) == [letter]
+    expect second.json_at("levels")
+      == `{"husband_name":"mild","her_name":"mild","village":"mild","council_name":"mild"}`
+
+    refused = widow.consent(first.text_at("id"))
+    expect refused.status() == 409 and refused.text_at("error") == "outdated"
+    expect sana.get("/proposals/{first.text_at("id")}").body == first.body
+  })
+}
+
+test "a grave detail is shown only if nothing else will do, and no rating weakens a mark"
+    with scenarios {
+  with_server(() => {
+    (sana, donor) = (add_person("sana", "caseworker").client, add_person("relief", "donor"))
+    put_list(usual_list)
+    widow = add_widow_without_papers(sana)
+    (letter, statement) = (widow.add(:zakat_letter), widow.add(:bank_statement))
+    first = widow.propose(donor, ["income"])
+    expect paper_ids(first) == [statement]
+
+    expect widow.mark("home_address").status() == 200
+    second = widow.propose(donor, ["income"])
+    expect paper_ids(second) == [letter] and second.json_at("levels") == `{"sect":"grave"}`
+
+    expect rate(sana, widow.family, "home_address", "mild").status() == 204
+    expect widow.status(first.text_at("id")) == "lapsed"
+    expect widow.best_for(donor, "income") == [letter]
+  })
+}
+
+test "a grave detail that the donor has seen costs nothing, and is still shown as grave"
+    with scenarios {
+  with_server(() => {
+    (sana, relief) = (add_person("sana", "caseworker").client, add_person("relief", "donor"))
+    put_list(usual_list)
+    widow = add_widow_without_papers(sana)
+    certificate = widow.add(:death_certificate)
+    expect relief.download(widow.share(relief, ["widowhood"]), certificate).status() == 200
+
+    letter = widow.add(:council_letter)
+    again = widow.propose(relief, ["widowhood"])
+    expect paper_ids(again) == [certificate] and again.json_at("new_details") == "[]"
+    expect again.text_at("levels.cause_of_death") == "grave"
+    expect widow.best_for(add_person("trust", "donor"), "widowhood") == [letter]
+
+    expect rate(sana, widow.family, "husband_name", "serious").status() == 204
+    expect widow.consent(again.text_at("id")).text_at("error") == "outdated"
+  })
+}
+
+test "a consent waits while a detail is graver than it was shown, and open sets stay open"
+    with scenarios {
+  with_server(() => {
+    sana = add_person("sana", "caseworker").client
+    (relief, trust) = (add_person("relief", "donor"), add_person("trust", "donor"))
+    put_list(usual_list)
+    widow = add_widow_without_papers(sana)
+    (_, letter) = (widow.add(:death_certificate), widow.add(:council_letter))
+    (share, id) =
+      (widow.share(relief, ["widowhood"]), widow.propose(trust, ["widowhood"]).text_at("id"))
+    entries = relief.client.get("/shares").body
+    for secret in ["level", "mild"] { expect not entries.contains(secret) }
+
+    expect rate(sana, widow.family, "village", "serious").status() == 204
+    refused = widow.consent(id)
+    expect refused.status() == 409 and refused.text_at("error") == "outdated"
+    expect widow.status(id) == "awaiting_consent"
+    expect relief.download(share, letter).body == scan_of("council_letter")
+    expect relief.client.get("/shares").body == entries
+
+    expect rate(sana, widow.family, "village", "mild").status() == 204
+    expect widow.consent(id).status() == 200
+  })
+}
+
+test "every other refusal of a consent comes before `outdated`, and she can still say no"
+    with scenarios {
+  with_server(() => {
+    (sana, donor) = (add_person("sana", "caseworker").client, add_person("relief", "donor"))
+    widow = add_widow(sana, "Bibi")
+    (agreed, lapsing) = (widow.share(donor), widow.propose(donor, ["children"]).text_at("id"))
+    (refused, undecided) = (widow.propose(donor).text_at("id"), widow.propose(donor).text_at("id"))
+    expect rate(sana, widow.family, "cnic", "grave").status() == 204
+    expect widow.mark("address").status() == 200
+    expect sana.delete("/proposals/{refused}/consent").status() == 204
+    expect [agreed, lapsing, refused, undecided].map(id => widow.consent(id).text_at("error"))
+      == ["consented", "lapsed", "withdrawn", "outdated"]
+
+    expect log_in("admin").delete("/people/{donor.id}").status() == 204
+    expect widow.consent(undecided).text_at("error") == "no_such_donor"
+  })
+}
+
+test "a consent that races with a higher level is recorded just if it comes first" with scenarios {
+  (is_by_list, is_consent_first) = (each(false, true), each(false, true))
+  with_server(() => {
+    (admin, donor) = (log_in("admin"), add_person("relief", "donor"))
+    widow = add_widow(admin, "Bibi")
+    id = widow.propose(donor).text_at("id")
+
+    // The second request arrives while the first is still being saved.
+    set_disk_fault(:slow(2s))
+    (raised, consented) = tasks.all(
+      () => {
+        if is_consent_first { wait(1s) }
+        if is_by_list {
+          admin.put("/labels", `{"labels":{"cnic":"grave"}}`)
+        } else {
+          rate(admin, widow.family, "cnic", "grave")
+        }
+      },
+      () => {
+        if not is_consent_first { wait(1s) }
+        widow.consent(id)
+      },
+    )
+
+    expect raised.status() == 204 and consented.status() == if is_consent_first { 200 } else { 409 }
+    expect widow.status(id) == if is_consent_first { "consented" } else { "awaiting_consent" }
+  })
+}
+
 // A caseworker, a family that has been through every step, and its donor. The next three tests
 // find each route by themselves.
 fn set_up_customer(name: Str) -> Customer {

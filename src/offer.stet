@@ -196,6 +196,11 @@ pub spec fn Records.bear_out(self, terms: Terms) -> Bool {
   }
 }
 
+// Each detail is shown with the level that it has.
+pub spec fn Records.have_levels_of(self, terms: Terms) -> Bool {
+  every at, detail in terms.exposes { terms.level_at(at) == @family.level_of(@labels, detail) }
+}
+
 // Fails with 409 unless the search was made on the records as they are now.
 pub fn Search.offer(self, state: State, case: Case, wanted: Requirements, now: Moment) -> Offer {
   claim succeeds == (situation_for(state, case, wanted, now) == @situation)
@@ -211,6 +216,10 @@ pub fn Search.offer(self, state: State, case: Case, wanted: Requirements, now: M
 
   claim if succeeds and result is :proposed(terms) and case.family.is_valid() {
     records_of(state, case, wanted.donor, now).bear_out(terms)
+  }
+
+  claim if succeeds and result is :proposed(terms) {
+    records_of(state, case, wanted.donor, now).have_levels_of(terms)
   }
 
   claim if succeeds and result is :unprovable(gaps) {
@@ -241,6 +250,7 @@ pub fn Search.offer(self, state: State, case: Case, wanted: Requirements, now: M
 
 fn terms_of(family: Family, donor: Str, situation: Situation, set: Items, now: Moment) -> Terms {
   claim describe(result, situation, set)
+  claim every at, detail in result.exposes { result.level_at(at) == situation.level_of(detail) }
 
   papers = selection.papers_in(situation.papers, set)
   exposes = Set.of(papers.flat_map(paper => paper.exposes)).keys()
@@ -268,5 +278,6 @@ fn terms_of(family: Family, donor: Str, situation: Situation, set: Items, now: M
     new_details: exposes.filter(detail => not situation.seen_details.has(detail)),
     proposed_at: now,
     marks_made: family.marks_made,
+    levels: exposes.map(detail => situation.level_of(detail)),
   }
 }

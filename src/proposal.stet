@@ -2,11 +2,15 @@
 import json { Json }
 import time { Date }
 import ./family { Family }
+import ./level { LabelList, Level }
 import ./paper { Detail, Facts, Paper, is_unexpired, keeps_private }
 
 // What she is asked to agree to. `papers` has ids, `exposes` has every detail on those papers, and
 // `new_details` has the ones that the donor hadn't seen. `marks_made` is the number of the
 // family's latest mark at the time.
+//
+// `levels` has the level that each of `exposes` had, in the same order. A Map would store every
+// label again, and one withdrawal may have to rewrite 2,000 of these.
 pub data Terms {
   donor: Text,
   required: Facts,
@@ -15,6 +19,22 @@ pub data Terms {
   new_details: List<Detail>,
   proposed_at: Moment,
   marks_made: Int,
+  levels: List<Level> = [],
+}
+
+// A proposal that was stored before there were levels has none, and shows `serious` throughout.
+pub fn Terms.level_at(self, at: Int) -> Level { @levels.get(at) else :serious }
+
+// Whether some detail is graver now than she is being told.
+pub fn Terms.are_outdated(self, list: LabelList, family: Family) -> Bool {
+  claim result
+    == any at, detail in @exposes { family.level_of(list, detail).rank > @level_at(at).rank }
+
+  for at, detail in @exposes {
+    if family.level_of(list, detail).rank > @level_at(at).rank { return true }
+  }
+
+  false
 }
 
 pub fn Terms.papers_among(self, all: [Paper]) -> List<Paper> {

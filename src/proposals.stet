@@ -8,6 +8,7 @@ import server/private_rows { Private }
 import server/saved_state { Tx }
 import server/verbs { Verbs }
 import ./access { Case }
+import ./level { Level }
 import ./offer { Requirements }
 import ./paging { PageWanted }
 import ./paper { Detail, Facts, date_in_pakistan }
@@ -43,6 +44,7 @@ data ProposalView {
   papers: List<ProposedPaper>,
   exposes: List<Detail>,
   new_details: List<Detail>,
+  levels: Map<Detail, Level>,
   proposed_at: Moment,
   status: Status,
   consent: Consent?,
@@ -54,6 +56,9 @@ ProposalView is Json { writes_null = true }
 
 fn view(case: Case, id: Str, proposal: Proposal, now: Moment) -> ProposalView {
   Terms { donor, required, papers, exposes, new_details, proposed_at, .. } = proposal.terms
+  var levels = Map<Detail, Level>()
+  for at, detail in exposes { levels[detail] = proposal.terms.level_at(at) }
+
   ProposalView {
     id,
     family: case.id(),
@@ -65,6 +70,7 @@ fn view(case: Case, id: Str, proposal: Proposal, now: Moment) -> ProposalView {
     }),
     exposes,
     new_details,
+    levels,
     proposed_at,
     status: proposal.status(case.family, date_in_pakistan(now)),
     consent: proposal.consent,
@@ -158,6 +164,13 @@ fn record_consent(caller: Staff<Text>, request: Request, id: Str, new: NewConsen
     }
 
     require_active_donor(tx, proposal.terms.donor)
+    if proposal.terms.are_outdated(state.labels, case.family) {
+      fail error.conflict(
+        "a detail is now graver than this proposal shows, so make another",
+        code: "outdated",
+      )
+    }
+
     consent = Consent { statement: new.statement, recorded_by: tx.user_id, recorded_at: tx.now }
     consented = Proposal { ..proposal, consent }
     state.proposals.put(id, Private(case.id(), consented))

@@ -88,7 +88,10 @@ spec fn State.justifies(self, row: Private<Proposal>, now: Moment) -> Bool {
     now,
   }
 
-  records.call_for(terms) and records.allow(terms) and records.bear_out(terms)
+  records.call_for(terms)
+    and records.allow(terms)
+    and records.bear_out(terms)
+    and records.have_levels_of(terms)
 }
 
 // Wherever she has just withdrawn a consent, that donor can't open any set of her family's.
@@ -203,6 +206,21 @@ pub State is saved_state.Stored {
     kept_in_order =
       tx.keeps_rule("consent follows a proposal, and neither is ever rewritten", in_order)
     proved require kept_in_order
+
+    informed = proposals.all_changes(before.proposals, (_, was, now) => {
+      row = now else return true
+      if opened(row).consent is none
+          or (was is some(old_row) and opened(old_row).consent is not none) {
+        return true
+      }
+
+      family_row = families.get(row.owner) else return false
+      not opened(row).terms.are_outdated(labels, opened(family_row))
+    })
+
+    kept_informed =
+      tx.keeps_rule("she consents to no set that shows a detail as milder than it is", informed)
+    proved require kept_informed
 
     true_record = disclosures.all_changes(before.disclosures, ((family_id, donor, _), was, now) => {
       if now is some(row) {

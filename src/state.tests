@@ -2,6 +2,7 @@
 // would notice if a rule were weakened or removed.
 import server/attachments { fake_file }
 import ./family { Scan }
+import ./level { Level }
 import ./paper { Details, Paper }
 import ./proposal { Consent, Terms, Withdrawal }
 
@@ -273,5 +274,44 @@ test "a rating is changed only by a change that does nothing else" {
 
       save_proposal(edit state, new_proposal())
     }) == not rates
+  }
+}
+
+test "she consents to no set that shows a detail as milder than it is" {
+  consent = Consent { statement: "thumbprint", recorded_by: "sana", recorded_at: Moment.epoch() }
+  withdrawal = Withdrawal { recorded_by: "sana", recorded_at: Moment.epoch() }
+
+  // The levels that were stored, the list's, her own, and whether she may consent. A proposal from
+  // before there were levels has none stored.
+  cases: List<(List<Level>, Level?, Level?, Bool)> = [
+    ([], none, none, true),
+    ([], :serious, none, true),
+    ([], :grave, none, false),
+    ([:mild], none, none, false),
+    ([:mild], :mild, none, true),
+    ([:mild], :mild, :serious, false),
+    ([:mild], :grave, :mild, true),
+    ([:grave], :mild, none, true),
+  ]
+
+  for (levels, listed, rated, is_fair) in cases {
+    var state = with_card()
+    if listed is some(level) { state.labels.put("cnic", level) }
+    if rated is some(level) {
+      change_family(edit state, family => family.rate("cnic", level))
+    }
+
+    proposal = Proposal { terms: Terms { ..new_proposal().terms, levels } }
+    consented = Proposal { ..proposal, consent }
+    save_proposal(edit state, proposal)
+    expect is_allowed("sana", state, next => save_proposal(edit next, consented)) == is_fair
+
+    for was in [proposal, consented] {
+      save_proposal(edit state, was)
+      expect is_allowed("sana", state, next => save_proposal(edit next, Proposal {
+        ..was,
+        withdrawal,
+      }))
+    }
   }
 }
