@@ -78,9 +78,16 @@ fn Search.explore(edit self, problem: Problem, chosen: Items, open: Items) fails
   // The need with the fewest options goes first, which keeps the tree narrow.
   var unmet = problem.needs.filter(need => (need & chosen) == 0)
   unmet.sort_by(need => (need & open).count_ones())
-  if unmet.any(need => (need & open) == 0) { return }
+  affordable = open & ~too_dear(problem.charges, chosen, @best_price)
+  prove every other: Items {
+    if completes(problem.needs, chosen, open, other) {
+      completes(unmet, chosen, affordable, other) or @best_price <= price_of(problem.charges, other)
+    }
+  }
 
-  bound = lower_bound(unmet, problem.charges, chosen, open)
+  if unmet.any(need => (need & affordable) == 0) { return }
+
+  bound = lower_bound(unmet, problem.charges, chosen, affordable)
   if bound >= @best_price { return }
   if unmet.is_empty() {
     (@best, @best_price) = (chosen, bound)
@@ -93,6 +100,26 @@ fn Search.explore(edit self, problem: Problem, chosen: Items, open: Items) fails
   // allow(deep-input): each level takes one of at most 64 items out of `open`
   @explore(problem, chosen | item, open & ~item)
   @explore(problem, chosen, open & ~item)
+}
+
+// The items with a charge that would by itself take the price of `chosen` to `limit`. `lower_bound`
+// counts every option as paid for, so one such charge that many needs share would hide the rest.
+fn too_dear(charges: [Charge], chosen: Items, limit: Int) -> Items {
+  claim every other: Items {
+    if is_within(chosen, other) and (other & result) != 0 { price_of(charges, other) >= limit }
+  }
+
+  slack = limit - price(charges, chosen)
+  var items: Items = 0
+  for charge in charges {
+    invariant every other: Items {
+      if is_within(chosen, other) and (other & items) != 0 { price_of(charges, other) >= limit }
+    }
+
+    if charge.price >= slack and (charge.items & chosen) == 0 { items |= charge.items }
+  }
+
+  items
 }
 
 // Each unmet need adds at least the price of its cheapest option. All of its options then count as

@@ -12,6 +12,14 @@ test "four billion sets that tie aren't each tried" {
   expect cheapest(many_ties(), u64.max_value(), 100) == 0x1111_1111_1111_1111
 }
 
+test "nor are they when every need has an option with the same high charge" {
+  var problem = many_ties()
+  problem.charges = problem.charges.map(charge => Charge { ..charge, price: 10 })
+  for need in 0..16 { problem.charges[4 * need].price = 1 }
+  problem.charges.push(Charge { items: 0x1111_1111_1111_1111, price: 1_000 })
+  expect cheapest(problem, u64.max_value(), 100) == 0x2222_2222_2222_2222
+}
+
 test "a search that runs out of steps fails, and doesn't settle for its best so far" {
   expect cheapest(many_ties(), u64.max_value(), 20) fails OutOfSteps {}
 }
