@@ -125,7 +125,9 @@ fn mark_private(caller: Staff<Text>, request: Request, id: Str, label: Str) -> R
     tx.allow_when_full()
     var family = access.open_to_change(state, tx, id).family
     if vocabulary.refusal_of(state.labels, family, [detail]) is some(refusal) { return refusal }
+    spec was = family
     family.mark_private(detail)
+    prove vocabulary.adds_only_known(state.labels, was, family)
     state.families.put(id, Private(id, family))
     http.json_of(200, Marked { withheld_papers: family.ids_withheld_by(detail) })
   })
@@ -148,7 +150,9 @@ fn rate(caller: Staff<Text>, request: Request, id: Str, label: Str, rating: Rati
   room.write_if_left(request, caller, (state, tx) => {
     var family = access.open_to_change(state, tx, id).family
     if vocabulary.refusal_of(state.labels, family, [detail]) is some(refusal) { return refusal }
+    spec was = family
     family.rate(detail, rating.level)
+    prove vocabulary.adds_only_known(state.labels, was, family)
     state.families.put(id, Private(id, family))
     http.empty(204)
   })

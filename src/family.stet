@@ -1,9 +1,11 @@
 // A family that the fund supports, and its collection of papers.
 import error
+import time { Date }
 import server/attachments
 import ./level { LabelList, Level }
 import ./marks
 import ./paper { Detail, Paper, Papers, Title, has_label, max_papers }
+import ./proposal { Terms, is_still_safe }
 
 const max_private_details = 256
 const max_ratings = 256
@@ -45,6 +47,16 @@ pub spec fn Family.alters_no_paper_of(self, was: Family) -> Bool {
     and every paper in @papers {
       if was.scans.get(paper.id) is some(scan) { @scans.get(paper.id) == scan }
     }
+}
+
+// Any set that could be shared before still can.
+pub spec fn Family.lapses_no_set_of(self, was: Family) -> Bool {
+  opaque
+  every terms: Terms {
+    every today: Date {
+      if is_still_safe(terms, was, today) { is_still_safe(terms, self, today) }
+    }
+  }
 }
 
 pub fn Family.paper(self, id: Str) -> read Paper? {
@@ -103,6 +115,7 @@ pub fn Family.mark_private(edit self, detail: Detail) {
   claim if fails or (old @private_details).has(detail) { identical(self, old self) }
   claim marks.may_follow(old self, self)
   claim @alters_no_paper_of(old self)
+  claim if (old self).is_valid() { @is_valid() }
 
   // A new mark is recorded on each paper that it withholds, and on no other.
   claim if succeeds and not (old @private_details).has(detail) {
@@ -131,6 +144,7 @@ pub fn Family.lift_mark(edit self, detail: Detail) {
   claim identical(self, (old self).with_marks_of(self))
   claim marks.may_follow(old self, self)
   claim if (old self).is_valid() { @is_valid() }
+  claim if (old self).is_valid() { @lapses_no_set_of(old self) }
 
   if not @private_details.has(detail) { return }
   @private_details.retain(marked => marked != detail)

@@ -8,7 +8,7 @@ import server/private_rows { Private }
 import server/verbs { Verbs }
 import ./access
 import ./family { Family, Scan }
-import ./paper { Details, Facts, NewTitle, Paper }
+import ./paper { Detail, Details, Facts, NewTitle, Paper, has_label }
 import ./room
 import ./scan_file { ScanFile }
 import ./state { database }
@@ -60,7 +60,13 @@ fn describe(caller: Staff<Text>, request: Request, id: Str, new: NewPaper) -> Re
       expires,
     }
 
+    spec was = family
+    prove every label: Detail {
+      if has_label(paper, label) { labels.has(label) }
+    }
+
     family.add_paper(paper)
+    prove vocabulary.adds_only_known(state.labels, was, family)
     state.families.put(id, Private(id, family))
     Created(view(family, paper)).respond()
   })

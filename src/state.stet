@@ -8,7 +8,7 @@ import ./family { Family }
 import ./level { LabelList }
 import ./marks
 import ./offer { Records }
-import ./paper { Detail, date_in_pakistan }
+import ./paper { date_in_pakistan }
 import ./proposal { Proposal }
 import ./role { Role }
 import ./vocabulary
@@ -115,15 +115,24 @@ spec fn State.shares_nothing(self, family_id: Str, donor: Str, now: Moment) -> B
   }
 }
 
-// Each label that a family has now was listed or already its own, unless the list was empty.
+// Wherever a mark has just been lifted, no proposal has changed and none of hers has lapsed. So
+// each set that was open, to a donor or to her consent, still is.
+spec fn State.lifts_marks_harmlessly_since(self, before: State) -> Bool {
+  every id: Text {
+    if before.families.row(id) is some(was)
+        and @families.row(id) is some(row)
+        and any detail in opened(was).private_details {
+          not opened(row).private_details.has(detail)
+        } {
+      opened(row).lapses_no_set_of(opened(was)) and identical(@proposals, before.proposals)
+    }
+  }
+}
+
 spec fn State.adds_only_known_labels_to(self, before: State) -> Bool {
   every id: Text {
     if before.families.row(id) is some(was) and @families.row(id) is some(row) {
-      every label: Detail {
-        if vocabulary.is_own(opened(row), label) {
-          vocabulary.is_known(before.labels, opened(was), label)
-        }
-      }
+      vocabulary.adds_only_known(before.labels, opened(was), opened(row))
     }
   }
 }
@@ -281,6 +290,7 @@ pub State is saved_state.Stored {
       proved require if before.is_valid() { after.is_valid() }
       proved require if before.is_valid() { after.justifies_proposals_since(before, tx.now) }
       proved require after.honors_withdrawals_since(before, tx.now)
+      proved require if before.is_valid() { after.lifts_marks_harmlessly_since(before) }
       proved require after.adds_only_known_labels_to(before)
     }
   }

@@ -13,7 +13,16 @@ pub spec fn is_own(family: Family, label: Detail) -> Bool {
 }
 
 pub spec fn is_known(list: LabelList, family: Family, label: Detail) -> Bool {
+  opaque
   list.size() == 0 or list.row(label) is not none or is_own(family, label)
+}
+
+// Each label that the family has now was listed or already its own, unless the list was empty.
+pub spec fn adds_only_known(list: LabelList, was: Family, now: Family) -> Bool {
+  opaque
+  every label: Detail {
+    if is_own(now, label) { is_known(list, was, label) }
+  }
 }
 
 pub fn labels_of(facts: [Fact]) -> List<Detail> {
