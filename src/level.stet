@@ -11,5 +11,7 @@ pub table Level | rank: Int {
 
 pub Level is Json
 
+claim Level.mild.rank < Level.serious.rank < Level.grave.rank
+
 // The labels that the fund has agreed on, facts and details alike.
 pub type LabelList = Table<Detail, Level>

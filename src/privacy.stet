@@ -40,7 +40,7 @@ pub fn refusal_tells_nothing(state: State, tx: Tx, opening: Opening) -> ProofOnl
 }
 
 // A share that stays open looks the same whatever else the family's record has but its papers,
-// such as her name and her marks.
+// such as her name, her marks and her ratings.
 pub fn hidden_record_changes_no_entry(
   edit state: State,
   caller: SignedIn<Text>,

@@ -85,3 +85,12 @@ pub fn Proposal.status(self, family: Family, today: Date) -> Status {
 
   if @consent is none { :awaiting_consent } else { :consented }
 }
+
+pub proof fn ratings_change_no_status(
+  proposal: Proposal,
+  family: Family,
+  ratings: Map<Detail, Level>,
+  today: Date,
+) {
+  claim proposal.status(Family { ..family, ratings }, today) == proposal.status(family, today)
+}

@@ -1,4 +1,5 @@
 // The stored data, and the rules that every change to it follows.
+import time { Date }
 import server/private_rows { Private }
 import server/saved_state { Tx }
 import server/store { InMemory, Table }
@@ -113,6 +114,17 @@ spec fn State.shares_nothing(self, family_id: Str, donor: Str, now: Moment) -> B
       not access.is_shared(self, donor, id, date_in_pakistan(now))
     }
   }
+}
+
+pub proof fn list_opens_and_closes_no_share(
+  state: State,
+  labels: LabelList,
+  donor: Str,
+  id: Str,
+  today: Date,
+) {
+  claim access.is_shared(State { ..state, labels }, donor, id, today)
+    == access.is_shared(state, donor, id, today)
 }
 
 // Wherever a mark has just been lifted, no proposal has changed and none of hers has lapsed. So
