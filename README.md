@@ -1,6 +1,6 @@
 # Sharing the Fewest Papers
 
-An HTTP document vault for a fund that supports widows in Pakistan. Caseworkers upload a family's papers, each with the facts it proves, the details it exposes and its expiry date. Given the facts that a donor requires, the vault proposes the set that reveals the least to that donor. Once her consent is recorded, the donor can download that set and nothing else.
+An HTTP document vault for a fund that supports widows in Pakistan. Caseworkers upload a family's papers, each with the facts it proves, the details it exposes and its expiry date. Given the facts that a donor requires, the vault proposes the set that reveals the least to that donor, counting the gravest details first. Once her consent is recorded, the donor can download that set and nothing else.
 
 ## Running it
 
@@ -87,7 +87,7 @@ The proofs assume that the store and sign-in work, and that the data was saved b
 - It proves every fact that it lists as required, with papers that have a file, are unexpired, and have no fact or detail that she has marked.
 - No paper in it can be dropped without losing a proof.
 - No other such set has fewer details that are new to the donor, counting `grave` ones first, then `serious`, then `mild`. Ties go to fewer new papers, and then to fewer papers.
-- Its `exposes` has just the details on those papers, and its `new_details` has just those of them that the donor hasn't been sent.
+- Its `exposes` has just the details on those papers, and its `new_details` has just those of them that the donor hasn't been sent. Each is stored with the level that it has.
 
 **Proved of the search:**
 - It's for the donor and the facts that it's asked about. If there's no such set, it names exactly the facts that can't be proved, each with the right reason.
@@ -98,25 +98,31 @@ The proofs assume that the store and sign-in work, and that the data was saved b
 - A donor is sent a scan only if its paper is in a stored set for that donor, to which she has consented and from which she hasn't withdrawn. At the moment that it's allowed, every paper in the set is unexpired, and has no fact or detail that she has marked. The check refuses nothing else.
 - The download is recorded before the scan is sent.
 - Once she marks a fact or a detail of one of a set's papers, the set never opens again, even if the mark is lifted. This covers any run of changes in which the paper stays. That a removed paper's id never comes back is left to the store.
+- Lifting a mark changes no proposal, and lapses none of her sets. So each set that was open, to a donor or to her consent, still is.
+- Whether a set is open doesn't depend on the fund's list or on her ratings.
 - After any change that withdraws a consent, none of her family's sets is open to that donor. The step that closes them changes no other set. That they get the first set's record, and that a refusal or a repeat doesn't close them, is only tested. A set that has expired is closed by the clock, so it would open again if the clock were set back.
 - The only other route that sends a scan is the staff's download, which sends it from a family that was opened for that caller.
+
+**Proved of labels:** while the list isn't empty, no route gives a stored family a label that's neither listed nor already its own. The check that gives `unknown_label` refuses nothing else.
 
 **Proved of what's kept hidden:**
 - For staff, a family's records open only to its caseworker or an admin.
 - Whoever is refused a family, a proposal or a shared paper by those checks gets the same 404, whatever is stored.
-- An entry in a donor's list has ids, and which required facts each paper proves. It names no paper outside the set, and no fact that wasn't required. While it's open, it doesn't depend on her name, her caseworker or her marks. These proofs don't cover paging, a reply's other headers, or timing.
+- An entry in a donor's list has ids, and which required facts each paper proves. It names no paper outside the set, and no fact that wasn't required. While it's open, it doesn't depend on her name, her caseworker, her marks or her ratings. These proofs don't cover paging, a reply's other headers, or timing.
 
-**Proved of every route, and also checked on every change:** papers, scans, proposed sets and consents are never rewritten, and a withdrawal is final. Only her caseworker or an admin changes a family or its proposals. A mark is recorded on the papers that it withholds, and is lifted only by a change that does nothing to the family but to its marks. A record of a download is made for that donor alone, has its paper's details, and stays until the family is erased. An erased family leaves no rows.
+**Proved of every route, and also checked on every change:** papers, scans, proposed sets and consents are never rewritten, and a withdrawal is final. Only her caseworker or an admin changes a family or its proposals. A mark is recorded on the papers that it withholds, and is lifted only by a change that does nothing to the family but to its marks. A record of a download is made for that donor alone, has its paper's details, and stays until the family is erased. An erased family leaves no rows. No consent is recorded for a set that has a detail stored as milder than it is at that moment. Only an admin changes the list, and that changes no family, proposal or record of a download. A change to her ratings does nothing else to her family, and nothing to any proposal.
 
 **Only tested:**
-- That each handler passes on what the request said, saves the mark, consent or withdrawal that it was asked for, and replies with what's stored. That includes showing her `exposes`, and that a valid request is accepted.
+- That each handler passes on what the request said, saves the list, rating, mark, consent or withdrawal that it was asked for, and replies with what's stored. That includes showing her `exposes` and `levels`, and that a valid request is accepted.
+- A family's `unlisted`, which labels an `unknown_label` names, and which refusal comes first.
+- How fast the search is.
 - Cleaning pictures, and that an upload is done once for its idempotency key.
 - Working out today's date in Pakistan, which the code and its claims share.
 - Accounts and roles, that an active admin is always left, the spelling of labels, the limits, and paging.
 - That a download isn't recorded if a condition would keep the scan from being sent.
 - That removed scans and erased records leave the data folder, and that a repeated request shows nothing of an erased family.
 - That she can still mark a detail, refuse or withdraw when memory is full. A full disk isn't tested for that.
-- That no route's reply shows an outsider a proposal that awaits consent, another paper, a mark, another donor's download, or why a share has closed.
+- That no route's reply shows an outsider a proposal that awaits consent, another paper, a mark, a rating, a level, another donor's download, or why a share has closed.
 - What survives crashes and races.
 
 **Not checked at all:** that a caseworker's labels are true and complete. The vault doesn't decode a picture's pixels or its color profile, so it won't notice damage or text inside those. An id shows when it was made, so a donor can tell when a family or a shared paper was entered.

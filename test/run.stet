@@ -1,5 +1,6 @@
 // Runs the built server at its limits: 64 papers with 32 details each, 32 required facts, 256
-// private details, and a PDF and a photo of 16 MiB. Tests of behavior are in src/main.tests.
+// private details, 256 ratings, a list of 500 labels, and a PDF and a photo of 16 MiB. Tests of
+// behavior are in src/main.tests.
 import codec
 import exec
 import json { Json }
@@ -8,6 +9,16 @@ import web
 import ./vault { WithId, add_donor, add_paper, label, log_in, requirements, scan, start }
 
 data Proposal is Json { id: Text, papers: List<WithId> }
+
+fn put_list(admin: web.Client, labels: Map<Text, Text>) {
+  body = json.object().put("labels", labels).finish()
+  _ = admin.request("/labels", web.Request { method: "PUT", body: :json(body) })
+}
+
+fn rate(staff: web.Client, family: Str, detail: Int, level: Str) {
+  rating = web.Request { method: "PUT", body: :json(json.object().put("level", level).finish()) }
+  _ = staff.request("/families/{family}/ratings/{label("detail", detail)}", rating)
+}
 
 // Only the first paper proves fact 0, so it has to be chosen. It has the largest scan.
 fn add_largest_family(staff: web.Client) -> Text {
@@ -24,7 +35,40 @@ fn add_largest_family(staff: web.Client) -> Text {
     _ = staff.request("/families/{family}/private-details/{mark}", web.Request { method: "PUT" })
   }
 
+  for at in 0..256 { rate(staff, family, at, "grave") }
+  put_list(staff, Map.of_pairs(List.filled_by(500, at => (label("detail", 200 + at), "mild"))))
   family
+}
+
+// Each fact has one paper with just detail 0, which is grave, and one with ten serious details.
+fn check_one_grave_detail(admin: web.Client, donor: Str) {
+  var labels = Map<Text, Text>()
+  for at in 0..32 { labels[label("fact", at)] = "mild" }
+  for at in 0..=320 {
+    labels[label("detail", at)] = if at == 0 { "grave" } else { "serious" }
+  }
+
+  put_list(admin, labels)
+
+  family = admin.post_json<WithId>("/families", `{"name":"Zainab"}`).id
+  var with_grave = List<WithId>(), without_grave = List<WithId>()
+  for at in 0..32 {
+    with_grave.push(add_paper(admin, family, [at], [0], 100))
+    without_grave.push(
+      add_paper(admin, family, [at], List.filled_by(10, i => 1 + 10 * at + i), 100)
+    )
+  }
+
+  for best in [without_grave, with_grave] {
+    started = Clock.monotonic()
+    proposal =
+      admin.post_json<Proposal>("/families/{family}/proposals", requirements(donor, 32).finish())
+    if Clock.monotonic() - started >= 1s { panic("the search took a second") }
+    if proposal.papers != best { panic("the wrong papers were proposed") }
+    rate(admin, family, 0, "serious")
+  }
+
+  put_list(admin, Map())
 }
 
 // The facts come in threes, each paper proves two of a three, and all papers tie. That defeats the
@@ -65,6 +109,7 @@ fn main() {
   donor = add_donor(staff, "relief")
   check_hardest_search(staff, donor)
   check_largest_photo(staff)
+  check_one_grave_detail(staff, donor)
 
   family = add_largest_family(staff)
   proposal =

@@ -45,7 +45,13 @@ pub fn label(kind: Str, number: Int) -> Text { "{kind}_{number}_".pad_end(64, 'x
 
 pub fn scan(size: Size) -> List<u8> { "%PDF-1.4".pad_end(size, 'x').into_bytes() }
 
-pub fn add_paper(staff: web.Client, family: Str, facts: [Int], details: [Int], scan_size: Size) {
+pub fn add_paper(
+  staff: web.Client,
+  family: Str,
+  facts: [Int],
+  details: [Int],
+  scan_size: Size,
+) -> ignorable WithId {
   paper = NewPaper {
     title: "ک".repeat(200),
     proves: facts.map(fact => label("fact", fact)),
@@ -55,6 +61,7 @@ pub fn add_paper(staff: web.Client, family: Str, facts: [Int], details: [Int], s
   id = staff.post_json<WithId>("/families/{family}/papers", json.encode(paper)).id
   upload = web.Request { method: "PUT", body: :bytes("application/pdf", scan(scan_size)) }
   _ = staff.request("/families/{family}/papers/{id}/file", upload)
+  WithId { id }
 }
 
 pub fn requirements(donor: Str, fact_count: Size) -> json.Writer {
