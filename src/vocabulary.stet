@@ -59,9 +59,28 @@ data UnknownLabels is Json {
 pub fn refusal_of(list: LabelList, family: Family, labels: [Detail]) -> Response? {
   claim (result is none) == every label in labels { is_known(list, family, label) }
 
-  unknown = missing_from(list, labels).filter(label => not has_as_own(family, label))
+  unknown = unknown_among(list, family, labels)
   if unknown.is_empty() { return none }
   http.json(422, json.encode(UnknownLabels { labels: unknown }))
+}
+
+// With a loop here, each route's proof goes by this claim. It gets lost in the sort otherwise.
+fn unknown_among(list: LabelList, family: Family, labels: [Detail]) -> List<Detail> {
+  claim every label: Detail {
+    result.has(label) == (labels.has(label) and not is_known(list, family, label))
+  }
+
+  missing = missing_from(list, labels)
+  var unknown = List<Detail>()
+  for done, label in missing {
+    invariant every other: Detail {
+      unknown.has(other) == (missing[..done].has(other) and not is_own(family, other))
+    }
+
+    if not has_as_own(family, label) { unknown.push(label) }
+  }
+
+  unknown
 }
 
 fn has_as_own(family: Family, label: Detail) -> Bool {
