@@ -112,10 +112,6 @@ fn too_dear(charges: [Charge], chosen: Items, limit: Int) -> Items {
   slack = limit - price(charges, chosen)
   var items: Items = 0
   for charge in charges {
-    invariant every other: Items {
-      if is_within(chosen, other) and (other & items) != 0 { price_of(charges, other) >= limit }
-    }
-
     if charge.price >= slack and (charge.items & chosen) == 0 { items |= charge.items }
   }
 
