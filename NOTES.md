@@ -19,6 +19,8 @@ None.
 13. Her consent is never recorded for a set that shows a detail as milder than it is at that moment.
 14. No change to the fund's list or to a rating lifts or weakens a mark, alters a paper or a proposal, or opens or closes a share.
 15. Donors are never shown ratings or levels.
+16. A correction of a paper's expiry date changes nothing of any paper but that date.
+17. No paper is proposed, and no download of it by a donor starts, while it's expired by the date that it has at that moment.
 
 ## Other rules
 - A set reveals the least if it has the fewest `grave` details that are new to this donor, then the fewest new `serious` ones, and then the fewest new `mild` ones. Ties go to the fewest papers that are new to them, and then to the fewest papers.
@@ -26,19 +28,20 @@ None.
 - A proposal's `levels` never change, and one that was stored before there were levels shows `serious` throughout. Its consent gets 409 `outdated` while any detail in `exposes` has a higher level than it shows, even one that the donor has seen. Every other refusal of a consent comes first.
 - Her caseworker enters a donor's requirements. A donor who could run the search would learn what the family has and hides.
 - If some facts can't be proved, the rest aren't offered.
-- Consent doesn't run out by itself. It lasts until she withdraws it or a paper in the set can no longer be shared.
+- Consent doesn't run out by itself. It lasts until she withdraws it, and opens the set whenever all of its papers can be shared.
 - While the fund's list isn't empty, a new paper, proposal, mark or rating may use only listed labels and the family's own, which are those now on its papers, marks and ratings. A paper counts even if it has no file. `unknown_label` comes straight after the check of access, so it's before `no_such_donor`, a limit's 409 and any gaps. Lifting a mark or removing a rating never gets it.
 - A mark covers only its own label. So one on `home_address` doesn't cover an older paper that's labeled `address`, which the family's `unlisted` points out.
 - A new family's name or paper's title is refused if it has only white space, which includes Unicode's spaces and zero-width characters.
 - A paper is valid through the whole of its expiry date, in Pakistan's time (UTC+5).
-- A paper isn't proposed until its file has been uploaded. To correct a paper, remove it and add it again.
+- A paper isn't proposed until its file has been uploaded. To correct anything but its expiry date, remove it and add it again.
 - A picture is turned as its first Exif block says. An Exif block that can't be read is dropped, and doesn't make the picture broken. An orientation that's only in XMP, or a color space that's only in Exif, is lost, as it is in a browser.
 - An upload that fails while its file is being saved, as on a full disk, has used its idempotency key. The same upload can be repeated with that key, and another needs a new one.
 - Within a family, one label is one detail. So two people's card numbers need two labels, such as `her_cnic` and `son_cnic`.
 - A private detail is withheld even from a donor who has already seen it.
 - A whole set lapses when any of its papers expires, is removed or is withheld by a mark. Lifting the mark doesn't revive it. That goes for a mark that was stored before marks covered facts, unless it had been lifted by then.
-- A set that had already lapsed stays `lapsed` when she withdraws from another.
-- A withdrawal that was recorded before rule 11 doesn't close her other sets, and nor does repeating it. A set that it left open stays open until she withdraws again, from a set that isn't yet withdrawn.
+- Correcting an expired paper's date revives each set that nothing else holds back, with the consent that it had. That goes for a paper that really had expired, as well as for a slip. Donors aren't told of a correction.
+- A set that had already lapsed stays `lapsed` when she withdraws from another. If she had consented to it, for that same donor, no correction revives it (rule 11), even after she consents to a new set. That goes for withdrawals from before dates could be corrected.
+- A withdrawal that was recorded before rule 11 doesn't close her other sets, and nor does repeating it. A set that it left open stays open until she withdraws again, from a set that isn't yet withdrawn. But once it lapses, no correction revives it.
 - A withdrawal or a lapse stops new downloads. One that has already begun isn't cut off.
 - What a donor has seen is remembered after a withdrawal or the paper's removal, until the family is erased.
 - A removed paper's scan, or an erased family's, is deleted from the data folder at once. The rest of what was removed can stay in the store's files for a day. A reply that was kept for an idempotency key can stay for two.
@@ -47,5 +50,5 @@ None.
 - A donor is shown ids, and which of their required facts each paper proves. They get the same 404 for every paper that they can't have. An id shows when a family or a paper was entered, and two donors get the same id for a family.
 - A gap's reason is `private` only if every paper for that fact is withheld by a mark. If renewing a paper would prove it, the reason is `expired`.
 - If the family's papers, marks or disclosures, or the date, change during a search, the request gets 409 `changed` and can be sent again. So it does if a detail on any of her papers that has a file changes level.
-- When the server's memory is full, whatever adds a record gets 507, including a consent and a paper's first download, and so does any change to the list or to a rating. A little room is kept so that she can still mark a detail, refuse or withdraw, and so that papers and families can be removed or handed over. That room lets one withdrawal close about 500 ordinary sets, or 4 of the largest. Past that it gets 507 and closes none, though a mark or a removal still closes them.
+- When the server's memory is full, whatever adds a record gets 507, including a consent and a paper's first download, and so does any change to the list, a rating or an expiry date. A little room is kept so that she can still mark a detail, refuse or withdraw, and so that papers and families can be removed or handed over. That room lets one withdrawal close about 500 ordinary sets, or 4 of the largest. Past that it gets 507 and closes none, though a mark or a removal still closes them.
 - An admin chooses each person's first password and can reset a donor's or a caseworker's, so an admin is trusted not to act as them.
