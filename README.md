@@ -55,6 +55,7 @@ curl -s -H "Authorization: Bearer $(log_in relief)" $api/shares/$share/papers/$p
 | | `PUT`, `DELETE /families/:id/ratings/:label` | Records the `level` that she gives a label, or removes her rating |
 | | `POST`, `GET /families/:id/papers` | Describes a paper by `title`, `proves`, `exposes` and `expires` (a date or null), or lists them |
 | | `PUT`, `GET /families/:id/papers/:paper/file` | Uploads its PDF, JPEG, PNG or WebP, once, or downloads it |
+| | `PUT /families/:id/papers/:paper/expires` | Corrects its `expires` (a date or null), and returns the paper |
 | | `DELETE /families/:id/papers/:paper` | Removes a paper |
 | | `POST`, `GET /families/:id/proposals` | Proposes a set for `donor` that proves the `required` facts, or lists the proposals |
 | | `GET /proposals/:id` | Shows the set, what it `exposes` and their `levels`, its `new_details`, and its `status`: `awaiting_consent`, `consented`, `withdrawn` or `lapsed` |

@@ -95,6 +95,21 @@ pub fn Family.add_scan(edit self, paper_id: Str, take scan: Scan) {
   @scans[paper_id] = scan
 }
 
+pub fn Family.correct_expiry(edit self, id: Str, expires: Date?) {
+  claim succeeds == ((old self).paper(id) is not none)
+  claim if fails { identical(self, old self) }
+  claim identical(self, Family { ..old self, papers: @papers })
+  claim @papers.size == (old @papers).size
+  claim if (old self).is_valid() {
+    every at, was in old @papers {
+      @papers[at] == if was.id == id { Paper { ..was, expires } } else { was }
+    }
+  }
+
+  at = error.found(@papers.find_where(paper => paper.id == id))
+  @papers[at].expires = expires
+}
+
 pub fn Family.remove_paper(edit self, id: Str) {
   claim if succeeds { @paper(id) is none and not @scans.has(id) }
   claim every paper in @papers { (old @papers).has(paper) }

@@ -12,7 +12,8 @@ import server/two_worlds
 import ./samples
 import ./scenes {
   add_family, add_paper, add_person, add_widow, add_widow_without_papers, describe_photo,
-  empty_list, log_in, paper_ids, put_list, rate, read_pages, scan_of, usual_list,
+  empty_list, log_in, paper_ids, put_list, rate, read_pages, scan_of, today, tomorrow, usual_list,
+  yesterday,
 }
 
 fn with_server(scene: fn()) {
@@ -1017,7 +1018,7 @@ test "whoever wrote to a family, no repeat shows any of it once it's erased" wit
     creator = client.with_header("idempotency-key", "new")
     family = "/families/{creator.post("/families", new_family).text_at("id")}"
     expect client.put("{family}/caseworker", handover(sana)).status() == 204
-    _ = add_paper(client, family, "Zainab card", ["identity"], ["cnic"])
+    card = add_paper(client, family, "Zainab card", ["identity"], ["cnic"])
     ask = json.object().put("donor", donor.id).put("required", ["identity"]).finish()
     id = client.post("{family}/proposals", ask).text_at("id")
 
@@ -1027,6 +1028,7 @@ test "whoever wrote to a family, no repeat shows any of it once it's erased" wit
       ("POST", "{family}/proposals", ask),
       ("POST", "/proposals/{id}/consent", `{"statement":"thumbprint"}`),
       ("PUT", "{family}/private-details/cnic", ""),
+      ("PUT", "{family}/papers/{card}/expires", `{"expires":null}`),
     ]
 
     for (method, path, body) in writes {
@@ -1583,6 +1585,134 @@ test "a consent that races with a higher level is recorded just if it comes firs
   })
 }
 
+test "a mistyped year is put right, and the paper keeps its place and its file" with scenarios {
+  with_server(() => {
+    (sana, relief) = (add_person("sana", "caseworker").client, add_person("relief", "donor"))
+    widow = add_widow_without_papers(sana)
+    (card, certificate) = (widow.add_card("2021-05-01"), widow.add_certificate())
+    refused = widow.propose(relief, ["identity"])
+    expect refused.status() == 422 and refused.text_at("error") == "unprovable"
+    expect refused.text_at("gaps.0.reason") == "expired"
+
+    before = sana.get("{widow.family}/papers")
+    corrected = widow.correct(card, "2091-05-01")
+    expect corrected.status() == 200 and corrected.json_at("has_file") == "true"
+    expect corrected.body == before.json_at("papers.0").replace("2021-05-01", "2091-05-01")
+    expect widow.best_for(relief, "identity") == [card]
+
+    power_loss()
+    start([])
+    after = sana.get("{widow.family}/papers")
+    expect paper_ids(after) == [card, certificate]
+    expect after.body == before.body.replace("2021-05-01", "2091-05-01")
+    expect sana.get("{widow.family}/papers/{card}/file").body == scan_of("card")
+  })
+}
+
+test "an open set stays open through a correction, and its paper has still been seen"
+    with scenarios {
+  with_server(() => {
+    (sana, relief) = (add_person("sana", "caseworker").client, add_person("relief", "donor"))
+    widow = add_widow_without_papers(sana)
+    card = widow.add_card(tomorrow)
+    id = widow.share(relief, ["identity"])
+    expect relief.download(id, card).status() == 200
+    paths = ["/proposals/{id}", "{widow.family}/disclosures"]
+    (records, shares) = (paths.map(path => sana.get(path).body), relief.client.get("/shares").body)
+
+    for _ in 0..2 {
+      corrected = widow.correct(card, none)
+      expect corrected.status() == 200 and corrected.json_at("expires") == "null"
+    }
+
+    expect paths.map(path => sana.get(path).body) == records
+    expect relief.client.get("/shares").body == shares
+    expect relief.download(id, card).body == scan_of("card")
+    again = widow.propose(relief, ["identity"])
+    expect paper_ids(again) == [card] and again.json_at("new_details") == "[]"
+  })
+}
+
+test "a date in the past lapses a set, and undoing the slip brings it back" with scenarios {
+  with_server(() => {
+    (sana, relief) = (add_person("sana", "caseworker").client, add_person("relief", "donor"))
+    widow = add_widow_without_papers(sana)
+    (card, passport, certificate) =
+      (widow.add_card(), widow.add_passport(), widow.add_certificate())
+    first = widow.share(relief)
+    agreed = sana.get("/proposals/{first}")
+    expect paper_ids(agreed) == [card, certificate]
+    expect widow.correct(card, today).status() == 200 and widow.status(first) == "consented"
+
+    expect widow.correct(card, yesterday).status() == 200 and widow.status(first) == "lapsed"
+    expect relief.client.get("/shares").int_at("shares.size") == 0
+    for paper in [card, certificate] { expect relief.download(first, paper).status() == 404 }
+    proposed = widow.propose(relief)
+    expect paper_ids(proposed) == [passport, certificate]
+
+    expect widow.correct(card, tomorrow).status() == 200 and widow.status(first) == "consented"
+    expect sana.get("/proposals/{first}").body == agreed.body
+    expect read_pages(relief.client, "/shares", 200) == [[first]]
+    expect relief.download(first, card).body == scan_of("card")
+    expect relief.download(first, certificate).body == scan_of("certificate")
+    second = proposed.text_at("id")
+    expect widow.status(second) == "awaiting_consent"
+    for id in [first, second] { expect relief.download(id, passport).status() == 404 }
+  })
+}
+
+test "a proposal with two wrong dates is back once both are put right" with scenarios {
+  with_server(() => {
+    (sana, relief) = (add_person("sana", "caseworker").client, add_person("relief", "donor"))
+    widow = add_widow_without_papers(sana)
+    (card, certificate) = (widow.add_card(), widow.add_certificate())
+    id = widow.propose(relief).text_at("id")
+    for paper in [card, certificate] { expect widow.correct(paper, yesterday).status() == 200 }
+    expect widow.correct(card, none).status() == 200 and widow.status(id) == "lapsed"
+    refused = widow.consent(id)
+    expect refused.status() == 409 and refused.text_at("error") == "lapsed"
+
+    expect widow.correct(certificate, none).status() == 200
+    expect widow.status(id) == "awaiting_consent" and widow.consent(id).status() == 200
+  })
+}
+
+test "a correction that's malformed, or isn't by her staff, changes nothing" with scenarios {
+  with_server(() => {
+    (sana, omar) =
+      (add_person("sana", "caseworker").client, add_person("omar", "caseworker").client)
+    (widow, relief) = (add_widow_without_papers(sana), add_person("relief", "donor"))
+    (papers, card) = ("{widow.family}/papers", widow.add_card())
+    body =
+      `{"title":"certificate","proves":["widowhood"],"exposes":["husband_name"],"expires":null}`
+    certificate = sana.post(papers, body).text_at("id")
+    before = sana.get(papers).body
+
+    for bad in [
+      "\{}",
+      `{"expires":"2027-02-30"}`,
+      `{"expires":null,"title":"Card"}`,
+      `{"expires":""}`,
+    ] {
+      expect (bad, sana.put("{papers}/{card}/expires", bad).status()) == (bad, 400)
+    }
+
+    for (outsider, status) in [(omar, 404), (relief.client, 403)] {
+      expect scenes.Widow { ..widow, caseworker: outsider }.correct(card, yesterday).status()
+        == status
+    }
+
+    expect add_widow(sana, "Noor").correct(card, yesterday).status() == 404
+    expect sana.get(papers).body == before
+
+    corrected = scenes.Widow { ..widow, caseworker: log_in("admin") }.correct(certificate, tomorrow)
+    expect corrected.status() == 200 and corrected.json_at("has_file") == "false"
+    expect corrected.text_at("expires") == tomorrow
+    expect sana.delete("{papers}/{certificate}").status() == 204
+    expect widow.correct(certificate, tomorrow).status() == 404
+  })
+}
+
 // A caseworker, a family that has been through every step, and its donor. The next three tests
 // find each route by themselves.
 fn set_up_customer(name: Str) -> Customer {
@@ -1590,6 +1720,7 @@ fn set_up_customer(name: Str) -> Customer {
   (widow, spare) = (add_widow(caseworker.client, name), log_in(name))
   _ = add_paper(caseworker.client, widow.family, "{name} letter", ["{name}_fact"], [])
   _ = widow.propose(donor, ["children"])
+  _ = widow.correct(widow.certificate, tomorrow)
   _ = caseworker.client.put("{widow.family}/private-details/{name}_secret", "")
   _ = rate(caseworker.client, widow.family, "{name}_worry", "grave")
   _ = caseworker.client.put("{widow.family}/caseworker", handover(caseworker))
@@ -1676,8 +1807,27 @@ test "a donor with a share can't tell what else the family has, hides or has sho
     for (outsider, status) in [(donor.client, 403), (omar, 404)] {
       expect outsider.delete("{widow.family}/papers/{widow.registration}").status() == status
       expect outsider.delete("/people/{other_donor.id}").status() == 403
+      expect scenes.Widow { ..widow, caseworker: outsider }.correct(widow.card, none).status()
+        == status
     }
 
+    worlds.also_get(["/shares?limit=1"])
+  })
+}
+
+test "a donor isn't told that a date in their set was corrected" with scenarios {
+  set_time_limit(5m)
+  two_worlds.run(with_server, worlds => {
+    (sana, donor) = (add_person("sana", "caseworker").client, add_person("relief", "donor"))
+    widow = add_widow(sana, "Bibi")
+    id = widow.share(donor)
+    _ = worlds.secretly(
+      owner: sana,
+      outsiders: [donor.client],
+      () => widow.correct(widow.card, none),
+    )
+    expect donor.download(id, widow.card).status() == 200
+    expect donor.client.delete("/people/{donor.id}").status() == 403
     worlds.also_get(["/shares?limit=1"])
   })
 }
@@ -1731,9 +1881,10 @@ test "when memory is short, nothing is added, and access can still be taken away
       donor.download(agreed, widow.card),
       admin.put("/labels", usual_list),
       rate(client, family, "cnic", "grave"),
+      widow.correct(widow.card, none),
     ]
 
-    expect additions.map(reply => reply.status()) == List.filled(8, 507)
+    expect additions.map(reply => reply.status()) == List.filled(9, 507)
 
     expect client.put("{family}/private-details/cnic", "").status() == 200
     closings = [

@@ -20,6 +20,7 @@ pub fn add_routes(edit router: http.Router<Text>) {
   router.write("POST /families/:id/papers", describe)
   router.read("GET /families/:id/papers", list)
   router.write("DELETE /families/:id/papers/:paper_id", remove)
+  router.write("PUT /families/:id/papers/:paper_id/expires", correct_expiry)
   router.stream("GET /families/:id/papers/:paper_id/file", download)
   router.with(http.Options { max_body: max_scan_bytes }, group => {
     group.write("PUT /families/:id/papers/:paper_id/file", upload)
@@ -78,6 +79,24 @@ fn list(caller: Staff<Text>, request: Request, id: Str) -> PaperList {
   database.read(request, state => {
     family = access.open_case(state, caller, id).family
     PaperList { papers: family.papers.map(paper => view(family, paper)) }
+  })
+}
+
+data Correction is Json { expires: Date?? }
+
+fn correct_expiry(
+  caller: Staff<Text>,
+  request: Request,
+  id: Str,
+  paper_id: Str,
+  correction: Correction,
+) -> Response {
+  expires = error.check_field("expires", correction.expires, "is needed, and may be null")
+  room.write_if_left(request, caller, (state, tx) => {
+    var family = access.open_to_change(state, tx, id).family
+    family.correct_expiry(paper_id, expires)
+    state.families.put(id, Private(id, family))
+    http.json_of(200, view(family, family.paper(paper_id) else panic("it was just corrected")))
   })
 }
 

@@ -175,3 +175,26 @@ pub fn Widow.mark(self, label: Str) -> Reply {
 pub fn Widow.best_for(self, donor: Person, fact: Text) -> List<Text> {
   paper_ids(@propose(donor, [fact]))
 }
+
+// The days around a scene's first, in Pakistan.
+pub const yesterday = "2027-02-28"
+pub const today = "2027-03-01"
+pub const tomorrow = "2027-03-02"
+
+// Each of these returns the new paper's id.
+pub fn Widow.add_card(self, expires: Text? = none) -> Text {
+  add_paper(@caseworker, @family, "card", ["identity"], ["her_cnic"], expires)
+}
+
+pub fn Widow.add_passport(self) -> Text {
+  add_paper(@caseworker, @family, "passport", ["identity"], ["her_cnic", "photo"])
+}
+
+pub fn Widow.add_certificate(self) -> Text {
+  add_paper(@caseworker, @family, "certificate", ["widowhood"], ["husband_name"])
+}
+
+pub fn Widow.correct(self, paper_id: Str, expires: Text?) -> Reply {
+  body = json.object().put("expires", expires).finish()
+  @caseworker.put("{@family}/papers/{paper_id}/expires", body)
+}

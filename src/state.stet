@@ -192,11 +192,14 @@ pub State is saved_state.Stored {
 
     papers_fixed = families.all_changes(before.families, (_, was, now) => match (was, now) {
       (some(old_row), some(new_row)) => keeps_papers(opened(old_row), opened(new_row))
+        or corrects_one_date(opened(old_row), opened(new_row))
       else => true
     })
 
-    kept_papers_fixed =
-      tx.keeps_rule("a paper and its scan can be removed, but never altered", papers_fixed)
+    kept_papers_fixed = tx.keeps_rule(
+      "a paper and its scan are never altered, but for one date by itself",
+      papers_fixed,
+    )
     proved require kept_papers_fixed
 
     marks_kept = families.all_changes(before.families, (_, was, now) => match (was, now) {
@@ -323,6 +326,19 @@ fn keeps_papers(was: Family, now: Family) -> Bool {
 
   now.papers.all(paper => was.papers.has(paper) or was.paper(paper.id) is none)
     and was.scans.all((id, scan) => now.paper(id) is none or now.scans.get(id) == scan)
+}
+
+// Her whole record is as it was, but for the expiry date of one paper.
+fn corrects_one_date(was: Family, now: Family) -> Bool {
+  for at, paper in now.papers {
+    if at < was.papers.size and paper != was.papers[at] {
+      var corrected = copy was
+      corrected.papers[at].expires = paper.expires
+      return now == corrected
+    }
+  }
+
+  false
 }
 
 fn moves_on(was: Proposal, now: Proposal) -> Bool {

@@ -97,6 +97,29 @@ test "a scan can be added, but never replaced" {
   )
 }
 
+type Extra = other_date | title | details | order | file | handover
+
+test "one paper's date is corrected by a change that does nothing else to her record" {
+  var state = with_card()
+  change_family(edit state, family => family.add_paper(Paper { ..card(), id: "deed" }))
+  change_family(edit state, family => family.add_scan("card", scan("a")))
+  (id, date) = (each("card", "deed"), Date.of(2031, 5, 1))
+  expect may_change(state, family => family.correct_expiry(id, date))
+  for extra in Extra.all {
+    expect not may_change(state, family => {
+      family.correct_expiry(id, date)
+      match extra {
+        :other_date => for edit paper in family.papers { paper.expires = date }
+        :title => family.papers[0].title = "Another"
+        :details => family.papers[1].exposes = []
+        :order => family.papers.reverse()
+        :file => family.scans["card"] = scan("b")
+        :handover => family.caseworker = "omar"
+      }
+    })
+  }
+}
+
 test "a mark is recorded on the papers that it withholds, for good" {
   var state = with_card()
   expect may_change(state, family => family.mark_private("cnic"))
