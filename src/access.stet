@@ -83,6 +83,7 @@ spec fn is_agreed(state: State, donor: Str, id: Str, share: Share) -> Bool {
     and share.proposal.terms.donor == donor
     and share.proposal.consent is not none
     and share.proposal.withdrawal is none
+    and not share.proposal.stays_lapsed
 }
 
 pub fn open_share(state: State, caller: SignedIn<Text>, id: Str, today: Date) -> Share? {
@@ -104,6 +105,7 @@ pub spec fn is_shared(state: State, donor: Str, id: Str, today: Date) -> Bool {
     and proposal.terms.donor == donor
     and proposal.consent is not none
     and proposal.withdrawal is none
+    and not proposal.stays_lapsed
     and is_still_safe(proposal.terms, family, today)
 }
 

@@ -1713,6 +1713,108 @@ test "a correction that's malformed, or isn't by her staff, changes nothing" wit
   })
 }
 
+test "no correction revives a set that she had agreed to before she withdrew" with scenarios {
+  (is_slip, is_from_same_set) = (each(false, true), each(false, true))
+  with_server(() => {
+    (sana, relief) = (add_person("sana", "caseworker").client, add_person("relief", "donor"))
+    widow = add_widow_without_papers(sana)
+    (card, certificate) = (widow.add_card(today), widow.add_certificate())
+    (both, other) = (widow.share(relief), widow.share(relief, ["widowhood"]))
+    if is_slip { expect widow.correct(card, yesterday).status() == 200 } else { wait(10h) }
+    withdrawn = if is_from_same_set { both } else { other }
+    expect sana.delete("/proposals/{withdrawn}/consent").status() == 204
+    before = sana.get("/proposals/{both}")
+    expect before.text_at("status") == if is_from_same_set { "withdrawn" } else { "lapsed" }
+
+    expect widow.correct(card, none).status() == 200
+    power_loss()
+    start([])
+    expect sana.get("/proposals/{both}").body == before.body
+    expect widow.consent(both).text_at("error") == before.text_at("status")
+    expect relief.client.get("/shares").int_at("shares.size") == 0
+    for paper in [card, certificate] { expect relief.download(both, paper).status() == 404 }
+
+    // A new consent opens just its own set, and that one outlasts a slip.
+    again = widow.share(relief, ["identity"])
+    for date in [yesterday, tomorrow] { expect widow.correct(card, date).status() == 200 }
+    expect read_pages(relief.client, "/shares", 200) == [[again]]
+    expect relief.download(both, certificate).status() == 404
+  })
+}
+
+type Meanwhile =
+  | refusal
+  | withdrawal_from_other_donor
+  | neighbors_withdrawal
+  | withdrawal
+  | withdrawal_and_new_consent
+  | mark_on_card
+  | lifted_mark_on_card
+  | certificate_removed
+
+test "a correction revives a set just if nothing else has closed it meanwhile" with scenarios {
+  meanwhile = each(Meanwhile.all)
+  with_server(() => {
+    sana = add_person("sana", "caseworker").client
+    (relief, trust) = (add_person("relief", "donor"), add_person("trust", "donor"))
+    (widow, neighbor) = (add_widow(sana, "Bibi"), add_widow(sana, "Noor"))
+
+    // Her latest withdrawal is what counts, whichever set it was from.
+    oldest = widow.propose(relief, ["children"]).text_at("id")
+    expect sana.delete("/proposals/{widow.share(relief)}/consent").status() == 204
+    (agreed, undecided) = (widow.share(relief), widow.propose(relief).text_at("id"))
+    expect widow.correct(widow.card, yesterday).status() == 200
+
+    undone = match meanwhile {
+      :refusal => "/proposals/{oldest}/consent"
+      :withdrawal_from_other_donor => "/proposals/{widow.share(trust)}/consent"
+      :neighbors_withdrawal => "/proposals/{neighbor.share(relief)}/consent"
+      :withdrawal | :withdrawal_and_new_consent =>
+        "/proposals/{widow.consent(oldest).text_at("id")}/consent"
+      :mark_on_card | :lifted_mark_on_card => {
+        expect widow.mark("cnic").status() == 200
+        "{widow.family}/private-details/{if meanwhile is :mark_on_card { "other" } else { "cnic" }}"
+      }
+      :certificate_removed => "{widow.family}/papers/{widow.certificate}"
+    }
+
+    expect sana.delete(undone).status() == 204
+    if meanwhile is :withdrawal_and_new_consent { _ = widow.share(relief, ["children"]) }
+    expect widow.correct(widow.card, none).status() == 200
+
+    statuses = match meanwhile {
+      :refusal | :withdrawal_from_other_donor | :neighbors_withdrawal =>
+        ("consented", "awaiting_consent")
+      :withdrawal | :withdrawal_and_new_consent => ("lapsed", "awaiting_consent")
+      :mark_on_card | :lifted_mark_on_card | :certificate_removed => ("lapsed", "lapsed")
+    }
+
+    expect (widow.status(agreed), widow.status(undecided)) == statuses
+    expect relief.download(agreed, widow.card).status()
+      == if statuses.0 == "consented" { 200 } else { 404 }
+  })
+}
+
+test "however corrections race with a withdrawal, the donor is left with nothing" with scenarios {
+  with_server(() => {
+    (sana, relief) = (add_person("sana", "caseworker").client, add_person("relief", "donor"))
+    widow = add_widow(sana, "Bibi")
+    as_admin = scenes.Widow { ..widow, caseworker: log_in("admin") }
+    (_, other) = (widow.share(relief), widow.share(relief, ["children"]))
+    expect widow.correct(widow.card, yesterday).status() == 200
+    statuses = simulate(only: [], () => tasks.map_index(3, i => match i {
+      0 => widow.correct(widow.card, none).status()
+      1 => as_admin.correct(widow.certificate, tomorrow).status()
+      else => sana.delete("/proposals/{other}/consent").status()
+    }))
+
+    papers = sana.get("{widow.family}/papers")
+    expect statuses == [200, 200, 204] and relief.client.get("/shares").int_at("shares.size") == 0
+    expect papers.json_at("papers.0.expires") == "null"
+    expect papers.text_at("papers.1.expires") == tomorrow
+  })
+}
+
 // A caseworker, a family that has been through every step, and its donor. The next three tests
 // find each route by themselves.
 fn set_up_customer(name: Str) -> Customer {

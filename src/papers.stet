@@ -8,7 +8,8 @@ import server/private_rows { Private }
 import server/verbs { Verbs }
 import ./access
 import ./family { Family, Scan }
-import ./paper { Detail, Details, Facts, NewTitle, Paper, has_label }
+import ./paper { Detail, Details, Facts, NewTitle, Paper, date_in_pakistan, has_label }
+import ./proposals
 import ./room
 import ./scan_file { ScanFile }
 import ./state { database }
@@ -20,10 +21,14 @@ pub fn add_routes(edit router: http.Router<Text>) {
   router.write("POST /families/:id/papers", describe)
   router.read("GET /families/:id/papers", list)
   router.write("DELETE /families/:id/papers/:paper_id", remove)
-  router.write("PUT /families/:id/papers/:paper_id/expires", correct_expiry)
   router.stream("GET /families/:id/papers/:paper_id/file", download)
   router.with(http.Options { max_body: max_scan_bytes }, group => {
     group.write("PUT /families/:id/papers/:paper_id/file", upload)
+  })
+
+  // A correction may rewrite all of a family's proposals, as a withdrawal may.
+  router.with(http.Options { cpu: 30s, memory: 1 << 30 }, group => {
+    group.write("PUT /families/:id/papers/:paper_id/expires", correct_expiry)
   })
 }
 
@@ -93,7 +98,12 @@ fn correct_expiry(
 ) -> Response {
   expires = error.check_field("expires", correction.expires, "is needed, and may be null")
   room.write_if_left(request, caller, (state, tx) => {
-    var family = access.open_to_change(state, tx, id).family
+    case = access.open_to_change(state, tx, id)
+    if error.found(case.family.paper(paper_id)).has_expired(date_in_pakistan(tx.now)) {
+      proposals.keep_lapsed_if_withdrawn(edit state, case, paper_id)
+    }
+
+    var family = case.family
     family.correct_expiry(paper_id, expires)
     state.families.put(id, Private(id, family))
     http.json_of(200, view(family, family.paper(paper_id) else panic("it was just corrected")))

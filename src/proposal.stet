@@ -53,7 +53,23 @@ pub data Consent is Json { statement: Statement, recorded_by: Text, recorded_at:
 // A withdrawal is final. Sets that were closed by the same one have equal records.
 pub data Withdrawal is Json { recorded_by: Text, recorded_at: Moment }
 
-pub data Proposal { terms: Terms, consent: Consent? = none, withdrawal: Withdrawal? = none }
+// `stays_lapsed` is set if she had consented, and withdrew from another set for this donor while
+// this one was lapsed. Correcting a date would otherwise open it again.
+pub data Proposal {
+  terms: Terms,
+  consent: Consent? = none,
+  withdrawal: Withdrawal? = none,
+  stays_lapsed: Bool = false,
+}
+
+// She has consented, and nothing has been recorded that ends that.
+pub fn Proposal.has_standing_consent(self) -> Bool {
+  @consent is not none and @withdrawal is none and not @stays_lapsed
+}
+
+pub fn Proposal.was_agreed_before(self, moment: Moment) -> Bool {
+  @consent is some(consent) and consent.recorded_at < moment
+}
 
 // A proposal has lapsed if one of its papers can't be shared any more. The others are then held
 // back too, since they would reveal something and no longer meet the donor's requirements.
@@ -72,11 +88,16 @@ pub spec fn is_still_safe(terms: Terms, family: Family, today: Date) -> Bool {
 
 pub fn Proposal.status(self, family: Family, today: Date) -> Status {
   claim (result is :consented)
-    == (@consent is not none and @withdrawal is none and is_still_safe(@terms, family, today))
+    == (@consent is not none
+      and @withdrawal is none
+      and not @stays_lapsed
+      and is_still_safe(@terms, family, today))
   claim (result is :withdrawn) == (@withdrawal is not none)
-  claim (result is :lapsed) == (@withdrawal is none and not is_still_safe(@terms, family, today))
+  claim (result is :lapsed)
+    == (@withdrawal is none and (@stays_lapsed or not is_still_safe(@terms, family, today)))
 
   if @withdrawal is not none { return :withdrawn }
+  if @stays_lapsed { return :lapsed }
   for id in @terms.papers {
     paper = family.paper(id) else return :lapsed
     if not paper.may_be_shared(family.private_details, today) { return :lapsed }

@@ -239,9 +239,41 @@ spec fn once_closed(
       and proposal.terms.donor == donor
       and proposal.consent is not none
       and proposal.withdrawal is none
+      and not proposal.stays_lapsed
       and is_still_safe(proposal.terms, case.family, today) {
     Private(case.id(), Proposal { ..proposal, withdrawal })
   } else {
     row
   }
+}
+
+// A withdrawal leaves her lapsed sets as they are, so this has to come before an expired paper's
+// date is corrected. It goes by the recorded times, so it covers a withdrawal of any age.
+pub fn keep_lapsed_if_withdrawn(edit state: State, case: Case, paper_id: Str) {
+  ids = state.proposals.all_with_key(it => it.family, case.id()).keys()
+  withdrawn_at = last_withdrawals(state, case, ids)
+  for id in ids {
+    row = state.proposals.get(id) else panic("the index has only stored rows")
+    proposal = case.open(row)
+    if proposal.has_standing_consent()
+        and proposal.terms.papers.has(paper_id)
+        and withdrawn_at.get(proposal.terms.donor) is some(moment)
+        and proposal.was_agreed_before(moment) {
+      state.proposals.put(id, Private(case.id(), Proposal { ..proposal, stays_lapsed: true }))
+    }
+  }
+}
+
+// When she last withdrew a consent, for each donor. A refusal doesn't count.
+fn last_withdrawals(state: State, case: Case, ids: [Text]) -> Map<Text, Moment> {
+  var latest = Map<Text, Moment>()
+  for id in ids {
+    row = state.proposals.get(id) else panic("the index has only stored rows")
+    Proposal { terms, consent, withdrawal, .. } = case.open(row)
+    if consent is not none and withdrawal is some(record) {
+      latest[terms.donor] = max(latest.get(terms.donor) else record.recorded_at, record.recorded_at)
+    }
+  }
+
+  latest
 }

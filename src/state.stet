@@ -345,4 +345,5 @@ fn moves_on(was: Proposal, now: Proposal) -> Bool {
   was.withdrawal is none
     and now.terms == was.terms
     and (was.consent is none or now.consent == was.consent)
+    and (now.stays_lapsed or not was.stays_lapsed)
 }

@@ -205,6 +205,7 @@ test "consent follows a proposal, and neither is ever rewritten" {
   withdrawal = Withdrawal { recorded_by: "sana", recorded_at: Moment.epoch() }
   consented = Proposal { ..new_proposal(), consent }
   withdrawn = Proposal { ..consented, withdrawal }
+  ended = Proposal { ..consented, stays_lapsed: true }
   widened = Proposal { ..consented, terms: Terms { ..consented.terms, papers: ["card", "deed"] } }
   changes: List<(Proposal?, Proposal, Bool)> = [
     (new_proposal(), consented, true),
@@ -213,6 +214,9 @@ test "consent follows a proposal, and neither is ever rewritten" {
     (consented, widened, false),
     (consented, new_proposal(), false),
     (withdrawn, consented, false),
+    (consented, ended, true),
+    (ended, Proposal { ..ended, withdrawal }, true),
+    (ended, consented, false),
   ]
 
   for (was, now, is_fair) in changes {
