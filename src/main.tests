@@ -1795,6 +1795,28 @@ test "a correction revives a set just if nothing else has closed it meanwhile" w
   })
 }
 
+test "a withdrawal outlasts a correction even if the clock doesn't put it after her consent"
+    with scenarios {
+  // The store's clock stands still through a small step back, so with that the two times are equal.
+  step = each(30s, 1h)
+  with_server(() => {
+    (sana, relief) = (add_person("sana", "caseworker").client, add_person("relief", "donor"))
+    widow = add_widow(sana, "Bibi")
+    wait(2h)
+    (other, id) = (widow.share(relief, ["children"]), widow.share(relief))
+    scenarios.move_clock(-step)
+    expect widow.correct(widow.card, yesterday).status() == 200
+    expect sana.delete("/proposals/{other}/consent").status() == 204
+    expect widow.correct(widow.card, none).status() == 200
+    expect widow.status(id) == "lapsed" and relief.download(id, widow.card).status() == 404
+
+    // A consent that has the same time as the withdrawal, and came after it, isn't ended by it.
+    again = widow.share(relief)
+    for date in [yesterday, tomorrow] { expect widow.correct(widow.card, date).status() == 200 }
+    expect widow.status(again) == "consented"
+  })
+}
+
 test "however corrections race with a withdrawal, the donor is left with nothing" with scenarios {
   with_server(() => {
     (sana, relief) = (add_person("sana", "caseworker").client, add_person("relief", "donor"))

@@ -218,14 +218,18 @@ fn close_shares(edit state: State, case: Case, donor: Str, withdrawal: Withdrawa
 
     row = state.proposals.get(id) else panic("the index has only stored rows")
     proposal = case.open(row)
-    if proposal.terms.donor == donor and proposal.status(case.family, today) is :consented {
+    if proposal.terms.donor != donor or not proposal.has_standing_consent() { continue }
+    if proposal.status(case.family, today) is :consented {
       state.proposals.put(id, Private(case.id(), Proposal { ..proposal, withdrawal }))
+    } else if not proposal.was_agreed_before(withdrawal.recorded_at) {
+      // The clock has stood still or gone back, so `keep_lapsed_if_withdrawn` would miss this one.
+      state.proposals.put(id, Private(case.id(), Proposal { ..proposal, stays_lapsed: true }))
     }
   }
 }
 
-// The row gets the withdrawal if it's one of her family's open sets for that donor, and otherwise
-// stays as it is.
+// The row gets the withdrawal if it's one of her family's open sets for that donor. A lapsed one
+// stays lapsed, and any other row stays as it is.
 spec fn once_closed(
   state: State,
   id: Str,
@@ -235,15 +239,14 @@ spec fn once_closed(
   today: Date,
 ) -> Private<Proposal>? {
   row = try state.proposals.row(id)
-  if row.read(private_rows.read_as(case.id())) is some(proposal)
-      and proposal.terms.donor == donor
-      and proposal.consent is not none
-      and proposal.withdrawal is none
-      and not proposal.stays_lapsed
-      and is_still_safe(proposal.terms, case.family, today) {
+  proposal = row.read(private_rows.read_as(case.id())) else return row
+  if proposal.terms.donor != donor or not proposal.has_standing_consent() { return row }
+  if is_still_safe(proposal.terms, case.family, today) {
     Private(case.id(), Proposal { ..proposal, withdrawal })
-  } else {
+  } else if proposal.was_agreed_before(withdrawal.recorded_at) {
     row
+  } else {
+    Private(case.id(), Proposal { ..proposal, stays_lapsed: true })
   }
 }
 
