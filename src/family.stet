@@ -6,6 +6,7 @@ import ./level { LabelList, Level }
 import ./marks
 import ./paper { Detail, Paper, Papers, Title, has_label, max_papers }
 import ./proposal { Terms, is_still_safe }
+import ./vocabulary
 
 const max_private_details = 256
 const max_ratings = 256
@@ -46,6 +47,19 @@ pub spec fn Family.alters_no_paper_of(self, was: Family) -> Bool {
   })
     and every paper in @papers {
       if was.scans.get(paper.id) is some(scan) { @scans.get(paper.id) == scan }
+    }
+}
+
+// The whole record is as it was, but perhaps for the expiry date of one paper.
+pub spec fn Family.alters_only_a_date_of(self, was: Family) -> Bool {
+  opaque
+  self == Family { ..was, papers: @papers }
+    and @papers.size == was.papers.size
+    and (every at, paper in @papers { paper == Paper { ..was.papers[at], expires: paper.expires } })
+    and every at in 0..@papers.size {
+      every earlier in 0..at {
+        @papers[at] == was.papers[at] or @papers[earlier] == was.papers[earlier]
+      }
     }
 }
 
@@ -95,16 +109,24 @@ pub fn Family.add_scan(edit self, paper_id: Str, take scan: Scan) {
   @scans[paper_id] = scan
 }
 
+// The paper with this id has the new date, and every paper is otherwise as it was, in its place.
+pub spec fn Family.has_correction_of(self, was: Family, id: Str, expires: Date?) -> Bool {
+  opaque
+  was.paper(id) is some(paper)
+    and @paper(id) == Paper { ..paper, expires }
+    and (every other: Text { other == id or @paper(other) == was.paper(other) })
+    and @papers.size == was.papers.size
+    and every at in 0..@papers.size { @papers[at].id == was.papers[at].id }
+}
+
 pub fn Family.correct_expiry(edit self, id: Str, expires: Date?) {
   claim succeeds == ((old self).paper(id) is not none)
-  claim if fails { identical(self, old self) }
+  claim if succeeds { @has_correction_of(old self, id, expires) } else { identical(self, old self) }
   claim identical(self, Family { ..old self, papers: @papers })
-  claim @papers.size == (old @papers).size
-  claim if (old self).is_valid() {
-    every at, was in old @papers {
-      @papers[at] == if was.id == id { Paper { ..was, expires } } else { was }
-    }
-  }
+  claim @alters_only_a_date_of(old self)
+  claim marks.may_follow(old self, self)
+  claim vocabulary.adds_none(old self, self)
+  claim if (old self).is_valid() { @is_valid() }
 
   at = error.found(@papers.find_where(paper => paper.id == id))
   @papers[at].expires = expires

@@ -13,6 +13,7 @@ import server/saved_state
 import ./access
 import ./accounts
 import ./families
+import ./family
 import ./labels
 import ./papers
 import ./privacy
@@ -54,6 +55,9 @@ claim never uses saved_state.Database.write except [
   papers.remove,
   proposals.withdraw,
 ]
+
+// That keeps a corrected date from reopening a set to a donor from whom she has withdrawn.
+claim never uses family.Family.correct_expiry except [papers.save_expiry]
 
 // No other route may act on an admin's account.
 claim never uses members.allowed_by_app except [accounts.disable]

@@ -38,10 +38,13 @@ pub fn are_not_lost(was: Family, now: Family) -> Bool {
     or now == was.with_marks_of(now)
 }
 
-// A family's record after each of some changes, through all of which it had the paper.
+// A family's record after each of some changes, through all of which it had the paper, whatever
+// its date was corrected to.
 spec fn is_history(history: [Family], paper: Paper) -> Bool {
   history.size > 0
-    and (every family in history { family.papers.has(paper) })
+    and (every family in history {
+      any kept in family.papers { Paper { ..kept, expires: paper.expires } == paper }
+    })
     and (every at in 1..history.size { may_follow(history[at - 1], history[at]) })
 }
 

@@ -5,14 +5,16 @@ import time { Date }
 import server/attachments
 import server/http { Created, Reply, Request, Response, Staff }
 import server/private_rows { Private }
+import server/saved_state { Tx }
 import server/verbs { Verbs }
 import ./access
 import ./family { Family, Scan }
 import ./paper { Detail, Details, Facts, NewTitle, Paper, date_in_pakistan, has_label }
+import ./proposal { Proposal }
 import ./proposals
 import ./room
 import ./scan_file { ScanFile }
-import ./state { database }
+import ./state { database, State }
 import ./vocabulary
 
 const max_scan_bytes = 16 << 20
@@ -98,16 +100,62 @@ fn correct_expiry(
 ) -> Response {
   expires = error.check_field("expires", correction.expires, "is needed, and may be null")
   room.write_if_left(request, caller, (state, tx) => {
-    case = access.open_to_change(state, tx, id)
-    if error.found(case.family.paper(paper_id)).has_expired(date_in_pakistan(tx.now)) {
-      proposals.keep_lapsed_if_withdrawn(edit state, case, paper_id)
-    }
-
-    var family = case.family
-    family.correct_expiry(paper_id, expires)
-    state.families.put(id, Private(id, family))
+    family = save_expiry(edit state, tx, id, paper_id, expires)
     http.json_of(200, view(family, family.paper(paper_id) else panic("it was just corrected")))
   })
+}
+
+// Returns her record as it is now.
+fn save_expiry(edit state: State, tx: Tx, id: Str, paper_id: Str, expires: Date?) -> Family {
+  claim state.families.differs_only_at(old state.families, id)
+  claim identical(state.disclosures, old state.disclosures)
+  claim every other: Text {
+    identical(state.proposals.row(other), (old state).proposals.row(other))
+      or ((old state).proposals.row(other) is some(row)
+        and row.read(private_rows.read_as(id)) is some(was)
+        and identical(
+          state.proposals.row(other),
+          Private(id, Proposal { ..was, stays_lapsed: true }),
+        ))
+  }
+
+  claim if succeeds {
+    access.open_to_change(old state, tx, id) returns case
+      and state.holds_family(id, result)
+      and result.has_correction_of(case.family, paper_id, expires)
+  }
+
+  claim if succeeds and (old state).is_valid() { state.is_valid() }
+
+  // The harm: a donor from whom she has withdrawn can have her papers again.
+  claim if succeeds {
+    state.reopens_nothing_withdrawn(old state, id, date_in_pakistan(tx.now))
+  }
+
+  case = access.open_to_change(state, tx, id)
+  prove state.holds_family(case.id(), case.family)
+  var family = case.family
+  family.correct_expiry(paper_id, expires)
+  proof vocabulary.none_are_unknown(state.labels, case.family, family)
+  prove if state.is_valid() { family.is_valid() }
+
+  today = date_in_pakistan(tx.now)
+  state.families.put(id, Private(id, family))
+  prove state.holds_family(case.id(), family)
+  spec between = state
+  proposals.keep_lapsed_if_withdrawn(edit state, case, paper_id, today)
+  prove state.holds_family(case.id(), family)
+  proof proposals.correction_reopens_nothing(
+    old state,
+    between,
+    state,
+    case,
+    family,
+    paper_id,
+    expires,
+    today,
+  )
+  family
 }
 
 fn remove(caller: Staff<Text>, request: Request, id: Str, paper_id: Str) -> Response {

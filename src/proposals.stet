@@ -8,6 +8,7 @@ import server/private_rows { Private }
 import server/saved_state { Tx }
 import server/verbs { Verbs }
 import ./access { Case }
+import ./family { Family }
 import ./level { Level }
 import ./offer { Requirements }
 import ./paging { PageWanted }
@@ -203,6 +204,8 @@ fn close_shares(edit state: State, case: Case, donor: Str, withdrawal: Withdrawa
     identical(state.proposals.row(id), once_closed(old state, id, case, donor, withdrawal, today))
   }
 
+  claim state.has_only_earlier_consents(case.id(), donor, withdrawal.recorded_at)
+
   ids = state.proposals.all_with_key(it => it.family, case.id()).keys()
   for done, id in ids {
     invariant every other: Text {
@@ -250,12 +253,32 @@ spec fn once_closed(
   }
 }
 
-// A withdrawal leaves her lapsed sets as they are, so this has to come before an expired paper's
-// date is corrected. It goes by the recorded times, so it covers a withdrawal of any age.
-pub fn keep_lapsed_if_withdrawn(edit state: State, case: Case, paper_id: Str) {
+// A withdrawal leaves her lapsed sets as they are, so this has to go with each correction of a
+// date. It goes by the recorded times, so it covers a withdrawal of any age. `case` has the paper
+// as it was before the correction.
+pub fn keep_lapsed_if_withdrawn(edit state: State, case: Case, paper_id: Str, today: Date) {
+  claim identical(state.families, old state.families)
+  claim identical(state.disclosures, old state.disclosures)
+  claim identical(state.labels, old state.labels)
+  claim every id: Text {
+    identical(state.proposals.row(id), once_kept_lapsed(old state, id, case, paper_id, today))
+  }
+
+  if not (case.family.paper(paper_id) is some(paper) and paper.has_expired(today)) { return }
+  withdrawn_at = last_withdrawals(state, case)
   ids = state.proposals.all_with_key(it => it.family, case.id()).keys()
-  withdrawn_at = last_withdrawals(state, case, ids)
-  for id in ids {
+  for done, id in ids {
+    invariant every other: Text {
+      identical(
+        state.proposals.row(other),
+        if ids[..done].has(other) {
+          once_kept_lapsed(old state, other, case, paper_id, today)
+        } else {
+          (old state).proposals.row(other)
+        },
+      )
+    }
+
     row = state.proposals.get(id) else panic("the index has only stored rows")
     proposal = case.open(row)
     if proposal.has_standing_consent()
@@ -267,10 +290,102 @@ pub fn keep_lapsed_if_withdrawn(edit state: State, case: Case, paper_id: Str) {
   }
 }
 
+spec fn once_kept_lapsed(
+  state: State,
+  id: Str,
+  case: Case,
+  paper_id: Str,
+  today: Date,
+) -> Private<Proposal>? {
+  row = try state.proposals.row(id)
+  if row.read(private_rows.read_as(case.id())) is some(proposal)
+      and must_stay_lapsed(state, case, proposal, paper_id, today) {
+    Private(case.id(), Proposal { ..proposal, stays_lapsed: true })
+  } else {
+    row
+  }
+}
+
+// The paper's date is holding the set back, and so should a withdrawal.
+spec fn must_stay_lapsed(
+  state: State,
+  case: Case,
+  proposal: Proposal,
+  paper_id: Str,
+  today: Date,
+) -> Bool {
+  opaque
+  case.family.paper(paper_id) is some(paper)
+    and paper.has_expired(today)
+    and proposal.terms.papers.has(paper_id)
+    and proposal.has_standing_consent()
+    and state.is_overtaken(case.id(), proposal)
+}
+
+// Only an expired paper's date can have been holding a set back. `between` is the state once the
+// corrected `family` has been stored, and `after` follows `keep_lapsed_if_withdrawn`.
+pub proof fn correction_reopens_nothing(
+  before: State,
+  between: State,
+  after: State,
+  case: Case,
+  family: Family,
+  paper_id: Str,
+  expires: Date?,
+  today: Date,
+) {
+  require before.holds_family(case.id(), case.family) and after.holds_family(case.id(), family)
+  require identical(between.proposals, before.proposals)
+  require identical(family, Family { ..case.family, papers: family.papers })
+  require family.has_correction_of(case.family, paper_id, expires)
+  require every id: Text {
+    identical(after.proposals.row(id), once_kept_lapsed(between, id, case, paper_id, today))
+  }
+
+  claim after.reopens_nothing_withdrawn(before, case.id(), today)
+
+  prove every proposal: Proposal {
+    if before.is_overtaken(case.id(), proposal) { between.is_overtaken(case.id(), proposal) }
+  }
+
+  prove every terms: Terms {
+    if is_still_safe(terms, family, today) and not is_still_safe(terms, case.family, today) {
+      terms.papers.has(paper_id)
+        and case.family.paper(paper_id) is some(paper)
+        and paper.has_expired(today)
+    }
+  }
+}
+
 // When she last withdrew a consent, for each donor. A refusal doesn't count.
-fn last_withdrawals(state: State, case: Case, ids: [Text]) -> Map<Text, Moment> {
+fn last_withdrawals(state: State, case: Case) -> Map<Text, Moment> {
+  claim every donor: Text {
+    every id: Text {
+      if state.withdrawn_at(id, case.id(), donor) is some(moment) {
+        result.get(donor) is some(last) and moment <= last
+      }
+    }
+  }
+
+  claim every donor, last in result {
+    any id: Text { state.withdrawn_at(id, case.id(), donor) == last }
+  }
+
   var latest = Map<Text, Moment>()
-  for id in ids {
+  ids = state.proposals.all_with_key(it => it.family, case.id()).keys()
+  for done, id in ids {
+    invariant every donor: Text {
+      every other in ids[..done] {
+        if state.withdrawn_at(other, case.id(), donor) is some(moment) {
+          latest.get(donor) is some(last) and moment <= last
+        }
+      }
+    }
+
+    invariant every donor, last in latest {
+      any other: Text { state.withdrawn_at(other, case.id(), donor) == last }
+    }
+
     row = state.proposals.get(id) else panic("the index has only stored rows")
     Proposal { terms, consent, withdrawal, .. } = case.open(row)
     if consent is not none and withdrawal is some(record) {

@@ -9,7 +9,7 @@ import ./family { Family }
 import ./level { LabelList }
 import ./marks
 import ./offer { Records }
-import ./paper { date_in_pakistan }
+import ./paper { Paper, date_in_pakistan }
 import ./proposal { Proposal }
 import ./role { Role }
 import ./vocabulary
@@ -112,6 +112,54 @@ spec fn State.shares_nothing(self, family_id: Str, donor: Str, now: Moment) -> B
   every id: Text {
     if @proposals.row(id) is some(row) and row.owner == family_id {
       not access.is_shared(self, donor, id, date_in_pakistan(now))
+    }
+  }
+}
+
+// After a withdrawal at `now`, this makes `is_overtaken` true of each consent that still stands.
+pub spec fn State.has_only_earlier_consents(self, family_id: Str, donor: Str, now: Moment) -> Bool {
+  opaque
+  every id: Text {
+    if @proposals.row(id) is some(row)
+        and row.owner == family_id
+        and opened(row).terms.donor == donor
+        and opened(row).has_standing_consent() {
+      opened(row).was_agreed_before(now)
+    }
+  }
+}
+
+// When she withdrew her consent to this set, if it's her family's and is for that donor.
+pub spec fn State.withdrawn_at(self, id: Text, family_id: Str, donor: Str) -> Moment? {
+  row = try @proposals.row(id)
+  proposal = try row.read(private_rows.read_as(family_id))
+  if proposal.terms.donor != donor or proposal.consent is none { return none }
+  proposal.withdrawal?.recorded_at
+}
+
+// Since she agreed to this proposal, she has withdrawn a consent from its donor.
+pub spec fn State.is_overtaken(self, family_id: Str, proposal: Proposal) -> Bool {
+  opaque
+  any id: Text {
+    @withdrawn_at(id, family_id, proposal.terms.donor) is some(moment)
+      and proposal.was_agreed_before(moment)
+  }
+}
+
+// Each of her sets that a withdrawal had overtaken is open only if it already was.
+pub spec fn State.reopens_nothing_withdrawn(
+  self,
+  before: State,
+  family_id: Str,
+  today: Date,
+) -> Bool {
+  opaque
+  every id: Text {
+    if before.proposals.row(id) is some(row)
+        and row.owner == family_id
+        and before.is_overtaken(family_id, opened(row))
+        and access.is_shared(self, opened(row).terms.donor, id, today) {
+      access.is_shared(before, opened(row).terms.donor, id, today)
     }
   }
 }
@@ -328,17 +376,23 @@ fn keeps_papers(was: Family, now: Family) -> Bool {
     and was.scans.all((id, scan) => now.paper(id) is none or now.scans.get(id) == scan)
 }
 
-// Her whole record is as it was, but for the expiry date of one paper.
 fn corrects_one_date(was: Family, now: Family) -> Bool {
-  for at, paper in now.papers {
-    if at < was.papers.size and paper != was.papers[at] {
-      var corrected = copy was
-      corrected.papers[at].expires = paper.expires
-      return now == corrected
-    }
+  claim result == now.alters_only_a_date_of(was)
+
+  if now.papers.size != was.papers.size or now != Family { ..was, papers: now.papers } {
+    return false
   }
 
-  false
+  var is_corrected = false
+  for at, paper in now.papers {
+    invariant is_corrected == any earlier in 0..at { now.papers[earlier] != was.papers[earlier] }
+
+    if paper == was.papers[at] { continue }
+    if is_corrected or paper != Paper { ..was.papers[at], expires: paper.expires } { return false }
+    is_corrected = true
+  }
+
+  true
 }
 
 fn moves_on(was: Proposal, now: Proposal) -> Bool {
