@@ -75,6 +75,7 @@ curl -s -H "Authorization: Bearer $(log_in relief)" $api/shares/$share/papers/$p
 - A proposal or a consent for a donor who has been disabled gets 422 `no_such_donor`. She can still refuse or withdraw.
 - A proposal's `levels` are as they were when it was made, or all `serious` if that was before the vault had levels. Its consent gets 409 `outdated` while any of its details has a higher level than that. She can still refuse it, and sets that she has already consented to stay open.
 - Withdrawing from a set that she had consented to, even a lapsed one, also withdraws her family's other `consented` sets for that donor, with the same record. A refusal closes just its own set. Closing 2,000 ordinary sets takes 50 ms, and 2,000 of the largest hold up other writes for up to 10 s.
+- A corrected expiry date counts at once, and may be in the past. A set that only the old date held back is open again, with the consent that it had. The exception is one that she had agreed to before she withdrew a consent from that donor, which stays `lapsed`. Keeping 2,000 of the largest sets lapsed holds up other writes for about 3 s.
 - Lists of families, proposals, disclosures and shares take `limit` and `from`, which is the previous page's `next`.
 - A family can have 64 papers, 256 private details, 256 ratings and 2,000 proposals. A paper can have 32 facts, 32 details and a file of 16 MiB, and a donor can require 32 facts at once.
 - `GET /shares` looks at each of the donor's lapsed sets on its way. Ten thousand ordinary ones take 30 ms, and 2,000 of the largest size take up to 6 s if the family has all 256 marks.
@@ -96,13 +97,18 @@ The proofs assume that the store and sign-in work, and that the data was saved b
 - It never gives up on a family with 18 papers or fewer.
 
 **Proved of downloads:**
-- A donor is sent a scan only if its paper is in a stored set for that donor, to which she has consented and from which she hasn't withdrawn. At the moment that it's allowed, every paper in the set is unexpired, and has no fact or detail that she has marked. The check refuses nothing else.
+- A donor is sent a scan only if its paper is in a stored set for that donor, to which she has consented, from which she hasn't withdrawn, and which isn't being kept lapsed after another withdrawal. At the moment that it's allowed, every paper in the set is unexpired by the date that it has then, and has no fact or detail that she has marked. The check refuses nothing else.
 - The download is recorded before the scan is sent.
-- Once she marks a fact or a detail of one of a set's papers, the set never opens again, even if the mark is lifted. This covers any run of changes in which the paper stays. That a removed paper's id never comes back is left to the store.
+- Once she marks a fact or a detail of one of a set's papers, the set never opens again, even if the mark is lifted. This covers any run of changes in which the paper stays, whatever its date is corrected to. That a removed paper's id never comes back is left to the store.
 - Lifting a mark changes no proposal, and lapses none of her sets. So each set that was open, to a donor or to her consent, still is.
 - Whether a set is open doesn't depend on the fund's list or on her ratings.
-- After any change that withdraws a consent, none of her family's sets is open to that donor. The step that closes them changes no other set. That they get the first set's record, and that a refusal or a repeat doesn't close them, is only tested. A set that has expired is closed by the clock, so it would open again if the clock were set back.
+- After any change that withdraws a consent, none of her family's sets is open to that donor. The step that closes them changes no other set, except to keep one lapsed whose consent isn't dated before the withdrawal. That they get the first set's record, and that a refusal or a repeat doesn't close them, is only tested. A set that has expired is closed by the clock, so it would open again if the clock were set back.
 - The only other route that sends a scan is the staff's download, which sends it from a family that was opened for that caller.
+
+**Proved of a correction:**
+- It stores the new date on that paper, and changes nothing else of that family's record, of any other family's, or of what donors have seen. It changes a proposal only to keep it lapsed.
+- It opens no set to a donor from whom she has withdrawn a consent since she agreed to that set, going by the recorded times. A withdrawal leaves no consent standing that those times would miss.
+- It keeps no other set lapsed. If the clock was set back between a withdrawal and a new consent, the times can make that consent look the older, and she then has to be asked again.
 
 **Proved of labels:** while the list isn't empty, no route gives a stored family a label that's neither listed nor already its own. The check that gives `unknown_label` refuses nothing else.
 
@@ -111,10 +117,10 @@ The proofs assume that the store and sign-in work, and that the data was saved b
 - Whoever is refused a family, a proposal or a shared paper by those checks gets the same 404, whatever is stored.
 - An entry in a donor's list has ids, and which required facts each paper proves. It names no paper outside the set, and no fact that wasn't required. While it's open, it doesn't depend on her name, her caseworker, her marks or her ratings. These proofs don't cover paging, a reply's other headers, or timing.
 
-**Proved of every route, and also checked on every change:** papers, scans, proposed sets and consents are never rewritten, and a withdrawal is final. Only her caseworker or an admin changes a family or its proposals. A mark is recorded on the papers that it withholds, and is lifted only by a change that does nothing to the family but to its marks. A record of a download is made for that donor alone, has its paper's details, and stays until the family is erased. An erased family leaves no rows. No consent is recorded for a set that has a detail stored as milder than it is at that moment. Only an admin changes the list, and that changes no family, proposal or record of a download. A change to her ratings does nothing else to her family, and nothing to any proposal.
+**Proved of every route, and also checked on every change:** papers, scans, proposed sets and consents are never rewritten, except for one paper's expiry date, in a change that does nothing else to her family's record. A withdrawal is final, and so is keeping a set lapsed. Only her caseworker or an admin changes a family or its proposals. A mark is recorded on the papers that it withholds, and is lifted only by a change that does nothing to the family but to its marks. A record of a download is made for that donor alone, has its paper's details, and stays until the family is erased. An erased family leaves no rows. No consent is recorded for a set that has a detail stored as milder than it is at that moment. Only an admin changes the list, and that changes no family, proposal or record of a download. A change to her ratings does nothing else to her family, and nothing to any proposal.
 
 **Only tested:**
-- That each handler passes on what the request said, saves the list, rating, mark, consent or withdrawal that it was asked for, and replies with what's stored. That includes showing her `exposes` and `levels`, and that a valid request is accepted.
+- That each handler passes on what the request said, saves the list, rating, mark, date, consent or withdrawal that it was asked for, and replies with what's stored. That includes showing her `exposes` and `levels`, and that a valid request is accepted.
 - A family's `unlisted`, which labels an `unknown_label` names, and which refusal comes first.
 - How fast the search is.
 - Cleaning pictures, and that an upload is done once for its idempotency key.
@@ -123,7 +129,7 @@ The proofs assume that the store and sign-in work, and that the data was saved b
 - That a download isn't recorded if a condition would keep the scan from being sent.
 - That removed scans and erased records leave the data folder, and that a repeated request shows nothing of an erased family.
 - That she can still mark a detail, refuse or withdraw when memory is full. A full disk isn't tested for that.
-- That no route's reply shows an outsider a proposal that awaits consent, another paper, a mark, a rating, a level, another donor's download, or why a share has closed.
+- That no route's reply shows an outsider a proposal that awaits consent, another paper, a mark, a rating, a level, another donor's download, a correction that leaves their set open, or why a share has closed.
 - What survives crashes and races.
 
 **Not checked at all:** that a caseworker's labels are true and complete. The vault doesn't decode a picture's pixels or its color profile, so it won't notice damage or text inside those. An id shows when it was made, so a donor can tell when a family or a shared paper was entered.

@@ -6,7 +6,7 @@ import exec
 import json { Json }
 import random
 import web
-import ./vault { WithId, add_donor, add_paper, label, log_in, requirements, scan, start }
+import ./vault { WithId, add_donor, add_paper, correct, label, log_in, requirements, scan, start }
 
 data Proposal is Json { id: Text, papers: List<WithId> }
 
@@ -115,8 +115,11 @@ fn main() {
   proposal =
     staff.post_json<Proposal>("/families/{family}/proposals", requirements(donor, 32).finish())
   _ = staff.post_json<WithId>("/proposals/{proposal.id}/consent", `{"statement":"thumbprint"}`)
+  correct(staff, family, proposal.papers[0].id, "2001-01-01")
+  if log_in("relief").get("/shares").body.contains(family) { panic("the share is still open") }
+  correct(staff, family, proposal.papers[0].id, none)
 
-  // The consent and the scan are really on the disk.
+  // The consent, the correction and the scan are really on the disk.
   _ = exec.stop(server, :kill, 0s)
   server = start()
   download = log_in("relief").get("/shares/{proposal.id}/papers/{proposal.papers[0].id}")

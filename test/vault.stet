@@ -64,6 +64,12 @@ pub fn add_paper(
   WithId { id }
 }
 
+pub fn correct(staff: web.Client, family: Str, paper: Str, expires: Text?) {
+  body = json.object().put("expires", expires).finish()
+  correction = web.Request { method: "PUT", body: :json(body), timeout: 60s }
+  _ = staff.request("/families/{family}/papers/{paper}/expires", correction)
+}
+
 pub fn requirements(donor: Str, fact_count: Size) -> json.Writer {
   required = List.filled_by(fact_count, fact => label("fact", fact))
   json.object().put("donor", donor).put("required", required)
