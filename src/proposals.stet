@@ -242,14 +242,20 @@ spec fn once_closed(
   today: Date,
 ) -> Private<Proposal>? {
   row = try state.proposals.row(id)
-  proposal = row.read(private_rows.read_as(case.id())) else return row
-  if proposal.terms.donor != donor or not proposal.has_standing_consent() { return row }
-  if is_still_safe(proposal.terms, case.family, today) {
-    Private(case.id(), Proposal { ..proposal, withdrawal })
-  } else if proposal.was_agreed_before(withdrawal.recorded_at) {
-    row
+  if row.read(private_rows.read_as(case.id())) is some(proposal)
+      and proposal.terms.donor == donor
+      and proposal.consent is some(consent)
+      and proposal.withdrawal is none
+      and not proposal.stays_lapsed {
+    if is_still_safe(proposal.terms, case.family, today) {
+      Private(case.id(), Proposal { ..proposal, withdrawal })
+    } else if consent.recorded_at >= withdrawal.recorded_at {
+      Private(case.id(), Proposal { ..proposal, stays_lapsed: true })
+    } else {
+      row
+    }
   } else {
-    Private(case.id(), Proposal { ..proposal, stays_lapsed: true })
+    row
   }
 }
 
@@ -318,7 +324,7 @@ spec fn must_stay_lapsed(
   case.family.paper(paper_id) is some(paper)
     and paper.has_expired(today)
     and proposal.terms.papers.has(paper_id)
-    and proposal.has_standing_consent()
+    and proposal.withdrawal is none
     and state.is_overtaken(case.id(), proposal)
 }
 

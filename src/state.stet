@@ -123,8 +123,8 @@ pub spec fn State.has_only_earlier_consents(self, family_id: Str, donor: Str, no
     if @proposals.row(id) is some(row)
         and row.owner == family_id
         and opened(row).terms.donor == donor
-        and opened(row).has_standing_consent() {
-      opened(row).was_agreed_before(now)
+        and opened(row).consent is some(consent) {
+      consent.recorded_at < now or opened(row).withdrawal is not none or opened(row).stays_lapsed
     }
   }
 }
@@ -142,7 +142,8 @@ pub spec fn State.is_overtaken(self, family_id: Str, proposal: Proposal) -> Bool
   opaque
   any id: Text {
     @withdrawn_at(id, family_id, proposal.terms.donor) is some(moment)
-      and proposal.was_agreed_before(moment)
+      and proposal.consent is some(consent)
+      and consent.recorded_at < moment
   }
 }
 
