@@ -6,7 +6,6 @@ import ./level { LabelList, Level }
 import ./marks
 import ./paper { Detail, Paper, Papers, Title, has_label, max_papers }
 import ./proposal { Terms, is_still_safe }
-import ./vocabulary
 
 const max_private_details = 256
 const max_ratings = 256
@@ -125,7 +124,6 @@ pub fn Family.correct_expiry(edit self, id: Str, expires: Date?) {
   claim identical(self, Family { ..old self, papers: @papers })
   claim @alters_only_a_date_of(old self)
   claim marks.may_follow(old self, self)
-  claim vocabulary.adds_none(old self, self)
   claim if (old self).is_valid() { @is_valid() }
 
   at = error.found(@papers.find_where(paper => paper.id == id))

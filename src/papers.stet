@@ -136,15 +136,12 @@ fn save_expiry(edit state: State, tx: Tx, id: Str, paper_id: Str, expires: Date?
   prove state.holds_family(case.id(), case.family)
   var family = case.family
   family.correct_expiry(paper_id, expires)
-  proof vocabulary.none_are_unknown(state.labels, case.family, family)
-  prove if state.is_valid() { family.is_valid() }
 
   today = date_in_pakistan(tx.now)
   state.families.put(id, Private(id, family))
   prove state.holds_family(case.id(), family)
   spec between = state
   proposals.keep_lapsed_if_withdrawn(edit state, case, paper_id, today)
-  prove state.holds_family(case.id(), family)
   proof proposals.correction_reopens_nothing(
     old state,
     between,

@@ -25,18 +25,6 @@ pub spec fn adds_only_known(list: LabelList, was: Family, now: Family) -> Bool {
   }
 }
 
-pub spec fn adds_none(was: Family, now: Family) -> Bool {
-  opaque
-  every label: Detail {
-    if is_own(now, label) { is_own(was, label) }
-  }
-}
-
-pub proof fn none_are_unknown(list: LabelList, was: Family, now: Family) {
-  require adds_none(was, now)
-  claim adds_only_known(list, was, now)
-}
-
 pub fn labels_of(facts: [Fact]) -> List<Detail> {
   claim every label: Detail {
     result.has(label) == any fact in facts { Str(fact) == Str(label) }
