@@ -83,53 +83,78 @@ curl -s -H "Authorization: Bearer $(log_in relief)" $api/shares/$share/papers/$p
 
 ## What's proved, and what's tested
 
-The proofs assume that the store and sign-in work, and that the data was saved by this program. They're about requests that don't panic.
+A set is *open* if its donor can download it. Some limits apply to all that follows:
+- The proofs assume that the store and sign-in work, and that the data was saved by this program. They're about requests that don't panic.
+- They go by the labels that a caseworker entered. A mark on `home_address` is proved to withhold papers with that label, and not every paper that shows her address.
+- They go by the server's clock. If it's set back, an expired set can open again, even if she has withdrawn from another set for that donor since.
+- What's proved of a change doesn't reach back to one that an earlier release saved. NOTES.md says what old marks and withdrawals do.
 
-**Proved of every proposal that any route saves,** against the family's stored papers, marks and ratings, the fund's list, and that donor's recorded downloads, at that moment:
+**Proved of every proposal that any route saves,** by what's stored at that moment:
 - It proves every fact that it lists as required, with papers that have a file, are unexpired, and have no fact or detail that she has marked.
 - No paper in it can be dropped without losing a proof.
 - No other such set has fewer details that are new to the donor, counting `grave` ones first, then `serious`, then `mild`. Ties go to fewer new papers, and then to fewer papers.
 - Its `exposes` has just the details on those papers, and its `new_details` has just those of them that the donor hasn't been sent. Each is stored with the level that it has.
 
 **Proved of the search:**
-- It's for the donor and the facts that it's asked about. If there's no such set, it names exactly the facts that can't be proved, each with the right reason.
-- Its answer is refused as `changed` if, and only if, its input is no longer what's stored.
-- It never gives up on a family with 18 papers or fewer.
+- It answers for the donor and the facts that it was asked about. If no set will do, it names exactly the facts that can't be proved, each with the right reason.
+- Its answer is refused if, and only if, what it relied on has changed meanwhile.
+- It never gives `search_too_large` for a family with 18 papers or fewer.
 
 **Proved of downloads:**
-- A donor is sent a scan only if its paper is in a stored set for that donor, to which she has consented, from which she hasn't withdrawn, and which isn't being kept lapsed after another withdrawal. At the moment that it's allowed, every paper in the set is unexpired by the date that it has then, and has no fact or detail that she has marked. The check refuses nothing else.
+- A donor is sent a scan only if its paper is in an open set of theirs. A set is open just when all of these hold:
+  - She has consented to it, and hasn't withdrawn from it.
+  - It isn't being kept lapsed because she withdrew from another.
+  - Each of its papers is still in the vault, and is unexpired by the date that it has now.
+  - No mark withholds any of its papers, or has done since it was proposed.
 - The download is recorded before the scan is sent.
-- Once she marks a fact or a detail of one of a set's papers, the set never opens again, even if the mark is lifted. This covers any run of changes in which the paper stays, whatever its date is corrected to. That a removed paper's id never comes back is left to the store.
-- Lifting a mark changes no proposal, and lapses none of her sets. So each set that was open, to a donor or to her consent, still is.
-- Whether a set is open doesn't depend on the fund's list or on her ratings.
-- After any change that withdraws a consent, none of her family's sets is open to that donor. The step that closes them changes no other set, except to keep one lapsed whose consent isn't dated before the withdrawal. That they get the first set's record, and that a refusal or a repeat doesn't close them, is only tested. A set that has expired is closed by the clock, so it would open again if the clock were set back.
-- The only other route that sends a scan is the staff's download, which sends it from a family that was opened for that caller.
+- The fund's list and her ratings neither open nor close a set.
+- The only other route that sends a scan is the staff's download, which is for her caseworker or an admin.
 
-**Proved of a correction:**
-- It stores the new date on that paper, and changes nothing else of that family's record, of any other family's, or of what donors have seen. It changes a proposal only to keep it lapsed.
-- It opens no set to a donor from whom she has withdrawn a consent since she agreed to that set, going by the recorded times. A withdrawal leaves no consent standing that those times would miss.
-- It keeps no other set lapsed. If the clock was set back between a withdrawal and a new consent, the times can make that consent look the older, and she then has to be asked again.
+**Proved of marks:**
+- Once she marks a fact or a detail of one of a set's papers, the set never opens again, even if the mark is lifted or a date is corrected. This relies on the store never giving out a removed paper's id again.
+- Lifting a mark changes no proposal, and lapses none of her sets.
+
+**Proved of a withdrawal:**
+- Just after any change that withdraws a consent, none of her family's sets is open to that donor. That they stay closed until she consents again is proved for lifting a mark and correcting a date, and only tested for other requests.
+- Closing them changes no set of another family or donor, and none that awaits her consent.
+
+**Proved of a correction.** These are about the step that saves it, and aren't rules for every route.
+- It stores the new date on that paper, and changes nothing else of any family's record, or of what donors have seen.
+- It reopens no set that she agreed to before she withdrew a consent from that donor. It keeps such a set lapsed, and changes no other proposal.
+- "Before" goes by the recorded times. If the clock is set back, a withdrawal still covers every earlier consent. But it may then cover a later one too, and she has to be asked again.
 
 **Proved of labels:** while the list isn't empty, no route gives a stored family a label that's neither listed nor already its own. The check that gives `unknown_label` refuses nothing else.
 
 **Proved of what's kept hidden:**
-- For staff, a family's records open only to its caseworker or an admin.
-- Whoever is refused a family, a proposal or a shared paper by those checks gets the same 404, whatever is stored.
-- An entry in a donor's list has ids, and which required facts each paper proves. It names no paper outside the set, and no fact that wasn't required. While it's open, it doesn't depend on her name, her caseworker, her marks or her ratings. These proofs don't cover paging, a reply's other headers, or timing.
+- Among staff, only her caseworker or an admin can open a family's records.
+- When the check of access refuses a family, a proposal or a shared paper, it gives the same 404, whatever is stored.
+- An entry in a donor's list has ids, and which required facts each paper proves. It names no paper outside the set, and no fact that wasn't required. While the set is open, the entry doesn't depend on her name, her caseworker, her marks or her ratings.
+- These proofs don't cover paging, a reply's other headers, timing, or a reply that's sent again for an idempotency key.
 
-**Proved of every route, and also checked on every change:** papers, scans, proposed sets and consents are never rewritten, except for one paper's expiry date, in a change that does nothing else to her family's record. A withdrawal is final, and so is keeping a set lapsed. Only her caseworker or an admin changes a family or its proposals. A mark is recorded on the papers that it withholds, and is lifted only by a change that does nothing to the family but to its marks. A record of a download is made for that donor alone, has its paper's details, and stays until the family is erased. An erased family leaves no rows. No consent is recorded for a set that has a detail stored as milder than it is at that moment. Only an admin changes the list, and that changes no family, proposal or record of a download. A change to her ratings does nothing else to her family, and nothing to any proposal.
+**Proved of every route, and also checked on every change:**
+- Only her caseworker or an admin changes a family or its proposals.
+- A paper or a scan is never altered, except for one paper's expiry date, in a change that does nothing else to her family's record.
+- A proposed set, a consent or a withdrawal is never altered, and a set that's kept lapsed stays so. These rules don't stop a proposal from being deleted whole.
+- No consent is recorded for a set that has a detail stored as milder than it is at that moment.
+- A mark is recorded on the papers that it withholds. A change that lifts one alters nothing in her family's record but its marks.
+- A download's record is added only by that donor's own request, has its paper's details, and stays until the family is erased.
+- An erased family leaves no proposal and no record of a download.
+- Only an admin changes the list, and that changes no family, proposal or record of a download.
+- A change to her ratings does nothing else to her family, and nothing to any proposal.
 
 **Only tested:**
-- That each handler passes on what the request said, saves the list, rating, mark, date, consent or withdrawal that it was asked for, and replies with what's stored. That includes showing her `exposes` and `levels`, and that a valid request is accepted.
+- That each route accepts a valid request, saves just what it asked for, and replies with what's stored. That includes recording a mark, a consent or a withdrawal, and showing her `exposes` and `levels`.
+- That proposals are deleted only when their own family is erased. A correction needs the withdrawn ones, to know which sets to keep lapsed.
+- That the sets which one withdrawal closes all get its record, and that a refusal or a repeated withdrawal closes no other set.
 - A family's `unlisted`, which labels an `unknown_label` names, and which refusal comes first.
-- How fast the search is.
+- How fast the search is. One that reaches the server's limit of 30 s gets 503.
 - Cleaning pictures, and that an upload is done once for its idempotency key.
 - Working out today's date in Pakistan, which the code and its claims share.
 - Accounts and roles, that an active admin is always left, the spelling of labels, the limits, and paging.
 - That a download isn't recorded if a condition would keep the scan from being sent.
-- That removed scans and erased records leave the data folder, and that a repeated request shows nothing of an erased family.
+- That removed scans and erased records leave the data folder, and that a repeated request shows nothing of an erased family, or of one that the caller has handed over.
 - That she can still mark a detail, refuse or withdraw when memory is full. A full disk isn't tested for that.
 - That no route's reply shows an outsider a proposal that awaits consent, another paper, a mark, a rating, a level, another donor's download, a correction that leaves their set open, or why a share has closed.
 - What survives crashes and races.
 
-**Not checked at all:** that a caseworker's labels are true and complete. The vault doesn't decode a picture's pixels or its color profile, so it won't notice damage or text inside those. An id shows when it was made, so a donor can tell when a family or a shared paper was entered.
+**Not checked at all:** that a caseworker's labels are true and complete. The vault doesn't look inside a PDF, or decode a picture's pixels or its color profile, so it won't notice damage or text inside those. An id shows when it was made, so a donor can tell when a family or a shared paper was entered.
