@@ -12,8 +12,8 @@ import server/two_worlds
 import ./samples
 import ./scenes {
   add_family, add_paper, add_person, add_widow, add_widow_without_papers, describe_photo,
-  empty_list, log_in, paper_ids, put_list, rate, read_pages, scan_of, today, tomorrow, usual_list,
-  yesterday,
+  empty_list, leave_free, log_in, paper_ids, put_list, rate, read_pages, scan_of, today, tomorrow,
+  usual_list, yesterday,
 }
 
 fn with_server(scene: fn()) {
@@ -2021,5 +2021,62 @@ test "when memory is short, nothing is added, and access can still be taken away
     ]
 
     expect closings.map(reply => reply.status()) == [204, 204, 204, 204, 204, 204]
+  })
+}
+
+// A widow who has consented to her card, which the donor has downloaded. Returns the set's id too.
+fn add_widow_with_seen_card(
+  caseworker: scenarios.TestClient,
+  donor: scenes.Person,
+) -> (scenes.Widow, Text) {
+  var widow = add_widow_without_papers(caseworker)
+  widow.card = widow.add_card()
+  id = widow.share(donor, ["identity"])
+  expect donor.download(id, widow.card).status() == 200
+  (widow, id)
+}
+
+test "once the disk has filled, she can still say no" with scenarios {
+  set_time_limit(5m)
+  with_server(() => {
+    (sana, relief) = (add_person("sana", "caseworker").client, add_person("relief", "donor"))
+    (first, first_id) = add_widow_with_seen_card(sana, relief)
+    (second, second_id) = add_widow_with_seen_card(sana, relief)
+
+    leave_free(0)
+    new_family = json.object().put("name", "ک".repeat(200)).finish()
+    var status = 201
+    while status == 201 { status = sana.post("/families", new_family).status() }
+    expect status == 507
+
+    expect anonymous().post("/login", "name=sana&password=sana+password", :form).status() == 200
+    expect first.say_no(first_id).status() == 204 and second.mark("her_cnic").status() == 200
+    for aftermath in Aftermath.all {
+      aftermath.happen()
+      expect relief.download(first_id, first.card).status() == 404
+      expect relief.download(second_id, second.card).status() == 404
+    }
+
+    leave_free(1 << 30)
+    expect sana.post("/families", new_family).status() == 201
+  })
+}
+
+test "while the disk has no room for her mark, a donor gets nothing" with scenarios {
+  with_server(() => {
+    (sana, relief) = (add_person("sana", "caseworker").client, add_person("relief", "donor"))
+    (widow, id) = add_widow_with_seen_card(sana, relief)
+    certificate = widow.add_certificate()
+
+    set_disk_fault(:full)
+    expect relief.download(id, widow.card).status() == 507
+    expect widow.mark("her_cnic").status() == 507
+    expect relief.download(id, widow.card).status() == 507
+    expect relief.download(id, certificate).status() == 404
+
+    set_disk_fault(:ok)
+    expect relief.download(id, widow.card).body == scan_of("card")
+    expect widow.mark("her_cnic").status() == 200
+    expect relief.download(id, widow.card).status() == 404
   })
 }

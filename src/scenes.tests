@@ -1,6 +1,6 @@
 // Steps that the tests of the whole server share.
 import json
-import server/scenarios { Reply, TestClient, anonymous, as_user }
+import server/scenarios { Reply, TestClient, anonymous, as_user, main_host }
 
 pub data Person { id: Text, client: TestClient }
 
@@ -197,4 +197,18 @@ pub fn Widow.add_certificate(self) -> Text {
 pub fn Widow.correct(self, paper_id: Str, expires: Text?) -> Reply {
   body = json.object().put("expires", expires).finish()
   @caseworker.put("{@family}/papers/{paper_id}/expires", body)
+}
+
+pub fn Widow.add_letter(self) -> Text {
+  add_paper(@caseworker, @family, "letter", ["children"], ["school_name"])
+}
+
+// Records her refusal or her withdrawal.
+pub fn Widow.say_no(self, proposal_id: Str) -> Reply {
+  @caseworker.delete("/proposals/{proposal_id}/consent")
+}
+
+// Something else takes the rest of the disk, or gives it back.
+pub fn leave_free(bytes: Int) {
+  main_host().edit_disk(disk => { disk.free_bytes = bytes })
 }
