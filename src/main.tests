@@ -1986,7 +1986,11 @@ test "a donor can't tell a withdrawal from any other reason that a share has clo
   })
 }
 
-test "when memory is short, nothing is added, and access can still be taken away" with scenarios {
+type Shortage = memory | disk
+
+test "when memory or the disk is full, nothing is added, and access can still be taken away"
+    with scenarios {
+  shortage = each(Shortage.all)
   with_server(() => {
     (sana, omar) = (add_person("sana", "caseworker"), add_person("omar", "caseworker"))
     (admin, donor) = (log_in("admin"), add_person("relief", "donor"))
@@ -1994,8 +1998,13 @@ test "when memory is short, nothing is added, and access can still be taken away
     (family, client) = (widow.family, sana.client)
     (agreed, undecided) = (widow.share(donor), widow.propose(donor).text_at("id"))
     letter = client.post("{family}/papers", card_json).text_at("id")
+    expect donor.download(agreed, widow.certificate).status() == 200
 
-    runtime.simulate_memory_shortage(true)
+    match shortage {
+      :memory => runtime.simulate_memory_shortage(true)
+      :disk => leave_free(0)
+    }
+
     additions = [
       client.post("/families", `{"name":"Noor"}`),
       client.post("{family}/papers", card_json),
@@ -2005,11 +2014,15 @@ test "when memory is short, nothing is added, and access can still be taken away
       donor.download(agreed, widow.card),
       admin.put("/labels", usual_list),
       rate(client, family, "cnic", "grave"),
+      client.delete("{family}/ratings/cnic"),
       widow.correct(widow.card, none),
     ]
 
-    expect additions.map(reply => reply.status()) == List.filled(9, 507)
+    expect additions.map(reply => reply.status()) == List.filled(10, 507)
 
+    // She can still say no, so what she has agreed to goes on.
+    expect donor.download(agreed, widow.certificate).status() == 200
+    expect log_in("sana").get(family).status() == 200
     expect client.put("{family}/private-details/cnic", "").status() == 200
     closings = [
       client.delete("/proposals/{undecided}/consent"),
@@ -2078,5 +2091,43 @@ test "while the disk has no room for her mark, a donor gets nothing" with scenar
     expect relief.download(id, widow.card).body == scan_of("card")
     expect widow.mark("her_cnic").status() == 200
     expect relief.download(id, widow.card).status() == 404
+  })
+}
+
+// Each handover of this family writes about 35 KB, and may use the room that's kept for her.
+fn add_large_family(caseworker: scenarios.TestClient) -> Text {
+  family = add_family(caseworker, "Noor")
+  labels = List.filled_by(32, at => "{at}_".pad_end(64, 'x'))
+  for _ in 0..8 { _ = add_paper(caseworker, family, "bill", labels, labels) }
+  family
+}
+
+test "however the last room goes, a download starts only if her mark can then be saved"
+    with scenarios {
+  set_time_limit(5m)
+  (free, aftermath) = (each(0, 300_000, 1_500_000), each(Aftermath.all))
+  with_server(() => {
+    (sana, relief) = (add_person("sana", "caseworker"), add_person("relief", "donor"))
+    (widow, id) = add_widow_with_seen_card(sana.client, relief)
+    large = add_large_family(sana.client)
+
+    leave_free(free)
+    aftermath.happen()
+    for at in 0..256 {
+      downloaded = relief.download(id, widow.card).status()
+      marked = widow.mark("detail_{at}").status()
+      expect [(200, 200), (507, 200), (507, 507)].has((downloaded, marked))
+      if marked == 507 { break }
+      _ = sana.client.put("{large}/caseworker", handover(sana))
+    }
+
+    expect widow.mark("her_cnic").status() == 507
+    expect relief.download(id, widow.card).status() == 507
+    expect relief.download(id, "another").status() == 404
+
+    leave_free(1 << 30)
+    expect relief.download(id, widow.card).status() == 200
+    expect sana.client.post("/families", `{"name":"Amina"}`).status() == 201
+    expect widow.mark("her_cnic").status() == 200
   })
 }
