@@ -21,6 +21,7 @@ None.
 15. Donors are never shown ratings or levels.
 16. A correction of a paper's expiry date changes nothing of any paper but that date.
 17. No paper is proposed, and no download of it by a donor starts, while it's expired by the date that it has at that moment.
+18. No donor's download starts while the disk is too full to save her ordinary mark or withdrawal.
 
 ## Other rules
 - A set reveals the least if it has the fewest `grave` details that are new to this donor, then the fewest new `serious` ones, and then the fewest new `mild` ones. Ties go to the fewest papers that are new to them, and then to the fewest papers.
@@ -50,5 +51,6 @@ None.
 - A donor is shown ids, and which of their required facts each paper proves. They get the same 404 for every paper that they can't have. An id shows when a family or a paper was entered, and two donors get the same id for a family.
 - A gap's reason is `private` only if every paper for that fact is withheld by a mark. If renewing a paper would prove it, the reason is `expired`.
 - If the family's papers, marks or disclosures, or the date, change during a search, the request gets 409 `changed` and can be sent again. So it does if a detail on any of her papers that has a file changes level.
-- When the server's memory is full, whatever adds a record gets 507, including a consent and a paper's first download, and so does any change to the list, a rating or an expiry date. A little room is kept so that she can still mark a detail, refuse or withdraw, and so that papers and families can be removed or handed over. That room lets one withdrawal close about 500 ordinary sets, or 4 of the largest. Past that it gets 507 and closes none, though a mark or a removal still closes them.
+- When the server's memory or its disk is full, whatever adds a record gets 507, including a consent and a paper's first download, and so does any change to the list, a rating or an expiry date. A little room is kept so that she can still mark a detail, refuse or withdraw, and so that papers and families can be removed or handed over. In memory, that room lets one withdrawal close about 500 ordinary sets, or 4 of the largest. Past that it gets 507 and closes none, though a mark or a removal still closes them.
+- Every download by a donor saves a change to the store, so none starts while the store can't save, whatever the reason.
 - An admin chooses each person's first password and can reset a donor's or a caseworker's, so an admin is trusted not to act as them.

@@ -81,6 +81,17 @@ curl -s -H "Authorization: Bearer $(log_in relief)" $api/shares/$share/papers/$p
 - `GET /shares` looks at each of the donor's lapsed sets on its way. Ten thousand ordinary ones take 30 ms, and 2,000 of the largest size take up to 6 s if the family has all 256 marks.
 - The search is exact, and takes milliseconds for an ordinary family. If a large collection is too tangled, it gives up after some seconds with 422 `search_too_large`, and doesn't guess.
 
+## When there's no room
+
+Once memory or the disk is full, whatever adds a record gets 507, including a consent and a paper's first download. The last room is kept for marks, refusals, withdrawals, removals, erasures, handovers, logins and accounts. Everything resumes by itself once there's room.
+
+**A "no" that got 507 wasn't recorded, and must be sent again.** Until then her set is still open, and the donor can download it as soon as there's room.
+
+- The disk counts as full when it has less than 1 MiB free. An upload also has to leave twice the store's size.
+- The store keeps 1.25 MiB of the disk in reserve. That holds about 350 marks for families of ten ordinary papers, or 3 for the largest. One withdrawal can close about 2,000 ordinary sets with half of it, or 4 of the largest. One that doesn't fit gets 507 and closes none, though a mark or a removal may still close them.
+- Once half of that reserve has gone, or the store can't write at all, a donor's download gets 507, even of a paper that they've had. A paper that they can't have still gets 404.
+- Under a disk quota, which the free space doesn't show, additions go on until the reserve is down to 1 MiB.
+
 ## What's proved, and what's tested
 
 A set is *open* if its donor can download it. Some limits apply to all that follows:
@@ -153,7 +164,7 @@ A set is *open* if its donor can download it. Some limits apply to all that foll
 - Accounts and roles, that an active admin is always left, the spelling of labels, the limits, and paging.
 - That a download isn't recorded if a condition would keep the scan from being sent.
 - That removed scans and erased records leave the data folder, and that a repeated request shows nothing of an erased family, or of one that the caller has handed over.
-- That she can still mark a detail, refuse or withdraw when memory is full. A full disk isn't tested for that.
+- That she can still mark a detail, refuse or withdraw when memory or the disk is full, and that no download starts once she can't for lack of disk. The tests' full disk is simulated.
 - That no route's reply shows an outsider a proposal that awaits consent, another paper, a mark, a rating, a level, another donor's download, a correction that leaves their set open, or why a share has closed.
 - What survives crashes and races.
 

@@ -85,7 +85,7 @@ fn show(caller: Staff<Text>, request: Request, id: Str) -> FullView {
 }
 
 fn erase(caller: Staff<Text>, request: Request, id: Str) -> Response {
-  database.write(request, caller, (state, tx) => {
+  room.write_to_the_last(request, caller, (state, tx) => {
     // Otherwise those who could open the family could repeat an old request, and be sent its reply.
     tx.withhold_stored_responses(access.open_to_change(state, tx, id).family.caseworker)
     for admin in tx.members.list().items.filter(member => member.role >= Role.admin.rank) {
@@ -100,7 +100,7 @@ fn erase(caller: Staff<Text>, request: Request, id: Str) -> Response {
 data Handover is Json { caseworker: Text }
 
 fn hand_over(caller: Staff<Text>, request: Request, id: Str, to: Handover) -> Response {
-  database.write(request, caller, (state, tx) => {
+  room.write_to_the_last(request, caller, (state, tx) => {
     var family = access.open_to_change(state, tx, id).family
     if not (tx.members.get(to.caseworker) is some(member)
         and member.role >= Role.caseworker.rank
@@ -121,7 +121,7 @@ data Marked is Json { withheld_papers: List<Text> }
 
 fn mark_private(caller: Staff<Text>, request: Request, id: Str, label: Str) -> Response {
   detail = detail_named(label)
-  database.write(request, caller, (state, tx) => {
+  room.write_to_the_last(request, caller, (state, tx) => {
     tx.allow_when_full()
     var family = access.open_to_change(state, tx, id).family
     if vocabulary.refusal_of(state.labels, family, [detail]) is some(refusal) { return refusal }

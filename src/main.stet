@@ -45,13 +45,17 @@ claim never uses saved_state.Database.upload_folder except [
 // after accounts.
 claim never uses saved_state.Database.write except [
   room.write_if_left,
+  room.write_to_the_last,
   accounts.add,
   accounts.disable,
   accounts.reset_password,
+  families.unmark_private,
+]
+
+claim never uses room.write_to_the_last except [
   families.erase,
   families.hand_over,
   families.mark_private,
-  families.unmark_private,
   papers.remove,
   proposals.withdraw,
 ]

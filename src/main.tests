@@ -2094,11 +2094,11 @@ test "while the disk has no room for her mark, a donor gets nothing" with scenar
   })
 }
 
-// Each handover of this family writes about 35 KB, and may use the room that's kept for her.
-fn add_large_family(caseworker: scenarios.TestClient) -> Text {
+// Any change to this family writes over 4 KB for each paper.
+fn add_large_family(caseworker: scenarios.TestClient, papers: Size) -> Text {
   family = add_family(caseworker, "Noor")
   labels = List.filled_by(32, at => "{at}_".pad_end(64, 'x'))
-  for _ in 0..8 { _ = add_paper(caseworker, family, "bill", labels, labels) }
+  for _ in 0..papers { _ = add_paper(caseworker, family, "bill", labels, labels) }
   family
 }
 
@@ -2109,7 +2109,7 @@ test "however the last room goes, a download starts only if her mark can then be
   with_server(() => {
     (sana, relief) = (add_person("sana", "caseworker"), add_person("relief", "donor"))
     (widow, id) = add_widow_with_seen_card(sana.client, relief)
-    large = add_large_family(sana.client)
+    large = add_large_family(sana.client, 8)
 
     leave_free(free)
     aftermath.happen()
@@ -2118,7 +2118,7 @@ test "however the last room goes, a download starts only if her mark can then be
       marked = widow.mark("detail_{at}").status()
       expect [(200, 200), (507, 200), (507, 507)].has((downloaded, marked))
       if marked == 507 { break }
-      _ = sana.client.put("{large}/caseworker", handover(sana))
+      _ = sana.client.put("{large}/caseworker", handover(sana))  // This may use her room too.
     }
 
     expect widow.mark("her_cnic").status() == 507
@@ -2129,5 +2129,23 @@ test "however the last room goes, a download starts only if her mark can then be
     expect relief.download(id, widow.card).status() == 200
     expect sana.client.post("/families", `{"name":"Amina"}`).status() == 201
     expect widow.mark("her_cnic").status() == 200
+  })
+}
+
+test "a large family's mark or removal is saved even if it's the first change to meet a full disk"
+    with scenarios {
+  set_time_limit(5m)
+  is_mark = each(false, true)
+  with_server(() => {
+    sana = add_person("sana", "caseworker").client.with_header("idempotency-key", "k")
+    family = add_large_family(log_in("sana"), 64)
+    paper = sana.get("{family}/papers").text_at("papers.0.id")
+    wait(1m)  // The store rewrites its journal meanwhile, and doesn't free any space later.
+    leave_free(0)
+    if is_mark {
+      expect sana.put("{family}/private-details/her_cnic", "").status() == 200
+    } else {
+      expect sana.delete("{family}/papers/{paper}").status() == 204
+    }
   })
 }

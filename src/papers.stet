@@ -156,7 +156,7 @@ fn save_expiry(edit state: State, tx: Tx, id: Str, paper_id: Str, expires: Date?
 }
 
 fn remove(caller: Staff<Text>, request: Request, id: Str, paper_id: Str) -> Response {
-  database.write(request, caller, (state, tx) => {
+  room.write_to_the_last(request, caller, (state, tx) => {
     var family = access.open_to_change(state, tx, id).family
     family.remove_paper(paper_id)
     state.families.put(id, Private(id, family))

@@ -181,7 +181,7 @@ fn record_consent(caller: Staff<Text>, request: Request, id: Str, new: NewConsen
 
 // This also records a refusal, if she hasn't consented yet.
 fn withdraw(caller: Staff<Text>, request: Request, id: Str) -> Response {
-  database.write(request, caller, (state, tx) => {
+  room.write_to_the_last(request, caller, (state, tx) => {
     tx.allow_when_full()
     (case, proposal) = access.open_proposal_to_change(state, tx, id)
     if proposal.withdrawal is none {

@@ -13,6 +13,7 @@ import ./family { Scan }
 import ./paging { PageWanted }
 import ./paper { Fact, Paper, date_in_pakistan }
 import ./papers
+import ./room
 import ./state { database, State }
 
 pub fn add_routes(edit router: http.Router<Text>) {
@@ -93,15 +94,27 @@ fn download(
 
   claim before papers.send_scan(_, _, _, _) { saved_state.Database.change returned _ }
 
-  has_condition = is_conditional(request)
-  scan = database.change(
-    caller,
-    (state, tx) => record_download(edit state, tx, id, paper_id, has_condition),
-  )
+  refusals = Refusals {
+    first: if is_conditional(request) {
+      error.new(400, "a paper's first download can't have a condition", code: "conditional")
+    } else {
+      room.refusal_to_add()
+    },
+    again: room.refusal_to_send(),
+  }
+
+  scan = database.change(caller, (state, tx) => {
+    tx.allow_when_full()
+    record_download(edit state, tx, id, paper_id, refusals)
+  })
+
   papers.send_scan(request, paper_id, scan, edit out)
 }
 
-fn record_download(edit state: State, tx: Tx, id: Str, paper_id: Str, has_condition: Bool) -> Scan {
+// Why a donor who may have a paper can't have it now, for the first time or again.
+data Refusals { first: error.Error?, again: error.Error? }
+
+fn record_download(edit state: State, tx: Tx, id: Str, paper_id: Str, refusals: Refusals) -> Scan {
   claim if succeeds {
     access.release(old state, tx, id, paper_id) returns released
       and identical(result, released.scan)
@@ -111,14 +124,14 @@ fn record_download(edit state: State, tx: Tx, id: Str, paper_id: Str, has_condit
   released = access.release(state, tx, id, paper_id)
   family_id = released.share.family_id
   key: (Text, Text, Text) = (family_id, tx.user_id, paper_id)
-  if not state.disclosures.has(key) {
-    if has_condition {
-      fail error.new(400, "a paper's first download can't have a condition", code: "conditional")
-    }
-
+  if state.disclosures.has(key) {
+    if refusals.again is some(reason) { fail reason }
+  } else {
+    if refusals.first is some(reason) { fail reason }
     disclosure = Disclosure { details: released.paper.exposes, first_sent_at: tx.now }
     state.disclosures.insert(key, Private(family_id, disclosure))
   }
 
+  state.downloads += 1
   released.scan
 }

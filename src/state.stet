@@ -22,6 +22,8 @@ pub type State {
   // The key is the ids of the family, the donor and the paper.
   pub disclosures: Table<(Text, Text, Text), Private<Disclosure>> = Table(),
   pub labels: LabelList = Table(),
+  // This gives every download something to save, so none starts while the store can't save.
+  pub downloads: Int = 0,
 }
 
 pub State is store.Tables
@@ -200,7 +202,7 @@ spec fn State.adds_only_known_labels_to(self, before: State) -> Bool {
 
 pub fn State.erase_family(edit self, id: Str) {
   // A new table has to be listed here.
-  State { families: _, proposals: _, disclosures: _, labels: _ } = self
+  State { families: _, proposals: _, disclosures: _, labels: _, downloads: _ } = self
   @families.remove(id)
   proposal_ids = @proposals.all_with_key(it => it.family, id).keys()
   for done, proposal_id in proposal_ids {
@@ -221,7 +223,7 @@ pub State is saved_state.Stored {
   // This runs after every change, whichever route made it. If a rule is broken, nothing is saved.
   fn rules(before: State, after: State, edit tx: Tx) {
     // A new table won't compile until it's listed here.
-    State { families, proposals, disclosures, labels } = after
+    State { families, proposals, disclosures, labels, downloads: _ } = after
 
     is_filed =
       families.all_changes(before.families, (id, _, row) => row is none or row?.owner == id)
