@@ -2149,3 +2149,68 @@ test "a large family's mark or removal is saved even if it's the first change to
     }
   })
 }
+
+test "refusing the twin of a set that she has agreed to is a withdrawal" with scenarios {
+  with_server(() => {
+    sana = add_person("sana", "caseworker").client
+    (relief, trust) = (add_person("relief", "donor"), add_person("trust", "donor"))
+    widow = add_widow_without_papers(sana)
+    (card, certificate) = (widow.add_card(), widow.add_certificate())
+    (a, b) = (widow.share(relief, ["identity"]), widow.proposal_of(relief, ["identity"]))
+    (e, others) = (widow.share(relief, ["widowhood"]), widow.share(trust, ["identity"]))
+
+    expect widow.say_no(b).status() == 204
+    expect relief.download(a, card).status() == 404
+    expect relief.download(e, certificate).status() == 404
+    record = sana.get("/proposals/{b}").json_at("withdrawal")
+    for id in [a, b, e] {
+      expect widow.status(id) == "withdrawn"
+      expect sana.get("/proposals/{id}").json_at("withdrawal") == record
+    }
+
+    expect trust.download(others, card).status() == 200
+    again = widow.share(relief, ["identity"])
+    expect widow.say_no(b).status() == 204 and relief.download(again, card).status() == 200
+  })
+}
+
+test "a refusal counts as a withdrawal just if she has agreed to give all of its papers"
+    with scenarios {
+  with_server(() => {
+    (sana, relief) = (add_person("sana", "caseworker").client, add_person("relief", "donor"))
+    widow = add_widow_without_papers(sana)
+    _ = (widow.add_card(), widow.add_certificate(), widow.add_letter())
+    (a, e) = (widow.share(relief, ["identity"]), widow.share(relief, ["widowhood"]))
+    wider = widow.proposal_of(relief, ["identity", "children"])
+    expect widow.say_no(wider).status() == 204
+    expect [a, e, wider].map(id => widow.status(id)) == ["consented", "consented", "withdrawn"]
+    both = widow.proposal_of(relief, ["identity", "widowhood"])
+    expect widow.say_no(both).status() == 204
+    expect [a, e, both].all(id => widow.status(id) == "withdrawn")
+
+    other = add_widow_without_papers(sana)
+    (_, certificate) = (other.add_card(), other.add_certificate())
+    lapsed = other.share(relief, ["identity"])
+    expect other.mark("her_cnic").status() == 200
+    expect sana.delete("{other.family}/private-details/her_cnic").status() == 204
+    expect other.status(lapsed) == "lapsed"
+    open = other.share(relief, ["widowhood"])
+    expect other.say_no(other.proposal_of(relief, ["identity"])).status() == 204
+    expect relief.download(open, certificate).status() == 200
+  })
+}
+
+test "no correction revives a lapsed set whose twin she has refused" with scenarios {
+  with_server(() => {
+    (sana, relief) = (add_person("sana", "caseworker").client, add_person("relief", "donor"))
+    widow = add_widow_without_papers(sana)
+    card = widow.add_card()
+    (a, b) = (widow.share(relief, ["identity"]), widow.proposal_of(relief, ["identity"]))
+    expect widow.correct(card, yesterday).status() == 200 and widow.say_no(b).status() == 204
+    expect widow.correct(card, none).status() == 200
+    for aftermath in Aftermath.all {
+      aftermath.happen()
+      expect widow.status(a) == "lapsed" and relief.download(a, card).status() == 404
+    }
+  })
+}

@@ -90,6 +90,11 @@ pub fn Widow.propose(self, donor: Person, required: [Text] = ["identity", "widow
   @caseworker.post("{@family}/proposals", body.finish())
 }
 
+// Proposes a set, and returns its id.
+pub fn Widow.proposal_of(self, donor: Person, required: [Text]) -> Text {
+  @propose(donor, required).text_at("id")
+}
+
 pub fn paper_ids(reply: Reply, at: Str = "papers") -> List<Text> {
   List.filled_by(reply.int_at("{at}.size"), i => reply.text_at("{at}.{i}.id"))
 }
