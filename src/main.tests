@@ -2214,3 +2214,53 @@ test "no correction revives a lapsed set whose twin she has refused" with scenar
     }
   })
 }
+
+// What has become of a set that she agreed to. `overtaken` is past its date too, and she has
+// withdrawn from another set since.
+type Fate = open | past_its_date | marked | withdrawn | overtaken
+
+test "after her \"no\" to a set, the donor can't have all of it, whatever dates are corrected"
+    with scenarios {
+  set_time_limit(5m)
+  fate = each(Fate.all)
+  (c, d, s) = ("identity", "widowhood", "children")
+  subsets: List<List<Text>> = [[c], [d], [s], [c, d], [c, s], [d, s], [c, d, s]]
+  with_server(() => {
+    (admin, relief) = (log_in("admin"), add_person("relief", "donor"))
+    for refused_facts in subsets {
+      for second_facts in subsets {
+        widow = add_widow_without_papers(admin)
+        (card, _, _) = (widow.add_card(), widow.add_certificate(), widow.add_letter())
+        (first, refused) = (widow.share(relief, [c, d]), widow.proposal_of(relief, refused_facts))
+        match fate {
+          :open => {}
+          :past_its_date | :overtaken => expect widow.correct(card, yesterday).status() == 200
+          :marked => {
+            expect widow.mark("her_cnic").status() == 200
+            expect admin.delete("{widow.family}/private-details/her_cnic").status() == 204
+          }
+          :withdrawn => expect widow.say_no(first).status() == 204
+        }
+
+        if fate is :overtaken {
+          expect widow.say_no(widow.share(relief, [s])).status() == 204
+        }
+
+        if fate is :past_its_date | :overtaken and second_facts.has(c) { continue }
+        second = widow.share(relief, second_facts)
+        expect widow.say_no(refused).status() == 204 and widow.correct(card, none).status() == 200
+
+        expect not paper_ids(admin.get("/proposals/{refused}")).all(paper => {
+          [first, second].any(id => relief.download(id, paper).status() == 200)
+        })
+
+        // And she loses no consent to a refusal of something that she hadn't agreed to.
+        still_counts = fate is :open | :past_its_date
+        is_withdrawal =
+          refused_facts.all(fact => second_facts.has(fact) or (still_counts and fact != s))
+        expect widow.status(second) == if is_withdrawal { "withdrawn" } else { "consented" }
+        expect (widow.status(first) == "consented") == (still_counts and not is_withdrawal)
+      }
+    }
+  })
+}

@@ -110,6 +110,31 @@ spec fn State.honors_withdrawals_since(self, before: State, now: Moment) -> Bool
   }
 }
 
+// Wherever her "no" to a set has just been recorded, that donor can't download all of its papers.
+spec fn State.honors_refusals_since(self, before: State, now: Moment) -> Bool {
+  every id: Text {
+    if before.proposals.row(id) is some(was)
+        and opened(was).withdrawal is none
+        and @proposals.row(id) is some(row)
+        and opened(row).withdrawal is not none {
+      @shares_nothing(row.owner, opened(row).terms.donor, now)
+        or any paper_id in opened(row).terms.papers {
+          @keeps_back(row.owner, opened(row).terms.donor, paper_id, now)
+        }
+    }
+  }
+}
+
+spec fn State.keeps_back(self, family_id: Str, donor: Str, paper_id: Text, now: Moment) -> Bool {
+  every id: Text {
+    if @proposals.row(id) is some(row)
+        and row.owner == family_id
+        and opened(row).terms.papers.has(paper_id) {
+      not access.is_shared(self, donor, id, date_in_pakistan(now))
+    }
+  }
+}
+
 spec fn State.shares_nothing(self, family_id: Str, donor: Str, now: Moment) -> Bool {
   every id: Text {
     if @proposals.row(id) is some(row) and row.owner == family_id {
@@ -356,6 +381,7 @@ pub State is saved_state.Stored {
       proved require if before.is_valid() { after.is_valid() }
       proved require if before.is_valid() { after.justifies_proposals_since(before, tx.now) }
       proved require after.honors_withdrawals_since(before, tx.now)
+      proved require after.honors_refusals_since(before, tx.now)
       proved require if before.is_valid() { after.lifts_marks_harmlessly_since(before) }
       proved require after.adds_only_known_labels_to(before)
     }
