@@ -22,6 +22,7 @@ None.
 16. A correction of a paper's expiry date changes nothing of any paper but that date.
 17. No paper is proposed, and no download of it by a donor starts, while it's expired by the date that it has at that moment.
 18. No donor's download starts while the disk is too full to save her ordinary mark or withdrawal.
+19. Once her "no" to a set is recorded, that donor can't download all of its papers until she consents again.
 
 ## Other rules
 - A set reveals the least if it has the fewest `grave` details that are new to this donor, then the fewest new `serious` ones, and then the fewest new `mild` ones. Ties go to the fewest papers that are new to them, and then to the fewest papers.
@@ -42,6 +43,7 @@ None.
 - A whole set lapses when any of its papers expires, is removed or is withheld by a mark. Lifting the mark doesn't revive it. That goes for a mark that was stored before marks covered facts, unless it had been lifted by then.
 - Correcting an expired paper's date revives each set that nothing else holds back, with the consent that it had. That goes for a paper that really had expired, as well as for a slip. Donors aren't told of a correction.
 - A set that had already lapsed stays `lapsed` when she withdraws from another. If she had consented to it, for that same donor, no correction revives it (rule 11), even after she consents to a new set. That goes for withdrawals from before dates could be corrected.
+- A refusal that counts as a withdrawal is one for every rule here. A lapsed set that no correction would revive doesn't help it to count. A refusal that was stored before rule 19 closed only its own set, and repeating it changes nothing.
 - A withdrawal that was recorded before rule 11 doesn't close her other sets, and nor does repeating it. A set that it left open stays open until she withdraws again, from a set that isn't yet withdrawn. But once it lapses, no correction revives it.
 - A withdrawal or a lapse stops new downloads. One that has already begun isn't cut off.
 - What a donor has seen is remembered after a withdrawal or the paper's removal, until the family is erased.

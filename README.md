@@ -74,7 +74,8 @@ curl -s -H "Authorization: Bearer $(log_in relief)" $api/shares/$share/papers/$p
 - **PDFs aren't cleaned, and nor are pictures that were stored before the vault did that.** They're sent byte for byte, with any location that's in them or in a photo inside them. To clean an old picture, remove its paper and add it again.
 - A proposal or a consent for a donor who has been disabled gets 422 `no_such_donor`. She can still refuse or withdraw.
 - A proposal's `levels` are as they were when it was made, or all `serious` if that was before the vault had levels. Its consent gets 409 `outdated` while any of its details has a higher level than that. She can still refuse it, and sets that she has already consented to stay open.
-- Withdrawing from a set that she had consented to, even a lapsed one, also withdraws her family's other `consented` sets for that donor, with the same record. A refusal closes just its own set. Closing 2,000 ordinary sets takes 50 ms, and 2,000 of the largest hold up other writes for up to 10 s.
+- Withdrawing from a set that she had consented to, even a lapsed one, also withdraws her family's other `consented` sets for that donor, with the same record. Closing 2,000 ordinary sets takes 50 ms, and 2,000 of the largest hold up other writes for up to 10 s.
+- **Refusing a spare copy of a proposal ends her consent.** A refusal counts as a withdrawal if she has already agreed to give that donor every paper in the refused set, through sets that are open or that only an expiry date holds back. So leave an unwanted copy unanswered. Any other refusal closes just its own set.
 - A corrected expiry date counts at once, and may be in the past. A set that only the old date held back is open again, with the consent that it had. The exception is one that she had agreed to before she withdrew a consent from that donor, which stays `lapsed`. Keeping 2,000 of the largest sets lapsed holds up other writes for about 3 s.
 - Lists of families, proposals, disclosures and shares take `limit` and `from`, which is the previous page's `next`.
 - A family can have 64 papers, 256 private details, 256 ratings and 2,000 proposals. A paper can have 32 facts, 32 details and a file of 16 MiB, and a donor can require 32 facts at once.
@@ -125,8 +126,10 @@ A set is *open* if its donor can download it. Some limits apply to all that foll
 - Once she marks a fact or a detail of one of a set's papers, the set never opens again, even if the mark is lifted or a date is corrected. This relies on the store never giving out a removed paper's id again.
 - Lifting a mark changes no proposal, and lapses none of her sets.
 
-**Proved of a withdrawal:**
-- Just after any change that withdraws a consent, none of her family's sets is open to that donor. That they stay closed until she consents again is proved for lifting a mark and correcting a date, and only tested for other requests.
+**Proved of a refusal or a withdrawal:**
+- Just after any change that records her "no" to a set, at least one of its papers is in no set that's open to that donor. That it stays so through a correction is only tested.
+- The check of whether a refusal counts as a withdrawal says yes just if each of its papers is in a set that she has agreed to for that donor, and that's open or held back only by a date.
+- Just after any change that withdraws a consent, or records a refusal as a withdrawal, none of her family's sets is open to that donor. That they stay closed until she consents again is proved for lifting a mark and correcting a date, and only tested for other requests.
 - Closing them changes no set of another family or donor, and none that awaits her consent.
 
 **Proved of a correction.** These are about the step that saves it, and aren't rules for every route.
@@ -156,7 +159,7 @@ A set is *open* if its donor can download it. Some limits apply to all that foll
 **Only tested:**
 - That each route accepts a valid request, saves just what it asked for, and replies with what's stored. That includes recording a mark, a consent or a withdrawal, and showing her `exposes` and `levels`.
 - That proposals are deleted only when their own family is erased. A correction needs the withdrawn ones, to know which sets to keep lapsed.
-- That the sets which one withdrawal closes all get its record, and that a refusal or a repeated withdrawal closes no other set.
+- That the sets which one withdrawal closes all get its record, that a refusal is recorded as a withdrawal just when the check says so, and that any other refusal, or a repeat, closes no other set.
 - A family's `unlisted`, which labels an `unknown_label` names, and which refusal comes first.
 - How fast the search is. One that reaches the server's limit of 30 s gets 503.
 - Cleaning pictures, and that an upload is done once for its idempotency key.

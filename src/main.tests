@@ -587,7 +587,7 @@ test "a withdrawal closes every set that she had agreed to for that donor" with 
   })
 }
 
-test "a refusal closes just its own set, and a withdrawal from a lapsed set closes the others"
+test "refusing a wider set closes just that, and a withdrawal from a lapsed set closes the others"
     with scenarios {
   with_server(() => {
     (sana, relief) = (add_person("sana", "caseworker").client, add_person("relief", "donor"))
@@ -605,7 +605,8 @@ test "a refusal closes just its own set, and a withdrawal from a lapsed set clos
   })
 }
 
-type History = undecided | agreed | lapsed_undecided | lapsed_agreed | refused | withdrawn
+// An `undecided` set has a paper that she hasn't agreed to give, and a twin has none.
+type History = undecided | twin | agreed | lapsed_twin | lapsed_agreed | refused | withdrawn
 
 test "of all the sets in the vault, saying no changes just the ones that it should" with scenarios {
   chosen = each(History.all)
@@ -619,7 +620,12 @@ test "of all the sets in the vault, saying no changes just the ones that it shou
     var sets = List<(Text, History, Bool)>()
     for history in History.all.reversed() {
       for (family, donor) in [(0, 0), (0, 0), (0, 1), (1, 0)] {
-        fact = if history is :lapsed_undecided | :lapsed_agreed { "identity" } else { "children" }
+        fact = match history {
+          :undecided => "widowhood"
+          :lapsed_twin | :lapsed_agreed => "identity"
+          else => "children"
+        }
+
         id = widows[family].propose(donors[donor], [fact]).text_at("id")
         if history is :agreed | :lapsed_agreed | :withdrawn { _ = widows[family].consent(id) }
         if history is :refused | :withdrawn { _ = sana.delete("/proposals/{id}/consent") }
@@ -637,7 +643,9 @@ test "of all the sets in the vault, saying no changes just the ones that it shou
       closes = if id == target {
         chosen is not :refused | :withdrawn
       } else {
-        is_same_pair and history is :agreed and chosen is :agreed | :lapsed_agreed
+        is_same_pair
+          and history is :agreed
+          and chosen is :twin | :agreed | :lapsed_twin | :lapsed_agreed
       }
 
       if closes {
@@ -1543,7 +1551,7 @@ test "every other refusal of a consent comes before `outdated`, and she can stil
   with_server(() => {
     (sana, donor) = (add_person("sana", "caseworker").client, add_person("relief", "donor"))
     widow = add_widow(sana, "Bibi")
-    (agreed, lapsing) = (widow.share(donor), widow.propose(donor, ["children"]).text_at("id"))
+    (agreed, lapsing) = (widow.share(donor, ["identity"]), widow.proposal_of(donor, ["children"]))
     (refused, undecided) = (widow.propose(donor).text_at("id"), widow.propose(donor).text_at("id"))
     expect rate(sana, widow.family, "cnic", "grave").status() == 204
     expect widow.mark("address").status() == 200

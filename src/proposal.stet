@@ -55,11 +55,15 @@ pub data Withdrawal is Json { recorded_by: Text, recorded_at: Moment }
 
 // `stays_lapsed` is set if she had consented, and withdrew from another set for this donor while
 // this one was lapsed. Correcting a date would otherwise open it again.
+//
+// `refuses_agreed_papers` is set if she refused this set when she had already agreed to give its
+// donor all of its papers, which counts as a withdrawal.
 pub data Proposal {
   terms: Terms,
   consent: Consent? = none,
   withdrawal: Withdrawal? = none,
   stays_lapsed: Bool = false,
+  refuses_agreed_papers: Bool = false,
 }
 
 // She has consented, and nothing has been recorded that ends that.
@@ -84,6 +88,27 @@ pub spec fn is_still_safe(terms: Terms, family: Family, today: Date) -> Bool {
       and keeps_private(paper, family.private_details)
       and family.last_mark_on(id) <= terms.marks_made
   }
+}
+
+// The same, but for its papers' dates, which can be corrected.
+pub spec fn is_safe_but_for_dates(terms: Terms, family: Family) -> Bool {
+  every id in terms.papers {
+    family.paper(id) is some(paper)
+      and keeps_private(paper, family.private_details)
+      and family.last_mark_on(id) <= terms.marks_made
+  }
+}
+
+pub fn Terms.have_lapsed_for_good(self, family: Family) -> Bool {
+  claim result == not is_safe_but_for_dates(self, family)
+
+  for id in @papers {
+    paper = family.paper(id) else return true
+    if paper.is_withheld_by(family.private_details) { return true }
+    if family.last_mark_on(id) > @marks_made { return true }
+  }
+
+  false
 }
 
 pub fn Proposal.status(self, family: Family, today: Date) -> Status {

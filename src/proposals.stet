@@ -13,7 +13,9 @@ import ./level { Level }
 import ./offer { Requirements }
 import ./paging { PageWanted }
 import ./paper { Detail, Facts, date_in_pakistan }
-import ./proposal { Consent, Proposal, Statement, Status, Terms, Withdrawal, is_still_safe }
+import ./proposal {
+  Consent, Proposal, Statement, Status, Terms, Withdrawal, is_safe_but_for_dates, is_still_safe,
+}
 import ./role { Role }
 import ./room
 import ./selection { Gap }
@@ -185,15 +187,70 @@ fn withdraw(caller: Staff<Text>, request: Request, id: Str) -> Response {
     tx.allow_when_full()
     (case, proposal) = access.open_proposal_to_change(state, tx, id)
     if proposal.withdrawal is none {
+      today = date_in_pakistan(tx.now)
       withdrawal = Withdrawal { recorded_by: tx.user_id, recorded_at: tx.now }
-      state.proposals.put(id, Private(case.id(), Proposal { ..proposal, withdrawal }))
-      if proposal.consent is not none {
-        close_shares(edit state, case, proposal.terms.donor, withdrawal, date_in_pakistan(tx.now))
+      refuses_agreed_papers =
+        proposal.consent is none and has_agreed_to_all(state, case, proposal.terms, today)
+      closed = Proposal { ..proposal, withdrawal, refuses_agreed_papers }
+      state.proposals.put(id, Private(case.id(), closed))
+      if proposal.consent is not none or refuses_agreed_papers {
+        close_shares(edit state, case, proposal.terms.donor, withdrawal, today)
       }
     }
 
     http.empty(204)
   })
+}
+
+// If so, closing just this set would keep nothing back, as when a proposal was sent twice.
+fn has_agreed_to_all(state: State, case: Case, terms: Terms, today: Date) -> Bool {
+  claim result == every paper_id in terms.papers {
+    any id: Text { gives(state, case, id, terms.donor, paper_id, today) }
+  }
+
+  withdrawn_at = last_withdrawals(state, case).get(terms.donor)
+  var missing = copy terms.papers
+  ids = state.proposals.all_with_key(it => it.family, case.id()).keys()
+  for done, id in ids {
+    invariant every paper_id: Text {
+      missing.has(paper_id)
+        == (terms.papers.has(paper_id) and every other in ids[..done] {
+          not gives(state, case, other, terms.donor, paper_id, today)
+        })
+    }
+
+    row = state.proposals.get(id) else panic("the index has only stored rows")
+    agreed = case.open(row)
+    if agreed.terms.donor != terms.donor or not agreed.has_standing_consent() { continue }
+    if not missing.any(paper_id => agreed.terms.papers.has(paper_id)) { continue }
+
+    // No correction revives a set that she agreed to before a withdrawal.
+    counts = if withdrawn_at is some(moment) and agreed.was_agreed_before(moment) {
+      agreed.status(case.family, today) is :consented
+    } else {
+      not agreed.terms.have_lapsed_for_good(case.family)
+    }
+
+    if counts {
+      missing.retain(paper_id => not agreed.terms.papers.has(paper_id))
+    }
+  }
+
+  missing.is_empty()
+}
+
+// This set of hers has the paper, and is open to that donor or held back only by an expiry date.
+spec fn gives(state: State, case: Case, id: Text, donor: Str, paper_id: Text, today: Date) -> Bool {
+  row = state.proposals.row(id) else return false
+  row.read(private_rows.read_as(case.id())) is some(proposal)
+    and proposal.terms.donor == donor
+    and proposal.terms.papers.has(paper_id)
+    and proposal.consent is not none
+    and proposal.withdrawal is none
+    and not proposal.stays_lapsed
+    and (is_still_safe(proposal.terms, case.family, today)
+      or (is_safe_but_for_dates(proposal.terms, case.family)
+        and not state.is_overtaken(case.id(), proposal)))
 }
 
 // Her sets for one donor often have papers in common, so closing just one would keep nothing back.
@@ -363,7 +420,8 @@ pub proof fn correction_reopens_nothing(
   }
 }
 
-// When she last withdrew a consent, for each donor. A refusal doesn't count.
+// When she last withdrew, for each donor. A refusal counts only if it was of papers she'd agreed
+// to.
 fn last_withdrawals(state: State, case: Case) -> Map<Text, Moment> {
   claim every donor: Text {
     every id: Text {
@@ -393,8 +451,8 @@ fn last_withdrawals(state: State, case: Case) -> Map<Text, Moment> {
     }
 
     row = state.proposals.get(id) else panic("the index has only stored rows")
-    Proposal { terms, consent, withdrawal, .. } = case.open(row)
-    if consent is not none and withdrawal is some(record) {
+    Proposal { terms, consent, withdrawal, refuses_agreed_papers, .. } = case.open(row)
+    if (consent is not none or refuses_agreed_papers) and withdrawal is some(record) {
       latest[terms.donor] = max(latest.get(terms.donor) else record.recorded_at, record.recorded_at)
     }
   }

@@ -101,10 +101,10 @@ spec fn State.justifies(self, row: Private<Proposal>, now: Moment) -> Bool {
 spec fn State.honors_withdrawals_since(self, before: State, now: Moment) -> Bool {
   every id: Text {
     if before.proposals.row(id) is some(was)
-        and opened(was).consent is not none
         and opened(was).withdrawal is none
         and @proposals.row(id) is some(row)
-        and opened(row).withdrawal is not none {
+        and opened(row).withdrawal is not none
+        and (opened(was).consent is not none or opened(row).refuses_agreed_papers) {
       @shares_nothing(row.owner, opened(row).terms.donor, now)
     }
   }
@@ -156,11 +156,12 @@ pub spec fn State.has_only_earlier_consents(self, family_id: Str, donor: Str, no
   }
 }
 
-// When she withdrew her consent to this set, if it's her family's and is for that donor.
+// When she withdrew by this set, if it's her family's and is for that donor.
 pub spec fn State.withdrawn_at(self, id: Text, family_id: Str, donor: Str) -> Moment? {
   row = try @proposals.row(id)
   proposal = try row.read(private_rows.read_as(family_id))
-  if proposal.terms.donor != donor or proposal.consent is none { return none }
+  if proposal.terms.donor != donor { return none }
+  if proposal.consent is none and not proposal.refuses_agreed_papers { return none }
   proposal.withdrawal?.recorded_at
 }
 
