@@ -2272,3 +2272,24 @@ test "after her \"no\" to a set, the donor can't have all of it, whatever dates 
     }
   })
 }
+
+fn pdf_of(size: Size) -> List<u8> { "%PDF-1.4".pad_end(size, 'x').into_bytes() }
+
+test "an upload that got 507 is stored when it's repeated after an erasure has made room"
+    with scenarios {
+  set_time_limit(5m)
+  with_server(() => {
+    sana = add_person("sana", "caseworker").client
+    (family, other) = (add_family(sana, "Bibi"), add_family(sana, "Noor"))
+    ((_, file), (_, others_file)) = (describe_photo(sana, family), describe_photo(sana, other))
+    expect sana.call_with_bytes("PUT", others_file, pdf_of(12 << 20)).status() == 204
+
+    leave_free(4 << 20)
+    (keyed, scan) = (sana.with_header("idempotency-key", "k"), pdf_of(8 << 20))
+    expect keyed.call_with_bytes("PUT", file, scan).status() == 507
+    expect sana.delete(other).status() == 204
+    expect keyed.call_with_bytes("PUT", file, scan).status() == 204
+    expect sana.get("{family}/papers").json_at("papers.0.has_file") == "true"
+    expect sana.get(file).bytes() == scan
+  })
+}
