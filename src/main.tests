@@ -2293,3 +2293,74 @@ test "an upload that got 507 is stored when it's repeated after an erasure has m
     expect sana.get(file).bytes() == scan
   })
 }
+
+test "whatever fails, and whichever other family is lost, an upload's repeat stores its file"
+    with scenarios {
+  set_time_limit(5m)
+  (is_erased, is_admin) = (each(false, true), each(false, true))
+  with_server(() => {
+    (sana, omar) = (add_person("sana", "caseworker").client, add_person("omar", "caseworker"))
+    uploader = if is_admin { log_in("admin") } else { sana }
+    (_, file) = describe_photo(sana, add_family(sana, "Bibi"))
+    (other, keyed) = (add_family(uploader, "Noor"), uploader.with_header("idempotency-key", "k"))
+    _ = simulate(() => keyed.call_with_bytes("PUT", file, scan_of("card")))
+
+    had_file = sana.get(file).status() == 200
+    lost = if is_erased {
+      uploader.delete(other)
+    } else {
+      uploader.put("{other}/caseworker", handover(omar))
+    }
+
+    expect lost.status() == 204
+    repeat = keyed.call_with_bytes("PUT", file, scan_of("card"))
+    expect if had_file { repeat.text_at("error") == "already_done" } else { repeat.status() == 204 }
+    expect sana.get(file).body == scan_of("card")
+  })
+}
+
+type Sequel = nothing | uploaded | same_file_uploaded | removed | erased
+
+test "a repeat tells a former caseworker only whether their own upload was done" with scenarios {
+  (was_done, sequel) = (each(false, true), each(Sequel.all))
+  with_server(() => {
+    (sana, omar) = (add_person("sana", "caseworker").client, add_person("omar", "caseworker"))
+    family = add_family(sana, "Bibi")
+    ((paper, file), keyed) =
+      (describe_photo(sana, family), sana.with_header("idempotency-key", "k"))
+    scan = pdf_of(1 << 20)
+
+    // There's room to begin the upload, but not for its file.
+    if not was_done { leave_free(3 << 19) }
+    expect keyed.call_with_bytes("PUT", file, scan).status() == if was_done { 204 } else { 507 }
+    leave_free(1 << 30)
+    expect sana.put("{family}/caseworker", handover(omar)).status() == 204
+    match sequel {
+      :nothing => {}
+      :uploaded => _ = omar.client.call_with_bytes("PUT", file, scan_of("bill"))
+      :same_file_uploaded => _ = omar.client.call_with_bytes("PUT", file, scan)
+      :removed => expect omar.client.delete("{family}/papers/{paper}").status() == 204
+      :erased => expect omar.client.delete(family).status() == 204
+    }
+
+    before = omar.client.get("{family}/papers").body
+    expect keyed.call_with_bytes("PUT", file, scan).text_at("error")
+      == if was_done { "already_done" } else { "not_found" }
+    expect omar.client.get("{family}/papers").body == before
+  })
+}
+
+test "a repeated upload leaves the last room to her, as a first one does" with scenarios {
+  with_server(() => {
+    admin = log_in("admin")
+    (_, file) = describe_photo(admin, add_family(admin, "Bibi"))
+    (keyed, scan) = (admin.with_header("idempotency-key", "k"), pdf_of(1 << 20))
+    leave_free(3 << 19)
+    expect keyed.call_with_bytes("PUT", file, scan).status() == 507
+    leave_free(1 << 30)
+    for (is_short, status) in [(true, 507), (false, 204), (true, 204)] {
+      runtime.simulate_memory_shortage(is_short)
+      expect keyed.call_with_bytes("PUT", file, scan).status() == status
+    }
+  })
+}

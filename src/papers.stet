@@ -174,6 +174,9 @@ fn upload(
   paper_id: Str,
   body: http.Body,
 ) -> Response {
+  // It's never confirmed on the word of a stored reply.
+  claim if succeeds { save_scan returned _ }
+
   file = request.compute(() => Frozen.of(scan_file.clean(body.bytes))) catch refusal {
     return reply_to_upload(caller, request, id, paper_id, refusal)
   }
