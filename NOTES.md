@@ -23,6 +23,7 @@ None.
 17. No paper is proposed, and no download of it by a donor starts, while it's expired by the date that it has at that moment.
 18. No donor's download starts while the disk is too full to save her ordinary mark or withdrawal.
 19. Once her "no" to a set is recorded, that donor can't download all of its papers until she consents again.
+20. An upload is never called done while its paper still awaits a file.
 
 ## Other rules
 - A set reveals the least if it has the fewest `grave` details that are new to this donor, then the fewest new `serious` ones, and then the fewest new `mild` ones. Ties go to the fewest papers that are new to them, and then to the fewest papers.
@@ -37,7 +38,7 @@ None.
 - A paper is valid through the whole of its expiry date, in Pakistan's time (UTC+5).
 - A paper isn't proposed until its file has been uploaded. To correct anything but its expiry date, remove it and add it again.
 - A picture is turned as its first Exif block says. An Exif block that can't be read is dropped, and doesn't make the picture broken. An orientation that's only in XMP, or a color space that's only in Exif, is lost, as it is in a browser.
-- An upload that fails while its file is being saved, as on a full disk, has used its idempotency key. The same upload can be repeated with that key, and another needs a new one.
+- An upload that fails while its file is being saved, as on a full disk, has used its idempotency key. The same upload can be repeated with that key, and another needs a new one. The repeat stores the file even if other families have been erased or handed over since. If the caller has lost this family it gets 404, whatever has happened to the paper. For an upload that failed before rule 20 it gets `already_done` instead, during the day that its key lasts.
 - Within a family, one label is one detail. So two people's card numbers need two labels, such as `her_cnic` and `son_cnic`.
 - A private detail is withheld even from a donor who has already seen it.
 - A whole set lapses when any of its papers expires, is removed or is withheld by a mark. Lifting the mark doesn't revive it. That goes for a mark that was stored before marks covered facts, unless it had been lifted by then.
@@ -47,8 +48,8 @@ None.
 - A withdrawal that was recorded before rule 11 doesn't close her other sets, and nor does repeating it. A set that it left open stays open until she withdraws again, from a set that isn't yet withdrawn. But once it lapses, no correction revives it.
 - A withdrawal or a lapse stops new downloads. One that has already begun isn't cut off.
 - What a donor has seen is remembered after a withdrawal or the paper's removal, until the family is erased.
-- A removed paper's scan, or an erased family's, is deleted from the data folder at once. The rest of what was removed can stay in the store's files for a day. A reply that was kept for an idempotency key can stay for two.
-- Once a family is erased, its caseworker and every admin get 409 `already_done` if they repeat any earlier request with its idempotency key. So does a caseworker who has handed a family over. Removing a paper doesn't do that, so a repeat can still show its title.
+- A removed paper's scan, or an erased family's, is deleted from the data folder at once. The rest of what was removed can stay in the store's files for a day. A reply that was kept for an idempotency key can stay for two. The ids of a failed upload's paper and sender stay for two days, and then until the next upload that has a key.
+- Once a family is erased, its caseworker and every admin get 409 `already_done` if they repeat an earlier request with its idempotency key. So does a caseworker who has handed a family over. The exceptions are an upload that failed, and a proposal for a family that they've lost, which gets 404. Removing a paper doesn't do that, so a repeat can still show its title.
 - A donor has seen a paper as soon as a download of it is allowed, even if that then breaks off. Consent alone doesn't count. So a donor's first download of a paper gets 400 `conditional` if it has If-Match, If-None-Match or If-Range, since its reply might have none of the scan.
 - A donor is shown ids, and which of their required facts each paper proves. They get the same 404 for every paper that they can't have. An id shows when a family or a paper was entered, and two donors get the same id for a family.
 - A gap's reason is `private` only if every paper for that fact is withheld by a mark. If renewing a paper would prove it, the reason is `expired`.

@@ -162,7 +162,7 @@ A set is *open* if its donor can download it. Some limits apply to all that foll
 - That the sets which one withdrawal closes all get its record, that a refusal is recorded as a withdrawal just when the check says so, and that any other refusal, or a repeat, closes no other set.
 - A family's `unlisted`, which labels an `unknown_label` names, and which refusal comes first.
 - How fast the search is. One that reaches the server's limit of 30 s gets 503.
-- Cleaning pictures, and that an upload is done once for its idempotency key.
+- Cleaning pictures, that an upload is done once for its idempotency key, and that a repeat of one that failed stores its file.
 - Working out today's date in Pakistan, which the code and its claims share.
 - Accounts and roles, that an active admin is always left, the spelling of labels, the limits, and paging.
 - That a download isn't recorded if a condition would keep the scan from being sent.

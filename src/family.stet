@@ -92,6 +92,10 @@ pub fn Family.add_paper(edit self, take paper: Paper) {
   @papers.push(paper)
 }
 
+pub fn Family.awaits_scan(self, paper_id: Str) -> Bool {
+  @paper(paper_id) is not none and not @scans.has(paper_id)
+}
+
 // A scan can't be replaced, or a donor could be sent something that she never agreed to.
 pub fn Family.check_awaits_scan(self, paper_id: Str) {
   if @paper(paper_id) is none { fail error.not_found() }

@@ -2288,6 +2288,7 @@ test "an upload that got 507 is stored when it's repeated after an erasure has m
     (keyed, scan) = (sana.with_header("idempotency-key", "k"), pdf_of(8 << 20))
     expect keyed.call_with_bytes("PUT", file, scan).status() == 507
     expect sana.delete(other).status() == 204
+    expect keyed.call_with_bytes("PUT", file, scan_of("bill")).text_at("error") == "key_reused"
     expect keyed.call_with_bytes("PUT", file, scan).status() == 204
     expect sana.get("{family}/papers").json_at("papers.0.has_file") == "true"
     expect sana.get(file).bytes() == scan
@@ -2361,6 +2362,22 @@ test "a repeated upload leaves the last room to her, as a first one does" with s
     for (is_short, status) in [(true, 507), (false, 204), (true, 204)] {
       runtime.simulate_memory_shortage(is_short)
       expect keyed.call_with_bytes("PUT", file, scan).status() == status
+    }
+  })
+}
+
+test "an upload that's never finished is remembered for as long as its key, and then forgotten"
+    with scenarios {
+  with_server(() => {
+    admin = log_in("admin")
+    family = add_family(admin, "Bibi")
+    leave_free(3 << 19)
+    for (key, time, left) in [("a", 0h, 1), ("b", 25h, 2), ("c", 25h, 2)] {
+      wait(time)
+      (_, file) = describe_photo(admin, family)
+      keyed = admin.with_header("idempotency-key", key)
+      expect keyed.call_with_bytes("PUT", file, pdf_of(1 << 20)).status() == 507
+      expect stored_rows("unfinished_uploads").size == left
     }
   })
 }

@@ -22,6 +22,9 @@ pub type State {
   // The key is the ids of the family, the donor and the paper.
   pub disclosures: Table<(Text, Text, Text), Private<Disclosure>> = Table(),
   pub labels: LabelList = Table(),
+  // When each upload with an idempotency key was begun, until its file is saved. The key is the ids
+  // of the uploader and the paper. A row outlasts its family, or a repeat would show the erasure.
+  pub unfinished_uploads: Table<(Text, Text), Moment> = Table(),
   // This gives every download something to save, so none starts while the store can't save.
   pub downloads: Int = 0,
 }
@@ -226,9 +229,26 @@ spec fn State.adds_only_known_labels_to(self, before: State) -> Bool {
   }
 }
 
+// This also forgets old ones. Their idempotency keys lasted a day.
+pub fn State.note_upload_begun(edit self, user_id: Str, paper_id: Str, now: Moment) {
+  for (key, begun_at) in @unfinished_uploads.all().to_list() {
+    if begun_at < now - 48h { @unfinished_uploads.remove(key) }
+  }
+
+  @unfinished_uploads.put((user_id, paper_id), now)
+}
+
 pub fn State.erase_family(edit self, id: Str) {
   // A new table has to be listed here.
-  State { families: _, proposals: _, disclosures: _, labels: _, downloads: _ } = self
+  State {
+    families: _,
+    proposals: _,
+    disclosures: _,
+    labels: _,
+    unfinished_uploads: _,
+    downloads: _,
+  } = self
+
   @families.remove(id)
   proposal_ids = @proposals.all_with_key(it => it.family, id).keys()
   for done, proposal_id in proposal_ids {
@@ -249,7 +269,7 @@ pub State is saved_state.Stored {
   // This runs after every change, whichever route made it. If a rule is broken, nothing is saved.
   fn rules(before: State, after: State, edit tx: Tx) {
     // A new table won't compile until it's listed here.
-    State { families, proposals, disclosures, labels, downloads: _ } = after
+    State { families, proposals, disclosures, labels, unfinished_uploads: _, downloads: _ } = after
 
     is_filed =
       families.all_changes(before.families, (id, _, row) => row is none or row?.owner == id)
