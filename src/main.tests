@@ -2381,3 +2381,27 @@ test "an upload that's never finished is remembered for as long as its key, and 
     }
   })
 }
+
+test "a name, a title or a statement of only invisible characters is refused" with scenarios {
+  with_server(() => {
+    (sana, relief) = (add_person("sana", "caseworker").client, add_person("relief", "donor"))
+    widow = add_widow(sana, "\u{200f}زینب")
+    (papers, id) = ("{widow.family}/papers", widow.proposal_of(relief, ["identity"]))
+    for blank in [" \u{200f} ", "\u{200e}", "\u{61c}", "\u{202b}\u{202c}", "\u{ad}", "\0"] {
+      expect sana.post("/families", json.object().put("name", blank).finish()).status() == 400
+      expect sana.post(papers, card_json.replace(`"card"`, json.quote(blank))).status() == 400
+      statement = json.object().put("statement", blank).finish()
+      expect sana.post("/proposals/{id}/consent", statement).status() == 400
+    }
+
+    expect sana.get("/families").int_at("families.size") == 1
+    expect sana.get(papers).int_at("papers.size") == 3 and widow.status(id) == "awaiting_consent"
+
+    expect sana.get(widow.family).text_at("name") == "\u{200f}زینب"
+    expect sana.get(papers).text_at("papers.0.title") == "\u{200f}زینب card"
+    said = "\u{200f} جی\0\u{ad} "
+    expect sana.post("/proposals/{id}/consent", json.object().put("statement", said).finish())
+        .text_at("consent.statement")
+      == said
+  })
+}
