@@ -34,7 +34,7 @@ None.
 - Consent doesn't run out by itself. It lasts until she withdraws it, and opens the set whenever all of its papers can be shared.
 - While the fund's list isn't empty, a new paper, proposal, mark or rating may use only listed labels and the family's own, which are those now on its papers, marks and ratings. A paper counts even if it has no file. `unknown_label` comes straight after the check of access, so it's before `no_such_donor`, a limit's 409 and any gaps. Lifting a mark or removing a rating never gets it.
 - A mark covers only its own label. So one on `home_address` doesn't cover an older paper that's labeled `address`, which the family's `unlisted` points out.
-- A new family's name or paper's title is refused if it has only white space, which includes Unicode's spaces and zero-width characters.
+- A new family's name, paper's title or consent's statement gets 400 if it has only white space, control characters and Unicode's default-ignorable characters, such as U+200F. Any other is stored exactly as sent.
 - A paper is valid through the whole of its expiry date, in Pakistan's time (UTC+5).
 - A paper isn't proposed until its file has been uploaded. To correct anything but its expiry date, remove it and add it again.
 - A picture is turned as its first Exif block says. An Exif block that can't be read is dropped, and doesn't make the picture broken. An orientation that's only in XMP, or a color space that's only in Exif, is lost, as it is in a browser.

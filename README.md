@@ -164,7 +164,7 @@ A set is *open* if its donor can download it. Some limits apply to all that foll
 - How fast the search is. One that reaches the server's limit of 30 s gets 503.
 - Cleaning pictures, that an upload is done once for its idempotency key, and that a repeat of one that failed stores its file.
 - Working out today's date in Pakistan, which the code and its claims share.
-- Accounts and roles, that an active admin is always left, the spelling of labels, the limits, and paging.
+- Accounts and roles, that an active admin is always left, the spelling of labels, blank texts, the limits, and paging.
 - That a download isn't recorded if a condition would keep the scan from being sent.
 - That removed scans and erased records leave the data folder, and that a repeated request shows nothing of an erased family, or of one that the caller has handed over.
 - That she can still mark a detail, refuse or withdraw when memory or the disk is full, and that no download starts once she can't for lack of disk. The tests' full disk is simulated.

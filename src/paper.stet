@@ -1,10 +1,17 @@
 // What a caseworker says about a paper, and when it may be shared.
 import time { Date }
+import unicode
 
 pub type Title = Text where 1 <= it.char_count() <= 200
 
 // A Title that's already stored may be blank.
-pub type NewTitle = Title where not it.is_blank(), "can't be blank"
+pub type NewTitle = Title where has_visible_char(it), "can't be blank"
+
+pub fn has_visible_char(text: Str) -> Bool {
+  text.chars.any(c => {
+    not (c.is_space() or unicode.category(c) is :control or unicode.is_default_ignorable(c))
+  })
+}
 
 // Something that a paper proves, such as "widowhood".
 pub type Fact = distinct Text where is_label(it), "must be lower-case words joined by _"

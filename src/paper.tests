@@ -1,3 +1,5 @@
+import ./proposal { Statement }
+
 test "a label has one spelling" {
   expect Detail.of(each("home_address", "cnic", "child_2_name", "a".repeat(64))) is not none
   expect Detail.of(each("", "Home_address", "home address", "home-address", "home__address"))
@@ -35,4 +37,8 @@ test "a new title is refused just if none of its characters can be seen" {
     text = " \u{200b}{c}\n"
     expect (code, NewTitle.of(text) is none) == (code, is_listed_as_unseen(code))
   }
+}
+
+test "a blank text that's already stored is still valid" {
+  expect Title.of("\u{200f}") is not none and Statement.of("\u{200f}") is not none
 }

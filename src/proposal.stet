@@ -3,7 +3,7 @@ import json { Json }
 import time { Date }
 import ./family { Family }
 import ./level { LabelList, Level }
-import ./paper { Detail, Facts, Paper, is_unexpired, keeps_private }
+import ./paper { Detail, Facts, Paper, has_visible_char, is_unexpired, keeps_private }
 
 // What she is asked to agree to. `papers` has ids, `exposes` has every detail on those papers, and
 // `new_details` has the ones that the donor hadn't seen. `marks_made` is the number of the
@@ -47,6 +47,9 @@ pub fn Terms.papers_among(self, all: [Paper]) -> List<Paper> {
 
 // How she gave her consent, in the caseworker's words.
 pub type Statement = Text where not it.is_blank() and it.char_count() <= 2_000
+
+// A Statement that's already stored may have only invisible characters.
+pub type NewStatement = Statement where has_visible_char(it), "can't be blank"
 
 pub data Consent is Json { statement: Statement, recorded_by: Text, recorded_at: Moment }
 

@@ -14,7 +14,7 @@ import ./offer { Requirements }
 import ./paging { PageWanted }
 import ./paper { Detail, Facts, date_in_pakistan }
 import ./proposal {
-  Consent, Proposal, Statement, Status, Terms, Withdrawal, is_safe_but_for_dates, is_still_safe,
+  Consent, NewStatement, Proposal, Status, Terms, Withdrawal, is_safe_but_for_dates, is_still_safe,
 }
 import ./role { Role }
 import ./room
@@ -154,7 +154,7 @@ fn show(caller: Staff<Text>, request: Request, id: Str) -> ProposalView {
   })
 }
 
-data NewConsent is Json { statement: Statement }
+data NewConsent is Json { statement: NewStatement }
 
 fn record_consent(caller: Staff<Text>, request: Request, id: Str, new: NewConsent) -> Response {
   room.write_if_left(request, caller, (state, tx) => {
