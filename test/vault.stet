@@ -81,3 +81,31 @@ pub fn add_share(staff: web.Client, family: Str, donor: Str, fact_count: Size) -
   id = staff.post_json<WithId>("/families/{family}/proposals", ask).id
   staff.post_json<WithId>("/proposals/{id}/consent", `{"statement":"thumbprint"}`).id
 }
+
+pub fn status_of(client: web.Client, method: Str, path: Url, body: Str? = none) -> Int {
+  var request = web.Request { method }
+  if body is some(text) { request.body = :json(text) }
+  :response(reply) = client.send(path, request) else panic("the server didn't answer")
+  Int(reply.status)
+}
+
+fn post_until_full(staff: web.Client, path: Url, body: Str) {
+  for _ in 0..100_000 {
+    status = status_of(staff, "POST", path, body)
+    if status == 507 { return }
+    if status != 201 { panic("a valid request got {status}") }
+  }
+
+  panic("memory never filled")
+}
+
+// Large proposals take most of the room quickly, and small rows take what's left.
+pub fn fill_memory(staff: web.Client, donor: Str) {
+  family = staff.post_json<WithId>("/families", `{"name":"Noor"}`).id
+  for at in 0..16 {
+    add_paper(staff, family, [at], List.filled_by(32, detail => 32 * at + detail), 100)
+  }
+
+  post_until_full(staff, "/families/{family}/proposals", requirements(donor, 16).finish())
+  post_until_full(staff, "/families", json.object().put("name", "ک".repeat(200)).finish())
+}
