@@ -88,6 +88,7 @@ Once memory or the disk is full, whatever adds a record gets 507, including a co
 
 **A "no" that got 507 wasn't recorded, and must be sent again.** Until then her set is still open, and the donor can download it as soon as there's room.
 
+- Memory counts as full 8 MiB short of three quarters of `STET_MEMORY`. That leaves room for a mark in any family.
 - The disk counts as full when it has less than 1 MiB free. An upload also has to leave twice the store's size.
 - The store keeps 1.25 MiB of the disk in reserve. That holds about 350 marks for families of ten ordinary papers, or 3 for the largest. One withdrawal can close about 2,000 ordinary sets with half of it, or 4 of the largest. One that doesn't fit gets 507 and closes none, though a mark or a removal may still close them.
 - Once half of that reserve has gone, or the store can't write at all, a donor's download gets 507, even of a paper that they've had. A paper that they can't have still gets 404.

@@ -12,20 +12,21 @@ import server/http { Request, Response, Staff }
 import server/saved_state
 import ./state { database, State }
 
+// Past three quarters of the memory limit, the store refuses a large change and the runtime stops
+// one, even if it's hers. So additions stop 8 MiB sooner, which is over what the largest mark
+// takes.
+const kept_memory_pages = (8 << 20) / 4_096
+
 // Additions leave this much of the disk free, and this much of the store's reserve of 1.25 MiB.
-const kept_from_additions = 1 << 20
+const kept_disk_bytes = 1 << 20
 
 // A mark rewrites her family's record, which is under 400 KB at its largest.
 const needed_to_say_no = 512 << 10
 
 // Why nothing may be added now, or none if it may.
 pub fn refusal_to_add() -> error.Error? {
-  if serving.lasts_past(75, 0) { return ran_out("memory") }
-  if is_free(kept_from_additions) and disk_has(kept_from_additions) {
-    none
-  } else {
-    ran_out("full")
-  }
+  if serving.lasts_past(75, kept_memory_pages) { return ran_out("memory") }
+  if is_free(kept_disk_bytes) and disk_has(kept_disk_bytes) { none } else { ran_out("full") }
 }
 
 // Why no paper may go to a donor now, or none if one may. She has to be able to stop it.
