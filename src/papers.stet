@@ -127,6 +127,8 @@ fn save_expiry(edit state: State, tx: Tx, id: Str, paper_id: Str, expires: Date?
 
   claim if succeeds and (old state).is_valid() { state.is_valid() }
 
+  claim state.records_no_refusal_since(old state)
+
   // The harm: a donor from whom she has withdrawn can have her papers again.
   claim if succeeds {
     state.reopens_nothing_withdrawn(old state, id, date_in_pakistan(tx.now))

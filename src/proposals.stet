@@ -185,21 +185,115 @@ fn record_consent(caller: Staff<Text>, request: Request, id: Str, new: NewConsen
 fn withdraw(caller: Staff<Text>, request: Request, id: Str) -> Response {
   room.write_to_the_last(request, caller, (state, tx) => {
     tx.allow_when_full()
-    (case, proposal) = access.open_proposal_to_change(state, tx, id)
-    if proposal.withdrawal is none {
-      today = date_in_pakistan(tx.now)
-      withdrawal = Withdrawal { recorded_by: tx.user_id, recorded_at: tx.now }
-      refuses_agreed_papers =
-        proposal.consent is none and has_agreed_to_all(state, case, proposal.terms, today)
-      closed = Proposal { ..proposal, withdrawal, refuses_agreed_papers }
-      state.proposals.put(id, Private(case.id(), closed))
-      if proposal.consent is not none or refuses_agreed_papers {
-        close_shares(edit state, case, proposal.terms.donor, withdrawal, today)
-      }
-    }
-
+    save_no(edit state, tx, id)
     http.empty(204)
   })
+}
+
+fn save_no(edit state: State, tx: Tx, id: Str) {
+  claim state.honors_withdrawals_since(old state, tx.now)
+  claim state.honors_refusals_since(old state, tx.now)
+  claim if succeeds {
+    access.open_proposal_to_change(old state, tx, id) returns (hers, _) and every other: Text {
+      is_same_or_closed((old state).proposals.row(other), state.proposals.row(other), hers.id())
+    }
+  }
+
+  (case, proposal) = access.open_proposal_to_change(state, tx, id)
+  if proposal.withdrawal is not none { return }
+
+  (today, donor) = (date_in_pakistan(tx.now), proposal.terms.donor)
+  withdrawal = Withdrawal { recorded_by: tx.user_id, recorded_at: tx.now }
+  refuses_agreed_papers =
+    proposal.consent is none and has_agreed_to_all(state, case, proposal.terms, today)
+  spec was = proposal
+  closed = Proposal { ..proposal, withdrawal, refuses_agreed_papers }
+  state.proposals.put(id, Private(case.id(), closed))
+  if proposal.consent is not none or refuses_agreed_papers {
+    spec between = state
+    close_shares(edit state, case, donor, withdrawal, today)
+    proof closing_honors_her_no(old state, between, state, case, id, donor, withdrawal, tx.now)
+  } else {
+    proof refusal_keeps_a_paper_back(old state, state, case, id, was, withdrawal, tx.now)
+  }
+}
+
+// If the row has changed, it's that family's, hadn't been withdrawn, and has only been closed.
+spec fn is_same_or_closed(
+  before: Private<Proposal>?,
+  after: Private<Proposal>?,
+  family_id: Str,
+) -> Bool {
+  reader = private_rows.read_as(family_id)
+  identical(after, before)
+    or (before is some(old_row)
+      and old_row.read(reader) is some(was)
+      and after is some(new_row)
+      and new_row.read(reader) is some(now)
+      and was.withdrawal is none
+      and identical(now.terms, was.terms)
+      and identical(now.consent, was.consent)
+      and (now.stays_lapsed or not was.stays_lapsed))
+}
+
+// `between` is the state once her "no" has been stored, and `after` follows `close_shares`.
+proof fn closing_honors_her_no(
+  before: State,
+  between: State,
+  after: State,
+  case: Case,
+  id: Str,
+  donor: Str,
+  withdrawal: Withdrawal,
+  now: Moment,
+) {
+  require after.holds_family(case.id(), case.family)
+  require between.proposals.differs_only_at(before.proposals, id)
+  require between.proposals.row(id) is some(row)
+    and row.read(private_rows.read_as(case.id())) is some(closed)
+    and closed.terms.donor == donor
+  require every other: Text {
+    identical(
+      after.proposals.row(other),
+      once_closed(between, other, case, donor, withdrawal, date_in_pakistan(now)),
+    )
+  }
+
+  claim after.honors_withdrawals_since(before, now) and after.honors_refusals_since(before, now)
+
+  prove after.shares_nothing(case.id(), donor, now)
+}
+
+proof fn refusal_keeps_a_paper_back(
+  before: State,
+  after: State,
+  case: Case,
+  id: Str,
+  was: Proposal,
+  withdrawal: Withdrawal,
+  now: Moment,
+) {
+  require after.holds_family(case.id(), case.family) and before.holds_proposal(id, case.id(), was)
+  require was.consent is none and after.proposals.differs_only_at(before.proposals, id)
+  require after.holds_proposal(id, case.id(), Proposal {
+    ..was,
+    withdrawal,
+    refuses_agreed_papers: false,
+  })
+
+  require not every paper_id in was.terms.papers {
+    any other: Text {
+      gives(before, case, other, was.terms.donor, paper_id, date_in_pakistan(now))
+    }
+  }
+
+  claim after.honors_withdrawals_since(before, now) and after.honors_refusals_since(before, now)
+
+  prove every paper_id: Text {
+    after.keeps_back(case.id(), was.terms.donor, paper_id, now) or any other: Text {
+      gives(before, case, other, was.terms.donor, paper_id, date_in_pakistan(now))
+    }
+  }
 }
 
 // If so, closing just this set would keep nothing back, as when a proposal was sent twice.
@@ -406,6 +500,7 @@ pub proof fn correction_reopens_nothing(
   }
 
   claim after.reopens_nothing_withdrawn(before, case.id(), today)
+  claim after.records_no_refusal_since(before)
 
   prove every proposal: Proposal {
     if before.is_overtaken(case.id(), proposal) { between.is_overtaken(case.id(), proposal) }

@@ -101,7 +101,8 @@ spec fn State.justifies(self, row: Private<Proposal>, now: Moment) -> Bool {
 }
 
 // Wherever she has just withdrawn a consent, that donor can't open any set of her family's.
-spec fn State.honors_withdrawals_since(self, before: State, now: Moment) -> Bool {
+pub spec fn State.honors_withdrawals_since(self, before: State, now: Moment) -> Bool {
+  opaque
   every id: Text {
     if before.proposals.row(id) is some(was)
         and opened(was).withdrawal is none
@@ -114,7 +115,8 @@ spec fn State.honors_withdrawals_since(self, before: State, now: Moment) -> Bool
 }
 
 // Wherever her "no" to a set has just been recorded, that donor can't download all of its papers.
-spec fn State.honors_refusals_since(self, before: State, now: Moment) -> Bool {
+pub spec fn State.honors_refusals_since(self, before: State, now: Moment) -> Bool {
+  opaque
   every id: Text {
     if before.proposals.row(id) is some(was)
         and opened(was).withdrawal is none
@@ -128,7 +130,23 @@ spec fn State.honors_refusals_since(self, before: State, now: Moment) -> Bool {
   }
 }
 
-spec fn State.keeps_back(self, family_id: Str, donor: Str, paper_id: Text, now: Moment) -> Bool {
+// No set has been refused or withdrawn from, so the two rules above ask nothing.
+pub spec fn State.records_no_refusal_since(self, before: State) -> Bool {
+  every id: Text {
+    if before.proposals.row(id) is some(was) and @proposals.row(id) is some(row) {
+      opened(row).withdrawal == opened(was).withdrawal
+    }
+  }
+}
+
+pub spec fn State.keeps_back(
+  self,
+  family_id: Str,
+  donor: Str,
+  paper_id: Text,
+  now: Moment,
+) -> Bool {
+  opaque
   every id: Text {
     if @proposals.row(id) is some(row)
         and row.owner == family_id
@@ -138,7 +156,8 @@ spec fn State.keeps_back(self, family_id: Str, donor: Str, paper_id: Text, now: 
   }
 }
 
-spec fn State.shares_nothing(self, family_id: Str, donor: Str, now: Moment) -> Bool {
+pub spec fn State.shares_nothing(self, family_id: Str, donor: Str, now: Moment) -> Bool {
+  opaque
   every id: Text {
     if @proposals.row(id) is some(row) and row.owner == family_id {
       not access.is_shared(self, donor, id, date_in_pakistan(now))
