@@ -54,6 +54,6 @@ None.
 - A donor is shown ids, and which of their required facts each paper proves. They get the same 404 for every paper that they can't have. An id shows when a family or a paper was entered, and two donors get the same id for a family.
 - A gap's reason is `private` only if every paper for that fact is withheld by a mark. If renewing a paper would prove it, the reason is `expired`.
 - If the family's papers, marks or disclosures, or the date, change during a search, the request gets 409 `changed` and can be sent again. So it does if a detail on any of her papers that has a file changes level.
-- When the server's memory or its disk is full, whatever adds a record gets 507, including a consent and a paper's first download, and so does any change to the list, a rating or an expiry date. A little room is kept so that she can still mark a detail, refuse or withdraw, and so that papers and families can be removed or handed over. In memory, that room lets one withdrawal close about 500 ordinary sets, or 4 of the largest. Past that it gets 507 and closes none, though a mark or a removal still closes them.
+- When the server's memory or its disk is full, whatever adds a record gets 507, including a consent and a paper's first download, and so does any change to the list, a rating or an expiry date. A little room is kept so that she can still mark a detail, refuse or withdraw, and so that papers and families can be removed or handed over. In memory, that room lets one withdrawal close about 1,000 ordinary sets, or 10 of the largest. Past that it gets 507 or 503 and closes none, though a mark or a removal still closes them.
 - Every download by a donor saves a change to the store, so none starts while the store can't save, whatever the reason.
 - An admin chooses each person's first password and can reset a donor's or a caseworker's, so an admin is trusted not to act as them.

@@ -75,7 +75,7 @@ curl -s -H "Authorization: Bearer $(log_in relief)" $api/shares/$share/papers/$p
 - A proposal or a consent for a donor who has been disabled gets 422 `no_such_donor`. She can still refuse or withdraw.
 - A proposal's `levels` are as they were when it was made, or all `serious` if that was before the vault had levels. Its consent gets 409 `outdated` while any of its details has a higher level than that. She can still refuse it, and sets that she has already consented to stay open.
 - Withdrawing from a set that she had consented to, even a lapsed one, also withdraws her family's other `consented` sets for that donor, with the same record. Closing 2,000 ordinary sets takes 50 ms, and 2,000 of the largest hold up other writes for up to 10 s.
-- **Refusing a spare copy of a proposal ends her consent.** A refusal counts as a withdrawal if she has already agreed to give that donor every paper in the refused set, through sets that are open or that only an expiry date holds back. So leave an unwanted copy unanswered. Any other refusal closes just its own set.
+- **Refusing a spare copy of a proposal ends her consent.** A refusal counts as a withdrawal if she has already agreed to give that donor every paper in the refused set, through sets that are open or that only an expiry date holds back. So leave an unwanted copy unanswered. Any other refusal closes just its own set. Telling which takes 10 ms among 2,000 ordinary sets, and holds up other writes for up to 4 s among 2,000 of the largest.
 - A corrected expiry date counts at once, and may be in the past. A set that only the old date held back is open again, with the consent that it had. The exception is one that she had agreed to before she withdrew a consent from that donor, which stays `lapsed`. Keeping 2,000 of the largest sets lapsed holds up other writes for about 3 s.
 - Lists of families, proposals, disclosures and shares take `limit` and `from`, which is the previous page's `next`.
 - A family can have 64 papers, 256 private details, 256 ratings and 2,000 proposals. A paper can have 32 facts, 32 details and a file of 16 MiB, and a donor can require 32 facts at once.
@@ -86,9 +86,9 @@ curl -s -H "Authorization: Bearer $(log_in relief)" $api/shares/$share/papers/$p
 
 Once memory or the disk is full, whatever adds a record gets 507, including a consent and a paper's first download. The last room is kept for marks, refusals, withdrawals, removals, erasures, handovers, logins and accounts. Everything resumes by itself once there's room.
 
-**A "no" that got 507 wasn't recorded, and must be sent again.** Until then her set is still open, and the donor can download it as soon as there's room.
+**A "no" that got 507 wasn't recorded, and must be sent again.** Until then her set is still open. The donor can download it as soon as there's room, or even sooner if the "no" was a very large withdrawal or it's memory that is full.
 
-- Memory counts as full 8 MiB short of three quarters of `STET_MEMORY`. That leaves room for a mark in any family.
+- Memory counts as full 8 MiB short of three quarters of `STET_MEMORY`. That leaves room for a mark in any family, or for one withdrawal to close about 1,000 ordinary sets or 10 of the largest. A larger one gets 507 or 503, and closes none.
 - The disk counts as full when it has less than 1 MiB free. An upload also has to leave twice the store's size.
 - The store keeps 1.25 MiB of the disk in reserve. That holds about 350 marks for families of ten ordinary papers, or 3 for the largest. One withdrawal can close about 2,000 ordinary sets with half of it, or 4 of the largest. One that doesn't fit gets 507 and closes none, though a mark or a removal may still close them.
 - Once half of that reserve has gone, or the store can't write at all, a donor's download gets 507, even of a paper that they've had. A paper that they can't have still gets 404.
@@ -135,7 +135,7 @@ A set is *open* if its donor can download it. Some limits apply to all that foll
 
 **Proved of a correction.** These are about the step that saves it, and aren't rules for every route.
 - It stores the new date on that paper, and changes nothing else of any family's record, or of what donors have seen.
-- It reopens no set that she agreed to before she withdrew a consent from that donor. It keeps such a set lapsed, and changes no other proposal.
+- It reopens no set that she agreed to before she withdrew a consent from that donor, or made a refusal that was recorded as a withdrawal. It keeps such a set lapsed, and changes no other proposal.
 - "Before" goes by the recorded times. If the clock is set back, a withdrawal still covers every earlier consent. But it may then cover a later one too, and she has to be asked again.
 
 **Proved of labels:** while the list isn't empty, no route gives a stored family a label that's neither listed nor already its own. The check that gives `unknown_label` refuses nothing else.
