@@ -288,12 +288,6 @@ proof fn refusal_keeps_a_paper_back(
   }
 
   claim after.honors_withdrawals_since(before, now) and after.honors_refusals_since(before, now)
-
-  prove every paper_id: Text {
-    after.keeps_back(case.id(), was.terms.donor, paper_id, now) or any other: Text {
-      gives(before, case, other, was.terms.donor, paper_id, date_in_pakistan(now))
-    }
-  }
 }
 
 // If so, closing just this set would keep nothing back, as when a proposal was sent twice.

@@ -139,7 +139,7 @@ pub spec fn State.records_no_refusal_since(self, before: State) -> Bool {
   }
 }
 
-pub spec fn State.keeps_back(
+spec fn State.keeps_back(
   self,
   family_id: Str,
   donor: Str,
