@@ -38,7 +38,7 @@ None.
 - A paper is valid through the whole of its expiry date, in Pakistan's time (UTC+5).
 - A paper isn't proposed until its file has been uploaded. To correct anything but its expiry date, remove it and add it again.
 - A picture is turned as its first Exif block says. An Exif block that can't be read is dropped, and doesn't make the picture broken. An orientation that's only in XMP, or a color space that's only in Exif, is lost, as it is in a browser.
-- An upload that fails while its file is being saved, as on a full disk, has used its idempotency key. The same upload can be repeated with that key, and another needs a new one. The repeat stores the file even if other families have been erased or handed over since. If the caller has lost this family it gets 404, whatever has happened to the paper. For an upload that failed before rule 20 it gets `already_done` instead, during the day that its key lasts.
+- An upload that fails while its file is being saved, as on a full disk, has used its idempotency key. The same upload can be repeated with that key, and another needs a new one. The repeat stores the file even if other families have been erased or handed over since. If the caller has lost this family it gets 404, whatever has happened to the paper, or `already_done` if the upload failed before rule 20.
 - Within a family, one label is one detail. So two people's card numbers need two labels, such as `her_cnic` and `son_cnic`.
 - A private detail is withheld even from a donor who has already seen it.
 - A whole set lapses when any of its papers expires, is removed or is withheld by a mark. Lifting the mark doesn't revive it. That goes for a mark that was stored before marks covered facts, unless it had been lifted by then.
@@ -54,6 +54,6 @@ None.
 - A donor is shown ids, and which of their required facts each paper proves. They get the same 404 for every paper that they can't have. An id shows when a family or a paper was entered, and two donors get the same id for a family.
 - A gap's reason is `private` only if every paper for that fact is withheld by a mark. If renewing a paper would prove it, the reason is `expired`.
 - If the family's papers, marks or disclosures, or the date, change during a search, the request gets 409 `changed` and can be sent again. So it does if a detail on any of her papers that has a file changes level.
-- When the server's memory or its disk is full, whatever adds a record gets 507, including a consent and a paper's first download, and so does any change to the list, a rating or an expiry date. A little room is kept so that she can still mark a detail, refuse or withdraw, and so that papers and families can be removed or handed over. In memory, that room lets one withdrawal close about 1,000 ordinary sets, or 10 of the largest. Past that it gets 507 or 503 and closes none, though a mark or a removal still closes them.
+- When the server's memory or its disk is full, any change to the list, a rating or an expiry date gets 507, as whatever adds a record does. A mark or a removal can still close sets that are too many for one withdrawal.
 - Every download by a donor saves a change to the store, so none starts while the store can't save, whatever the reason.
 - An admin chooses each person's first password and can reset a donor's or a caseworker's, so an admin is trusted not to act as them.

@@ -52,6 +52,7 @@ claim never uses saved_state.Database.write except [
   families.unmark_private,
 ]
 
+// These take access away, and may be large.
 claim never uses room.write_to_the_last except [
   families.erase,
   families.hand_over,

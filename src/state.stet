@@ -139,13 +139,7 @@ pub spec fn State.records_no_refusal_since(self, before: State) -> Bool {
   }
 }
 
-spec fn State.keeps_back(
-  self,
-  family_id: Str,
-  donor: Str,
-  paper_id: Text,
-  now: Moment,
-) -> Bool {
+spec fn State.keeps_back(self, family_id: Str, donor: Str, paper_id: Text, now: Moment) -> Bool {
   opaque
   every id: Text {
     if @proposals.row(id) is some(row)
