@@ -2405,3 +2405,124 @@ test "a name, a title or a statement of only invisible characters is refused" wi
       == said
   })
 }
+
+test "a set whose paper is removed stays lapsed, even if the paper is added again" with scenarios {
+  with_server(() => {
+    (sana, relief) = (add_person("sana", "caseworker").client, add_person("relief", "donor"))
+    widow = add_widow_without_papers(sana)
+    (card, certificate) = (widow.add_card(), widow.add_certificate())
+    id = widow.share(relief)
+    expect sana.delete("{widow.family}/papers/{card}").status() == 204
+
+    shown = sana.get("/proposals/{id}")
+    expect shown.text_at("status") == "lapsed" and paper_ids(shown) == [card, certificate]
+    expect shown.json_at("papers.0.title") == "null"
+    expect shown.json_at("exposes") == `["her_cnic","husband_name"]`
+
+    new_card = widow.add_card()
+    expect new_card != card and widow.status(id) == "lapsed"
+    for paper in [new_card, certificate] { expect relief.download(id, paper).status() == 404 }
+  })
+}
+
+test "her new address counts as seen, unless it has a new label" with scenarios {
+  label: Text = each("home_address", "new_address")
+  with_server(() => {
+    (sana, relief) = (add_person("sana", "caseworker").client, add_person("relief", "donor"))
+    widow = add_widow_without_papers(sana)
+    old_bill = add_paper(sana, widow.family, "old bill", ["residence"], ["home_address"])
+    expect relief.download(widow.share(relief, ["residence"]), old_bill).status() == 200
+    expect sana.delete("{widow.family}/papers/{old_bill}").status() == 204
+
+    bill = add_paper(sana, widow.family, "new bill", ["residence"], [label])
+    letter = add_paper(sana, widow.family, "letter", ["residence"], ["village"])
+    expect rate(sana, widow.family, label, "grave").status() == 204
+    proposed = widow.propose(relief, ["residence"])
+    if label == "home_address" {
+      expect paper_ids(proposed) == [bill] and proposed.json_at("new_details") == "[]"
+    } else {
+      expect paper_ids(proposed) == [letter] and proposed.json_at("new_details") == `["village"]`
+    }
+  })
+}
+
+test "rating a fact does nothing, and only a mark keeps it back" with scenarios {
+  with_server(() => {
+    (sana, relief) = (add_person("sana", "caseworker").client, add_person("relief", "donor"))
+    widow = add_widow_without_papers(sana)
+    letter = add_paper(sana, widow.family, "letter", ["widowhood", "disability"], ["her_name"])
+    other = add_paper(sana, widow.family, "other", ["widowhood"], ["her_name", "husband_name"])
+    expect rate(sana, widow.family, "disability", "grave").status() == 204
+    proposed = widow.propose(relief, ["widowhood"])
+    expect paper_ids(proposed) == [letter]
+    expect proposed.json_at("levels") == `{"her_name":"serious"}`
+
+    expect widow.mark("disability").status() == 200
+    expect widow.best_for(relief, "widowhood") == [other]
+  })
+}
+
+test "refusing a set for one donor leaves her consent to it for another" with scenarios {
+  with_server(() => {
+    sana = add_person("sana", "caseworker").client
+    (relief, trust) = (add_person("relief", "donor"), add_person("trust", "donor"))
+    widow = add_widow_without_papers(sana)
+    card = widow.add_card()
+    (agreed, refused) = (widow.share(relief, ["identity"]), widow.proposal_of(trust, ["identity"]))
+    expect widow.say_no(refused).status() == 204
+    expect [agreed, refused].map(id => widow.status(id)) == ["consented", "withdrawn"]
+    expect relief.download(agreed, card).status() == 200
+  })
+}
+
+test "a set that has lost a paper doesn't make a refusal count as a withdrawal" with scenarios {
+  with_server(() => {
+    (sana, relief) = (add_person("sana", "caseworker").client, add_person("relief", "donor"))
+    widow = add_widow_without_papers(sana)
+    (_, certificate, letter) = (widow.add_card(), widow.add_certificate(), widow.add_letter())
+    (a, e) = (widow.share(relief, ["identity", "widowhood"]), widow.share(relief, ["children"]))
+    expect sana.delete("{widow.family}/papers/{certificate}").status() == 204
+
+    refused = widow.proposal_of(relief, ["identity"])
+    expect widow.say_no(refused).status() == 204
+    expect [refused, a, e].map(id => widow.status(id)) == ["withdrawn", "lapsed", "consented"]
+    expect relief.download(e, letter).status() == 200
+  })
+}
+
+test "the length of a name, a title or a statement is counted in letters" with scenarios {
+  with_server(() => {
+    (sana, relief) = (add_person("sana", "caseworker").client, add_person("relief", "donor"))
+    widow = add_widow_without_papers(sana)
+    _ = widow.add_card()
+    for (length, status) in [(201, 400), (200, 201)] {
+      text = "ک".repeat(length)
+      expect sana.post("/families", json.object().put("name", text).finish()).status() == status
+      expect sana.post("{widow.family}/papers", card_json.replace("card", text)).status() == status
+    }
+
+    id = widow.proposal_of(relief, ["identity"])
+    for (length, status) in [(2_001, 400), (2_000, 200)] {
+      statement = json.object().put("statement", "ک".repeat(length)).finish()
+      expect sana.post("/proposals/{id}/consent", statement).status() == status
+    }
+  })
+}
+
+test "on a full disk a mark can be lifted, a scan read and accounts looked after" with scenarios {
+  with_server(() => {
+    (sana, relief) = (add_person("sana", "caseworker").client, add_person("relief", "donor"))
+    (admin, widow) = (log_in("admin"), add_widow_without_papers(sana))
+    card = widow.add_card()
+    expect widow.mark("her_cnic").status() == 200
+
+    leave_free(0)
+    expect sana.post("/families", `{"name":"Noor"}`).status() == 507
+    expect sana.delete("{widow.family}/private-details/her_cnic").status() == 204
+    expect sana.get("{widow.family}/papers/{card}/file").status() == 200
+    new_donor = `{"name":"trust","password":"a long password","role":"donor"}`
+    expect admin.post("/people", new_donor).status() == 201
+    reset = `{"password":"a fresh password"}`
+    expect admin.put("/people/{relief.id}/password", reset).status() == 204
+  })
+}
