@@ -11,11 +11,11 @@ import ./access
 import ./family { Family, Scan }
 import ./paper { Detail, Details, Facts, NewTitle, Paper, date_in_pakistan, has_label }
 import ./proposal { Proposal }
-import ./proposals
 import ./room
 import ./scan_file { ScanFile }
 import ./state { database, State }
 import ./vocabulary
+import ./withdrawals
 
 const max_scan_bytes = 16 << 20
 
@@ -127,11 +127,11 @@ fn save_expiry(edit state: State, tx: Tx, id: Str, paper_id: Str, expires: Date?
 
   claim if succeeds and (old state).is_valid() { state.is_valid() }
 
-  claim state.records_no_refusal_since(old state)
+  claim withdrawals.records_no_refusal(old state, state)
 
   // The harm: a donor from whom she has withdrawn can have her papers again.
   claim if succeeds {
-    state.reopens_nothing_withdrawn(old state, id, date_in_pakistan(tx.now))
+    withdrawals.reopens_nothing_withdrawn(old state, state, id, date_in_pakistan(tx.now))
   }
 
   case = access.open_to_change(state, tx, id)
@@ -143,8 +143,8 @@ fn save_expiry(edit state: State, tx: Tx, id: Str, paper_id: Str, expires: Date?
   state.families.put(id, Private(id, family))
   prove state.holds_family(case.id(), family)
   spec between = state
-  proposals.keep_lapsed_if_withdrawn(edit state, case, paper_id, today)
-  proof proposals.correction_reopens_nothing(
+  withdrawals.keep_lapsed_if_withdrawn(edit state, case, paper_id, today)
+  proof withdrawals.correction_reopens_nothing(
     old state,
     between,
     state,

@@ -13,6 +13,7 @@ import ./paper { Paper, date_in_pakistan }
 import ./proposal { Proposal }
 import ./role { Role }
 import ./vocabulary
+import ./withdrawals
 
 // The owner of each `Private` row is the id of the family that it's about, so a row can only be
 // opened through access.stet.
@@ -67,6 +68,9 @@ pub spec fn State.holds_proposal(self, id: Str, family_id: Str, proposal: Propos
     and identical(stored, proposal)
 }
 
+// Lets a claim in another module look inside a row, which code there can't do.
+pub spec fn proposal_in(row: Private<Proposal>) -> Proposal { opened(row) }
+
 pub spec fn State.is_valid(self) -> Bool {
   every id: Text {
     if @families.row(id) is some(row) { opened(row).is_valid() }
@@ -98,115 +102,6 @@ spec fn State.justifies(self, row: Private<Proposal>, now: Moment) -> Bool {
     and records.allow(terms)
     and records.bear_out(terms)
     and records.have_levels_of(terms)
-}
-
-// Wherever she has just withdrawn a consent, that donor can't open any set of her family's.
-pub spec fn State.honors_withdrawals_since(self, before: State, now: Moment) -> Bool {
-  opaque
-  every id: Text {
-    if before.proposals.row(id) is some(was)
-        and opened(was).withdrawal is none
-        and @proposals.row(id) is some(row)
-        and opened(row).withdrawal is not none
-        and (opened(was).consent is not none or opened(row).refuses_agreed_papers) {
-      @shares_nothing(row.owner, opened(row).terms.donor, now)
-    }
-  }
-}
-
-// Wherever her "no" to a set has just been recorded, that donor can't download all of its papers.
-pub spec fn State.honors_refusals_since(self, before: State, now: Moment) -> Bool {
-  opaque
-  every id: Text {
-    if before.proposals.row(id) is some(was)
-        and opened(was).withdrawal is none
-        and @proposals.row(id) is some(row)
-        and opened(row).withdrawal is not none {
-      @shares_nothing(row.owner, opened(row).terms.donor, now)
-        or any paper_id in opened(row).terms.papers {
-          @keeps_back(row.owner, opened(row).terms.donor, paper_id, now)
-        }
-    }
-  }
-}
-
-// No set has been refused or withdrawn from, so the two rules above ask nothing.
-pub spec fn State.records_no_refusal_since(self, before: State) -> Bool {
-  every id: Text {
-    if before.proposals.row(id) is some(was) and @proposals.row(id) is some(row) {
-      opened(row).withdrawal == opened(was).withdrawal
-    }
-  }
-}
-
-spec fn State.keeps_back(self, family_id: Str, donor: Str, paper_id: Text, now: Moment) -> Bool {
-  opaque
-  every id: Text {
-    if @proposals.row(id) is some(row)
-        and row.owner == family_id
-        and opened(row).terms.papers.has(paper_id) {
-      not access.is_shared(self, donor, id, date_in_pakistan(now))
-    }
-  }
-}
-
-pub spec fn State.shares_nothing(self, family_id: Str, donor: Str, now: Moment) -> Bool {
-  opaque
-  every id: Text {
-    if @proposals.row(id) is some(row) and row.owner == family_id {
-      not access.is_shared(self, donor, id, date_in_pakistan(now))
-    }
-  }
-}
-
-// After a withdrawal at `now`, this makes `is_overtaken` true of each consent that still stands.
-pub spec fn State.has_only_earlier_consents(self, family_id: Str, donor: Str, now: Moment) -> Bool {
-  opaque
-  every id: Text {
-    if @proposals.row(id) is some(row)
-        and row.owner == family_id
-        and opened(row).terms.donor == donor
-        and opened(row).consent is some(consent) {
-      consent.recorded_at < now or opened(row).withdrawal is not none or opened(row).stays_lapsed
-    }
-  }
-}
-
-// When she withdrew by this set, if it's her family's and is for that donor.
-pub spec fn State.withdrawn_at(self, id: Text, family_id: Str, donor: Str) -> Moment? {
-  row = try @proposals.row(id)
-  proposal = try row.read(private_rows.read_as(family_id))
-  if proposal.terms.donor != donor { return none }
-  if proposal.consent is none and not proposal.refuses_agreed_papers { return none }
-  proposal.withdrawal?.recorded_at
-}
-
-// Since she agreed to this proposal, she has withdrawn a consent from its donor.
-pub spec fn State.is_overtaken(self, family_id: Str, proposal: Proposal) -> Bool {
-  opaque
-  any id: Text {
-    @withdrawn_at(id, family_id, proposal.terms.donor) is some(moment)
-      and proposal.consent is some(consent)
-      and consent.recorded_at < moment
-  }
-}
-
-// Each of her sets that a withdrawal had overtaken is open only if it already was.
-pub spec fn State.reopens_nothing_withdrawn(
-  self,
-  before: State,
-  family_id: Str,
-  today: Date,
-) -> Bool {
-  opaque
-  every id: Text {
-    if before.proposals.row(id) is some(row)
-        and row.owner == family_id
-        and before.is_overtaken(family_id, opened(row))
-        and access.is_shared(self, opened(row).terms.donor, id, today) {
-      access.is_shared(before, opened(row).terms.donor, id, today)
-    }
-  }
 }
 
 pub proof fn list_opens_and_closes_no_share(
@@ -414,8 +309,8 @@ pub State is saved_state.Stored {
     if not tx.skips_proof {
       proved require if before.is_valid() { after.is_valid() }
       proved require if before.is_valid() { after.justifies_proposals_since(before, tx.now) }
-      proved require after.honors_withdrawals_since(before, tx.now)
-      proved require after.honors_refusals_since(before, tx.now)
+      proved require withdrawals.honors_withdrawals(before, after, tx.now)
+      proved require withdrawals.honors_refusals(before, after, tx.now)
       proved require if before.is_valid() { after.lifts_marks_harmlessly_since(before) }
       proved require after.adds_only_known_labels_to(before)
     }
