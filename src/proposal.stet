@@ -56,11 +56,8 @@ pub data Consent is Json { statement: Statement, recorded_by: Text, recorded_at:
 // A withdrawal is final. Sets that were closed by the same one have equal records.
 pub data Withdrawal is Json { recorded_by: Text, recorded_at: Moment }
 
-// `stays_lapsed` is set if she had consented, and withdrew from another set for this donor while
-// this one was lapsed. Correcting a date would otherwise open it again.
-//
-// `refuses_agreed_papers` is set if she refused this set when she had already agreed to give its
-// donor all of its papers, which counts as a withdrawal.
+// `withdrawal` records her "no", whether or not she had consented. withdrawals.stet explains the
+// two flags, and is the only module that sets them.
 pub data Proposal {
   terms: Terms,
   consent: Consent? = none,
@@ -72,10 +69,6 @@ pub data Proposal {
 // She has consented, and nothing has been recorded that ends that.
 pub fn Proposal.has_standing_consent(self) -> Bool {
   @consent is not none and @withdrawal is none and not @stays_lapsed
-}
-
-pub fn Proposal.was_agreed_before(self, moment: Moment) -> Bool {
-  @consent is some(consent) and consent.recorded_at < moment
 }
 
 // A proposal has lapsed if one of its papers can't be shared any more. The others are then held

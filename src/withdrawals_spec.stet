@@ -204,3 +204,21 @@ spec fn must_stay_lapsed(
     and proposal.withdrawal is none
     and is_overtaken(state, case.id(), proposal)
 }
+
+spec fn once_rewritten(
+  state: State,
+  id: Str,
+  case: Case,
+  rewrite: pure fn(Proposal) -> Proposal?,
+) -> Private<Proposal>? {
+  row = try state.proposals.row(id)
+  if row.read(private_rows.read_as(case.id())) is some(proposal)
+      and proposal.consent is not none
+      and proposal.withdrawal is none
+      and not proposal.stays_lapsed
+      and rewrite(proposal) is some(rewritten) {
+    Private(case.id(), rewritten)
+  } else {
+    row
+  }
+}
