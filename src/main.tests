@@ -437,7 +437,7 @@ test "she can't consent for a donor who has been disabled, but can still say no"
   with_server(() => {
     (sana, donor) = (add_person("sana", "caseworker").client, add_person("relief", "donor"))
     widow = add_widow(sana, "Bibi")
-    (agreed, undecided) = (widow.share(donor), widow.propose(donor).text_at("id"))
+    (agreed, undecided) = (widow.share(donor), widow.proposal_of(donor))
     expect log_in("admin").delete("/people/{donor.id}").status() == 204
 
     refused = widow.consent(undecided)
@@ -445,7 +445,7 @@ test "she can't consent for a donor who has been disabled, but can still say no"
     expect widow.status(undecided) == "awaiting_consent"
     expect widow.consent(agreed).text_at("error") == "consented"
     for id in [undecided, agreed] {
-      expect sana.delete("/proposals/{id}/consent").status() == 204
+      expect widow.say_no(id).status() == 204
       expect widow.consent(id).text_at("error") == "withdrawn"
     }
   })
@@ -460,8 +460,7 @@ test "nothing is granted to someone who was disabled first, even just before" wi
     (sana, admin) = (add_person("sana", "caseworker").client, log_in("admin"))
     (omar, donor) = (add_person("omar", "caseworker"), add_person("relief", "donor"))
     widow = add_widow(sana, "Bibi")
-    (id, person) =
-      (widow.propose(donor).text_at("id"), if grant is :handover { omar } else { donor })
+    (id, person) = (widow.proposal_of(donor), if grant is :handover { omar } else { donor })
 
     // The second request arrives while the first is still being saved.
     set_disk_fault(:slow(2s))
@@ -489,15 +488,14 @@ test "no paper that exposes a private detail is proposed" with scenarios {
   with_server(() => {
     (sana, donor) = (add_person("sana", "caseworker").client, add_person("relief", "donor"))
     widow = add_widow(sana, "Bibi")
-    marks = "{widow.family}/private-details"
-    expect sana.put("{marks}/Cause_of_death", "").status() == 400
-    expect sana.put("{marks}/cause_of_death", "").text_at("withheld_papers.0") == widow.certificate
+    expect widow.mark("Cause_of_death").status() == 400
+    expect widow.mark("cause_of_death").text_at("withheld_papers.0") == widow.certificate
     expect paper_ids(widow.propose(donor)) == [widow.registration]
 
-    expect sana.put("{marks}/address", "").status() == 200
+    expect widow.mark("address").status() == 200
     expect widow.propose(donor).json_at("gaps") == `[{"fact":"widowhood","reason":"private"}]`
 
-    expect sana.delete("{marks}/cause_of_death").status() == 204
+    expect widow.lift_mark("cause_of_death").status() == 204
     expect sana.get(widow.family).json_at("private_details") == `["address"]`
     expect paper_ids(widow.propose(donor)) == [widow.card, widow.certificate]
   })
@@ -513,15 +511,14 @@ test "a mark withholds a paper that proves the very thing" with scenarios {
     first = widow.share(donor, ["widowhood"])
     expect paper_ids(sana.get("/proposals/{first}")) == [p]
 
-    mark = "{family}/private-details/disability"
-    expect sana.put(mark, "").json_at("withheld_papers") == json.encode([p])
+    expect widow.mark("disability").json_at("withheld_papers") == json.encode([p])
     expect widow.status(first) == "lapsed" and donor.download(first, p).status() == 404
     expect paper_ids(widow.propose(donor, ["widowhood"])) == [q]
     refused = widow.propose(donor, ["disability"])
     expect refused.status() == 422
     expect refused.json_at("gaps") == `[{"fact":"disability","reason":"private"}]`
 
-    expect sana.delete(mark).status() == 204
+    expect widow.lift_mark("disability").status() == 204
     expect widow.status(first) == "lapsed"
     again = widow.propose(donor, ["widowhood"])
     expect paper_ids(again) == [p] and again.text_at("status") == "awaiting_consent"
@@ -533,16 +530,14 @@ test "consent is recorded once, and a withdrawal is final" with scenarios {
   with_server(() => {
     (sana, donor) = (add_person("sana", "caseworker"), add_person("relief", "donor"))
     widow = add_widow(sana.client, "Bibi")
-    id = widow.propose(donor).text_at("id")
+    id = widow.proposal_of(donor)
     expect widow.status(id) == "awaiting_consent"
-    expect sana.client.post("/proposals/{id}/consent", `{"statement":" "}`).status() == 400
-    expect donor.client.post("/proposals/{id}/consent", `{"statement":"yes"}`).status() == 403
+    expect widow.consent(id, " ").status() == 400
+    expect widow.through(donor.client).consent(id).status() == 403
     expect widow.consent(id).text_at("consent.recorded_by") == sana.id
     expect widow.consent(id).text_at("error") == "consented"
 
-    for _ in 0..2 {
-      expect sana.client.delete("/proposals/{id}/consent").status() == 204
-    }
+    for _ in 0..2 { expect widow.say_no(id).status() == 204 }
 
     expect widow.status(id) == "withdrawn"
     expect widow.consent(id).text_at("error") == "withdrawn"
@@ -565,9 +560,9 @@ test "a withdrawal closes every set that she had agreed to for that donor" with 
     b = widow.share(relief, ["widowhood", "income"])
     c = widow.share(relief, ["schooling"])
     d = widow.share(trust, ["widowhood"])
-    e = widow.propose(relief, ["income"]).text_at("id")
+    e = widow.proposal_of(relief, ["income"])
 
-    expect sana.delete("/proposals/{b}/consent").status() == 204
+    expect widow.say_no(b).status() == 204
     for (id, paper) in [(a, widow.certificate), (b, widow.certificate), (b, slip), (c, letter)] {
       expect relief.download(id, paper).status() == 404
       expect widow.status(id) == "withdrawn"
@@ -579,9 +574,7 @@ test "a withdrawal closes every set that she had agreed to for that donor" with 
     expect widow.status(d) == "consented" and widow.status(e) == "awaiting_consent"
 
     expect widow.consent(e).status() == 200
-    for id in [b, a] {
-      expect sana.delete("/proposals/{id}/consent").status() == 204
-    }
+    for id in [b, a] { expect widow.say_no(id).status() == 204 }
 
     expect widow.status(e) == "consented" and relief.download(e, slip).body == scan_of("slip")
   })
@@ -593,14 +586,14 @@ test "refusing a wider set closes just that, and a withdrawal from a lapsed set 
     (sana, relief) = (add_person("sana", "caseworker").client, add_person("relief", "donor"))
     (widow, _, letter) = add_working_widow(sana)
     a = widow.share(relief, ["widowhood"])
-    b = widow.propose(relief, ["widowhood", "income"]).text_at("id")
+    b = widow.proposal_of(relief, ["widowhood", "income"])
     c = widow.share(relief, ["schooling"])
 
-    expect sana.delete("/proposals/{b}/consent").status() == 204
+    expect widow.say_no(b).status() == 204
     expect [a, b, c].map(id => widow.status(id)) == ["consented", "withdrawn", "consented"]
-    expect sana.delete("{widow.family}/papers/{letter}").status() == 204
+    expect widow.remove(letter).status() == 204
     expect widow.status(c) == "lapsed"
-    expect sana.delete("/proposals/{c}/consent").status() == 204
+    expect widow.say_no(c).status() == 204
     expect [a, b, c].all(id => widow.status(id) == "withdrawn")
   })
 }
@@ -626,9 +619,9 @@ test "of all the sets in the vault, saying no changes just the ones that it shou
           else => "children"
         }
 
-        id = widows[family].propose(donors[donor], [fact]).text_at("id")
+        id = widows[family].proposal_of(donors[donor], [fact])
         if history is :agreed | :lapsed_agreed | :withdrawn { _ = widows[family].consent(id) }
-        if history is :refused | :withdrawn { _ = sana.delete("/proposals/{id}/consent") }
+        if history is :refused | :withdrawn { _ = widows[family].say_no(id) }
         sets.push((id, history, family == 0 and donor == 0))
       }
     }
@@ -636,7 +629,7 @@ test "of all the sets in the vault, saying no changes just the ones that it shou
     wait(10h)  // Her card expires.
     before = sets.map(set => sana.get("/proposals/{set.0}").body)
     target = sets.first_where(set => set.1 == chosen)?.0 else panic("every history has sets")
-    expect sana.delete("/proposals/{target}/consent").status() == 204
+    expect widows[0].say_no(target).status() == 204
     record = sana.get("/proposals/{target}").json_at("withdrawal")
     for at, (id, history, is_same_pair) in sets {
       now = sana.get("/proposals/{id}")
@@ -661,10 +654,10 @@ test "withdrawals and a consent that race are each done whole" with scenarios {
   with_server(() => {
     (sana, donor) = (add_person("sana", "caseworker").client, add_person("relief", "donor"))
     (widow, admin) = (add_widow(sana, "Bibi"), log_in("admin"))
-    ids = [widow.share(donor), widow.share(donor), widow.propose(donor).text_at("id")]
+    ids = [widow.share(donor), widow.share(donor), widow.proposal_of(donor)]
     statuses = simulate(only: [], () => tasks.map_index(3, i => match i {
-      0 => sana.delete("/proposals/{ids[0]}/consent").status()
-      1 => admin.delete("/proposals/{ids[1]}/consent").status()
+      0 => widow.say_no(ids[0]).status()
+      1 => widow.through(admin).say_no(ids[1]).status()
       else => widow.consent(ids[2]).status()
     }))
 
@@ -679,10 +672,10 @@ test "she can't consent to a set that has gone stale" with scenarios {
     (sana, donor) = (add_person("sana", "caseworker").client, add_person("relief", "donor"))
     widow = add_widow(sana, "Bibi")
     (with_card, with_registration) =
-      (widow.propose(donor).text_at("id"), widow.propose(donor, ["children"]).text_at("id"))
+      (widow.proposal_of(donor), widow.proposal_of(donor, ["children"]))
 
-    expect sana.put("{widow.family}/private-details/address", "").status() == 200
-    expect sana.delete("{widow.family}/private-details/address").status() == 204
+    expect widow.mark("address").status() == 200
+    expect widow.lift_mark("address").status() == 204
     expect widow.consent(with_registration).text_at("error") == "lapsed"
     expect widow.status(with_card) == "awaiting_consent"
     expect widow.status(widow.share(donor, ["children"])) == "consented"
@@ -696,7 +689,7 @@ test "after her consent, that donor can download that set and nothing else" with
   with_server(() => {
     (sana, donor) = (add_person("sana", "caseworker").client, add_person("relief", "donor"))
     (widow, other_donor) = (add_widow(sana, "Bibi"), add_person("trust", "donor"))
-    id = widow.propose(donor).text_at("id")
+    id = widow.proposal_of(donor)
     expect donor.download(id, widow.card).status() == 404
     expect donor.client.get("/shares").int_at("shares.size") == 0
 
@@ -742,14 +735,14 @@ test "the whole set is closed once she withdraws, or one of its papers can't be 
   with_server(() => {
     (sana, donor) = (add_person("sana", "caseworker").client, add_person("relief", "donor"))
     widow = add_widow(sana, "Bibi")
-    (id, mark) = (widow.share(donor), "{widow.family}/private-details/cnic")
+    id = widow.share(donor)
     expect donor.download(id, widow.card).status() == 200
     match setback {
-      :withdrawal => expect sana.delete("/proposals/{id}/consent").status() == 204
-      :private_mark => expect sana.put(mark, "").status() == 200
+      :withdrawal => expect widow.say_no(id).status() == 204
+      :private_mark => expect widow.mark("cnic").status() == 200
       :lifted_mark =>
-        expect sana.put(mark, "").status() == 200 and sana.delete(mark).status() == 204
-      :removal => expect sana.delete("{widow.family}/papers/{widow.card}").status() == 204
+        expect widow.mark("cnic").status() == 200 and widow.lift_mark("cnic").status() == 204
+      :removal => expect widow.remove(widow.card).status() == 204
       :expiry => wait(10h)
     }
 
@@ -778,8 +771,8 @@ test "what a donor has downloaded is allowed for, for that donor and that family
     expect paper_ids(neighbor.propose(donor)) == [neighbor.card, neighbor.certificate]
 
     // The donor can't unsee it.
-    expect sana.delete("/proposals/{id}/consent").status() == 204
-    expect sana.delete("{widow.family}/papers/{widow.registration}").status() == 204
+    expect widow.say_no(id).status() == 204
+    expect widow.remove(widow.registration).status() == 204
     expect widow.propose(donor).json_at("new_details") == `["cause_of_death"]`
     expect sana.get("{widow.family}/disclosures").text_at("disclosures.0.paper")
       == widow.registration
@@ -846,7 +839,7 @@ test "whatever fails, a paper that's sent is recorded, and a withdrawal that's c
     widow = add_widow(sana, "Bibi")
     id = widow.share(donor)
     replies = simulate(() => tasks.map_index(3, i => {
-      if i < 2 { donor.download(id, widow.card) } else { sana.delete("/proposals/{id}/consent") }
+      if i < 2 { donor.download(id, widow.card) } else { widow.say_no(id) }
     }))
 
     if replies[..2].any(reply => reply.body.starts_with("%PDF")) {
@@ -862,11 +855,7 @@ test "a mark that races with a search leaves no open proposal that exposes it" w
     (sana, donor) = (add_person("sana", "caseworker").client, add_person("relief", "donor"))
     widow = add_widow(sana, "Bibi")
     replies = simulate(only: [], () => tasks.map_index(2, i => {
-      if i == 0 {
-        widow.propose(donor)
-      } else {
-        sana.put("{widow.family}/private-details/cause_of_death", "")
-      }
+      if i == 0 { widow.propose(donor) } else { widow.mark("cause_of_death") }
     }))
 
     proposed = replies[0]
@@ -898,7 +887,7 @@ test "a search is refused if what it relied on changes before it's saved" with s
     set_disk_fault(:slow(2s))
     (other, searched) = tasks.all(
       () => match interruption {
-        :new_mark => sana.put("{widow.family}/private-details/cause_of_death", "")
+        :new_mark => widow.mark("cause_of_death")
         :removed_paper => sana.delete("{papers}/{widow.certificate}")
         :new_scan => sana.call_with_bytes("PUT", "{papers}/{letter}/file", scan_of("letter"))
         :first_download => donor.download(share, widow.registration)
@@ -958,7 +947,7 @@ test "a removed paper's scan leaves the data folder, and no other does" with sce
     expect donor.download(widow.share(donor), widow.card).status() == 200
     expect count_files_containing(scan_of("Bibi card")) == 1
 
-    expect sana.delete("{widow.family}/papers/{widow.card}").status() == 204
+    expect widow.remove(widow.card).status() == 204
     aftermath.happen()
     expect becomes_true(1m, () => count_files_containing(scan_of("Bibi card")) == 0)
     expect count_files_containing(scan_of("Bibi certificate")) == 1
@@ -973,7 +962,7 @@ test "an erased family's scans leave the data folder at once, and its records wi
     (widow, since) = (add_widow(sana, "Noor"), checkpoint())
     erased = add_widow(sana, "Zainab")
     _ = add_paper(sana, erased.family, "slip", ["her_income"], ["her_employer"])
-    expect sana.put("{erased.family}/private-details/her_illness", "").status() == 200
+    expect erased.mark("her_illness").status() == 200
     expect rate(sana, erased.family, "her_caste", "grave").status() == 204
     expect donor.download(erased.share(donor), erased.card).status() == 200
     texts = ["Zainab", "her_income", "her_employer", "her_illness", "her_caste", "thumbprint"]
@@ -996,12 +985,8 @@ test "an admin who repeats a request isn't sent an erased family's records" with
   with_server(() => {
     (sana, donor) = (add_person("sana", "caseworker").client, add_person("relief", "donor"))
     widow = add_widow(sana, "Zainab")
-    as_admin = scenes.Widow {
-      ..widow,
-      caseworker: log_in("admin").with_header("idempotency-key", "k"),
-    }
-
-    id = widow.propose(donor).text_at("id")
+    as_admin = widow.through(log_in("admin").with_header("idempotency-key", "k"))
+    id = widow.proposal_of(donor)
     expect as_admin.consent(id).contains("Zainab certificate")
 
     expect sana.delete(widow.family).status() == 204
@@ -1097,8 +1082,8 @@ test "a family has at most 2,000 proposals, and each is on one page, newest firs
   with_server(() => {
     (sana, donor) = (add_person("sana", "caseworker").client, add_person("relief", "donor"))
     (widow, neighbor) = (add_widow(sana, "Bibi"), add_widow(sana, "Noor"))
-    neighbors_id = neighbor.propose(donor).text_at("id")
-    ids = List.filled_by(2_000, _ => widow.propose(donor).text_at("id"))
+    neighbors_id = neighbor.proposal_of(donor)
+    ids = List.filled_by(2_000, _ => widow.proposal_of(donor))
     refused = widow.propose(donor)
     expect refused.status() == 409 and refused.text_at("error") == "too_many_proposals"
 
@@ -1114,7 +1099,7 @@ test "a family has at most 2,000 proposals, and each is on one page, newest firs
     // The limit is the family's own, and doesn't stop her from deciding about those that she has.
     expect neighbor.propose(donor).status() == 201
     expect widow.consent(ids[0]).status() == 200
-    expect sana.delete("/proposals/{ids[0]}/consent").status() == 204
+    expect widow.say_no(ids[0]).status() == 204
     expect sana.delete(widow.family).status() == 204
     expect stored_rows("proposals").size == 2
   })
@@ -1130,17 +1115,13 @@ test "a donor's pages have each open share once, whatever has closed around them
     var open = List<Text>(), lapsing = List<Text>()
     for round in 0..6 {
       owner = if round == 4 { add_widow(sana, "Noor") } else { widow }
-      if round > 0 {
-        open.insert(0, owner.propose(donor, ["children"]).text_at("id"))
-      }
+      if round > 0 { open.insert(0, owner.proposal_of(donor, ["children"])) }
 
-      for _ in 0..3 {
-        lapsing.push(widow.propose(donor, ["identity"]).text_at("id"))
-      }
+      for _ in 0..3 { lapsing.push(widow.proposal_of(donor, ["identity"])) }
 
       _ = widow.propose(donor, ["children"])
       _ = widow.share(other_donor, ["children"])
-      expect sana.delete("/proposals/{widow.share(donor, ["children"])}/consent").status() == 204
+      expect widow.say_no(widow.share(donor, ["children"])).status() == 204
     }
 
     for id in open + lapsing { expect widow.consent(id).status() == 200 }
@@ -1152,10 +1133,10 @@ test "a donor's pages have each open share once, whatever has closed around them
 
     // A cursor still works after its own share has closed.
     next = donor.client.get("/shares?limit=2").text_at("next")
-    expect sana.delete("/proposals/{open[1]}/consent").status() == 204
+    expect widow.say_no(open[1]).status() == 204
     expect donor.client.get("/shares?limit=2&from={next}").text_at("shares.0.id") == open[2]
 
-    expect sana.put("{widow.family}/private-details/address", "").status() == 200
+    expect widow.mark("address").status() == 200
     expect donor.client.get("/shares?limit=1").body == `{"shares":[],"next":null}`
   })
 }
@@ -1318,7 +1299,7 @@ test "a label that's neither listed nor hers is refused, after access and before
     expect unknown_labels(widow.mark("address")) == `["address"]`
     expect unknown_labels(rate(sana, widow.family, "address", "grave")) == `["address"]`
 
-    outsider = scenes.Widow { ..widow, caseworker: omar }
+    outsider = widow.through(omar)
     expect outsider.mark("address").status() == 404
     expect outsider.propose(donor, ["widow"]).status() == 404
     expect rate(omar, widow.family, "address", "grave").status() == 404
@@ -1412,7 +1393,7 @@ test "labels from before the list count as serious, and can still be marked" wit
     expect sana.get(widow.family).json_at("private_details") == `["caste","address"]`
     expect sana.get(widow.family).json_at("unlisted") == "[]"
     expect neighbor.mark("address").status() == 200
-    expect sana.delete("{widow.family}/private-details/address").status() == 204
+    expect widow.lift_mark("address").status() == 204
     expect widow.status(share) == "consented"
   })
 }
@@ -1529,8 +1510,7 @@ test "a consent waits while a detail is graver than it was shown, and open sets 
     put_list(usual_list)
     widow = add_widow_without_papers(sana)
     (_, letter) = (widow.add(:death_certificate), widow.add(:council_letter))
-    (share, id) =
-      (widow.share(relief, ["widowhood"]), widow.propose(trust, ["widowhood"]).text_at("id"))
+    (share, id) = (widow.share(relief, ["widowhood"]), widow.proposal_of(trust, ["widowhood"]))
     entries = relief.client.get("/shares").body
     for secret in ["level", "mild"] { expect not entries.contains(secret) }
 
@@ -1552,10 +1532,10 @@ test "every other refusal of a consent comes before `outdated`, and she can stil
     (sana, donor) = (add_person("sana", "caseworker").client, add_person("relief", "donor"))
     widow = add_widow(sana, "Bibi")
     (agreed, lapsing) = (widow.share(donor, ["identity"]), widow.proposal_of(donor, ["children"]))
-    (refused, undecided) = (widow.propose(donor).text_at("id"), widow.propose(donor).text_at("id"))
+    (refused, undecided) = (widow.proposal_of(donor), widow.proposal_of(donor))
     expect rate(sana, widow.family, "cnic", "grave").status() == 204
     expect widow.mark("address").status() == 200
-    expect sana.delete("/proposals/{refused}/consent").status() == 204
+    expect widow.say_no(refused).status() == 204
     expect [agreed, lapsing, refused, undecided].map(id => widow.consent(id).text_at("error"))
       == ["consented", "lapsed", "withdrawn", "outdated"]
 
@@ -1569,7 +1549,7 @@ test "a consent that races with a higher level is recorded just if it comes firs
   with_server(() => {
     (admin, donor) = (log_in("admin"), add_person("relief", "donor"))
     widow = add_widow(admin, "Bibi")
-    id = widow.propose(donor).text_at("id")
+    id = widow.proposal_of(donor)
 
     // The second request arrives while the first is still being saved.
     set_disk_fault(:slow(2s))
@@ -1674,7 +1654,7 @@ test "a proposal with two wrong dates is back once both are put right" with scen
     (sana, relief) = (add_person("sana", "caseworker").client, add_person("relief", "donor"))
     widow = add_widow_without_papers(sana)
     (card, certificate) = (widow.add_card(), widow.add_certificate())
-    id = widow.propose(relief).text_at("id")
+    id = widow.proposal_of(relief)
     for paper in [card, certificate] { expect widow.correct(paper, yesterday).status() == 200 }
     expect widow.correct(card, none).status() == 200 and widow.status(id) == "lapsed"
     refused = widow.consent(id)
@@ -1706,14 +1686,13 @@ test "a correction that's malformed, or isn't by her staff, changes nothing" wit
     }
 
     for (outsider, status) in [(omar, 404), (relief.client, 403)] {
-      expect scenes.Widow { ..widow, caseworker: outsider }.correct(card, yesterday).status()
-        == status
+      expect widow.through(outsider).correct(card, yesterday).status() == status
     }
 
     expect add_widow(sana, "Noor").correct(card, yesterday).status() == 404
     expect sana.get(papers).body == before
 
-    corrected = scenes.Widow { ..widow, caseworker: log_in("admin") }.correct(certificate, tomorrow)
+    corrected = widow.through(log_in("admin")).correct(certificate, tomorrow)
     expect corrected.status() == 200 and corrected.json_at("has_file") == "false"
     expect corrected.text_at("expires") == tomorrow
     expect sana.delete("{papers}/{certificate}").status() == 204
@@ -1730,7 +1709,7 @@ test "no correction revives a set that she had agreed to before she withdrew" wi
     (both, other) = (widow.share(relief), widow.share(relief, ["widowhood"]))
     if is_slip { expect widow.correct(card, yesterday).status() == 200 } else { wait(10h) }
     withdrawn = if is_from_same_set { both } else { other }
-    expect sana.delete("/proposals/{withdrawn}/consent").status() == 204
+    expect widow.say_no(withdrawn).status() == 204
     before = sana.get("/proposals/{both}")
     expect before.text_at("status") == if is_from_same_set { "withdrawn" } else { "lapsed" }
 
@@ -1768,25 +1747,24 @@ test "a correction revives a set just if nothing else has closed it meanwhile" w
     (widow, neighbor) = (add_widow(sana, "Bibi"), add_widow(sana, "Noor"))
 
     // Her latest withdrawal is what counts, whichever set it was from.
-    oldest = widow.propose(relief, ["children"]).text_at("id")
-    expect sana.delete("/proposals/{widow.share(relief)}/consent").status() == 204
-    (agreed, undecided) = (widow.share(relief), widow.propose(relief).text_at("id"))
+    oldest = widow.proposal_of(relief, ["children"])
+    expect widow.say_no(widow.share(relief)).status() == 204
+    (agreed, undecided) = (widow.share(relief), widow.proposal_of(relief))
     expect widow.correct(widow.card, yesterday).status() == 200
 
-    undone = match meanwhile {
-      :refusal => "/proposals/{oldest}/consent"
-      :withdrawal_from_other_donor => "/proposals/{widow.share(trust)}/consent"
-      :neighbors_withdrawal => "/proposals/{neighbor.share(relief)}/consent"
-      :withdrawal | :withdrawal_and_new_consent =>
-        "/proposals/{widow.consent(oldest).text_at("id")}/consent"
+    reply = match meanwhile {
+      :refusal => widow.say_no(oldest)
+      :withdrawal_from_other_donor => widow.say_no(widow.share(trust))
+      :neighbors_withdrawal => neighbor.say_no(neighbor.share(relief))
+      :withdrawal | :withdrawal_and_new_consent => widow.say_no(widow.consent(oldest).text_at("id"))
       :mark_on_card | :lifted_mark_on_card => {
         expect widow.mark("cnic").status() == 200
-        "{widow.family}/private-details/{if meanwhile is :mark_on_card { "other" } else { "cnic" }}"
+        widow.lift_mark(if meanwhile is :mark_on_card { "other" } else { "cnic" })
       }
-      :certificate_removed => "{widow.family}/papers/{widow.certificate}"
+      :certificate_removed => widow.remove(widow.certificate)
     }
 
-    expect sana.delete(undone).status() == 204
+    expect reply.status() == 204
     if meanwhile is :withdrawal_and_new_consent { _ = widow.share(relief, ["children"]) }
     expect widow.correct(widow.card, none).status() == 200
 
@@ -1814,7 +1792,7 @@ test "a withdrawal outlasts a correction even if the clock doesn't put it after 
     (other, id) = (widow.share(relief, ["children"]), widow.share(relief))
     scenarios.move_clock(-step)
     expect widow.correct(widow.card, yesterday).status() == 200
-    expect sana.delete("/proposals/{other}/consent").status() == 204
+    expect widow.say_no(other).status() == 204
     expect widow.correct(widow.card, none).status() == 200
     expect widow.status(id) == "lapsed" and relief.download(id, widow.card).status() == 404
 
@@ -1829,13 +1807,13 @@ test "however corrections race with a withdrawal, the donor is left with nothing
   with_server(() => {
     (sana, relief) = (add_person("sana", "caseworker").client, add_person("relief", "donor"))
     widow = add_widow(sana, "Bibi")
-    as_admin = scenes.Widow { ..widow, caseworker: log_in("admin") }
+    as_admin = widow.through(log_in("admin"))
     (_, other) = (widow.share(relief), widow.share(relief, ["children"]))
     expect widow.correct(widow.card, yesterday).status() == 200
     statuses = simulate(only: [], () => tasks.map_index(3, i => match i {
       0 => widow.correct(widow.card, none).status()
       1 => as_admin.correct(widow.certificate, tomorrow).status()
-      else => sana.delete("/proposals/{other}/consent").status()
+      else => widow.say_no(other).status()
     }))
 
     papers = sana.get("{widow.family}/papers")
@@ -1853,7 +1831,7 @@ fn set_up_customer(name: Str) -> Customer {
   _ = add_paper(caseworker.client, widow.family, "{name} letter", ["{name}_fact"], [])
   _ = widow.propose(donor, ["children"])
   _ = widow.correct(widow.certificate, tomorrow)
-  _ = caseworker.client.put("{widow.family}/private-details/{name}_secret", "")
+  _ = widow.mark("{name}_secret")
   _ = rate(caseworker.client, widow.family, "{name}_worry", "grave")
   _ = caseworker.client.put("{widow.family}/caseworker", handover(caseworker))
   admin = log_in("admin")
@@ -1926,7 +1904,7 @@ test "a donor with a share can't tell what else the family has, hides or has sho
       (add_widow(sana, "Bibi"), add_person("relief", "donor"), add_person("trust", "donor"))
     (id, others_id) = (widow.share(donor), widow.share(other_donor, ["children"]))
     _ = worlds.secretly(owner: sana, outsiders: [donor.client, omar], () => match secret {
-      :mark => sana.put("{widow.family}/private-details/address", "")
+      :mark => widow.mark("address")
       :rating => rate(sana, widow.family, "cnic", "grave")
       :other_paper => sana.post("{widow.family}/papers", card_json)
       :other_donors_download => other_donor.download(others_id, widow.registration)
@@ -1939,8 +1917,7 @@ test "a donor with a share can't tell what else the family has, hides or has sho
     for (outsider, status) in [(donor.client, 403), (omar, 404)] {
       expect outsider.delete("{widow.family}/papers/{widow.registration}").status() == status
       expect outsider.delete("/people/{other_donor.id}").status() == 403
-      expect scenes.Widow { ..widow, caseworker: outsider }.correct(widow.card, none).status()
-        == status
+      expect widow.through(outsider).correct(widow.card, none).status() == status
     }
 
     worlds.also_get(["/shares?limit=1"])
@@ -1977,10 +1954,10 @@ test "a donor can't tell a withdrawal from any other reason that a share has clo
     _ = worlds.secretly_either(
       owner: sana,
       outsiders: [donor.client],
-      () => sana.delete("/proposals/{id}/consent"),
+      () => widow.say_no(id),
       () => match closing {
-        :by_mark => sana.put("{widow.family}/private-details/cnic", "")
-        :by_removal => sana.delete("{widow.family}/papers/{widow.card}")
+        :by_mark => widow.mark("cnic")
+        :by_removal => widow.remove(widow.card)
         :by_erasure => sana.delete(widow.family)
       },
     )
@@ -2004,7 +1981,7 @@ test "when memory or the disk is full, nothing is added, and access can still be
     (admin, donor) = (log_in("admin"), add_person("relief", "donor"))
     widow = add_widow(sana.client, "Bibi")
     (family, client) = (widow.family, sana.client)
-    (agreed, undecided) = (widow.share(donor), widow.propose(donor).text_at("id"))
+    (agreed, undecided) = (widow.share(donor), widow.proposal_of(donor))
     letter = client.post("{family}/papers", card_json).text_at("id")
     expect donor.download(agreed, widow.certificate).status() == 200
 
@@ -2031,10 +2008,10 @@ test "when memory or the disk is full, nothing is added, and access can still be
     // She can still say no, so what she has agreed to goes on.
     expect donor.download(agreed, widow.certificate).status() == 200
     expect log_in("sana").get(family).status() == 200
-    expect client.put("{family}/private-details/cnic", "").status() == 200
+    expect widow.mark("cnic").status() == 200
     closings = [
-      client.delete("/proposals/{undecided}/consent"),
-      client.delete("/proposals/{agreed}/consent"),
+      widow.say_no(undecided),
+      widow.say_no(agreed),
       client.delete("{family}/papers/{widow.card}"),
       client.put("{family}/caseworker", handover(omar)),
       admin.delete("/people/{sana.id}"),
@@ -2200,7 +2177,7 @@ test "a refusal counts as a withdrawal just if she has agreed to give all of its
     (_, certificate) = (other.add_card(), other.add_certificate())
     lapsed = other.share(relief, ["identity"])
     expect other.mark("her_cnic").status() == 200
-    expect sana.delete("{other.family}/private-details/her_cnic").status() == 204
+    expect other.lift_mark("her_cnic").status() == 204
     expect other.status(lapsed) == "lapsed"
     open = other.share(relief, ["widowhood"])
     expect other.say_no(other.proposal_of(relief, ["identity"])).status() == 204
@@ -2245,7 +2222,7 @@ test "after her \"no\" to a set, the donor can't have all of it, whatever dates 
           :past_its_date | :overtaken => expect widow.correct(card, yesterday).status() == 200
           :marked => {
             expect widow.mark("her_cnic").status() == 200
-            expect admin.delete("{widow.family}/private-details/her_cnic").status() == 204
+            expect widow.lift_mark("her_cnic").status() == 204
           }
           :withdrawn => expect widow.say_no(first).status() == 204
         }
@@ -2390,8 +2367,7 @@ test "a name, a title or a statement of only invisible characters is refused" wi
     for blank in [" \u{200f} ", "\u{200e}", "\u{61c}", "\u{202b}\u{202c}", "\u{ad}", "\0"] {
       expect sana.post("/families", json.object().put("name", blank).finish()).status() == 400
       expect sana.post(papers, card_json.replace(`"card"`, json.quote(blank))).status() == 400
-      statement = json.object().put("statement", blank).finish()
-      expect sana.post("/proposals/{id}/consent", statement).status() == 400
+      expect widow.consent(id, blank).status() == 400
     }
 
     expect sana.get("/families").int_at("families.size") == 1
@@ -2400,9 +2376,7 @@ test "a name, a title or a statement of only invisible characters is refused" wi
     expect sana.get(widow.family).text_at("name") == "\u{200f}زینب"
     expect sana.get(papers).text_at("papers.0.title") == "\u{200f}زینب card"
     said = "\u{200f} جی\0\u{ad} "
-    expect sana.post("/proposals/{id}/consent", json.object().put("statement", said).finish())
-        .text_at("consent.statement")
-      == said
+    expect widow.consent(id, said).text_at("consent.statement") == said
   })
 }
 
@@ -2412,7 +2386,7 @@ test "a set whose paper is removed stays lapsed, even if the paper is added agai
     widow = add_widow_without_papers(sana)
     (card, certificate) = (widow.add_card(), widow.add_certificate())
     id = widow.share(relief)
-    expect sana.delete("{widow.family}/papers/{card}").status() == 204
+    expect widow.remove(card).status() == 204
 
     shown = sana.get("/proposals/{id}")
     expect shown.text_at("status") == "lapsed" and paper_ids(shown) == [card, certificate]
@@ -2432,7 +2406,7 @@ test "her new address counts as seen, unless it has a new label" with scenarios 
     widow = add_widow_without_papers(sana)
     old_bill = add_paper(sana, widow.family, "old bill", ["residence"], ["home_address"])
     expect relief.download(widow.share(relief, ["residence"]), old_bill).status() == 200
-    expect sana.delete("{widow.family}/papers/{old_bill}").status() == 204
+    expect widow.remove(old_bill).status() == 204
 
     bill = add_paper(sana, widow.family, "new bill", ["residence"], [label])
     letter = add_paper(sana, widow.family, "letter", ["residence"], ["village"])
@@ -2481,7 +2455,7 @@ test "a set that has lost a paper doesn't make a refusal count as a withdrawal" 
     widow = add_widow_without_papers(sana)
     (_, certificate, letter) = (widow.add_card(), widow.add_certificate(), widow.add_letter())
     (a, e) = (widow.share(relief, ["identity", "widowhood"]), widow.share(relief, ["children"]))
-    expect sana.delete("{widow.family}/papers/{certificate}").status() == 204
+    expect widow.remove(certificate).status() == 204
 
     refused = widow.proposal_of(relief, ["identity"])
     expect widow.say_no(refused).status() == 204
@@ -2503,8 +2477,7 @@ test "the length of a name, a title or a statement is counted in letters" with s
 
     id = widow.proposal_of(relief, ["identity"])
     for (length, status) in [(2_001, 400), (2_000, 200)] {
-      statement = json.object().put("statement", "ک".repeat(length)).finish()
-      expect sana.post("/proposals/{id}/consent", statement).status() == status
+      expect widow.consent(id, "ک".repeat(length)).status() == status
     }
   })
 }
@@ -2518,7 +2491,7 @@ test "on a full disk a mark can be lifted, a scan read and accounts looked after
 
     leave_free(0)
     expect sana.post("/families", `{"name":"Noor"}`).status() == 507
-    expect sana.delete("{widow.family}/private-details/her_cnic").status() == 204
+    expect widow.lift_mark("her_cnic").status() == 204
     expect sana.get("{widow.family}/papers/{card}/file").status() == 200
     new_donor = `{"name":"trust","password":"a long password","role":"donor"}`
     expect admin.post("/people", new_donor).status() == 201

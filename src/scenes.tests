@@ -91,7 +91,11 @@ pub fn Widow.propose(self, donor: Person, required: [Text] = ["identity", "widow
 }
 
 // Proposes a set, and returns its id.
-pub fn Widow.proposal_of(self, donor: Person, required: [Text]) -> Text {
+pub fn Widow.proposal_of(
+  self,
+  donor: Person,
+  required: [Text] = ["identity", "widowhood"],
+) -> Text {
   @propose(donor, required).text_at("id")
 }
 
@@ -99,11 +103,9 @@ pub fn paper_ids(reply: Reply, at: Str = "papers") -> List<Text> {
   List.filled_by(reply.int_at("{at}.size"), i => reply.text_at("{at}.{i}.id"))
 }
 
-pub fn Widow.consent(self, proposal_id: Str) -> Reply {
-  @caseworker.post(
-    "/proposals/{proposal_id}/consent",
-    `{"statement":"read out in Urdu, thumbprint"}`,
-  )
+pub fn Widow.consent(self, proposal_id: Str, statement: Str = "read out, thumbprint") -> Reply {
+  body = json.object().put("statement", statement).finish()
+  @caseworker.post("/proposals/{proposal_id}/consent", body)
 }
 
 pub fn Widow.status(self, proposal_id: Str) -> Text {
@@ -112,7 +114,7 @@ pub fn Widow.status(self, proposal_id: Str) -> Text {
 
 // Proposes a set and records her consent. Returns the id.
 pub fn Widow.share(self, donor: Person, required: [Text] = ["identity", "widowhood"]) -> Text {
-  @consent(@propose(donor, required).text_at("id")).text_at("id")
+  @consent(@proposal_of(donor, required)).text_at("id")
 }
 
 pub fn Person.download(self, share_id: Str, paper_id: Str) -> Reply {
@@ -175,6 +177,17 @@ pub fn add_widow_without_papers(caseworker: TestClient) -> Widow {
 pub fn Widow.mark(self, label: Str) -> Reply {
   @caseworker.put("{@family}/private-details/{label}", "")
 }
+
+pub fn Widow.lift_mark(self, label: Str) -> Reply {
+  @caseworker.delete("{@family}/private-details/{label}")
+}
+
+pub fn Widow.remove(self, paper_id: Str) -> Reply {
+  @caseworker.delete("{@family}/papers/{paper_id}")
+}
+
+// The same widow, with somebody else making the requests.
+pub fn Widow.through(self, caseworker: TestClient) -> Widow { Widow { ..self, caseworker } }
 
 // The papers of a new proposal for one fact.
 pub fn Widow.best_for(self, donor: Person, fact: Text) -> List<Text> {

@@ -6,9 +6,10 @@ import ./level { Level }
 import ./paper { Details, Paper }
 import ./proposal { Consent, Terms, Withdrawal }
 
-// Returns whether the rules allow `user_id` to make this edit of `before`.
+// Returns whether the rules allow `user_id` to make this edit of `before`. "admin" is an admin.
 fn is_allowed(user_id: Str, before: State, make_edit: fn(edit State)) -> Bool {
-  var after = copy before, tx = saved_state.fake_tx(user_id, Moment.epoch())
+  role = if user_id == "admin" { Role.admin.rank } else { 0 }
+  var after = copy before, tx = saved_state.fake_tx(user_id, Moment.epoch(), role)
   make_edit(edit after)
   saved_state.run_rules(before, after, edit tx)
   tx.broken_rule is none
@@ -263,23 +264,16 @@ test "a family that's erased leaves no records behind" {
   }
 }
 
-fn is_allowed_for_admin(before: State, make_edit: fn(edit State)) -> Bool {
-  var after = copy before, tx = saved_state.fake_tx("zara", Moment.epoch(), role: Role.admin.rank)
-  make_edit(edit after)
-  saved_state.run_rules(before, after, edit tx)
-  tx.broken_rule is none
-}
-
 test "only an admin changes the list, by a change that does nothing else" {
-  expect is_allowed_for_admin(with_card(), state => state.labels.put("cnic", :grave))
+  expect is_allowed("admin", with_card(), state => state.labels.put("cnic", :grave))
   expect not is_allowed("sana", with_card(), state => state.labels.put("cnic", :grave))
   for changes_list in [false, true] {
-    expect is_allowed_for_admin(with_card(), state => {
+    expect is_allowed("admin", with_card(), state => {
       if changes_list { state.labels.put("cnic", :grave) }
       change_family(edit state, family => family.remove_paper("card"))
     }) == not changes_list
 
-    expect is_allowed_for_admin(with_card(), state => {
+    expect is_allowed("admin", with_card(), state => {
       if changes_list { state.labels.put("cnic", :grave) }
       save_proposal(edit state, new_proposal())
     }) == not changes_list
