@@ -11,9 +11,8 @@ import server/scenarios {
 import server/two_worlds
 import ./samples
 import ./scenes {
-  add_family, add_paper, add_person, add_widow, add_widow_without_papers, describe_photo,
-  empty_list, leave_free, log_in, paper_ids, put_list, rate, read_pages, scan_of, today, tomorrow,
-  usual_list, yesterday,
+  add_family, add_paper, add_person, add_widow, describe_photo, empty_list, leave_free, log_in,
+  paper_ids, put_list, rate, read_pages, scan_of, today, tomorrow, usual_list, yesterday,
 }
 
 fn with_server(scene: fn()) {
@@ -170,7 +169,7 @@ test "a paper and its file outlast a power loss, until they're removed" with sce
   with_server(() => {
     sana = add_person("sana", "caseworker").client
     family = add_family(sana, "Bibi")
-    card = add_paper(sana, family, "card", ["identity"], ["cnic"], "2030-01-31")
+    card = add_paper(sana, family, "card", ["identity"], ["her_cnic"], "2030-01-31")
     power_loss()
     start([])
     expect sana.get("{family}/papers").text_at("papers.0.expires") == "2030-01-31"
@@ -183,7 +182,7 @@ test "a paper and its file outlast a power loss, until they're removed" with sce
   })
 }
 
-const card_json = `{"title":"card","proves":["identity"],"exposes":["cnic"],"expires":null}`
+const card_json = `{"title":"card","proves":["identity"],"exposes":["her_cnic"],"expires":null}`
 
 test "a paper's description has to be complete, and a family has at most 64" with scenarios {
   with_server(() => {
@@ -191,10 +190,10 @@ test "a paper's description has to be complete, and a family has at most 64" wit
     papers = "{add_family(sana, "Bibi")}/papers"
     slips = [
       (`,"expires":null`, ""),
-      (`,"exposes":["cnic"]`, ""),
-      (`["cnic"]`, "null"),
+      (`,"exposes":["her_cnic"]`, ""),
+      (`["her_cnic"]`, "null"),
       ("exposes", "expose"),
-      ("cnic", "CNIC"),
+      ("her_cnic", "CNIC"),
       (`["identity"]`, "[]"),
       ("null", `"2027-02-30"`),
     ]
@@ -243,7 +242,8 @@ test "a photo reaches staff and donors the same way up, and without its camera's
     with scenarios {
   with_server(() => {
     (sana, donor) = (add_person("sana", "caseworker").client, add_person("relief", "donor"))
-    widow = add_widow(sana, "Bibi")
+    widow = add_widow(sana)
+    widow.add_usual_papers()
     (photo, file) = describe_photo(sana, widow.family)
     parts = samples.jpeg_parts()
     taken = samples.jpeg_of(
@@ -377,31 +377,33 @@ test "whatever fails, an upload's repeat is confirmed just if its file is the on
 test "the least revealing set is proposed, from the papers that are valid that day" with scenarios {
   with_server(() => {
     (sana, donor) = (add_person("sana", "caseworker").client, add_person("relief", "donor"))
-    widow = add_widow(sana, "Bibi")
+    widow = add_widow(sana)
+    hers = widow.add_usual_papers()
     proposed = widow.propose(donor)
-    expect proposed.status() == 201 and paper_ids(proposed) == [widow.card, widow.certificate]
-    expect proposed.json_at("new_details") == `["cnic","cause_of_death"]`
+    expect proposed.status() == 201 and paper_ids(proposed) == [hers.card, hers.certificate]
+    expect proposed.json_at("new_details") == `["her_cnic","husband_name"]`
     expect sana.get("/proposals/{proposed.text_at("id")}").body == proposed.body
 
     wait(10h)  // It's now just after midnight in Pakistan, and still the same day in UTC.
-    expect paper_ids(widow.propose(donor)) == [widow.registration]
+    expect paper_ids(widow.propose(donor)) == [hers.registration]
     expect paper_ids(sana.get("{widow.family}/proposals"), "proposals.0.papers")
-      == [widow.registration]
+      == [hers.registration]
   })
 }
 
 test "she is told every detail that a set exposes, and which of them are new" with scenarios {
   with_server(() => {
     (sana, donor) = (add_person("sana", "caseworker").client, add_person("relief", "donor"))
-    widow = add_widow(sana, "Bibi")
-    _ = add_paper(sana, widow.family, "slip", ["income"], ["employer", "cnic", "employer"])
-    expect donor.download(widow.share(donor, ["identity"]), widow.card).status() == 200
+    widow = add_widow(sana)
+    hers = widow.add_usual_papers()
+    _ = add_paper(sana, widow.family, "slip", ["income"], ["employer", "her_cnic", "employer"])
+    expect donor.download(widow.share(donor, ["identity"]), hers.card).status() == 200
 
     proposed = widow.propose(donor, ["identity", "widowhood", "income"])
     id = proposed.text_at("id")
     for shown in [proposed, sana.get("/proposals/{id}"), widow.consent(id)] {
-      expect shown.json_at("exposes") == `["cnic","cause_of_death","employer"]`
-      expect shown.json_at("new_details") == `["cause_of_death","employer"]`
+      expect shown.json_at("exposes") == `["her_cnic","husband_name","employer"]`
+      expect shown.json_at("new_details") == `["husband_name","employer"]`
     }
   })
 }
@@ -409,7 +411,8 @@ test "she is told every detail that a set exposes, and which of them are new" wi
 test "facts that can't be proved are named, and nothing is proposed" with scenarios {
   with_server(() => {
     (sana, donor) = (add_person("sana", "caseworker").client, add_person("relief", "donor"))
-    widow = add_widow(sana, "Bibi")
+    widow = add_widow(sana)
+    widow.add_usual_papers()
     _ = add_paper(sana, widow.family, "slip", ["income"], [], "2027-02-28")
     expect sana.post("{widow.family}/papers", card_json.replace("identity", "no_file")).status()
       == 201
@@ -425,7 +428,8 @@ test "facts that can't be proved are named, and nothing is proposed" with scenar
 test "a proposal is for an active donor, and needs a fact" with scenarios {
   with_server(() => {
     (sana, donor) = (add_person("sana", "caseworker"), add_person("relief", "donor"))
-    widow = add_widow(sana.client, "Bibi")
+    widow = add_widow(sana.client)
+    widow.add_usual_papers()
     expect widow.propose(donor, []).status() == 400
     expect widow.propose(sana).text_at("error") == "no_such_donor"
     expect log_in("admin").delete("/people/{donor.id}").status() == 204
@@ -436,7 +440,8 @@ test "a proposal is for an active donor, and needs a fact" with scenarios {
 test "she can't consent for a donor who has been disabled, but can still say no" with scenarios {
   with_server(() => {
     (sana, donor) = (add_person("sana", "caseworker").client, add_person("relief", "donor"))
-    widow = add_widow(sana, "Bibi")
+    widow = add_widow(sana)
+    widow.add_usual_papers()
     (agreed, undecided) = (widow.share(donor), widow.proposal_of(donor))
     expect log_in("admin").delete("/people/{donor.id}").status() == 204
 
@@ -459,7 +464,8 @@ test "nothing is granted to someone who was disabled first, even just before" wi
   with_server(() => {
     (sana, admin) = (add_person("sana", "caseworker").client, log_in("admin"))
     (omar, donor) = (add_person("omar", "caseworker"), add_person("relief", "donor"))
-    widow = add_widow(sana, "Bibi")
+    widow = add_widow(sana)
+    widow.add_usual_papers()
     (id, person) = (widow.proposal_of(donor), if grant is :handover { omar } else { donor })
 
     // The second request arrives while the first is still being saved.
@@ -487,27 +493,27 @@ test "nothing is granted to someone who was disabled first, even just before" wi
 test "no paper that exposes a private detail is proposed" with scenarios {
   with_server(() => {
     (sana, donor) = (add_person("sana", "caseworker").client, add_person("relief", "donor"))
-    widow = add_widow(sana, "Bibi")
-    expect widow.mark("Cause_of_death").status() == 400
-    expect widow.mark("cause_of_death").text_at("withheld_papers.0") == widow.certificate
-    expect paper_ids(widow.propose(donor)) == [widow.registration]
+    widow = add_widow(sana)
+    hers = widow.add_usual_papers()
+    expect widow.mark("Husband_name").status() == 400
+    expect widow.mark("husband_name").text_at("withheld_papers.0") == hers.certificate
+    expect paper_ids(widow.propose(donor)) == [hers.registration]
 
     expect widow.mark("address").status() == 200
     expect widow.propose(donor).json_at("gaps") == `[{"fact":"widowhood","reason":"private"}]`
 
-    expect widow.lift_mark("cause_of_death").status() == 204
+    expect widow.lift_mark("husband_name").status() == 204
     expect sana.get(widow.family).json_at("private_details") == `["address"]`
-    expect paper_ids(widow.propose(donor)) == [widow.card, widow.certificate]
+    expect paper_ids(widow.propose(donor)) == [hers.card, hers.certificate]
   })
 }
 
 test "a mark withholds a paper that proves the very thing" with scenarios {
   with_server(() => {
     (sana, donor) = (add_person("sana", "caseworker").client, add_person("relief", "donor"))
-    family = add_family(sana, "Bibi")
-    p = add_paper(sana, family, "P", ["widowhood", "disability"], ["son_name"])
-    q = add_paper(sana, family, "Q", ["widowhood"], ["husband_name", "home_address"])
-    widow = scenes.Widow { caseworker: sana, family, card: "", certificate: p, registration: q }
+    widow = add_widow(sana)
+    p = add_paper(sana, widow.family, "P", ["widowhood", "disability"], ["son_name"])
+    q = add_paper(sana, widow.family, "Q", ["widowhood"], ["husband_name", "home_address"])
     first = widow.share(donor, ["widowhood"])
     expect paper_ids(sana.get("/proposals/{first}")) == [p]
 
@@ -529,7 +535,8 @@ test "a mark withholds a paper that proves the very thing" with scenarios {
 test "consent is recorded once, and a withdrawal is final" with scenarios {
   with_server(() => {
     (sana, donor) = (add_person("sana", "caseworker"), add_person("relief", "donor"))
-    widow = add_widow(sana.client, "Bibi")
+    widow = add_widow(sana.client)
+    widow.add_usual_papers()
     id = widow.proposal_of(donor)
     expect widow.status(id) == "awaiting_consent"
     expect widow.consent(id, " ").status() == 400
@@ -544,26 +551,21 @@ test "consent is recorded once, and a withdrawal is final" with scenarios {
   })
 }
 
-// Her papers are a death certificate, a pay slip and a school letter, whose ids are returned too.
-fn add_working_widow(caseworker: scenarios.TestClient) -> (scenes.Widow, Text, Text) {
-  widow = add_widow(caseworker, "Bibi")
-  slip = add_paper(caseworker, widow.family, "slip", ["income"], ["employer"])
-  (widow, slip, add_paper(caseworker, widow.family, "letter", ["schooling"], ["school"]))
-}
-
 test "a withdrawal closes every set that she had agreed to for that donor" with scenarios {
   with_server(() => {
     sana = add_person("sana", "caseworker").client
     (relief, trust) = (add_person("relief", "donor"), add_person("trust", "donor"))
-    (widow, slip, letter) = add_working_widow(sana)
+    widow = add_widow(sana)
+    hers = widow.add_usual_papers()
+    (slip, letter) = (widow.add(:pay_slip), widow.add(:school_letter))
     a = widow.share(relief, ["widowhood"])
     b = widow.share(relief, ["widowhood", "income"])
-    c = widow.share(relief, ["schooling"])
+    c = widow.share(relief, ["children"])
     d = widow.share(trust, ["widowhood"])
     e = widow.proposal_of(relief, ["income"])
 
     expect widow.say_no(b).status() == 204
-    for (id, paper) in [(a, widow.certificate), (b, widow.certificate), (b, slip), (c, letter)] {
+    for (id, paper) in [(a, hers.certificate), (b, hers.certificate), (b, slip), (c, letter)] {
       expect relief.download(id, paper).status() == 404
       expect widow.status(id) == "withdrawn"
       expect sana.get("/proposals/{id}").json_at("withdrawal")
@@ -576,7 +578,8 @@ test "a withdrawal closes every set that she had agreed to for that donor" with 
     expect widow.consent(e).status() == 200
     for id in [b, a] { expect widow.say_no(id).status() == 204 }
 
-    expect widow.status(e) == "consented" and relief.download(e, slip).body == scan_of("slip")
+    expect widow.status(e) == "consented"
+      and relief.download(e, slip).body == scan_of("Bibi pay_slip")
   })
 }
 
@@ -584,10 +587,12 @@ test "refusing a wider set closes just that, and a withdrawal from a lapsed set 
     with scenarios {
   with_server(() => {
     (sana, relief) = (add_person("sana", "caseworker").client, add_person("relief", "donor"))
-    (widow, _, letter) = add_working_widow(sana)
+    widow = add_widow(sana)
+    widow.add_usual_papers()
+    (_, letter) = (widow.add(:pay_slip), widow.add(:school_letter))
     a = widow.share(relief, ["widowhood"])
     b = widow.proposal_of(relief, ["widowhood", "income"])
-    c = widow.share(relief, ["schooling"])
+    c = widow.share(relief, ["children"])
 
     expect widow.say_no(b).status() == 204
     expect [a, b, c].map(id => widow.status(id)) == ["consented", "withdrawn", "consented"]
@@ -606,7 +611,8 @@ test "of all the sets in the vault, saying no changes just the ones that it shou
   with_server(() => {
     sana = add_person("sana", "caseworker").client
     donors = [add_person("relief", "donor"), add_person("trust", "donor")]
-    widows = [add_widow(sana, "Bibi"), add_widow(sana, "Noor")]
+    widows = [add_widow(sana), add_widow(sana, "Noor")]
+    for widow in widows { widow.add_usual_papers() }
 
     // Each history gets two sets for one family and donor, and one for another of each. The
     // withdrawn ones come first, or they would close the rest.
@@ -653,7 +659,8 @@ test "of all the sets in the vault, saying no changes just the ones that it shou
 test "withdrawals and a consent that race are each done whole" with scenarios {
   with_server(() => {
     (sana, donor) = (add_person("sana", "caseworker").client, add_person("relief", "donor"))
-    (widow, admin) = (add_widow(sana, "Bibi"), log_in("admin"))
+    (widow, admin) = (add_widow(sana), log_in("admin"))
+    widow.add_usual_papers()
     ids = [widow.share(donor), widow.share(donor), widow.proposal_of(donor)]
     statuses = simulate(only: [], () => tasks.map_index(3, i => match i {
       0 => widow.say_no(ids[0]).status()
@@ -670,7 +677,8 @@ test "withdrawals and a consent that race are each done whole" with scenarios {
 test "she can't consent to a set that has gone stale" with scenarios {
   with_server(() => {
     (sana, donor) = (add_person("sana", "caseworker").client, add_person("relief", "donor"))
-    widow = add_widow(sana, "Bibi")
+    widow = add_widow(sana)
+    widow.add_usual_papers()
     (with_card, with_registration) =
       (widow.proposal_of(donor), widow.proposal_of(donor, ["children"]))
 
@@ -688,24 +696,25 @@ test "she can't consent to a set that has gone stale" with scenarios {
 test "after her consent, that donor can download that set and nothing else" with scenarios {
   with_server(() => {
     (sana, donor) = (add_person("sana", "caseworker").client, add_person("relief", "donor"))
-    (widow, other_donor) = (add_widow(sana, "Bibi"), add_person("trust", "donor"))
+    (widow, other_donor) = (add_widow(sana), add_person("trust", "donor"))
+    hers = widow.add_usual_papers()
     id = widow.proposal_of(donor)
-    expect donor.download(id, widow.card).status() == 404
+    expect donor.download(id, hers.card).status() == 404
     expect donor.client.get("/shares").int_at("shares.size") == 0
 
     expect widow.consent(id).status() == 200
     expect paper_ids(donor.client.get("/shares"), "shares.0.papers")
-      == [widow.card, widow.certificate]
-    expect donor.download(id, widow.card).body == scan_of("Bibi card")
-    expect donor.download(id, widow.certificate).body == scan_of("Bibi certificate")
+      == [hers.card, hers.certificate]
+    expect donor.download(id, hers.card).body == scan_of("Bibi card")
+    expect donor.download(id, hers.certificate).body == scan_of("Bibi certificate")
 
     unknown = donor.download("nothing", "nothing")
-    for refused in [donor.download(id, widow.registration), other_donor.download(id, widow.card)] {
+    for refused in [donor.download(id, hers.registration), other_donor.download(id, hers.card)] {
       expect refused.status() == 404 and refused.body == unknown.body
     }
 
     expect other_donor.client.get("/shares").int_at("shares.size") == 0
-    expect donor.client.get("{widow.family}/papers/{widow.registration}/file").status() == 403
+    expect donor.client.get("{widow.family}/papers/{hers.registration}/file").status() == 403
   })
 }
 
@@ -713,7 +722,8 @@ test "a donor isn't told names, titles, details or facts that they didn't ask ab
     with scenarios {
   with_server(() => {
     (sana, donor) = (add_person("sana", "caseworker").client, add_person("relief", "donor"))
-    widow = add_widow(sana, "Bibi")
+    widow = add_widow(sana)
+    hers = widow.add_usual_papers()
     id = widow.share(donor, ["children"])
     shares = donor.client.get("/shares")
     expect shares.json_at("shares.0.papers.0.proves") == `["children"]`
@@ -721,9 +731,9 @@ test "a donor isn't told names, titles, details or facts that they didn't ask ab
       expect not shares.contains(secret)
     }
 
-    expect donor.download(id, widow.registration)
+    expect donor.download(id, hers.registration)
       .header("content-disposition")
-      .contains("{widow.registration}.pdf")
+      .contains("{hers.registration}.pdf")
   })
 }
 
@@ -734,23 +744,22 @@ test "the whole set is closed once she withdraws, or one of its papers can't be 
   setback = each(Setback.all)
   with_server(() => {
     (sana, donor) = (add_person("sana", "caseworker").client, add_person("relief", "donor"))
-    widow = add_widow(sana, "Bibi")
+    widow = add_widow(sana)
+    hers = widow.add_usual_papers()
     id = widow.share(donor)
-    expect donor.download(id, widow.card).status() == 200
+    expect donor.download(id, hers.card).status() == 200
     match setback {
       :withdrawal => expect widow.say_no(id).status() == 204
-      :private_mark => expect widow.mark("cnic").status() == 200
-      :lifted_mark =>
-        expect widow.mark("cnic").status() == 200 and widow.lift_mark("cnic").status() == 204
-      :removal => expect widow.remove(widow.card).status() == 204
+      :private_mark => expect widow.mark("her_cnic").status() == 200
+      :lifted_mark => expect widow.mark("her_cnic").status() == 200
+        and widow.lift_mark("her_cnic").status() == 204
+      :removal => expect widow.remove(hers.card).status() == 204
       :expiry => wait(10h)
     }
 
     power_loss()
     start([])
-    for paper in [widow.card, widow.certificate] {
-      expect donor.download(id, paper).status() == 404
-    }
+    for paper in [hers.card, hers.certificate] { expect donor.download(id, paper).status() == 404 }
 
     expect donor.client.get("/shares").int_at("shares.size") == 0
   })
@@ -760,35 +769,38 @@ test "what a donor has downloaded is allowed for, for that donor and that family
     with scenarios {
   with_server(() => {
     (sana, donor) = (add_person("sana", "caseworker").client, add_person("relief", "donor"))
-    (widow, neighbor) = (add_widow(sana, "Bibi"), add_widow(sana, "Noor"))
+    (widow, neighbor) = (add_widow(sana), add_widow(sana, "Noor"))
+    hers = widow.add_usual_papers()
+    neighbors = neighbor.add_usual_papers()
     id = widow.share(donor, ["children"])
-    expect paper_ids(widow.propose(donor)) == [widow.card, widow.certificate]
+    expect paper_ids(widow.propose(donor)) == [hers.card, hers.certificate]
 
-    expect donor.download(id, widow.registration).status() == 200
+    expect donor.download(id, hers.registration).status() == 200
     again = widow.propose(donor)
-    expect paper_ids(again) == [widow.registration] and again.json_at("new_details") == "[]"
-    expect paper_ids(widow.propose(add_person("trust", "donor"))) == [widow.card, widow.certificate]
-    expect paper_ids(neighbor.propose(donor)) == [neighbor.card, neighbor.certificate]
+    expect paper_ids(again) == [hers.registration] and again.json_at("new_details") == "[]"
+    expect paper_ids(widow.propose(add_person("trust", "donor"))) == [hers.card, hers.certificate]
+    expect paper_ids(neighbor.propose(donor)) == [neighbors.card, neighbors.certificate]
 
     // The donor can't unsee it.
     expect widow.say_no(id).status() == 204
-    expect widow.remove(widow.registration).status() == 204
-    expect widow.propose(donor).json_at("new_details") == `["cause_of_death"]`
+    expect widow.remove(hers.registration).status() == 204
+    expect widow.propose(donor).json_at("new_details") == `["husband_name"]`
     expect sana.get("{widow.family}/disclosures").text_at("disclosures.0.paper")
-      == widow.registration
+      == hers.registration
   })
 }
 
 test "a download that's answered without the paper doesn't count as seen" with scenarios {
   with_server(() => {
     (sana, donor) = (add_person("sana", "caseworker").client, add_person("relief", "donor"))
-    widow = add_widow(sana, "Bibi")
-    path = "/shares/{widow.share(donor, ["children"])}/papers/{widow.registration}"
+    widow = add_widow(sana)
+    hers = widow.add_usual_papers()
+    path = "/shares/{widow.share(donor, ["children"])}/papers/{hers.registration}"
     expect not donor.client.with_header("if-none-match", "*").get(path).contains("%PDF")
 
     proposed = widow.propose(donor)
-    expect paper_ids(proposed) == [widow.card, widow.certificate]
-    expect proposed.json_at("new_details") == `["cnic","cause_of_death"]`
+    expect paper_ids(proposed) == [hers.card, hers.certificate]
+    expect proposed.json_at("new_details") == `["her_cnic","husband_name"]`
   })
 }
 
@@ -813,12 +825,13 @@ test "however a donor asks for a paper, it's recorded just if some of it is sent
   with_server(() => {
     (sana, donor) = (add_person("sana", "caseworker").client, add_person("relief", "donor"))
     for headers in ways_to_ask() {
-      widow = add_widow(sana, "Bibi")
-      tag = sana.get("{widow.family}/papers/{widow.card}/file").header("etag")
+      widow = add_widow(sana)
+      hers = widow.add_usual_papers()
+      tag = sana.get("{widow.family}/papers/{hers.card}/file").header("etag")
       var client = donor.client
       for (name, value) in headers { client = client.with_header(name, value.replace("TAG", tag)) }
 
-      path = "/shares/{widow.share(donor)}/papers/{widow.card}"
+      path = "/shares/{widow.share(donor)}/papers/{hers.card}"
       was_sent = client.get(path).body.starts_with("%PDF")
       recorded = sana.get("{widow.family}/disclosures").int_at("disclosures.size")
       expect (headers, recorded) == (headers, if was_sent { 1 } else { 0 })
@@ -836,26 +849,28 @@ test "whatever fails, a paper that's sent is recorded, and a withdrawal that's c
   set_time_limit(5m)
   with_server(() => {
     (sana, donor) = (add_person("sana", "caseworker").client, add_person("relief", "donor"))
-    widow = add_widow(sana, "Bibi")
+    widow = add_widow(sana)
+    hers = widow.add_usual_papers()
     id = widow.share(donor)
     replies = simulate(() => tasks.map_index(3, i => {
-      if i < 2 { donor.download(id, widow.card) } else { widow.say_no(id) }
+      if i < 2 { donor.download(id, hers.card) } else { widow.say_no(id) }
     }))
 
     if replies[..2].any(reply => reply.body.starts_with("%PDF")) {
       expect sana.get("{widow.family}/disclosures").int_at("disclosures.size") == 1
     }
 
-    if replies[2].end is :status(204) { expect donor.download(id, widow.card).status() == 404 }
+    if replies[2].end is :status(204) { expect donor.download(id, hers.card).status() == 404 }
   })
 }
 
 test "a mark that races with a search leaves no open proposal that exposes it" with scenarios {
   with_server(() => {
     (sana, donor) = (add_person("sana", "caseworker").client, add_person("relief", "donor"))
-    widow = add_widow(sana, "Bibi")
+    widow = add_widow(sana)
+    hers = widow.add_usual_papers()
     replies = simulate(only: [], () => tasks.map_index(2, i => {
-      if i == 0 { widow.propose(donor) } else { widow.mark("cause_of_death") }
+      if i == 0 { widow.propose(donor) } else { widow.mark("husband_name") }
     }))
 
     proposed = replies[0]
@@ -864,7 +879,7 @@ test "a mark that races with a search leaves no open proposal that exposes it" w
       expect proposed.text_at("error") == "changed"
     } else {
       expect proposed.text_at("status") == "awaiting_consent"  // It was safe when it was saved.
-      is_exposed = paper_ids(proposed).has(widow.certificate)
+      is_exposed = paper_ids(proposed).has(hers.certificate)
       expect widow.status(proposed.text_at("id"))
         == if is_exposed { "lapsed" } else { "awaiting_consent" }
     }
@@ -877,7 +892,8 @@ test "a search is refused if what it relied on changes before it's saved" with s
   interruption = each(Interruption.all)
   with_server(() => {
     (sana, donor) = (add_person("sana", "caseworker").client, add_person("relief", "donor"))
-    (widow, neighbor) = (add_widow(sana, "Bibi"), add_family(sana, "Noor"))
+    (widow, neighbor) = (add_widow(sana), add_widow(sana, "Noor"))
+    hers = widow.add_usual_papers()
     (share, papers) = (widow.share(donor, ["children"]), "{widow.family}/papers")
     letter =
       sana.post(papers, card_json.replace(`"identity"`, `"identity","widowhood"`)).text_at("id")
@@ -887,11 +903,11 @@ test "a search is refused if what it relied on changes before it's saved" with s
     set_disk_fault(:slow(2s))
     (other, searched) = tasks.all(
       () => match interruption {
-        :new_mark => widow.mark("cause_of_death")
-        :removed_paper => sana.delete("{papers}/{widow.certificate}")
+        :new_mark => widow.mark("husband_name")
+        :removed_paper => sana.delete("{papers}/{hers.certificate}")
         :new_scan => sana.call_with_bytes("PUT", "{papers}/{letter}/file", scan_of("letter"))
-        :first_download => donor.download(share, widow.registration)
-        :other_family => sana.put("{neighbor}/private-details/cause_of_death", "")
+        :first_download => donor.download(share, hers.registration)
+        :other_family => neighbor.mark("husband_name")
       },
       () => {
         wait(if interruption is :new_scan { 5s } else { 1s })  // An upload syncs its file first.
@@ -902,28 +918,30 @@ test "a search is refused if what it relied on changes before it's saved" with s
     set_disk_fault(:ok)
     expect other.status() == if interruption is :removed_paper | :new_scan { 204 } else { 200 }
     if interruption is :other_family {
-      expect paper_ids(searched) == [widow.card, widow.certificate]
+      expect paper_ids(searched) == [hers.card, hers.certificate]
       return
     }
 
     expect searched.status() == 409 and searched.text_at("error") == "changed"
     expect sana.get("{widow.family}/proposals").int_at("proposals.size") == 1
     expect paper_ids(widow.propose(donor))
-      == [if interruption is :new_scan { letter } else { widow.registration }]
+      == [if interruption is :new_scan { letter } else { hers.registration }]
   })
 }
 
 test "erasing a family closes its shares, and leaves other families alone" with scenarios {
   with_server(() => {
     (sana, donor) = (add_person("sana", "caseworker").client, add_person("relief", "donor"))
-    (widow, neighbor) = (add_widow(sana, "Bibi"), add_widow(sana, "Noor"))
+    (widow, neighbor) = (add_widow(sana), add_widow(sana, "Noor"))
+    hers = widow.add_usual_papers()
+    neighbors = neighbor.add_usual_papers()
     (id, neighbors_id) = (widow.share(donor), neighbor.share(donor))
-    expect donor.download(id, widow.card).status() == 200
+    expect donor.download(id, hers.card).status() == 200
 
     expect sana.delete(widow.family).status() == 204
     for path in [widow.family, "/proposals/{id}"] { expect sana.get(path).status() == 404 }
-    expect donor.download(id, widow.card).status() == 404
-    expect donor.download(neighbors_id, neighbor.card).body == scan_of("Noor card")
+    expect donor.download(id, hers.card).status() == 404
+    expect donor.download(neighbors_id, neighbors.card).body == scan_of("Noor card")
   })
 }
 
@@ -943,11 +961,12 @@ test "a removed paper's scan leaves the data folder, and no other does" with sce
   aftermath = each(Aftermath.all)
   with_server(() => {
     (sana, donor) = (add_person("sana", "caseworker").client, add_person("relief", "donor"))
-    widow = add_widow(sana, "Bibi")
-    expect donor.download(widow.share(donor), widow.card).status() == 200
+    widow = add_widow(sana)
+    hers = widow.add_usual_papers()
+    expect donor.download(widow.share(donor), hers.card).status() == 200
     expect count_files_containing(scan_of("Bibi card")) == 1
 
-    expect widow.remove(widow.card).status() == 204
+    expect widow.remove(hers.card).status() == 204
     aftermath.happen()
     expect becomes_true(1m, () => count_files_containing(scan_of("Bibi card")) == 0)
     expect count_files_containing(scan_of("Bibi certificate")) == 1
@@ -960,11 +979,13 @@ test "an erased family's scans leave the data folder at once, and its records wi
   with_server(() => {
     (sana, donor) = (add_person("sana", "caseworker").client, add_person("relief", "donor"))
     (widow, since) = (add_widow(sana, "Noor"), checkpoint())
+    hers = widow.add_usual_papers()
     erased = add_widow(sana, "Zainab")
+    erased_papers = erased.add_usual_papers()
     _ = add_paper(sana, erased.family, "slip", ["her_income"], ["her_employer"])
     expect erased.mark("her_illness").status() == 200
     expect rate(sana, erased.family, "her_caste", "grave").status() == 204
-    expect donor.download(erased.share(donor), erased.card).status() == 200
+    expect donor.download(erased.share(donor), erased_papers.card).status() == 200
     texts = ["Zainab", "her_income", "her_employer", "her_illness", "her_caste", "thumbprint"]
     for text in texts {
       expect count_files_containing(text) > 0 and not since.was_logged(text)
@@ -977,7 +998,7 @@ test "an erased family's scans leave the data folder at once, and its records wi
     expect becomes_true(1m, () => count_files_containing("%PDF") == 3)
     wait(24h)
     for text in texts { expect count_files_containing(text) == 0 }
-    expect sana.get("{widow.family}/papers/{widow.card}/file").body == scan_of("Noor card")
+    expect sana.get("{widow.family}/papers/{hers.card}/file").body == scan_of("Noor card")
   })
 }
 
@@ -985,6 +1006,7 @@ test "an admin who repeats a request isn't sent an erased family's records" with
   with_server(() => {
     (sana, donor) = (add_person("sana", "caseworker").client, add_person("relief", "donor"))
     widow = add_widow(sana, "Zainab")
+    widow.add_usual_papers()
     as_admin = widow.through(log_in("admin").with_header("idempotency-key", "k"))
     id = widow.proposal_of(donor)
     expect as_admin.consent(id).contains("Zainab certificate")
@@ -1011,7 +1033,7 @@ test "whoever wrote to a family, no repeat shows any of it once it's erased" wit
     creator = client.with_header("idempotency-key", "new")
     family = "/families/{creator.post("/families", new_family).text_at("id")}"
     expect client.put("{family}/caseworker", handover(sana)).status() == 204
-    card = add_paper(client, family, "Zainab card", ["identity"], ["cnic"])
+    card = add_paper(client, family, "Zainab card", ["identity"], ["her_cnic"])
     ask = json.object().put("donor", donor.id).put("required", ["identity"]).finish()
     id = client.post("{family}/proposals", ask).text_at("id")
 
@@ -1020,7 +1042,7 @@ test "whoever wrote to a family, no repeat shows any of it once it's erased" wit
       ("POST", "{family}/papers", card_json),
       ("POST", "{family}/proposals", ask),
       ("POST", "/proposals/{id}/consent", `{"statement":"thumbprint"}`),
-      ("PUT", "{family}/private-details/cnic", ""),
+      ("PUT", "{family}/private-details/her_cnic", ""),
       ("PUT", "{family}/papers/{card}/expires", `{"expires":null}`),
     ]
 
@@ -1081,7 +1103,9 @@ test "a family has at most 2,000 proposals, and each is on one page, newest firs
   set_time_limit(5m)
   with_server(() => {
     (sana, donor) = (add_person("sana", "caseworker").client, add_person("relief", "donor"))
-    (widow, neighbor) = (add_widow(sana, "Bibi"), add_widow(sana, "Noor"))
+    (widow, neighbor) = (add_widow(sana), add_widow(sana, "Noor"))
+    widow.add_usual_papers()
+    neighbor.add_usual_papers()
     neighbors_id = neighbor.proposal_of(donor)
     ids = List.filled_by(2_000, _ => widow.proposal_of(donor))
     refused = widow.propose(donor)
@@ -1108,13 +1132,15 @@ test "a family has at most 2,000 proposals, and each is on one page, newest firs
 test "a donor's pages have each open share once, whatever has closed around them" with scenarios {
   with_server(() => {
     (sana, donor) = (add_person("sana", "caseworker").client, add_person("relief", "donor"))
-    (widow, other_donor) = (add_widow(sana, "Bibi"), add_person("trust", "donor"))
+    (widow, other_donor) = (add_widow(sana), add_person("trust", "donor"))
+    widow.add_usual_papers()
 
     // Each open share has closed ones on both sides. Those with her card lapse at midnight. One is
     // a neighbor's, so that it can be withdrawn alone.
     var open = List<Text>(), lapsing = List<Text>()
     for round in 0..6 {
       owner = if round == 4 { add_widow(sana, "Noor") } else { widow }
+      if round == 4 { owner.add_usual_papers() }
       if round > 0 { open.insert(0, owner.proposal_of(donor, ["children"])) }
 
       for _ in 0..3 { lapsing.push(widow.proposal_of(donor, ["identity"])) }
@@ -1147,22 +1173,23 @@ test "a family's pages of disclosures have each donor's first download of each p
     sana = add_person("sana", "caseworker").client
     donors = [add_person("relief", "donor"), add_person("trust", "donor")]
     widows = ["Amina", "Bibi", "Noor"].map(name => add_widow(sana, name))
-    for widow in widows {
+    papers = widows.map(widow => widow.add_usual_papers())
+    for at, widow in widows {
       for donor in donors {
         id = widow.share(donor)
-        for paper in [widow.certificate, widow.card, widow.certificate] {
+        for paper in [papers[at].certificate, papers[at].card, papers[at].certificate] {
           expect donor.download(id, paper).status() == 200
         }
       }
     }
 
     (path, card, certificate) =
-      ("{widows[1].family}/disclosures", widows[1].card, widows[1].certificate)
+      ("{widows[1].family}/disclosures", papers[1].card, papers[1].certificate)
     (relief, trust) = (donors[0].id, donors[1].id)
     expect read_pages(sana, path, 3, "donor") == [[relief, relief, trust], [trust]]
     expect read_pages(sana, path, 3, "paper") == [[card, certificate, card], [certificate]]
     expect read_pages(sana, path, 2, "details.0")
-      == [["cnic", "cause_of_death"], ["cnic", "cause_of_death"]]
+      == [["her_cnic", "husband_name"], ["her_cnic", "husband_name"]]
 
     // Another family's cursor gives this one's first page, and none of the other's rows.
     next = sana.get("{widows[0].family}/disclosures?limit=1").text_at("next")
@@ -1255,7 +1282,8 @@ test "her ratings are kept until they're removed, and only her staff can change 
 test "past 256 ratings a new one is refused, and she can still change the others" with scenarios {
   with_server(() => {
     admin = log_in("admin")
-    family = add_family(admin, "Bibi")
+    widow = add_widow(admin)
+    family = widow.family
     for at in 0..256 {
       expect rate(admin, family, "detail_{at}", "mild").status() == 204
     }
@@ -1263,7 +1291,7 @@ test "past 256 ratings a new one is refused, and she can still change the others
     refused = rate(admin, family, "one_more", "grave")
     expect refused.status() == 409 and refused.text_at("error") == "too_many_details"
     expect rate(admin, family, "detail_0", "grave").status() == 204
-    expect admin.put("{family}/private-details/one_more", "").status() == 200
+    expect widow.mark("one_more").status() == 200
     expect admin.delete("{family}/ratings/detail_1").status() == 204
     expect rate(admin, family, "one_more", "grave").status() == 204
   })
@@ -1279,7 +1307,7 @@ test "a label that's neither listed nor hers is refused, after access and before
   with_server(() => {
     (sana, omar) =
       (add_person("sana", "caseworker").client, add_person("omar", "caseworker").client)
-    (widow, donor) = (add_widow_without_papers(sana), add_person("relief", "donor"))
+    (widow, donor) = (add_widow(sana), add_person("relief", "donor"))
     put_list(usual_list)
     _ = widow.add(:council_letter)
     (papers, before) = ("{widow.family}/papers", sana.get(widow.family).body)
@@ -1318,9 +1346,9 @@ test "an unlisted label is a family's own for just as long as the family has it"
   source = each(Source.all)
   with_server(() => {
     (admin, donor) = (log_in("admin"), add_person("relief", "donor"))
-    (widow, neighbor) = (add_widow_without_papers(admin), add_widow_without_papers(admin))
+    (widow, neighbor) = (add_widow(admin), add_widow(admin, "Noor"))
     (papers, plain) =
-      ("{widow.family}/papers", card_json.replace("identity", "income").replace("cnic", "sect"))
+      ("{widow.family}/papers", card_json.replace("identity", "income").replace("her_cnic", "sect"))
     path = match source {
       :fact_on_paper =>
         "{papers}/{admin.post(papers, plain.replace("income", "caste")).text_at("id")}"
@@ -1354,9 +1382,9 @@ test "her own rating of a detail counts, whether it's higher or lower than the l
   with_server(() => {
     (sana, donor) = (add_person("sana", "caseworker").client, add_person("relief", "donor"))
     put_list(usual_list)
-    (widow, neighbor) = (add_widow_without_papers(sana), add_widow_without_papers(sana))
-    (certificate, letter) = (widow.add(:death_certificate), widow.add(:council_letter))
-    (_, neighbors_letter) = (neighbor.add(:death_certificate), neighbor.add(:council_letter))
+    (widow, neighbor) = (add_widow(sana), add_widow(sana, "Noor"))
+    (certificate, letter) = (widow.add(:full_certificate), widow.add(:council_letter))
+    (_, neighbors_letter) = (neighbor.add(:full_certificate), neighbor.add(:council_letter))
 
     expect rate(sana, widow.family, "village", "grave").status() == 204
     expect widow.best_for(donor, "widowhood") == [letter]
@@ -1376,7 +1404,7 @@ test "her own rating of a detail counts, whether it's higher or lower than the l
 test "labels from before the list count as serious, and can still be marked" with scenarios {
   with_server(() => {
     (sana, donor) = (add_person("sana", "caseworker").client, add_person("relief", "donor"))
-    (widow, neighbor) = (add_widow_without_papers(sana), add_widow_without_papers(sana))
+    (widow, neighbor) = (add_widow(sana), add_widow(sana, "Noor"))
     (letter, bill) = (widow.add(:council_letter), widow.add(:old_bill))
     _ = neighbor.add(:council_letter)
     expect widow.mark("caste").status() == 200
@@ -1406,8 +1434,8 @@ test "a search is refused just if one of her details changes level before it's s
   with_server(() => {
     (admin, donor) = (log_in("admin"), add_person("relief", "donor"))
     put_list(usual_list)
-    widow = add_widow_without_papers(admin)
-    (_, letter) = (widow.add(:death_certificate), widow.add(:council_letter))
+    widow = add_widow(admin)
+    (_, letter) = (widow.add(:full_certificate), widow.add(:council_letter))
     expect rate(admin, widow.family, "village", "serious").status() == 204
 
     // The search starts from the old levels, since the other change isn't on the disk yet.
@@ -1441,8 +1469,8 @@ test "the list changes which set is proposed, and outdates one that showed less 
     with scenarios {
   with_server(() => {
     (sana, donor) = (add_person("sana", "caseworker").client, add_person("relief", "donor"))
-    widow = add_widow_without_papers(sana)
-    (certificate, letter) = (widow.add(:death_certificate), widow.add(:council_letter))
+    widow = add_widow(sana)
+    (certificate, letter) = (widow.add(:full_certificate), widow.add(:council_letter))
     first = widow.propose(donor, ["widowhood"])
     expect paper_ids(first) == [certificate]
     expect first.json_at("levels")
@@ -1467,7 +1495,7 @@ test "a grave detail is shown only if nothing else will do, and no rating weaken
   with_server(() => {
     (sana, donor) = (add_person("sana", "caseworker").client, add_person("relief", "donor"))
     put_list(usual_list)
-    widow = add_widow_without_papers(sana)
+    widow = add_widow(sana)
     (letter, statement) = (widow.add(:zakat_letter), widow.add(:bank_statement))
     first = widow.propose(donor, ["income"])
     expect paper_ids(first) == [statement]
@@ -1487,8 +1515,8 @@ test "a grave detail that the donor has seen costs nothing, and is still shown a
   with_server(() => {
     (sana, relief) = (add_person("sana", "caseworker").client, add_person("relief", "donor"))
     put_list(usual_list)
-    widow = add_widow_without_papers(sana)
-    certificate = widow.add(:death_certificate)
+    widow = add_widow(sana)
+    certificate = widow.add(:full_certificate)
     expect relief.download(widow.share(relief, ["widowhood"]), certificate).status() == 200
 
     letter = widow.add(:council_letter)
@@ -1508,8 +1536,8 @@ test "a consent waits while a detail is graver than it was shown, and open sets 
     sana = add_person("sana", "caseworker").client
     (relief, trust) = (add_person("relief", "donor"), add_person("trust", "donor"))
     put_list(usual_list)
-    widow = add_widow_without_papers(sana)
-    (_, letter) = (widow.add(:death_certificate), widow.add(:council_letter))
+    widow = add_widow(sana)
+    (_, letter) = (widow.add(:full_certificate), widow.add(:council_letter))
     (share, id) = (widow.share(relief, ["widowhood"]), widow.proposal_of(trust, ["widowhood"]))
     entries = relief.client.get("/shares").body
     for secret in ["level", "mild"] { expect not entries.contains(secret) }
@@ -1518,7 +1546,7 @@ test "a consent waits while a detail is graver than it was shown, and open sets 
     refused = widow.consent(id)
     expect refused.status() == 409 and refused.text_at("error") == "outdated"
     expect widow.status(id) == "awaiting_consent"
-    expect relief.download(share, letter).body == scan_of("council_letter")
+    expect relief.download(share, letter).body == scan_of("Bibi council_letter")
     expect relief.client.get("/shares").body == entries
 
     expect rate(sana, widow.family, "village", "mild").status() == 204
@@ -1530,10 +1558,11 @@ test "every other refusal of a consent comes before `outdated`, and she can stil
     with scenarios {
   with_server(() => {
     (sana, donor) = (add_person("sana", "caseworker").client, add_person("relief", "donor"))
-    widow = add_widow(sana, "Bibi")
+    widow = add_widow(sana)
+    widow.add_usual_papers()
     (agreed, lapsing) = (widow.share(donor, ["identity"]), widow.proposal_of(donor, ["children"]))
     (refused, undecided) = (widow.proposal_of(donor), widow.proposal_of(donor))
-    expect rate(sana, widow.family, "cnic", "grave").status() == 204
+    expect rate(sana, widow.family, "her_cnic", "grave").status() == 204
     expect widow.mark("address").status() == 200
     expect widow.say_no(refused).status() == 204
     expect [agreed, lapsing, refused, undecided].map(id => widow.consent(id).text_at("error"))
@@ -1548,7 +1577,8 @@ test "a consent that races with a higher level is recorded just if it comes firs
   (is_by_list, is_consent_first) = (each(false, true), each(false, true))
   with_server(() => {
     (admin, donor) = (log_in("admin"), add_person("relief", "donor"))
-    widow = add_widow(admin, "Bibi")
+    widow = add_widow(admin)
+    widow.add_usual_papers()
     id = widow.proposal_of(donor)
 
     // The second request arrives while the first is still being saved.
@@ -1557,9 +1587,9 @@ test "a consent that races with a higher level is recorded just if it comes firs
       () => {
         if is_consent_first { wait(1s) }
         if is_by_list {
-          admin.put("/labels", `{"labels":{"cnic":"grave"}}`)
+          admin.put("/labels", `{"labels":{"her_cnic":"grave"}}`)
         } else {
-          rate(admin, widow.family, "cnic", "grave")
+          rate(admin, widow.family, "her_cnic", "grave")
         }
       },
       () => {
@@ -1576,8 +1606,8 @@ test "a consent that races with a higher level is recorded just if it comes firs
 test "a mistyped year is put right, and the paper keeps its place and its file" with scenarios {
   with_server(() => {
     (sana, relief) = (add_person("sana", "caseworker").client, add_person("relief", "donor"))
-    widow = add_widow_without_papers(sana)
-    (card, certificate) = (widow.add_card("2021-05-01"), widow.add_certificate())
+    widow = add_widow(sana)
+    (card, certificate) = (widow.add(:card, "2021-05-01"), widow.add(:certificate))
     refused = widow.propose(relief, ["identity"])
     expect refused.status() == 422 and refused.text_at("error") == "unprovable"
     expect refused.text_at("gaps.0.reason") == "expired"
@@ -1593,7 +1623,7 @@ test "a mistyped year is put right, and the paper keeps its place and its file" 
     after = sana.get("{widow.family}/papers")
     expect paper_ids(after) == [card, certificate]
     expect after.body == before.body.replace("2021-05-01", "2091-05-01")
-    expect sana.get("{widow.family}/papers/{card}/file").body == scan_of("card")
+    expect sana.get("{widow.family}/papers/{card}/file").body == scan_of("Bibi card")
   })
 }
 
@@ -1601,8 +1631,8 @@ test "an open set stays open through a correction, and its paper has still been 
     with scenarios {
   with_server(() => {
     (sana, relief) = (add_person("sana", "caseworker").client, add_person("relief", "donor"))
-    widow = add_widow_without_papers(sana)
-    card = widow.add_card(tomorrow)
+    widow = add_widow(sana)
+    card = widow.add(:card, tomorrow)
     id = widow.share(relief, ["identity"])
     expect relief.download(id, card).status() == 200
     paths = ["/proposals/{id}", "{widow.family}/disclosures"]
@@ -1615,7 +1645,7 @@ test "an open set stays open through a correction, and its paper has still been 
 
     expect paths.map(path => sana.get(path).body) == records
     expect relief.client.get("/shares").body == shares
-    expect relief.download(id, card).body == scan_of("card")
+    expect relief.download(id, card).body == scan_of("Bibi card")
     again = widow.propose(relief, ["identity"])
     expect paper_ids(again) == [card] and again.json_at("new_details") == "[]"
   })
@@ -1624,9 +1654,9 @@ test "an open set stays open through a correction, and its paper has still been 
 test "a date in the past lapses a set, and undoing the slip brings it back" with scenarios {
   with_server(() => {
     (sana, relief) = (add_person("sana", "caseworker").client, add_person("relief", "donor"))
-    widow = add_widow_without_papers(sana)
+    widow = add_widow(sana)
     (card, passport, certificate) =
-      (widow.add_card(), widow.add_passport(), widow.add_certificate())
+      (widow.add(:card), widow.add(:passport), widow.add(:certificate))
     first = widow.share(relief)
     agreed = sana.get("/proposals/{first}")
     expect paper_ids(agreed) == [card, certificate]
@@ -1641,8 +1671,8 @@ test "a date in the past lapses a set, and undoing the slip brings it back" with
     expect widow.correct(card, tomorrow).status() == 200 and widow.status(first) == "consented"
     expect sana.get("/proposals/{first}").body == agreed.body
     expect read_pages(relief.client, "/shares", 200) == [[first]]
-    expect relief.download(first, card).body == scan_of("card")
-    expect relief.download(first, certificate).body == scan_of("certificate")
+    expect relief.download(first, card).body == scan_of("Bibi card")
+    expect relief.download(first, certificate).body == scan_of("Bibi certificate")
     second = proposed.text_at("id")
     expect widow.status(second) == "awaiting_consent"
     for id in [first, second] { expect relief.download(id, passport).status() == 404 }
@@ -1652,8 +1682,8 @@ test "a date in the past lapses a set, and undoing the slip brings it back" with
 test "a proposal with two wrong dates is back once both are put right" with scenarios {
   with_server(() => {
     (sana, relief) = (add_person("sana", "caseworker").client, add_person("relief", "donor"))
-    widow = add_widow_without_papers(sana)
-    (card, certificate) = (widow.add_card(), widow.add_certificate())
+    widow = add_widow(sana)
+    (card, certificate) = (widow.add(:card), widow.add(:certificate))
     id = widow.proposal_of(relief)
     for paper in [card, certificate] { expect widow.correct(paper, yesterday).status() == 200 }
     expect widow.correct(card, none).status() == 200 and widow.status(id) == "lapsed"
@@ -1669,8 +1699,8 @@ test "a correction that's malformed, or isn't by her staff, changes nothing" wit
   with_server(() => {
     (sana, omar) =
       (add_person("sana", "caseworker").client, add_person("omar", "caseworker").client)
-    (widow, relief) = (add_widow_without_papers(sana), add_person("relief", "donor"))
-    (papers, card) = ("{widow.family}/papers", widow.add_card())
+    (widow, relief) = (add_widow(sana), add_person("relief", "donor"))
+    (papers, card) = ("{widow.family}/papers", widow.add(:card))
     body =
       `{"title":"certificate","proves":["widowhood"],"exposes":["husband_name"],"expires":null}`
     certificate = sana.post(papers, body).text_at("id")
@@ -1689,7 +1719,9 @@ test "a correction that's malformed, or isn't by her staff, changes nothing" wit
       expect widow.through(outsider).correct(card, yesterday).status() == status
     }
 
-    expect add_widow(sana, "Noor").correct(card, yesterday).status() == 404
+    neighbor = add_widow(sana, "Noor")
+    neighbor.add_usual_papers()
+    expect neighbor.correct(card, yesterday).status() == 404
     expect sana.get(papers).body == before
 
     corrected = widow.through(log_in("admin")).correct(certificate, tomorrow)
@@ -1704,8 +1736,8 @@ test "no correction revives a set that she had agreed to before she withdrew" wi
   (is_slip, is_from_same_set) = (each(false, true), each(false, true))
   with_server(() => {
     (sana, relief) = (add_person("sana", "caseworker").client, add_person("relief", "donor"))
-    widow = add_widow_without_papers(sana)
-    (card, certificate) = (widow.add_card(today), widow.add_certificate())
+    widow = add_widow(sana)
+    (card, certificate) = (widow.add(:card, today), widow.add(:certificate))
     (both, other) = (widow.share(relief), widow.share(relief, ["widowhood"]))
     if is_slip { expect widow.correct(card, yesterday).status() == 200 } else { wait(10h) }
     withdrawn = if is_from_same_set { both } else { other }
@@ -1744,13 +1776,15 @@ test "a correction revives a set just if nothing else has closed it meanwhile" w
   with_server(() => {
     sana = add_person("sana", "caseworker").client
     (relief, trust) = (add_person("relief", "donor"), add_person("trust", "donor"))
-    (widow, neighbor) = (add_widow(sana, "Bibi"), add_widow(sana, "Noor"))
+    (widow, neighbor) = (add_widow(sana), add_widow(sana, "Noor"))
+    hers = widow.add_usual_papers()
+    neighbor.add_usual_papers()
 
     // Her latest withdrawal is what counts, whichever set it was from.
     oldest = widow.proposal_of(relief, ["children"])
     expect widow.say_no(widow.share(relief)).status() == 204
     (agreed, undecided) = (widow.share(relief), widow.proposal_of(relief))
-    expect widow.correct(widow.card, yesterday).status() == 200
+    expect widow.correct(hers.card, yesterday).status() == 200
 
     reply = match meanwhile {
       :refusal => widow.say_no(oldest)
@@ -1758,15 +1792,15 @@ test "a correction revives a set just if nothing else has closed it meanwhile" w
       :neighbors_withdrawal => neighbor.say_no(neighbor.share(relief))
       :withdrawal | :withdrawal_and_new_consent => widow.say_no(widow.consent(oldest).text_at("id"))
       :mark_on_card | :lifted_mark_on_card => {
-        expect widow.mark("cnic").status() == 200
-        widow.lift_mark(if meanwhile is :mark_on_card { "other" } else { "cnic" })
+        expect widow.mark("her_cnic").status() == 200
+        widow.lift_mark(if meanwhile is :mark_on_card { "other" } else { "her_cnic" })
       }
-      :certificate_removed => widow.remove(widow.certificate)
+      :certificate_removed => widow.remove(hers.certificate)
     }
 
     expect reply.status() == 204
     if meanwhile is :withdrawal_and_new_consent { _ = widow.share(relief, ["children"]) }
-    expect widow.correct(widow.card, none).status() == 200
+    expect widow.correct(hers.card, none).status() == 200
 
     statuses = match meanwhile {
       :refusal | :withdrawal_from_other_donor | :neighbors_withdrawal =>
@@ -1776,7 +1810,7 @@ test "a correction revives a set just if nothing else has closed it meanwhile" w
     }
 
     expect (widow.status(agreed), widow.status(undecided)) == statuses
-    expect relief.download(agreed, widow.card).status()
+    expect relief.download(agreed, hers.card).status()
       == if statuses.0 == "consented" { 200 } else { 404 }
   })
 }
@@ -1787,18 +1821,19 @@ test "a withdrawal outlasts a correction even if the clock doesn't put it after 
   step = each(30s, 1h)
   with_server(() => {
     (sana, relief) = (add_person("sana", "caseworker").client, add_person("relief", "donor"))
-    widow = add_widow(sana, "Bibi")
+    widow = add_widow(sana)
+    hers = widow.add_usual_papers()
     wait(2h)
     (other, id) = (widow.share(relief, ["children"]), widow.share(relief))
     scenarios.move_clock(-step)
-    expect widow.correct(widow.card, yesterday).status() == 200
+    expect widow.correct(hers.card, yesterday).status() == 200
     expect widow.say_no(other).status() == 204
-    expect widow.correct(widow.card, none).status() == 200
-    expect widow.status(id) == "lapsed" and relief.download(id, widow.card).status() == 404
+    expect widow.correct(hers.card, none).status() == 200
+    expect widow.status(id) == "lapsed" and relief.download(id, hers.card).status() == 404
 
     // A consent that has the same time as the withdrawal, and came after it, isn't ended by it.
     again = widow.share(relief)
-    for date in [yesterday, tomorrow] { expect widow.correct(widow.card, date).status() == 200 }
+    for date in [yesterday, tomorrow] { expect widow.correct(hers.card, date).status() == 200 }
     expect widow.status(again) == "consented"
   })
 }
@@ -1806,13 +1841,14 @@ test "a withdrawal outlasts a correction even if the clock doesn't put it after 
 test "however corrections race with a withdrawal, the donor is left with nothing" with scenarios {
   with_server(() => {
     (sana, relief) = (add_person("sana", "caseworker").client, add_person("relief", "donor"))
-    widow = add_widow(sana, "Bibi")
+    widow = add_widow(sana)
+    hers = widow.add_usual_papers()
     as_admin = widow.through(log_in("admin"))
     (_, other) = (widow.share(relief), widow.share(relief, ["children"]))
-    expect widow.correct(widow.card, yesterday).status() == 200
+    expect widow.correct(hers.card, yesterday).status() == 200
     statuses = simulate(only: [], () => tasks.map_index(3, i => match i {
-      0 => widow.correct(widow.card, none).status()
-      1 => as_admin.correct(widow.certificate, tomorrow).status()
+      0 => widow.correct(hers.card, none).status()
+      1 => as_admin.correct(hers.certificate, tomorrow).status()
       else => widow.say_no(other).status()
     }))
 
@@ -1828,9 +1864,10 @@ test "however corrections race with a withdrawal, the donor is left with nothing
 fn set_up_customer(name: Str) -> Customer {
   (caseworker, donor) = (add_person(name, "caseworker"), add_person("{name}_donor", "donor"))
   (widow, spare) = (add_widow(caseworker.client, name), log_in(name))
+  hers = widow.add_usual_papers()
   _ = add_paper(caseworker.client, widow.family, "{name} letter", ["{name}_fact"], [])
   _ = widow.propose(donor, ["children"])
-  _ = widow.correct(widow.certificate, tomorrow)
+  _ = widow.correct(hers.certificate, tomorrow)
   _ = widow.mark("{name}_secret")
   _ = rate(caseworker.client, widow.family, "{name}_worry", "grave")
   _ = caseworker.client.put("{widow.family}/caseworker", handover(caseworker))
@@ -1843,7 +1880,7 @@ fn set_up_customer(name: Str) -> Customer {
   // The access test only tries a consent as someone who takes no later step here. So the donor uses
   // a second session for these.
   returning = scenes.Person { ..donor, client: log_in("{name}_donor") }
-  _ = returning.download(widow.share(donor, ["identity", "{name}_fact"]), widow.card)
+  _ = returning.download(widow.share(donor, ["identity", "{name}_fact"]), hers.card)
   _ = returning.client.get("/shares")
   Customer {
     people: [caseworker.client, donor.client],
@@ -1883,7 +1920,8 @@ test "until she consents, nobody else can tell that a set was proposed" with sce
   two_worlds.run(with_server, worlds => {
     (sana, omar) =
       (add_person("sana", "caseworker").client, add_person("omar", "caseworker").client)
-    (widow, donor) = (add_widow(sana, "Bibi"), add_person("relief", "donor"))
+    (widow, donor) = (add_widow(sana), add_person("relief", "donor"))
+    widow.add_usual_papers()
     _ = worlds.secretly(
       owner: sana,
       outsiders: [omar, donor.client, anonymous()],
@@ -1901,23 +1939,24 @@ test "a donor with a share can't tell what else the family has, hides or has sho
     (sana, omar) =
       (add_person("sana", "caseworker").client, add_person("omar", "caseworker").client)
     (widow, donor, other_donor) =
-      (add_widow(sana, "Bibi"), add_person("relief", "donor"), add_person("trust", "donor"))
+      (add_widow(sana), add_person("relief", "donor"), add_person("trust", "donor"))
+    hers = widow.add_usual_papers()
     (id, others_id) = (widow.share(donor), widow.share(other_donor, ["children"]))
     _ = worlds.secretly(owner: sana, outsiders: [donor.client, omar], () => match secret {
       :mark => widow.mark("address")
-      :rating => rate(sana, widow.family, "cnic", "grave")
+      :rating => rate(sana, widow.family, "her_cnic", "grave")
       :other_paper => sana.post("{widow.family}/papers", card_json)
-      :other_donors_download => other_donor.download(others_id, widow.registration)
+      :other_donors_download => other_donor.download(others_id, hers.registration)
     })
 
-    expect donor.download(id, widow.card).status() == 200
-    expect donor.download(id, widow.registration).status() == 404
+    expect donor.download(id, hers.card).status() == 200
+    expect donor.download(id, hers.registration).status() == 404
 
     // two_worlds can't make these up by itself.
     for (outsider, status) in [(donor.client, 403), (omar, 404)] {
-      expect outsider.delete("{widow.family}/papers/{widow.registration}").status() == status
+      expect outsider.delete("{widow.family}/papers/{hers.registration}").status() == status
       expect outsider.delete("/people/{other_donor.id}").status() == 403
-      expect widow.through(outsider).correct(widow.card, none).status() == status
+      expect widow.through(outsider).correct(hers.card, none).status() == status
     }
 
     worlds.also_get(["/shares?limit=1"])
@@ -1928,14 +1967,15 @@ test "a donor isn't told that a date in their set was corrected" with scenarios 
   set_time_limit(5m)
   two_worlds.run(with_server, worlds => {
     (sana, donor) = (add_person("sana", "caseworker").client, add_person("relief", "donor"))
-    widow = add_widow(sana, "Bibi")
+    widow = add_widow(sana)
+    hers = widow.add_usual_papers()
     id = widow.share(donor)
     _ = worlds.secretly(
       owner: sana,
       outsiders: [donor.client],
-      () => widow.correct(widow.card, none),
+      () => widow.correct(hers.card, none),
     )
-    expect donor.download(id, widow.card).status() == 200
+    expect donor.download(id, hers.card).status() == 200
     expect donor.client.delete("/people/{donor.id}").status() == 403
     worlds.also_get(["/shares?limit=1"])
   })
@@ -1949,22 +1989,22 @@ test "a donor can't tell a withdrawal from any other reason that a share has clo
   closing = each(Closing.all)
   two_worlds.run(with_server, worlds => {
     (sana, donor) = (add_person("sana", "caseworker").client, add_person("relief", "donor"))
-    (widow, neighbor) = (add_widow(sana, "Bibi"), add_widow(sana, "Noor"))
+    (widow, neighbor) = (add_widow(sana), add_widow(sana, "Noor"))
+    hers = widow.add_usual_papers()
+    neighbor.add_usual_papers()
     (id, _) = (widow.share(donor), neighbor.share(donor))
     _ = worlds.secretly_either(
       owner: sana,
       outsiders: [donor.client],
       () => widow.say_no(id),
       () => match closing {
-        :by_mark => widow.mark("cnic")
-        :by_removal => widow.remove(widow.card)
+        :by_mark => widow.mark("her_cnic")
+        :by_removal => widow.remove(hers.card)
         :by_erasure => sana.delete(widow.family)
       },
     )
 
-    for paper in [widow.card, widow.certificate] {
-      expect donor.download(id, paper).status() == 404
-    }
+    for paper in [hers.card, hers.certificate] { expect donor.download(id, paper).status() == 404 }
 
     expect donor.client.delete("/people/{donor.id}").status() == 403
     worlds.also_get(["/shares?limit=1"])
@@ -1979,11 +2019,12 @@ test "when memory or the disk is full, nothing is added, and access can still be
   with_server(() => {
     (sana, omar) = (add_person("sana", "caseworker"), add_person("omar", "caseworker"))
     (admin, donor) = (log_in("admin"), add_person("relief", "donor"))
-    widow = add_widow(sana.client, "Bibi")
+    widow = add_widow(sana.client)
+    hers = widow.add_usual_papers()
     (family, client) = (widow.family, sana.client)
     (agreed, undecided) = (widow.share(donor), widow.proposal_of(donor))
     letter = client.post("{family}/papers", card_json).text_at("id")
-    expect donor.download(agreed, widow.certificate).status() == 200
+    expect donor.download(agreed, hers.certificate).status() == 200
 
     match shortage {
       :memory => runtime.simulate_memory_shortage(true)
@@ -1996,23 +2037,23 @@ test "when memory or the disk is full, nothing is added, and access can still be
       client.call_with_bytes("PUT", "{family}/papers/{letter}/file", scan_of("letter")),
       widow.propose(donor),
       widow.consent(undecided),
-      donor.download(agreed, widow.card),
+      donor.download(agreed, hers.card),
       admin.put("/labels", usual_list),
-      rate(client, family, "cnic", "grave"),
-      client.delete("{family}/ratings/cnic"),
-      widow.correct(widow.card, none),
+      rate(client, family, "her_cnic", "grave"),
+      client.delete("{family}/ratings/her_cnic"),
+      widow.correct(hers.card, none),
     ]
 
     expect additions.map(reply => reply.status()) == List.filled(10, 507)
 
     // She can still say no, so what she has agreed to goes on.
-    expect donor.download(agreed, widow.certificate).status() == 200
+    expect donor.download(agreed, hers.certificate).status() == 200
     expect log_in("sana").get(family).status() == 200
-    expect widow.mark("cnic").status() == 200
+    expect widow.mark("her_cnic").status() == 200
     closings = [
       widow.say_no(undecided),
       widow.say_no(agreed),
-      client.delete("{family}/papers/{widow.card}"),
+      client.delete("{family}/papers/{hers.card}"),
       client.put("{family}/caseworker", handover(omar)),
       admin.delete("/people/{sana.id}"),
       omar.client.delete(family),
@@ -2022,24 +2063,21 @@ test "when memory or the disk is full, nothing is added, and access can still be
   })
 }
 
-// A widow who has consented to her card, which the donor has downloaded. Returns the set's id too.
-fn add_widow_with_seen_card(
-  caseworker: scenarios.TestClient,
-  donor: scenes.Person,
-) -> (scenes.Widow, Text) {
-  var widow = add_widow_without_papers(caseworker)
-  widow.card = widow.add_card()
+// She consents to her card, and the donor downloads it. Returns the ids of the set and the card.
+fn show_card(widow: scenes.Widow, donor: scenes.Person) -> (Text, Text) {
+  card = widow.add(:card)
   id = widow.share(donor, ["identity"])
-  expect donor.download(id, widow.card).status() == 200
-  (widow, id)
+  expect donor.download(id, card).status() == 200
+  (id, card)
 }
 
 test "once the disk has filled, she can still say no" with scenarios {
   set_time_limit(5m)
   with_server(() => {
     (sana, relief) = (add_person("sana", "caseworker").client, add_person("relief", "donor"))
-    (first, first_id) = add_widow_with_seen_card(sana, relief)
-    (second, second_id) = add_widow_with_seen_card(sana, relief)
+    (first, second) = (add_widow(sana), add_widow(sana, "Noor"))
+    (first_id, first_card) = show_card(first, relief)
+    (second_id, second_card) = show_card(second, relief)
 
     leave_free(0)
     new_family = json.object().put("name", "ک".repeat(200)).finish()
@@ -2051,8 +2089,8 @@ test "once the disk has filled, she can still say no" with scenarios {
     expect first.say_no(first_id).status() == 204 and second.mark("her_cnic").status() == 200
     for aftermath in Aftermath.all {
       aftermath.happen()
-      expect relief.download(first_id, first.card).status() == 404
-      expect relief.download(second_id, second.card).status() == 404
+      expect relief.download(first_id, first_card).status() == 404
+      expect relief.download(second_id, second_card).status() == 404
     }
 
     leave_free(1 << 30)
@@ -2063,19 +2101,20 @@ test "once the disk has filled, she can still say no" with scenarios {
 test "while the disk has no room for her mark, a donor gets nothing" with scenarios {
   with_server(() => {
     (sana, relief) = (add_person("sana", "caseworker").client, add_person("relief", "donor"))
-    (widow, id) = add_widow_with_seen_card(sana, relief)
-    certificate = widow.add_certificate()
+    widow = add_widow(sana)
+    (id, card) = show_card(widow, relief)
+    certificate = widow.add(:certificate)
 
     set_disk_fault(:full)
-    expect relief.download(id, widow.card).status() == 507
+    expect relief.download(id, card).status() == 507
     expect widow.mark("her_cnic").status() == 507
-    expect relief.download(id, widow.card).status() == 507
+    expect relief.download(id, card).status() == 507
     expect relief.download(id, certificate).status() == 404
 
     set_disk_fault(:ok)
-    expect relief.download(id, widow.card).body == scan_of("card")
+    expect relief.download(id, card).body == scan_of("Bibi card")
     expect widow.mark("her_cnic").status() == 200
-    expect relief.download(id, widow.card).status() == 404
+    expect relief.download(id, card).status() == 404
   })
 }
 
@@ -2093,13 +2132,14 @@ test "however the last room goes, a download starts only if her mark can then be
   (free, aftermath) = (each(0, 300_000, 1_500_000), each(Aftermath.all))
   with_server(() => {
     (sana, relief) = (add_person("sana", "caseworker"), add_person("relief", "donor"))
-    (widow, id) = add_widow_with_seen_card(sana.client, relief)
+    widow = add_widow(sana.client)
+    (id, card) = show_card(widow, relief)
     large = add_large_family(sana.client, 8)
 
     leave_free(free)
     aftermath.happen()
     for at in 0..256 {
-      downloaded = relief.download(id, widow.card).status()
+      downloaded = relief.download(id, card).status()
       marked = widow.mark("detail_{at}").status()
       expect [(200, 200), (507, 200), (507, 507)].has((downloaded, marked))
       if marked == 507 { break }
@@ -2107,11 +2147,11 @@ test "however the last room goes, a download starts only if her mark can then be
     }
 
     expect widow.mark("her_cnic").status() == 507
-    expect relief.download(id, widow.card).status() == 507
+    expect relief.download(id, card).status() == 507
     expect relief.download(id, "another").status() == 404
 
     leave_free(1 << 30)
-    expect relief.download(id, widow.card).status() == 200
+    expect relief.download(id, card).status() == 200
     expect sana.client.post("/families", `{"name":"Amina"}`).status() == 201
     expect widow.mark("her_cnic").status() == 200
   })
@@ -2139,8 +2179,8 @@ test "refusing the twin of a set that she has agreed to is a withdrawal" with sc
   with_server(() => {
     sana = add_person("sana", "caseworker").client
     (relief, trust) = (add_person("relief", "donor"), add_person("trust", "donor"))
-    widow = add_widow_without_papers(sana)
-    (card, certificate) = (widow.add_card(), widow.add_certificate())
+    widow = add_widow(sana)
+    (card, certificate) = (widow.add(:card), widow.add(:certificate))
     (a, b) = (widow.share(relief, ["identity"]), widow.proposal_of(relief, ["identity"]))
     (e, others) = (widow.share(relief, ["widowhood"]), widow.share(trust, ["identity"]))
 
@@ -2163,8 +2203,8 @@ test "a refusal counts as a withdrawal just if she has agreed to give all of its
     with scenarios {
   with_server(() => {
     (sana, relief) = (add_person("sana", "caseworker").client, add_person("relief", "donor"))
-    widow = add_widow_without_papers(sana)
-    _ = (widow.add_card(), widow.add_certificate(), widow.add_letter())
+    widow = add_widow(sana)
+    _ = (widow.add(:card), widow.add(:certificate), widow.add(:school_letter))
     (a, e) = (widow.share(relief, ["identity"]), widow.share(relief, ["widowhood"]))
     wider = widow.proposal_of(relief, ["identity", "children"])
     expect widow.say_no(wider).status() == 204
@@ -2173,8 +2213,8 @@ test "a refusal counts as a withdrawal just if she has agreed to give all of its
     expect widow.say_no(both).status() == 204
     expect [a, e, both].all(id => widow.status(id) == "withdrawn")
 
-    other = add_widow_without_papers(sana)
-    (_, certificate) = (other.add_card(), other.add_certificate())
+    other = add_widow(sana)
+    (_, certificate) = (other.add(:card), other.add(:certificate))
     lapsed = other.share(relief, ["identity"])
     expect other.mark("her_cnic").status() == 200
     expect other.lift_mark("her_cnic").status() == 204
@@ -2188,8 +2228,8 @@ test "a refusal counts as a withdrawal just if she has agreed to give all of its
 test "no correction revives a lapsed set whose twin she has refused" with scenarios {
   with_server(() => {
     (sana, relief) = (add_person("sana", "caseworker").client, add_person("relief", "donor"))
-    widow = add_widow_without_papers(sana)
-    card = widow.add_card()
+    widow = add_widow(sana)
+    card = widow.add(:card)
     (a, b) = (widow.share(relief, ["identity"]), widow.proposal_of(relief, ["identity"]))
     expect widow.correct(card, yesterday).status() == 200 and widow.say_no(b).status() == 204
     expect widow.correct(card, none).status() == 200
@@ -2214,8 +2254,8 @@ test "after her \"no\" to a set, the donor can't have all of it, whatever dates 
     (admin, relief) = (log_in("admin"), add_person("relief", "donor"))
     for refused_facts in subsets {
       for second_facts in subsets {
-        widow = add_widow_without_papers(admin)
-        (card, _, _) = (widow.add_card(), widow.add_certificate(), widow.add_letter())
+        widow = add_widow(admin)
+        (card, _, _) = (widow.add(:card), widow.add(:certificate), widow.add(:school_letter))
         (first, refused) = (widow.share(relief, [c, d]), widow.proposal_of(relief, refused_facts))
         match fate {
           :open => {}
@@ -2363,6 +2403,7 @@ test "a name, a title or a statement of only invisible characters is refused" wi
   with_server(() => {
     (sana, relief) = (add_person("sana", "caseworker").client, add_person("relief", "donor"))
     widow = add_widow(sana, "\u{200f}زینب")
+    widow.add_usual_papers()
     (papers, id) = ("{widow.family}/papers", widow.proposal_of(relief, ["identity"]))
     for blank in [" \u{200f} ", "\u{200e}", "\u{61c}", "\u{202b}\u{202c}", "\u{ad}", "\0"] {
       expect sana.post("/families", json.object().put("name", blank).finish()).status() == 400
@@ -2383,8 +2424,8 @@ test "a name, a title or a statement of only invisible characters is refused" wi
 test "a set whose paper is removed stays lapsed, even if the paper is added again" with scenarios {
   with_server(() => {
     (sana, relief) = (add_person("sana", "caseworker").client, add_person("relief", "donor"))
-    widow = add_widow_without_papers(sana)
-    (card, certificate) = (widow.add_card(), widow.add_certificate())
+    widow = add_widow(sana)
+    (card, certificate) = (widow.add(:card), widow.add(:certificate))
     id = widow.share(relief)
     expect widow.remove(card).status() == 204
 
@@ -2393,7 +2434,7 @@ test "a set whose paper is removed stays lapsed, even if the paper is added agai
     expect shown.json_at("papers.0.title") == "null"
     expect shown.json_at("exposes") == `["her_cnic","husband_name"]`
 
-    new_card = widow.add_card()
+    new_card = widow.add(:card)
     expect new_card != card and widow.status(id) == "lapsed"
     for paper in [new_card, certificate] { expect relief.download(id, paper).status() == 404 }
   })
@@ -2403,7 +2444,7 @@ test "her new address counts as seen, unless it has a new label" with scenarios 
   label: Text = each("home_address", "new_address")
   with_server(() => {
     (sana, relief) = (add_person("sana", "caseworker").client, add_person("relief", "donor"))
-    widow = add_widow_without_papers(sana)
+    widow = add_widow(sana)
     old_bill = add_paper(sana, widow.family, "old bill", ["residence"], ["home_address"])
     expect relief.download(widow.share(relief, ["residence"]), old_bill).status() == 200
     expect widow.remove(old_bill).status() == 204
@@ -2423,7 +2464,7 @@ test "her new address counts as seen, unless it has a new label" with scenarios 
 test "rating a fact does nothing, and only a mark keeps it back" with scenarios {
   with_server(() => {
     (sana, relief) = (add_person("sana", "caseworker").client, add_person("relief", "donor"))
-    widow = add_widow_without_papers(sana)
+    widow = add_widow(sana)
     letter = add_paper(sana, widow.family, "letter", ["widowhood", "disability"], ["her_name"])
     other = add_paper(sana, widow.family, "other", ["widowhood"], ["her_name", "husband_name"])
     expect rate(sana, widow.family, "disability", "grave").status() == 204
@@ -2440,8 +2481,8 @@ test "refusing a set for one donor leaves her consent to it for another" with sc
   with_server(() => {
     sana = add_person("sana", "caseworker").client
     (relief, trust) = (add_person("relief", "donor"), add_person("trust", "donor"))
-    widow = add_widow_without_papers(sana)
-    card = widow.add_card()
+    widow = add_widow(sana)
+    card = widow.add(:card)
     (agreed, refused) = (widow.share(relief, ["identity"]), widow.proposal_of(trust, ["identity"]))
     expect widow.say_no(refused).status() == 204
     expect [agreed, refused].map(id => widow.status(id)) == ["consented", "withdrawn"]
@@ -2452,8 +2493,9 @@ test "refusing a set for one donor leaves her consent to it for another" with sc
 test "a set that has lost a paper doesn't make a refusal count as a withdrawal" with scenarios {
   with_server(() => {
     (sana, relief) = (add_person("sana", "caseworker").client, add_person("relief", "donor"))
-    widow = add_widow_without_papers(sana)
-    (_, certificate, letter) = (widow.add_card(), widow.add_certificate(), widow.add_letter())
+    widow = add_widow(sana)
+    (_, certificate, letter) =
+      (widow.add(:card), widow.add(:certificate), widow.add(:school_letter))
     (a, e) = (widow.share(relief, ["identity", "widowhood"]), widow.share(relief, ["children"]))
     expect widow.remove(certificate).status() == 204
 
@@ -2467,8 +2509,8 @@ test "a set that has lost a paper doesn't make a refusal count as a withdrawal" 
 test "the length of a name, a title or a statement is counted in letters" with scenarios {
   with_server(() => {
     (sana, relief) = (add_person("sana", "caseworker").client, add_person("relief", "donor"))
-    widow = add_widow_without_papers(sana)
-    _ = widow.add_card()
+    widow = add_widow(sana)
+    _ = widow.add(:card)
     for (length, status) in [(201, 400), (200, 201)] {
       text = "ک".repeat(length)
       expect sana.post("/families", json.object().put("name", text).finish()).status() == status
@@ -2485,8 +2527,8 @@ test "the length of a name, a title or a statement is counted in letters" with s
 test "on a full disk a mark can be lifted, a scan read and accounts looked after" with scenarios {
   with_server(() => {
     (sana, relief) = (add_person("sana", "caseworker").client, add_person("relief", "donor"))
-    (admin, widow) = (log_in("admin"), add_widow_without_papers(sana))
-    card = widow.add_card()
+    (admin, widow) = (log_in("admin"), add_widow(sana))
+    card = widow.add(:card)
     expect widow.mark("her_cnic").status() == 200
 
     leave_free(0)

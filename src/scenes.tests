@@ -52,37 +52,69 @@ pub fn describe_photo(caseworker: TestClient, family: Str) -> (Text, Text) {
   (id, "{family}/papers/{id}/file")
 }
 
-// A widow whose identity and widowhood can be proved by `card` and `certificate`, or by
-// `registration`, which exposes more. The card expires at the end of the scene's first day.
-pub data Widow {
-  caseworker: TestClient,
-  family: Text,
-  card: Text,
-  certificate: Text,
-  registration: Text,
+// The days around a scene's first, in Pakistan.
+pub const yesterday = "2027-02-28"
+pub const today = "2027-03-01"
+pub const tomorrow = "2027-03-02"
+
+// A family, and whoever makes the requests about it. `family` is its path.
+pub data Widow { caseworker: TestClient, name: Text, family: Text }
+
+// She has no papers yet.
+pub fn add_widow(caseworker: TestClient, name: Str = "Bibi") -> Widow {
+  Widow { caseworker, name, family: add_family(caseworker, name) }
 }
 
-pub fn add_widow(caseworker: TestClient, name: Str) -> Widow {
-  family = add_family(caseworker, name)
-  Widow {
-    caseworker,
-    family,
-    card: add_paper(caseworker, family, "{name} card", ["identity"], ["cnic"], "2027-03-01"),
-    certificate: add_paper(
-      caseworker,
-      family,
-      "{name} certificate",
-      ["widowhood"],
-      ["cause_of_death"],
-    ),
-    registration: add_paper(
-      caseworker,
-      family,
-      "{name} registration",
-      ["identity", "widowhood", "children"],
-      ["cnic", "address", "child_names"],
-    ),
+// The same widow, with somebody else making the requests.
+pub fn Widow.through(self, caseworker: TestClient) -> Widow { Widow { ..self, caseworker } }
+
+// `usual_list` has the labels of the last five, but for the bill's `address`.
+pub table Sample   | proves: List<Text>                    | exposes: List<Text> {
+  card             | ["identity"]                          | ["her_cnic"]
+  passport         | ["identity"]                          | ["her_cnic", "photo"]
+  certificate      | ["widowhood"]                         | ["husband_name"]
+  registration     | ["identity", "widowhood", "children"] | ["her_cnic", "address", "child_names"]
+  school_letter    | ["children"]                          | ["school_name"]
+  pay_slip         | ["income"]                            | ["employer"]
+  full_certificate | ["widowhood"]                         | ["husband_name", "husband_cnic", "cause_of_death"]
+  council_letter   | ["widowhood", "residence"]            | ["husband_name", "her_name", "village", "council_name"]
+  zakat_letter     | ["income"]                            | ["sect"]
+  bank_statement   | ["income"]                            | ["husband_cnic", "home_address", "her_name", "village"]
+  old_bill         | ["residence"]                         | ["address"]
+}
+
+// Adds a paper with its file, and returns its id. Its title is like "Bibi card".
+pub fn Widow.add(self, paper: Sample, expires: Text? = none) -> Text {
+  add_paper(@caseworker, @family, "{@name} {paper.name}", paper.proves, paper.exposes, expires)
+}
+
+pub data UsualPapers { card: Text, certificate: Text, registration: Text }
+
+// Her identity and widowhood can then be proved by the card and the certificate, or by the
+// registration, which exposes more. The card expires at the end of the scene's first day.
+pub fn Widow.add_usual_papers(self) -> ignorable UsualPapers {
+  UsualPapers {
+    card: @add(:card, today),
+    certificate: @add(:certificate),
+    registration: @add(:registration),
   }
+}
+
+pub fn Widow.correct(self, paper_id: Str, expires: Text?) -> Reply {
+  body = json.object().put("expires", expires).finish()
+  @caseworker.put("{@family}/papers/{paper_id}/expires", body)
+}
+
+pub fn Widow.remove(self, paper_id: Str) -> Reply {
+  @caseworker.delete("{@family}/papers/{paper_id}")
+}
+
+pub fn Widow.mark(self, label: Str) -> Reply {
+  @caseworker.put("{@family}/private-details/{label}", "")
+}
+
+pub fn Widow.lift_mark(self, label: Str) -> Reply {
+  @caseworker.delete("{@family}/private-details/{label}")
 }
 
 pub fn Widow.propose(self, donor: Person, required: [Text] = ["identity", "widowhood"]) -> Reply {
@@ -103,6 +135,11 @@ pub fn paper_ids(reply: Reply, at: Str = "papers") -> List<Text> {
   List.filled_by(reply.int_at("{at}.size"), i => reply.text_at("{at}.{i}.id"))
 }
 
+// The papers of a new proposal for one fact.
+pub fn Widow.best_for(self, donor: Person, fact: Text) -> List<Text> {
+  paper_ids(@propose(donor, [fact]))
+}
+
 pub fn Widow.consent(self, proposal_id: Str, statement: Str = "read out, thumbprint") -> Reply {
   body = json.object().put("statement", statement).finish()
   @caseworker.post("/proposals/{proposal_id}/consent", body)
@@ -115,6 +152,11 @@ pub fn Widow.status(self, proposal_id: Str) -> Text {
 // Proposes a set and records her consent. Returns the id.
 pub fn Widow.share(self, donor: Person, required: [Text] = ["identity", "widowhood"]) -> Text {
   @consent(@proposal_of(donor, required)).text_at("id")
+}
+
+// Records her refusal or her withdrawal.
+pub fn Widow.say_no(self, proposal_id: Str) -> Reply {
+  @caseworker.delete("/proposals/{proposal_id}/consent")
 }
 
 pub fn Person.download(self, share_id: Str, paper_id: Str) -> Reply {
@@ -150,80 +192,6 @@ pub fn put_list(list: Str) { expect log_in("admin").put("/labels", list).status(
 
 pub fn rate(caseworker: TestClient, family: Str, label: Str, level: Str) -> Reply {
   caseworker.put("{family}/ratings/{label}", json.object().put("level", level).finish())
-}
-
-// Papers that a widow typically has, whose labels are on `usual_list` but for the bill's `address`.
-pub type Typical = death_certificate | council_letter | zakat_letter | bank_statement | old_bill
-
-// Returns the new paper's id.
-pub fn Widow.add(self, paper: Typical) -> Text {
-  labels: (List<Text>, List<Text>) = match paper {
-    :death_certificate => (["widowhood"], ["husband_name", "husband_cnic", "cause_of_death"])
-    :council_letter =>
-      (["widowhood", "residence"], ["husband_name", "her_name", "village", "council_name"])
-    :zakat_letter => (["income"], ["sect"])
-    :bank_statement => (["income"], ["husband_cnic", "home_address", "her_name", "village"])
-    :old_bill => (["residence"], ["address"])
-  }
-
-  add_paper(@caseworker, @family, paper.name, labels.0, labels.1)
-}
-
-pub fn add_widow_without_papers(caseworker: TestClient) -> Widow {
-  family = add_family(caseworker, "Bibi")
-  Widow { caseworker, family, card: "", certificate: "", registration: "" }
-}
-
-pub fn Widow.mark(self, label: Str) -> Reply {
-  @caseworker.put("{@family}/private-details/{label}", "")
-}
-
-pub fn Widow.lift_mark(self, label: Str) -> Reply {
-  @caseworker.delete("{@family}/private-details/{label}")
-}
-
-pub fn Widow.remove(self, paper_id: Str) -> Reply {
-  @caseworker.delete("{@family}/papers/{paper_id}")
-}
-
-// The same widow, with somebody else making the requests.
-pub fn Widow.through(self, caseworker: TestClient) -> Widow { Widow { ..self, caseworker } }
-
-// The papers of a new proposal for one fact.
-pub fn Widow.best_for(self, donor: Person, fact: Text) -> List<Text> {
-  paper_ids(@propose(donor, [fact]))
-}
-
-// The days around a scene's first, in Pakistan.
-pub const yesterday = "2027-02-28"
-pub const today = "2027-03-01"
-pub const tomorrow = "2027-03-02"
-
-// Each of these returns the new paper's id.
-pub fn Widow.add_card(self, expires: Text? = none) -> Text {
-  add_paper(@caseworker, @family, "card", ["identity"], ["her_cnic"], expires)
-}
-
-pub fn Widow.add_passport(self) -> Text {
-  add_paper(@caseworker, @family, "passport", ["identity"], ["her_cnic", "photo"])
-}
-
-pub fn Widow.add_certificate(self) -> Text {
-  add_paper(@caseworker, @family, "certificate", ["widowhood"], ["husband_name"])
-}
-
-pub fn Widow.correct(self, paper_id: Str, expires: Text?) -> Reply {
-  body = json.object().put("expires", expires).finish()
-  @caseworker.put("{@family}/papers/{paper_id}/expires", body)
-}
-
-pub fn Widow.add_letter(self) -> Text {
-  add_paper(@caseworker, @family, "letter", ["children"], ["school_name"])
-}
-
-// Records her refusal or her withdrawal.
-pub fn Widow.say_no(self, proposal_id: Str) -> Reply {
-  @caseworker.delete("/proposals/{proposal_id}/consent")
 }
 
 // Something else takes the rest of the disk, or gives it back.
