@@ -1,6 +1,15 @@
-// Steps that the tests of the whole server share.
+// Steps that the tests of the whole server share. Those are in scenes/, with a file for each
+// subject, and run the real server on a simulated network, disk and clock.
 import json
-import server/scenarios { Reply, TestClient, anonymous, as_user, main_host }
+import server/scenarios {
+  Reply, TestClient, anonymous, as_user, kill, main_host, power_loss, start,
+}
+import ./main
+import ./samples
+
+pub fn with_server(scene: fn()) {
+  scenarios.run(main.main, settings: ["ADMIN_NAME=admin", "ADMIN_PASSWORD=admin password"], scene)
+}
 
 pub data Person { id: Text, client: TestClient }
 
@@ -22,8 +31,18 @@ pub fn add_family(caseworker: TestClient, name: Str) -> Text {
   "/families/{id}"
 }
 
+pub fn handover(to: Person) -> Text { json.object().put("caseworker", to.id).finish() }
+
 // What the file of the paper with this title holds.
 pub fn scan_of(title: Str) -> Text { "%PDF-1.4 the scan of {title}" }
+
+pub fn pdf_of(size: Size) -> List<u8> { "%PDF-1.4".pad_end(size, 'x').into_bytes() }
+
+pub fn turned_photo() -> List<u8> {
+  samples.jpeg_of([samples.exif_segment(samples.camera_exif(6))] + samples.jpeg_parts())
+}
+
+pub const card_json = `{"title":"card","proves":["identity"],"exposes":["her_cnic"],"expires":null}`
 
 // Describes a paper and uploads its file. Returns its id.
 pub fn add_paper(
@@ -197,4 +216,17 @@ pub fn rate(caseworker: TestClient, family: Str, label: Str, level: Str) -> Repl
 // Something else takes the rest of the disk, or gives it back.
 pub fn leave_free(bytes: Int) {
   main_host().edit_disk(disk => { disk.free_bytes = bytes })
+}
+
+// What may happen to the server between two steps.
+pub type Aftermath = quiet | killed | power_cut
+
+pub fn Aftermath.happen(self) {
+  match self {
+    :quiet => return
+    :killed => kill()
+    :power_cut => power_loss()
+  }
+
+  start([])
 }
