@@ -10,5 +10,5 @@ limits src/main.stet
   // So a change that succeeds has been saved, as the record of a download has to be.
   nobody may use saved_state.Tx.rollback, saved_state.Tx.dry_run
   // A scan leaves only by the caseworker's download, or by the donor's.
-  only src/papers may use server/attachments
-  only src/papers, src/shares may use src/papers.send_scan
+  only src/scans may use server/attachments
+  only src/scans, src/shares may use src/scans.send_scan

@@ -20,6 +20,7 @@ import ./privacy
 import ./proposals
 import ./role { Role }
 import ./room
+import ./scans
 import ./shares
 import ./state { database }
 
@@ -32,12 +33,12 @@ claim never uses private_rows.read_as except [
 ]
 
 // Each of these claims which scan it sends.
-claim never uses papers.send_scan except [papers.download, shares.download]
+claim never uses scans.send_scan except [scans.download, shares.download]
 
 // Nothing else can reach the scans' files. The store's maintenance deletes those that were removed.
 claim never uses saved_state.Database.upload_folder except [
-  papers.send_scan,
-  papers.save_scan,
+  scans.send_scan,
+  scans.finish,
   saved_state.run_maintenance,
 ]
 
@@ -73,6 +74,7 @@ fn add_routes(edit router: http.Router<Text>) {
   labels.add_routes(edit router)
   papers.add_routes(edit router)
   proposals.add_routes(edit router)
+  scans.add_routes(edit router)
   shares.add_routes(edit router)
   router.health("/healthz", () => true)
 }

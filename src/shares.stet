@@ -12,8 +12,8 @@ import ./disclosure { Disclosure }
 import ./family { Scan }
 import ./paging { PageWanted }
 import ./paper { Fact, Paper, date_in_pakistan }
-import ./papers
 import ./room
+import ./scans
 import ./state { database, State }
 
 pub fn add_routes(edit router: http.Router<Text>) {
@@ -86,13 +86,13 @@ fn download(
   id: Str,
   paper_id: Str,
 ) {
-  claim before papers.send_scan(_, _, sent, _) {
+  claim before scans.send_scan(_, _, sent, _) {
     any record_download(_, _, asked_id, asked_paper, _) returned scan {
       asked_id == id and asked_paper == paper_id and identical(scan, sent)
     }
   }
 
-  claim before papers.send_scan(_, _, _, _) { saved_state.Database.change returned _ }
+  claim before scans.send_scan(_, _, _, _) { saved_state.Database.change returned _ }
 
   refusals = Refusals {
     first: if is_conditional(request) {
@@ -108,7 +108,7 @@ fn download(
     record_download(edit state, tx, id, paper_id, refusals)
   })
 
-  papers.send_scan(request, paper_id, scan, edit out)
+  scans.send_scan(request, paper_id, scan, edit out)
 }
 
 // Why a donor who may have a paper can't have it now, for the first time or again.

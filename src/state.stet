@@ -137,15 +137,6 @@ spec fn State.adds_only_known_labels_to(self, before: State) -> Bool {
   }
 }
 
-// This also forgets old ones. Their idempotency keys lasted a day.
-pub fn State.note_upload_begun(edit self, user_id: Str, paper_id: Str, now: Moment) {
-  for (key, begun_at) in @unfinished_uploads.all().to_list() {
-    if begun_at < now - 48h { @unfinished_uploads.remove(key) }
-  }
-
-  @unfinished_uploads.put((user_id, paper_id), now)
-}
-
 pub fn State.erase_family(edit self, id: Str) {
   // A new table has to be listed here.
   State {
