@@ -129,7 +129,7 @@ fn open_share_as(state: State, donor: Str, id: Str, today: Date) -> Share? {
 // A paper that may be sent to the donor who asked for it.
 pub check Release { pub readonly share: Share, pub readonly paper: Paper, pub readonly scan: Scan }
 
-// Every refusal is the same 404, so a donor can't tell what else the vault holds.
+// Every failure is the same 404, so a donor can't tell what else the vault holds.
 pub fn release(state: State, tx: Tx, id: Str, paper_id: Str) -> Release {
   claim succeeds
     == (open_share_as(state, tx.user_id, id, date_in_pakistan(tx.now)) is some(share)

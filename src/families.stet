@@ -124,7 +124,7 @@ fn mark_private(caller: Staff<Text>, request: Request, id: Str, label: Str) -> R
   room.write_to_the_last(request, caller, (state, tx) => {
     tx.allow_when_full()
     var family = access.open_to_change(state, tx, id).family
-    if vocabulary.refusal_of(state.labels, family, [detail]) is some(refusal) { return refusal }
+    if vocabulary.reply_if_unknown(state.labels, family, [detail]) is some(reply) { return reply }
     spec was = family
     family.mark_private(detail)
     prove vocabulary.adds_only_known(state.labels, was, family)
@@ -149,7 +149,7 @@ fn rate(caller: Staff<Text>, request: Request, id: Str, label: Str, rating: Rati
   detail = detail_named(label)
   room.write_if_left(request, caller, (state, tx) => {
     var family = access.open_to_change(state, tx, id).family
-    if vocabulary.refusal_of(state.labels, family, [detail]) is some(refusal) { return refusal }
+    if vocabulary.reply_if_unknown(state.labels, family, [detail]) is some(reply) { return reply }
     spec was = family
     family.rate(detail, rating.level)
     prove vocabulary.adds_only_known(state.labels, was, family)

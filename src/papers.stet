@@ -51,7 +51,7 @@ fn describe(caller: Staff<Text>, request: Request, id: Str, new: NewPaper) -> Re
   room.write_if_left(request, caller, (state, tx) => {
     var family = access.open_to_change(state, tx, id).family
     labels = vocabulary.labels_of(new.proves) + new.exposes
-    if vocabulary.refusal_of(state.labels, family, labels) is some(refusal) { return refusal }
+    if vocabulary.reply_if_unknown(state.labels, family, labels) is some(reply) { return reply }
 
     paper = Paper {
       id: tx.new_id(),

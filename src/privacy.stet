@@ -1,4 +1,4 @@
-// Proves that refusals, and a donor's list, give nothing away. Nothing calls this code.
+// Proves that a denial of access, and a donor's list, give nothing away. Nothing calls this code.
 import error
 import time { Date }
 import server/http { SignedIn, Staff }
@@ -27,14 +27,12 @@ fn open(state: State, tx: Tx, opening: Opening) {
   }
 }
 
-// Whatever is stored, someone who is refused gets the plain 404 that a made-up id would get.
-pub fn refusal_tells_nothing(state: State, tx: Tx, opening: Opening) -> ProofOnly<Bool>
+// Whatever is stored, someone who is denied gets the plain 404 that a made-up id would get.
+pub fn denial_tells_nothing(state: State, tx: Tx, opening: Opening) -> ProofOnly<Bool>
     fails nothing {
   claim result
 
-  open(state, tx, opening) catch refusal {
-    return proof_only(identical(refusal, error.not_found()))
-  }
+  open(state, tx, opening) catch denial { return proof_only(identical(denial, error.not_found())) }
 
   proof_only(true)
 }

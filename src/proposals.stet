@@ -97,7 +97,9 @@ fn propose(caller: Staff<Text>, request: Request, id: Str, wanted: Requirements)
   room.write_if_left(request, caller, (state, tx) => {
     case = access.open_to_change(state, tx, id)
     labels = vocabulary.labels_of(wanted.required)
-    if vocabulary.refusal_of(state.labels, case.family, labels) is some(refusal) { return refusal }
+    if vocabulary.reply_if_unknown(state.labels, case.family, labels) is some(reply) {
+      return reply
+    }
 
     require_active_donor(tx, wanted.donor)
     match search.offer(state, case, wanted, tx.now) {

@@ -24,13 +24,13 @@ const kept_disk_bytes = 1 << 20
 const needed_to_say_no = 512 << 10
 
 // Why nothing may be added now, or none if it may.
-pub fn refusal_to_add() -> error.Error? {
+pub fn shortage_for_adding() -> error.Error? {
   if serving.lasts_past(75, kept_memory_pages) { return ran_out("memory") }
   if is_free(kept_disk_bytes) and disk_has(kept_disk_bytes) { none } else { ran_out("full") }
 }
 
 // Why no paper may go to a donor now, or none if one may. She has to be able to stop it.
-pub fn refusal_to_send() -> error.Error? {
+pub fn shortage_for_sending() -> error.Error? {
   if disk_has(needed_to_say_no) { none } else { ran_out("full") }
 }
 
@@ -45,9 +45,9 @@ pub inline fn write_if_left(
   caller: Staff<Text>,
   change: saved_state.Edit<State, Response>,
 ) -> Response {
-  refusal = refusal_to_add()
+  shortage = shortage_for_adding()
   database.write(request, caller, (state, tx) => {
-    if refusal is some(reason) { fail reason }
+    if shortage is some(no_room) { fail no_room }
     change(edit state, edit tx)
   })
 }

@@ -116,7 +116,7 @@ fn finish(caller: Staff<Text>, attempt: Upload, file: ScanFile) {
   // The store lets each owner keep 1 GiB of files. The owner is the family, and not the uploader,
   // since its 64 largest scans take just that.
   owner = attempt.family_id
-  (folder, shortage) = (database.upload_folder(), room.refusal_to_add())
+  (folder, shortage) = (database.upload_folder(), room.shortage_for_adding())
   attachments.create_many(caller, owner, folder, [file.bytes[..]], database, (state, tx, saved) => {
     Upload { family_id, paper_id, has_key } = attempt
     var family = access.open_to_change(state, tx, family_id).family

@@ -94,27 +94,33 @@ fn download(
 
   claim before scans.send_scan(_, _, _, _) { saved_state.Database.change returned _ }
 
-  refusals = Refusals {
+  obstacles = Obstacles {
     first: if is_conditional(request) {
       error.new(400, "a paper's first download can't have a condition", code: "conditional")
     } else {
-      room.refusal_to_add()
+      room.shortage_for_adding()
     },
-    again: room.refusal_to_send(),
+    again: room.shortage_for_sending(),
   }
 
   scan = database.change(caller, (state, tx) => {
     tx.allow_when_full()
-    record_download(edit state, tx, id, paper_id, refusals)
+    record_download(edit state, tx, id, paper_id, obstacles)
   })
 
   scans.send_scan(request, paper_id, scan, edit out)
 }
 
 // Why a donor who may have a paper can't have it now, for the first time or again.
-data Refusals { first: error.Error?, again: error.Error? }
+data Obstacles { first: error.Error?, again: error.Error? }
 
-fn record_download(edit state: State, tx: Tx, id: Str, paper_id: Str, refusals: Refusals) -> Scan {
+fn record_download(
+  edit state: State,
+  tx: Tx,
+  id: Str,
+  paper_id: Str,
+  obstacles: Obstacles,
+) -> Scan {
   claim if succeeds {
     access.release(old state, tx, id, paper_id) returns released
       and identical(result, released.scan)
@@ -125,9 +131,9 @@ fn record_download(edit state: State, tx: Tx, id: Str, paper_id: Str, refusals: 
   family_id = released.share.family_id
   key: (Text, Text, Text) = (family_id, tx.user_id, paper_id)
   if state.disclosures.has(key) {
-    if refusals.again is some(reason) { fail reason }
+    if obstacles.again is some(reason) { fail reason }
   } else {
-    if refusals.first is some(reason) { fail reason }
+    if obstacles.first is some(reason) { fail reason }
     disclosure = Disclosure { details: released.paper.exposes, first_sent_at: tx.now }
     state.disclosures.insert(key, Private(family_id, disclosure))
   }

@@ -56,7 +56,7 @@ data UnknownLabels is Json {
 }
 
 // The reply to a request that uses these labels, unless all of them are known.
-pub fn refusal_of(list: LabelList, family: Family, labels: [Detail]) -> Response? {
+pub fn reply_if_unknown(list: LabelList, family: Family, labels: [Detail]) -> Response? {
   claim (result is none) == every label in labels { is_known(list, family, label) }
 
   unknown = unknown_among(list, family, labels)

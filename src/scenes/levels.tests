@@ -208,7 +208,7 @@ test "a consent waits while a detail is graver than it was shown, and open sets 
   })
 }
 
-test "every other refusal of a consent comes before `outdated`, and she can still say no"
+test "every other error of a consent comes before `outdated`, and she can still say no"
     with scenarios {
   with_server(() => {
     (sana, donor) = (add_person("sana", "caseworker").client, add_person("relief", "donor"))
