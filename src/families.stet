@@ -23,7 +23,7 @@ pub fn add_routes(edit router: http.Router<Text>) {
   router.write("PUT /families/:id/caseworker", hand_over)
   router.read("GET /families/:id/disclosures", list_disclosures)
   router.write("PUT /families/:id/private-details/:label", mark_private)
-  router.write("DELETE /families/:id/private-details/:label", unmark_private)
+  router.write("DELETE /families/:id/private-details/:label", lift_mark)
   router.write("PUT /families/:id/ratings/:label", rate)
   router.write("DELETE /families/:id/ratings/:label", remove_rating)
 }
@@ -133,7 +133,7 @@ fn mark_private(caller: Staff<Text>, request: Request, id: Str, label: Str) -> R
   })
 }
 
-fn unmark_private(caller: Staff<Text>, request: Request, id: Str, label: Str) -> Response {
+fn lift_mark(caller: Staff<Text>, request: Request, id: Str, label: Str) -> Response {
   detail = detail_named(label)
   database.write(request, caller, (state, tx) => {
     var family = access.open_to_change(state, tx, id).family

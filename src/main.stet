@@ -42,18 +42,18 @@ claim never uses saved_state.Database.upload_folder except [
   saved_state.run_maintenance,
 ]
 
-// Every other route has to leave room for these, which keep her marks, take access away or look
-// after accounts.
+// A route writes through room.stet, so that room is left for her to say no. The exceptions are
+// looking after accounts and lifting a mark, which may also use the store's reserve.
 claim never uses saved_state.Database.write except [
   room.write_if_left,
   room.write_to_the_last,
   accounts.add,
   accounts.disable,
   accounts.reset_password,
-  families.unmark_private,
+  families.lift_mark,
 ]
 
-// These take access away, and may be large.
+// These make a mark or take access away, and may be large.
 claim never uses room.write_to_the_last except [
   families.erase,
   families.hand_over,

@@ -56,12 +56,16 @@ pub fn Paper.has_expired(self, today: Date) -> Bool {
   @expires is some(last_day) and last_day < today
 }
 
+pub fn Paper.carries(self, label: Detail) -> Bool {
+  claim result == has_label(self, label)
+
+  @exposes.has(label) or @proves.any(fact => Str(fact) == Str(label))
+}
+
 pub fn Paper.is_withheld_by(self, private_details: [Detail]) -> Bool {
   claim result == not keeps_private(self, private_details)
 
-  private_details.any(detail => {
-    @exposes.has(detail) or @proves.any(fact => Str(fact) == Str(detail))
-  })
+  private_details.any(detail => @carries(detail))
 }
 
 pub fn Paper.may_be_shared(self, private_details: [Detail], today: Date) -> Bool {

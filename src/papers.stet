@@ -66,6 +66,7 @@ fn describe(caller: Staff<Text>, request: Request, id: Str, new: NewPaper) -> Re
       if has_label(paper, label) { labels.has(label) }
     }
 
+    // allow(slow-guard): no proof knows that the id is new, and there are at most 64 to compare
     family.add_paper(paper)
     prove vocabulary.adds_only_known(state.labels, was, family)
     state.families.put(id, Private(id, family))

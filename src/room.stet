@@ -17,8 +17,12 @@ import ./state { database, State }
 // takes.
 const kept_memory_pages = (8 << 20) / 4_096
 
-// Additions leave this much of the disk free, and this much of the store's reserve of 1.25 MiB.
-const kept_disk_bytes = 1 << 20
+// Additions stop when the file system reports less free space than this.
+const min_free_disk_bytes = 1 << 20
+
+// They also stop when the store couldn't write this much, even with its reserve of 1.25 MiB. That
+// catches a disk quota, which the free space doesn't show.
+const min_writable_bytes = 1 << 20
 
 // A mark rewrites her family's record, which is under 400 KB at its largest.
 const needed_to_say_no = 512 << 10
@@ -26,12 +30,13 @@ const needed_to_say_no = 512 << 10
 // Why nothing may be added now, or none if it may.
 pub fn shortage_for_adding() -> error.Error? {
   if serving.lasts_past(75, kept_memory_pages) { return ran_out("memory") }
-  if is_free(kept_disk_bytes) and disk_has(kept_disk_bytes) { none } else { ran_out("full") }
+  if reports_less_free_than(min_free_disk_bytes) { return ran_out("full") }
+  if store_can_write(min_writable_bytes) { none } else { ran_out("full") }
 }
 
 // Why no paper may go to a donor now, or none if one may. She has to be able to stop it.
 pub fn shortage_for_sending() -> error.Error? {
-  if disk_has(needed_to_say_no) { none } else { ran_out("full") }
+  if store_can_write(needed_to_say_no) { none } else { ran_out("full") }
 }
 
 fn ran_out(code: error.Sentence) -> error.Error {
@@ -54,6 +59,10 @@ pub inline fn write_if_left(
 
 // Like `database.write`, for a change that may use the reserve. If a large one is the first to meet
 // a full disk, the store refuses it, and only then opens its reserve.
+//
+// A mark and a "no" add to what's stored, so they also call `tx.allow_when_full`, as the store asks
+// of an addition that has to work. A removal, an erasure and a handover add nothing, and the store
+// lets them through unasked.
 pub inline fn write_to_the_last(
   request: Request,
   caller: Staff<Text>,
@@ -69,12 +78,12 @@ fn data_folder() -> Path {
   (settings.path("DATA") catch _ { panic("the store was opened by this setting") }) else "data"
 }
 
-// Whether the store could write this many bytes. It has no call that says what's left of its
-// reserve, so this looks at that file. The reserve is only filled again by the next write.
-fn disk_has(bytes: Size) -> Bool {
+// The store may use its reserve or the free space. It has no call that says what's left of the
+// reserve, so this looks at that file, which is only filled again by the next write.
+fn store_can_write(bytes: Size) -> Bool {
   folder = data_folder()
   if io.stat("{folder}/state.room") is some(reserve) and reserve.size >= bytes { return true }
-  if not is_free(bytes) { return false }
+  if reports_less_free_than(bytes) { return false }
 
   // The free space may not be ours, as under a quota.
   trial: Path = "{folder}/trial"
@@ -87,9 +96,7 @@ fn disk_has(bytes: Size) -> Bool {
   true
 }
 
-// This is also true if the file system doesn't say.
-fn is_free(bytes: Size) -> Bool {
-  not (FileInfo.disk_space(data_folder()) is :ok(space)
-    and space.total > 0
-    and space.available < bytes)
+// This is false if the file system doesn't say.
+fn reports_less_free_than(bytes: Size) -> Bool {
+  FileInfo.disk_space(data_folder()) is :ok(space) and space.total > 0 and space.available < bytes
 }

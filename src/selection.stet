@@ -27,7 +27,8 @@ pub type Reason = no_paper | expired | private
 // A set has a bit for each position in the situation's `papers`.
 pub type Outcome = proposed(Items) | unprovable(List<Gap>)
 
-// This takes a few seconds at most, and is enough to try every set of 18 papers.
+// This is enough to try every set of 18 papers. It doesn't bound the time, since a step costs more
+// the more details there are. Using them all has taken from 0.2 s to a request's limit of 30 s.
 const max_steps = 1 << 19
 
 const max_details = 32 * max_papers

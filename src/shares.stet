@@ -104,7 +104,7 @@ fn download(
   }
 
   scan = database.change(caller, (state, tx) => {
-    tx.allow_when_full()
+    tx.allow_when_full()  // A donor isn't staff, and `obstacles` has already judged the room.
     record_download(edit state, tx, id, paper_id, obstacles)
   })
 

@@ -88,5 +88,5 @@ fn has_as_own(family: Family, label: Detail) -> Bool {
 
   family.private_details.has(label)
     or family.ratings.has(label)
-    or family.papers.any(paper => paper.is_withheld_by([label]))
+    or family.papers.any(paper => paper.carries(label))
 }
