@@ -1,38 +1,63 @@
 # Sharing the Fewest Papers
 
-An HTTP document vault for a fund that supports widows in Pakistan. Caseworkers upload a family's papers, each with the facts it proves, the details it exposes and its expiry date. Given the facts that a donor requires, the vault proposes the set that reveals the least to that donor, counting the gravest details first. Once her consent is recorded, the donor can download that set and nothing else.
+This is an HTTP document vault for a fund that supports widows in Pakistan. The fund's donors ask for proof of facts such as widowhood or income, and the papers that prove them give away much else.
+
+A caseworker uploads each of a family's papers, with the facts that it proves, the details that it exposes and its expiry date. Given the facts that a donor requires, the vault proposes the set of papers that reveals the least to that donor. Once her consent is recorded, the set is *open*, and the donor can download it and nothing else.
+
+She can mark a fact or a detail as private, which withholds every paper that has it, and she can say no to a set at any time. A whole set *lapses* when one of its papers expires, is removed or is withheld.
 
 ## Running it
 
     stet build
     ADMIN_NAME=admin ADMIN_PASSWORD='a long password' tmp/main
 
-It listens on 127.0.0.1:8080 (`HOST`, `PORT`) and keeps its data in data/ (`DATA`). The two `ADMIN_` settings add the first account. The data isn't encrypted, so put it on an encrypted disk, and serve it through TLS.
+The two `ADMIN_` settings add the first account. The server listens on 127.0.0.1:8080 (`HOST`, `PORT`) and keeps its data in data/ (`DATA`). The data isn't encrypted, so put it on an encrypted disk, and serve it through TLS.
 
-In another shell:
+Run this in another shell, once for a new data folder. It needs Python 3, and curl 7.82 or later.
 
 ```sh
 api=127.0.0.1:8080
 field() { python3 -c "import json, sys; print(json.load(sys.stdin)['$1'])"; }
 log_in() { curl -s $api/login -d "name=$1&password=a+long+password" | field token; }
 token=$(log_in admin)
-staff() { path=$1; shift; curl -s -H "Authorization: Bearer $token" "$api$path" "$@"; }
+staff() { route=$1; shift; curl -s -H "Authorization: Bearer $token" "$api$route" "$@"; }
 
 donor=$(staff /people --json '{"name": "relief", "password": "a long password", "role": "donor"}' | field id)
 family=$(staff /families --json '{"name": "Zainab Bibi"}' | field id)
 
-# Describe a paper, upload its scan, and keep her address private.
-paper=$(staff /families/$family/papers --json '{"title": "Death certificate",
+# Describe two papers that prove she is a widow, and upload their scans.
+certificate=$(staff /families/$family/papers --json '{"title": "Death certificate",
   "proves": ["widowhood"], "exposes": ["husband_name"], "expires": null}' | field id)
-echo '%PDF-1.4 a scan' | staff /families/$family/papers/$paper/file -X PUT --data-binary @-
-staff /families/$family/private-details/home_address -X PUT
+letter=$(staff /families/$family/papers --json '{"title": "Council letter",
+  "proves": ["widowhood"], "exposes": ["husband_name", "village"], "expires": null}' | field id)
+echo '%PDF-1.4 the certificate' | staff /families/$family/papers/$certificate/file -X PUT --data-binary @-
+echo '%PDF-1.4 the letter' | staff /families/$family/papers/$letter/file -X PUT --data-binary @-
 
-# Find the set, and record her consent to it.
+# Find the set that reveals the least, and record her consent to it.
 share=$(staff /families/$family/proposals --json '{"donor": "'$donor'", "required": ["widowhood"]}' | field id)
-staff /proposals/$share/consent --json '{"statement": "Read out in Urdu. She gave her thumbprint."}'
+staff /proposals/$share/consent --json '{"statement": "Read out in Urdu. She gave her thumbprint."}' | field status
 
-curl -s -H "Authorization: Bearer $(log_in relief)" $api/shares/$share/papers/$paper
+# The donor asks for both papers.
+for paper in $certificate $letter; do
+  curl -s -H "Authorization: Bearer $(log_in relief)" $api/shares/$share/papers/$paper
+done
 ```
+
+It prints `consented`, the certificate, and a `not_found` error for the letter.
+
+## What a caseworker has to know
+
+The vault goes only by the labels that you enter, and never reads a paper. Each detail is `mild`, `serious` or `grave`, by her own rating, or else by the fund's list, and otherwise it's `serious`. The best set shows the donor the fewest new `grave` details, then `serious`, then `mild`. Ties go to fewer new papers, and then to fewer papers.
+
+- **A detail that changes needs a new label.** If a donor has seen her old `home_address`, her new one counts as seen under that label, however she rates it.
+- **Rating a fact does nothing, and only a mark keeps it back.** Facts aren't counted when sets are compared, or listed among what a set exposes. No rating withholds a paper.
+- **A mark covers only its own label.** One on `home_address` doesn't withhold a paper that's labeled `address`, so read the list of papers in its reply.
+- **Refusing a spare copy of a proposal ends her consent,** so leave an unwanted copy unanswered. Withdrawing from one set withdraws all of her open sets for that donor. A refusal does the same if she has already agreed to give them each of its papers, through sets that are open or that only a date holds back.
+- **A "no" that got 507 wasn't recorded, and must be sent again.** Until then her set is still open.
+- **A corrected date can reopen a set,** with the consent that it had, and the reply doesn't say so. It does that even after she has refused another paper, or rated a detail `grave`. To prevent it, record her "no" to the lapsed set.
+- **An upload has to be the whole file,** since `Content-Range` is ignored and a file can't be replaced. A paper isn't proposed until it has one.
+- **Pictures lose their camera's notes, but PDFs don't.** A PDF is sent byte for byte, with any location that's in it or in a photo inside it. So is a picture that was stored before the vault cleaned them, until you remove it and add it again.
+- **A set counts as seen only once it's downloaded.** Until then, another proposal for that donor may choose different papers for the same fact, and she could end up giving both.
 
 ## Routes
 
@@ -64,112 +89,47 @@ curl -s -H "Authorization: Bearer $(log_in relief)" $api/shares/$share/papers/$p
 | Donor | `GET /shares` | Lists the sets that they may download now |
 | | `GET /shares/:id/papers/:paper` | Downloads one paper of a set |
 
-- Facts and details are labels that the fund chooses: lower-case words joined by `_`, of up to 64 bytes.
-- The fund's list starts empty, and gives each of up to 500 labels a level: `mild`, `serious` or `grave`.
-- A detail's level is her rating, or else the list's, or else `serious`. The best set has the fewest new `grave` details, then `serious`, then `mild`.
-- While the list isn't empty, a new paper, proposal, mark or rating may use only listed labels and the family's own: those now on its papers, marks and ratings. Any others get 422 `unknown_label`, with those `labels`. A family's `unlisted` has its own labels that the list lacks, and is empty while the list is.
-- A mark withholds every paper that has its label among its facts or its details. Facts don't count in `exposes`, in `new_details` or in ranking the sets.
-- An error is `{"error": CODE, "message": …}`. If a fact can't be proved, the reply is 422 `unprovable`, with `gaps` such as `[{"fact": "income", "reason": "expired"}]`. The other reasons are `no_paper` and `private`.
-- A JPEG, PNG or WebP is stored without its Exif, XMP, comments, text, thumbnails or anything after its end. Its compressed pixels, color profile and orientation are kept, and everyone downloads that file. One whose structure is broken or cut short gets 422 `bad_picture`.
-- **PDFs aren't cleaned, and nor are pictures that were stored before the vault did that.** They're sent byte for byte, with any location that's in them or in a photo inside them. To clean an old picture, remove its paper and add it again.
-- A proposal or a consent for a donor who has been disabled gets 422 `no_such_donor`. She can still refuse or withdraw.
-- A proposal's `levels` are as they were when it was made, or all `serious` if that was before the vault had levels. Its consent gets 409 `outdated` while any of its details has a higher level than that. She can still refuse it, and sets that she has already consented to stay open.
-- Withdrawing from a set that she had consented to, even a lapsed one, also withdraws her family's other `consented` sets for that donor, with the same record. Closing 2,000 ordinary sets takes 50 ms, and 2,000 of the largest hold up other writes for up to 10 s.
-- **Refusing a spare copy of a proposal ends her consent.** A refusal counts as a withdrawal if she has already agreed to give that donor every paper in the refused set, through sets that are open or that only an expiry date holds back. So leave an unwanted copy unanswered. Any other refusal closes just its own set. Telling which takes 10 ms among 2,000 ordinary sets, and holds up other writes for up to 4 s among 2,000 of the largest.
-- A corrected expiry date counts at once, and may be in the past. A set that only the old date held back is open again, with the consent that it had. The exception is one that she had agreed to before she withdrew a consent from that donor, which stays `lapsed`. Keeping 2,000 of the largest sets lapsed holds up other writes for about 3 s.
-- Lists of families, proposals, disclosures and shares take `limit` and `from`, which is the previous page's `next`.
-- A family can have 64 papers, 256 private details, 256 ratings and 2,000 proposals. A paper can have 32 facts, 32 details and a file of 16 MiB, and a donor can require 32 facts at once.
-- `GET /shares` looks at each of the donor's lapsed sets on its way. Ten thousand ordinary ones take 30 ms, and 2,000 of the largest size take up to 6 s if the family has all 256 marks.
-- The search is exact, and takes milliseconds for an ordinary family. If a large collection is too tangled, it gives up after some seconds with 422 `search_too_large`, and doesn't guess.
+An error is `{"error": CODE, "message": …}`. These are the ones that a client should expect.
 
-## When there's no room
+| Error | When |
+|-|-|
+| 422 `unprovable` | A required fact can't be proved. `gaps` gives each `fact` and its `reason`: `no_paper`, `expired` or `private` |
+| 422 `unknown_label` | The fund's list isn't empty, and a new paper, proposal, mark or rating has `labels` that are neither on it nor already on the family's papers, marks or ratings. Nothing is saved, not even a mark |
+| 422 `no_such_donor` | A proposal or a consent isn't for an active donor. She can still say no |
+| 409 `outdated` | A consent is for a proposal that shows a detail as milder than it is now. Make another |
+| 422 `bad_picture` | A picture's structure is broken or cut short |
 
-Once memory or the disk is full, whatever adds a record gets 507, including a consent and a paper's first download. The last room is kept for marks, refusals, withdrawals, removals, erasures, handovers, logins and accounts. Everything resumes by itself once there's room.
+## Limits
 
-**A "no" that got 507 wasn't recorded, and must be sent again.** Until then her set is still open. The donor can download it as soon as there's room, or even sooner if the "no" was a very large withdrawal or it's memory that is full.
+- A label is lower-case words joined by `_`, of up to 64 bytes. The fund's list starts empty, and holds 500. A name or a title can have 200 letters, and a statement 2,000.
+- A family can have 64 papers, 256 marks, 256 ratings and 2,000 proposals. A paper can have 32 facts, 32 details and a file of 16 MiB. A donor can require 32 facts at once.
+- Lists of families, proposals, disclosures and shares come in pages. They take a `limit` of up to 200, and `from`, which is the previous page's `next`.
+- The search is exact, and takes milliseconds for an ordinary family. With over 18 papers it may give up, with 422 `search_too_large`, as it did for seven children with five papers each. That can take anything from 0.2 s to 30 s, and at 30 s the request gets 503 instead. Either way, ask for fewer facts at once.
+- A withdrawal that closes 2,000 ordinary sets takes 50 ms. With 2,000 of the largest, a "no" holds up other writes for up to 10 s, and a correction for about 3 s. A donor's list looks at each of their lapsed sets, which takes 30 ms for 10,000 ordinary ones, and up to 6 s for 2,000 of the largest.
+- The vault doesn't look inside a PDF, or at a picture's pixels or color profile, so it won't notice damage or text there. A scan that's damaged on the disk gets 503, and still counts as seen.
+- An id shows when a family or a paper was entered, and two donors can tell by it that they fund the same family.
+- Setting the server's clock back can reopen an expired set, even if she has since withdrawn from another.
 
-- Memory counts as full 8 MiB short of three quarters of `STET_MEMORY`. That leaves room for a mark in any family, or for one withdrawal to close about 1,000 ordinary sets or 10 of the largest. A larger one gets 507 or 503, and closes none.
-- The disk counts as full when it has less than 1 MiB free. An upload also has to leave twice the store's size.
-- The store keeps 1.25 MiB of the disk in reserve. That holds about 350 marks for families of ten ordinary papers, or 3 for the largest. One withdrawal can close about 2,000 ordinary sets with half of it, or 4 of the largest. One that doesn't fit gets 507 and closes none, though a mark or a removal may still close them.
-- Once half of that reserve has gone, or the store can't write at all, a donor's download gets 507, even of a paper that they've had. A paper that they can't have still gets 404.
-- Under a disk quota, which the free space doesn't show, additions go on until the reserve is down to 1 MiB.
+### When there's no room
 
-## What's proved, and what's tested
+Memory counts as full 8 MiB short of three quarters of `STET_MEMORY`, and the disk when it has less than 1 MiB free. An upload also has to leave twice the store's size. Whatever adds a record then gets 507, including a consent, a rating, a corrected date and a paper's first download. Everything resumes by itself once there's room.
 
-A set is *open* if its donor can download it. Some limits apply to all that follows:
-- The proofs assume that the store and sign-in work, and that the data was saved by this program. They're about requests that don't panic.
-- They go by the labels that a caseworker entered. A mark on `home_address` is proved to withhold papers with that label, and not every paper that shows her address.
-- They go by the server's clock. If it's set back, an expired set can open again, even if she has withdrawn from another set for that donor since.
-- What's proved of a change doesn't reach back to one that an earlier release saved. NOTES.md says what old marks and withdrawals do.
+The last room is kept for marks, her "no", removals, erasures, handovers, logins and accounts. In memory, it's enough for any mark, or to withdraw about 1,000 ordinary sets or 10 of the largest. On the disk it's a reserve of 1.25 MiB, which holds about 350 ordinary marks or 3 of the largest, and half of it withdraws about 2,000 ordinary sets or 4 of the largest. A withdrawal that doesn't fit gets 507 or 503 and closes nothing, though a mark or a removal may still close those sets. Once half of the reserve has gone, or the store can't write at all, every download by a donor gets 507.
 
-**Proved of every proposal that any route saves,** by what's stored at that moment:
-- It proves every fact that it lists as required, with papers that have a file, are unexpired, and have no fact or detail that she has marked.
-- No paper in it can be dropped without losing a proof.
-- No other such set has fewer details that are new to the donor, counting `grave` ones first, then `serious`, then `mild`. Ties go to fewer new papers, and then to fewer papers.
-- Its `exposes` has just the details on those papers, and its `new_details` has just those of them that the donor hasn't been sent. Each is stored with the level that it has.
+## What's proved, and what's only tested
 
-**Proved of the search:**
-- It answers for the donor and the facts that it was asked about. If no set will do, it names exactly the facts that can't be proved, each with the right reason.
-- Its answer is refused if, and only if, what it relied on has changed meanwhile.
-- It never gives `search_too_large` for a family with 18 papers or fewer.
+`stet prove` runs the proofs, and `stet test --scripts` the tests. The proofs assume that the store and sign-in work, and go by the labels that were entered and by the server's clock. They cover requests that don't panic, and not changes that an earlier release saved.
 
-**Proved of downloads:**
-- A donor is sent a scan only if its paper is in an open set of theirs. A set is open just when all of these hold:
-  - She has consented to it, and hasn't withdrawn from it.
-  - It isn't being kept lapsed because she withdrew from another.
-  - Each of its papers is still in the vault, and is unexpired by the date that it has now.
-  - No mark withholds any of its papers, or has done since it was proposed.
-- The download is recorded before the scan is sent.
-- The fund's list and her ratings neither open nor close a set.
-- The only other route that sends a scan is the staff's download, which is for her caseworker or an admin.
+**Proposals.** It's proved that at the moment it's saved, every proposal proves its facts, with papers that have a file, are unexpired and have no label that she has marked. None of its papers can be dropped, and no other such set reveals less. It records just the details on those papers, their levels, and which are new to the donor. If no set will do, the search names exactly the facts that can't be proved, with the right reasons. It never gives `search_too_large` for 18 papers or fewer.
 
-**Proved of marks:**
-- Once she marks a fact or a detail of one of a set's papers, the set never opens again, even if the mark is lifted or a date is corrected. This relies on the store never giving out a removed paper's id again.
-- Lifting a mark changes no proposal, and lapses none of her sets.
+**Downloads.** It's proved that a donor is sent a scan only from an open set of theirs, and only after the download is recorded. An open set has her consent and no withdrawal, and all of its papers are still there, unexpired and unmarked. A set that a mark has lapsed never opens again, provided that the store never reuses an id. Lifting a mark lapses no set, and neither a rating nor the fund's list opens or closes one.
 
-**Proved of a refusal or a withdrawal:**
-- Just after any change that records her "no" to a set, at least one of its papers is in no set that's open to that donor. That it stays so through a correction is only tested.
-- The check of whether a refusal counts as a withdrawal says yes just if each of its papers is in a set that she has agreed to for that donor, and that's open or held back only by a date.
-- Just after any change that withdraws a consent, or records a refusal as a withdrawal, none of her family's sets is open to that donor. That they stay closed until she consents again is proved for lifting a mark and correcting a date, and only tested for other requests.
-- Closing them changes no set of another family or donor, and none that awaits her consent.
+**Her "no".** It's proved that just after any "no", at least one of that set's papers is in no set that's open to the donor. Just after a withdrawal, or a refusal that's recorded as one, none of her sets is open to them. A correction doesn't reopen a set that she agreed to before she withdrew from that donor. That her "no" lasts through every later request is only tested, and so is its leaving her other sets alone when it's a plain refusal.
 
-**Proved of a correction.** These are about the step that saves it, and aren't rules for every route.
-- It stores the new date on that paper, and changes nothing else of any family's record, or of what donors have seen.
-- It reopens no set that she agreed to before she withdrew a consent from that donor, or made a refusal that was recorded as a withdrawal. It keeps such a set lapsed, and changes no other proposal.
-- "Before" goes by the recorded times. If the clock is set back, a withdrawal still covers every earlier consent. But it may then cover a later one too, and she has to be asked again.
+**Privacy.** It's proved that among staff, only her caseworker or an admin can open or change a family's records. When the check of access denies a family, a proposal or a shared paper, it gives the same 404 whatever is stored. An entry in a donor's list names no paper outside the set, and no fact that they didn't require. That no other reply gives anything away is only tested, and timing isn't checked.
 
-**Proved of labels:** while the list isn't empty, no route gives a stored family a label that's neither listed nor already its own. The check that gives `unknown_label` refuses nothing else.
+**Stored records.** It's proved, and also checked on every change, that a paper and its scan are never altered but for the expiry date. Nor are a proposed set, a consent or a withdrawal. No consent is recorded for an outdated proposal, only an admin changes the fund's list, and an erased family leaves no proposal or record of a download. That a proposal is deleted only with its family is only tested.
 
-**Proved of what's kept hidden:**
-- Among staff, only her caseworker or an admin can open a family's records.
-- When the check of access refuses a family, a proposal or a shared paper, it gives the same 404, whatever is stored.
-- An entry in a donor's list has ids, and which required facts each paper proves. It names no paper outside the set, and no fact that wasn't required. While the set is open, the entry doesn't depend on her name, her caseworker, her marks or her ratings.
-- These proofs don't cover paging, a reply's other headers, timing, or a reply that's sent again for an idempotency key.
+**The rest is only tested.** That includes each route's accepting a valid request, saving what it asked for and replying with what's stored. It also includes cleaning pictures, repeated requests, accounts, paging, the limits, the search's speed, today's date in Pakistan, wiping removed data from the disk, and what survives crashes, races and a lack of room. The tests' full disk is simulated.
 
-**Proved of every route, and also checked on every change:**
-- Only her caseworker or an admin changes a family or its proposals.
-- A paper or a scan is never altered, except for one paper's expiry date, in a change that does nothing else to her family's record.
-- A proposed set, a consent or a withdrawal is never altered, and a set that's kept lapsed stays so. These rules don't stop a proposal from being deleted whole.
-- No consent is recorded for a set that has a detail stored as milder than it is at that moment.
-- A mark is recorded on the papers that it withholds. A change that lifts one alters nothing in her family's record but its marks.
-- A download's record is added only by that donor's own request, has its paper's details, and stays until the family is erased.
-- An erased family leaves no proposal and no record of a download.
-- Only an admin changes the list, and that changes no family, proposal or record of a download.
-- A change to her ratings does nothing else to her family, and nothing to any proposal.
-
-**Only tested:**
-- That each route accepts a valid request, saves just what it asked for, and replies with what's stored. That includes recording a mark, a consent or a withdrawal, and showing her `exposes` and `levels`.
-- That proposals are deleted only when their own family is erased. A correction needs the withdrawn ones, to know which sets to keep lapsed.
-- That the sets which one withdrawal closes all get its record, that a refusal is recorded as a withdrawal just when the check says so, and that any other refusal, or a repeat, closes no other set.
-- A family's `unlisted`, which labels an `unknown_label` names, and which refusal comes first.
-- How fast the search is. One that reaches the server's limit of 30 s gets 503.
-- Cleaning pictures, that an upload is done once for its idempotency key, and that a repeat of one that failed stores its file.
-- Working out today's date in Pakistan, which the code and its claims share.
-- Accounts and roles, that an active admin is always left, the spelling of labels, blank texts, the limits, and paging.
-- That a download isn't recorded if a condition would keep the scan from being sent.
-- That removed scans and erased records leave the data folder, and that a repeated request shows nothing of an erased family, or of one that the caller has handed over.
-- That she can still mark a detail, refuse or withdraw when memory or the disk is full, and that no download starts once she can't for lack of disk. The tests' full disk is simulated.
-- That no route's reply shows an outsider a proposal that awaits consent, another paper, a mark, a rating, a level, another donor's download, a correction that leaves their set open, or why a share has closed.
-- What survives crashes and races.
-
-**Not checked at all:** that a caseworker's labels are true and complete. The vault doesn't look inside a PDF, or decode a picture's pixels or its color profile, so it won't notice damage or text inside those. An id shows when it was made, so a donor can tell when a family or a shared paper was entered.
+NOTES.md lists the rules that must always hold, and the finer points.
