@@ -1,6 +1,6 @@
 // Runs the built server at its limits: 64 papers with 32 details each, 32 required facts, 256
 // private details, 256 ratings, a list of 500 labels, and a PDF and a photo of 16 MiB. Tests of
-// behavior are in src/main.tests.
+// behavior are in src/scenes/.
 import codec
 import exec
 import json { Json }

@@ -1,6 +1,6 @@
 // Adding a family, and handing it over.
 import server/scenarios { anonymous, kill, start }
-import ../scenes { add_family, add_person, handover, log_in, with_server }
+import ../scenes { add_family, add_person, add_widow, handover, log_in, with_server }
 
 test "staff add a family once for each idempotency key, even across a crash" with scenarios {
   with_server(() => {
@@ -36,9 +36,10 @@ test "a family that's handed over is closed to its former caseworker" with scena
     (sana, omar) = (add_person("sana", "caseworker"), add_person("omar", "caseworker"))
     donor = add_person("relief", "donor")
     repeating = sana.client.with_header("idempotency-key", "k")
-    family = add_family(repeating, "Bibi")
+    widow = add_widow(repeating).through(sana.client)
+    family = widow.family
     (to_omar, to_sana) = (handover(omar), handover(sana))
-    expect sana.client.put("{family}/private-details/address", "").status() == 200
+    expect widow.mark("address").status() == 200
 
     expect omar.client.put("{family}/caseworker", to_omar).status() == 404
     expect sana.client.put("{family}/caseworker", handover(donor)).status() == 422

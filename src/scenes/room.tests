@@ -3,8 +3,8 @@ import json
 import runtime
 import server/scenarios { anonymous, set_disk_fault, wait }
 import ../scenes {
-  Aftermath, Person, Widow, add_family, add_paper, add_person, add_widow, card_json, handover,
-  leave_free, log_in, rate, scan_of, usual_list, with_server,
+  Aftermath, Person, Widow, add_paper, add_person, add_widow, card_json, handover, leave_free,
+  log_in, rate, scan_of, usual_list, with_server,
 }
 
 type Shortage = memory | disk
@@ -133,11 +133,14 @@ test "while the disk has no room for her mark, a donor gets nothing" with scenar
 }
 
 // Any change to this family writes over 4 KB for each paper.
-fn add_large_family(caseworker: scenarios.TestClient, papers: Size) -> Text {
-  family = add_family(caseworker, "Noor")
+fn add_large_family(caseworker: scenarios.TestClient, papers: Size) -> Widow {
+  widow = add_widow(caseworker, "Noor")
   labels = List.filled_by(32, at => "{at}_".pad_end(64, 'x'))
-  for _ in 0..papers { _ = add_paper(caseworker, family, "bill", labels, labels) }
-  family
+  for _ in 0..papers {
+    _ = add_paper(caseworker, widow.family, "bill", labels, labels)
+  }
+
+  widow
 }
 
 test "however the last room goes, a download starts only if her mark can then be saved"
@@ -157,7 +160,9 @@ test "however the last room goes, a download starts only if her mark can then be
       marked = widow.mark("detail_{at}").status()
       expect [(200, 200), (507, 200), (507, 507)].has((downloaded, marked))
       if marked == 507 { break }
-      _ = sana.client.put("{large}/caseworker", handover(sana))  // This may use her room too.
+
+      // This may use her room too.
+      _ = sana.client.put("{large.family}/caseworker", handover(sana))
     }
 
     expect widow.mark("her_cnic").status() == 507
@@ -177,14 +182,14 @@ test "a large family's mark or removal is saved even if it's the first change to
   is_mark = each(false, true)
   with_server(() => {
     sana = add_person("sana", "caseworker").client.with_header("idempotency-key", "k")
-    family = add_large_family(log_in("sana"), 64)
-    paper = sana.get("{family}/papers").text_at("papers.0.id")
+    widow = add_large_family(log_in("sana"), 64).through(sana)
+    paper = sana.get("{widow.family}/papers").text_at("papers.0.id")
     wait(1m)  // The store rewrites its journal meanwhile, and doesn't free any space later.
     leave_free(0)
     if is_mark {
-      expect sana.put("{family}/private-details/her_cnic", "").status() == 200
+      expect widow.mark("her_cnic").status() == 200
     } else {
-      expect sana.delete("{family}/papers/{paper}").status() == 204
+      expect widow.remove(paper).status() == 204
     }
   })
 }
